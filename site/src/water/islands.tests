@@ -1,0 +1,26 @@
+// Small islands for the tests of the water's rules.
+import ./terrain { Height, Terrain }
+
+// A ring of hills round a hollow at cell 18. The ring's lowest gap is cell 19, at a height of 5.
+pub fn crater() -> Terrain {
+  Terrain {
+    stride: 7,
+    heights: [
+      0, 0, 0, 0, 0, 0, 0, 0,
+      0, 0, 9, 8, 7, 6, 0,
+      0, 0, 9, 2, 5, 3, 0, 0,
+      0, 0, 9, 8, 7, 6, 0,
+      0, 0, 0, 0, 0, 0, 0, 0,
+    ],
+  }
+}
+
+// With so few heights there are many ties, flats and lakes within lakes.
+pub fn rough_island(width: u8, ground: [u8]) -> Terrain {
+  var heights: List<Height> = [0]
+  for height in ground {
+    heights.push(if height % 16 == 15 { 0 } else { 1 + height % 5 })
+  }
+
+  Terrain { stride: 2 + width % 5, heights }
+}
