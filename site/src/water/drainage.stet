@@ -1,0 +1,130 @@
+// Where the water goes on a terrain. The brief's three rules are the claims in this file.
+import ./counts { count_drained, inflow }
+import ./flood { Routes, flood }
+import ./terrain { Cell, Height, Terrain }
+
+pub type Drainage {
+  pub readonly terrain: Terrain,
+  pub readonly routes: Routes,
+  pub readonly counts: List<u32>,
+}
+  claim @routes.fit(@terrain) and @counts.size == @terrain.size()
+  claim every cell in 0..@terrain.size() {
+    @routes.has_reached(cell)
+      and @routes.lead_on(@terrain, cell)
+      and @routes.lead_lowest(@terrain, cell)
+  }
+  // A cell's count is its own cell, plus the counts of everything that flows into it.
+  claim every cell in 0..@terrain.size() { @counts[cell] == 1 + inflow(@routes, @counts, cell) }
+
+pub fn Drainage.new(take terrain: Terrain) -> Drainage {
+  claim result.terrain == terrain
+
+  routes = flood(terrain)
+  Drainage { counts: count_drained(terrain, routes), terrain, routes }
+}
+
+pub fn Drainage.size(self) -> Cell { @terrain.size() }
+
+pub fn Drainage.is_sea(self, cell: Cell) -> Bool { @terrain.is_sea(cell) }
+
+pub fn Drainage.ground(self, cell: Cell) -> Height { @terrain.heights[cell] }
+
+// The height of the ground, or of the lake that covers it.
+pub fn Drainage.level(self, cell: Cell) -> Height { @routes.levels[cell] }
+
+pub fn Drainage.is_lake(self, cell: Cell) -> Bool { @level(cell) > @ground(cell) }
+
+// The sea drains to itself.
+pub fn Drainage.downstream(self, cell: Cell) -> Cell { @routes.downstream[cell] }
+
+// The cells that a raindrop passes through, from where it lands to the first cell of the sea.
+pub fn Drainage.trip(self, start: Cell) -> List<Cell> {
+  require start < @size()
+  claim never panics
+  claim terminates
+  claim result.size >= 1 and result[0] == start and every cell in result { cell < @size() }
+  claim every step, cell in result { @is_sea(cell) == (step == result.size - 1) }
+
+  // Each step is to a neighbor, and none is uphill.
+  claim every step in 1..result.size { @flows(result[step - 1], result[step]) }
+
+  // There are no loops.
+  claim every later in 0..result.size {
+    every earlier in 0..later { result[earlier] != result[later] }
+  }
+
+  var cells: List<Cell> = [start], here = start
+  while not @is_sea(here) {
+    invariant cells.size >= 1 and cells[0] == start and cells[cells.size - 1] == here
+    invariant every cell in cells { cell < @size() }
+    invariant every step in 0..cells.size - 1 {
+      not @is_sea(cells[step]) and @routes.ranks[cells[step]] > @routes.ranks[here]
+    }
+
+    decreases @routes.ranks[here]
+
+    here = @downstream(here)
+    cells.push(here)
+  }
+
+  cells
+}
+
+pub spec fn Drainage.flows(self, from: Cell, to: Cell) -> Bool {
+  to == @downstream(from) and @terrain.touches(from, to) and @level(to) <= @level(from)
+}
+
+// Whether a boat could follow these cells, each of which is under a lake and touches the next.
+pub spec fn Drainage.is_voyage(self, cells: [Cell]) -> Bool {
+  cells.size >= 1
+    and (every cell in cells { cell < @size() and @is_lake(cell) })
+    and every step in 1..cells.size { @terrain.touches(cells[step - 1], cells[step]) }
+}
+
+// Whether a boat could land on `shore` after this voyage. A lake's rim is all such cells.
+pub spec fn Drainage.lands_on(self, voyage: [Cell], shore: Cell) -> Bool {
+  @is_voyage(voyage)
+    and shore < @size()
+    and not @is_lake(shore)
+    and @terrain.touches(voyage[voyage.size - 1], shore)
+}
+
+// The current through a lake, and the cell of the rim that it spills over.
+pub data Spill { current: List<Cell>, outlet: Cell }
+
+pub fn Drainage.spill(self, start: Cell) -> Spill {
+  require start < @size() and @is_lake(start)
+  claim never panics
+  claim terminates
+  claim @lands_on(result.current, result.outlet) and result.current[0] == start
+  claim every step, cell in result.current {
+    @downstream(cell) == (result.current.get(step + 1) else result.outlet)
+  }
+
+  // The lake is full to the brim.
+  claim @ground(result.outlet) == @level(start)
+
+  var current: List<Cell> = [start], next = @downstream(start)
+  while @is_lake(next) {
+    invariant @is_voyage(current) and current[0] == start
+    invariant next < @size() and @flows(current[current.size - 1], next)
+    invariant @level(next) == @level(start)
+    invariant every step in 1..current.size { current[step] == @downstream(current[step - 1]) }
+    decreases @routes.ranks[next]
+
+    current.push(next)
+    next = @downstream(next)
+  }
+
+  Spill { current, outlet: next }
+}
+
+// Wherever a boat could land on a lake's rim, the ground is at least as high as at the outlet.
+pub proof fn spills_at_the_lowest_point(water: Drainage, voyage: [Cell], shore: Cell) {
+  require water.lands_on(voyage, shore)
+  claim water.ground(water.spill(voyage[0]).outlet) <= water.ground(shore)
+
+  // A lake's surface is flat.
+  prove every step in 0..voyage.size { water.level(voyage[step]) == water.level(voyage[0]) }
+}
