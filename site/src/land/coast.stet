@@ -1,0 +1,88 @@
+// Turns the sketch's loops into land and sea.
+import ../sheet
+import ../sketch { Sketch, Stroke }
+import ../water/terrain { Cell }
+import ./field { Field }
+
+// There's always this much sea round the edge of the sheet.
+const margin = 14.0
+
+// `dryness` is above 0 where land was drawn, and passes smoothly through 0 at the shore. `inland`
+// counts the steps to the sea. Water that's cut off from the sea isn't sea, so it's inland too.
+pub data Coast { dryness: Field, inland: Field }
+
+pub fn Coast.of(sketch: Sketch) -> Coast {
+  var drawn = field.flat(-1.0)
+  for stroke in sketch.strokes {
+    if stroke.pen.is_loop {
+      fill(edit drawn, stroke, if stroke.pen == :coast { 1.0 } else { -1.0 })
+    }
+  }
+
+  dryness = roughened(drawn, sketch.seed)
+  Coast { inland: steps_from(open_sea(dryness)), dryness }
+}
+
+// Fills all that a loop winds round, so one that overlaps its own start has no hole there.
+fn fill(edit drawn: Field, stroke: Stroke, value: F64) {
+  segments = stroke.segments()
+  for row in 0..u16(sheet.rows) {
+    y = F64(row) * sheet.row_height
+    crossings = segments
+      .filter(((from, to)) => (from.y <= y) != (to.y <= y))
+      .map(
+        ((from, to)) => (
+          from.mix(to, (y - from.y) / (to.y - from.y)).x,
+          if from.y < to.y { 1 } else { -1 },
+        )
+      )
+    for cell in sheet.first_in_row(row)..sheet.first_in_row(row + 1) {
+      turns = crossings.sum(((x, turn)) => if x < sheet.center(cell).x { turn } else { 0 })
+      if turns != 0 { drawn[cell] = value }
+    }
+  }
+}
+
+// Gives a smooth hand-drawn line its coves and headlands.
+fn roughened(drawn: Field, seed: u32) -> Field {
+  clipped = field.of(cell => if room(cell) < 2.0 * margin { -1.0 } else { drawn[cell] })
+  smooth = field.blurred(clipped, 2.0)
+  field.of(cell => {
+    if room(cell) < margin { return -1.0 }
+    if smooth[cell].abs() > 0.9 { return smooth[cell] }
+    smooth[cell] + 0.9 * field.noise(sheet.center(cell), seed, 52.0, 3)
+  })
+}
+
+fn room(cell: Cell) -> F64 { sheet.distance_to_edge(sheet.center(cell)) }
+
+// Marks the water that a ship could reach from the corner of the sheet.
+fn open_sea(dryness: Field) -> List<Bool> {
+  var is_sea = List.filled(sheet.cell_count, false)
+  var waiting: List<Cell> = [0]
+  while waiting.pop() is some(cell) {
+    if is_sea[cell] or dryness[cell] > 0.0 { continue }
+    is_sea[cell] = true
+    for step in field.axes {
+      if cell >= step { waiting.push(cell - step) }
+      if cell + step < sheet.cell_count { waiting.push(cell + step) }
+    }
+  }
+
+  is_sea
+}
+
+// How many steps each cell is from the nearest of the marked ones.
+pub fn steps_from(is_marked: [Bool]) -> Field {
+  var steps = field.of(cell => if is_marked[cell] { 0.0 } else { F64(sheet.stride) })
+  first = Cell(sheet.stride + 1)
+  for cell in first..Cell(sheet.cell_count) {
+    for step in field.axes { steps[cell] = min(steps[cell], steps[cell - step] + 1.0) }
+  }
+
+  for cell in reverse 0..Cell(sheet.cell_count) - first {
+    for step in field.axes { steps[cell] = min(steps[cell], steps[cell + step] + 1.0) }
+  }
+
+  steps
+}

@@ -1,0 +1,46 @@
+// The sheet of paper that the map is drawn on, and where each cell lies on it.
+import vectors { Vec2, vec2 }
+import ./water/terrain { Cell }
+
+// A place on the sheet, from its top left corner.
+pub type Point = Vec2<F64>
+
+pub const width = 960.0
+pub const height = 640.0
+
+pub const stride = 240
+pub const rows = 186
+pub const cell_count = rows * (2 * stride + 1) / 2
+
+// The distances between the middles of two neighbors, and between two rows.
+pub const spacing = width / F64(stride)
+pub const row_height = spacing * F64(3).sqrt() / 2.0
+
+// The scale is chosen so that each cell covers one square kilometer.
+pub const km_per_step = (spacing / row_height).sqrt()
+
+pub fn first_in_row(row: u16) -> Cell { (Cell(row) * (2 * stride + 1) + 1) / 2 }
+
+pub fn center(cell: Cell) -> Point {
+  (row, half_steps) = (2 * cell / (2 * stride + 1), 2 * cell % (2 * stride + 1))
+  vec2(F64(half_steps) * spacing / 2.0, F64(row) * row_height)
+}
+
+// The cell whose middle is nearest.
+pub fn cell_at(point: Point) -> Cell {
+  row = u16((point.y / row_height).floor().to_int_clamped(0, rows - 2))
+  (above, below) = (nearest_in_row(row, point.x), nearest_in_row(row + 1, point.x))
+  if distance(center(above), point) <= distance(center(below), point) { above } else { below }
+}
+
+fn nearest_in_row(row: u16, x: F64) -> Cell {
+  first = first_in_row(row)
+  steps = ((x - center(first).x) / spacing).round()
+  first + Cell(steps.to_int_clamped(0, first_in_row(row + 1) - first - 1))
+}
+
+pub fn distance(a: Point, b: Point) -> F64 { (a - b).length() }
+
+pub fn distance_to_edge(point: Point) -> F64 {
+  min(min(point.x, width - point.x), min(point.y, height - point.y))
+}

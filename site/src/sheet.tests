@@ -1,0 +1,14 @@
+test "each cell is found at its own middle" {
+  for cell in 0..Cell(cell_count) { expect cell_at(center(cell)) == cell }
+}
+
+test "a point is never far from the middle of its cell" (x: u16, y: u16) {
+  point = vec2(F64(x % 9601) / 10.0, F64(y % 6401) / 10.0)
+  expect distance(center(cell_at(point)), point) < 0.58 * spacing
+}
+
+test "the cells that water treats as neighbors are side by side on the sheet" {
+  cell = cell_at(vec2(300.0, each(200.0, 203.0)))
+  other = cell + Cell(each(1, stride, stride + 1))
+  expect distance(center(cell), center(other)).is_near(spacing, 1e-9)
+}

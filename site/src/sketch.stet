@@ -1,0 +1,55 @@
+// What the mapmaker has drawn. It's all that is saved, since the map follows from it.
+import json { Json }
+import vectors { vec2 }
+import ./sheet { Point }
+
+// A point of a stroke, in whole units so that it's short to save.
+pub data Dot { x: u16, y: u16 } where x <= 960 and y <= 640
+pub Dot is Json
+
+// A stroke that runs off the sheet goes along its edge.
+pub fn Dot.near(point: Point) -> Dot {
+  Dot {
+    x: u16(point.x.round().to_int_clamped(0, 960)),
+    y: u16(point.y.round().to_int_clamped(0, 640)),
+  }
+}
+
+pub fn Dot.point(self) -> Point { vec2(F64(@x), F64(@y)) }
+
+// A loop is closed for the mapmaker, and acts on all that's inside it.
+pub table Pen | is_loop: Bool {
+  coast       | true
+  water       | true
+  ridge       | false
+  valley      | false
+}
+
+pub Pen is Json
+
+pub data Stroke { pen: Pen, dots: List<Dot> } where dots.size >= 1
+pub Stroke is Json
+
+// Without this gap between dots, a hand that trembles in one place would pile up a mountain.
+const least_step = 4.0
+
+pub fn Stroke.extend_to(edit self, point: Point) {
+  dot = Dot.near(point)
+  if sheet.distance(@dots[@dots.size - 1].point(), dot.point()) >= least_step { @dots.push(dot) }
+}
+
+// A loop's points end where they began.
+pub fn Stroke.points(self) -> List<Point> {
+  var points = @dots.map(dot => dot.point())
+  if @pen.is_loop { points.push(@dots[0].point()) }
+  points
+}
+
+pub fn Stroke.segments(self) -> List<(Point, Point)> {
+  points = @points()
+  List.filled_by(points.size - 1, at => (points[at], points[at + 1]))
+}
+
+// The seed picks the small bumps of the ground and the coast.
+pub data Sketch { seed: u32 = 0, strokes: List<Stroke> = [] }
+pub Sketch is Json
