@@ -1,0 +1,65 @@
+// Lets rain work on a smooth landscape. Streams cut valleys, and valleys gather streams, which is
+// what makes rivers branch. The rules of drainage are applied afresh to whatever is left.
+import ../sheet
+import ../water/drainage { Drainage }
+import ../water/lakes
+import ../water/terrain { Height, Terrain }
+import ./field { Field }
+
+const ages = 3
+
+// How hard a stream cuts, for its size.
+const bite = 0.09
+
+// A hollow with fewer meters of water than this, or fewer cells, is drained by its own stream.
+const least_lake_depth = 24.0
+const least_lake_size = 12
+
+pub fn weathered(take ground: Field) -> Terrain {
+  for _ in 0..ages {
+    water = Drainage(terrain_of(ground))
+    cut_valleys(edit ground, water)
+    drain_puddles(edit ground, water)
+  }
+
+  terrain_of(ground)
+}
+
+pub fn meters(height: Height) -> F64 { F64(height) / 100.0 }
+
+fn terrain_of(ground: Field) -> Terrain {
+  heights = ground.map(height => Height((height * 100.0).ceil().to_int_clamped()))
+  Terrain { stride: sheet.stride, heights }
+}
+
+// Lowers each cell toward the next one downstream, and further where more water passes.
+fn cut_valleys(edit ground: Field, water: Drainage) {
+  for cell in water.routes.order {
+    if water.is_sea(cell) or water.is_lake(cell) { continue }
+    next = water.downstream(cell)
+    floor = if water.is_lake(next) { meters(water.level(next)) } else { ground[next] }
+    power = min(bite * (F64(water.counts[cell]).sqrt() - 1.0), 1.0)
+    ground[cell] -= max(ground[cell] - floor, 0.0) * power / (1.0 + power)
+  }
+}
+
+// Cuts a channel out of each shallow hollow, or the plains would be covered in ponds.
+fn drain_puddles(edit ground: Field, water: Drainage) {
+  is_kept = deep_lakes(water)
+  for cell in reverse water.routes.order {
+    next = water.downstream(cell)
+    if is_kept[cell] or water.is_sea(next) { continue }
+    ground[next] = min(ground[next], ground[cell] * 0.998)
+  }
+}
+
+// Marks every cell of each lake that's deep somewhere.
+fn deep_lakes(water: Drainage) -> List<Bool> {
+  var is_deep = List.filled(water.size(), false)
+  for lake in lakes.find(water) {
+    if meters(lake.depth) < least_lake_depth or lake.cells.size < least_lake_size { continue }
+    for cell in lake.cells { is_deep[cell] = true }
+  }
+
+  is_deep
+}

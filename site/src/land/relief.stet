@@ -1,0 +1,83 @@
+// Fits a smooth landscape between the coast and the ridges. Heights here are in meters.
+import ../sheet
+import ../sketch { Pen, Sketch }
+import ../water/terrain { Cell }
+import ./coast { Coast }
+import ./field { Field, ramp }
+
+// Each stroke adds a little less than the one before, so no mountain quite reaches this.
+const ceiling = 9000.0
+
+// A stroke's cross section is the sum of a few blurs of its line.
+data Slope { reach: F64, height: F64 }
+
+// A sharp crest stands on steep flanks, which stand on wide foothills.
+const ridge_slopes = [
+  Slope { reach: 1.0, height: 480.0 },
+  Slope { reach: 4.0, height: 560.0 },
+  Slope { reach: 13.0, height: 200.0 },
+]
+
+// These heights are shares, since a valley takes away a part of whatever is there.
+const valley_slopes = [Slope { reach: 1.5, height: 0.7 }, Slope { reach: 5.0, height: 0.7 }]
+
+// The sea is at 0, and all land is above it.
+pub fn fit(sketch: Sketch, coast: Coast) -> Field {
+  ridges = spread(sketch, :ridge, ridge_slopes)
+  valleys = spread(sketch, :valley, valley_slopes)
+  inland = field.blurred(coast.inland, 3.0)
+  field.of(cell => {
+    if coast.inland[cell] == 0.0 { return 0.0 }
+    mountains = ridges[cell] * crags(cell, sketch.seed) * ramp(coast.inland[cell], -1.0, 7.0)
+    height = (plains(cell, inland[cell], sketch.seed) + mountains) * (-valleys[cell]).exp()
+
+    // Water that was drawn inland becomes a pit, for the rain to fill.
+    dug = height * (0.1 + 0.9 * ramp(coast.dryness[cell], -0.7, 0.5))
+    1.0 + ceiling * (1.0 - (-dug / ceiling).exp())
+  })
+}
+
+// Rolling country that rises away from the sea.
+fn plains(cell: Cell, inland: F64, seed: u32) -> F64 {
+  hills = field.noise(sheet.center(cell), seed +% 1, 170.0, 5)
+  4.5 * inland + (1.0 + hills) * 110.0 * inland / (inland + 9.0)
+}
+
+// Breaks a ridge into peaks and passes.
+fn crags(cell: Cell, seed: u32) -> F64 {
+  1.0 + 0.38 * field.noise(sheet.center(cell), seed +% 2, 70.0, 4)
+}
+
+fn spread(sketch: Sketch, pen: Pen, slopes: [Slope]) -> Field {
+  line = ink(sketch, pen)
+  var total = field.flat(0.0)
+  for slope in slopes {
+    // A wider blur thins the line more, and this makes up for it.
+    gain = slope.height * 2.0 * (slope.reach + 0.7)
+    for cell, value in field.blurred(line, slope.reach) { total[cell] += gain * value }
+  }
+
+  total
+}
+
+// How much of a pen's line crosses each cell. Ink adds up, so going over a ridge again raises it,
+// whether or not the pen was lifted.
+fn ink(sketch: Sketch, pen: Pen) -> Field {
+  var amounts = field.flat(0.0)
+  for stroke in sketch.strokes {
+    if stroke.pen != pen { continue }
+
+    // A dab counts as a short line, so that tapping builds a lone peak.
+    if stroke.dots is [dab] { amounts[sheet.cell_at(dab.point())] += 4.0 }
+    for (from, to) in stroke.segments() {
+      length = sheet.distance(from, to)
+      drops = length.ceil().to_int_clamped()
+      for drop in 0..drops {
+        point = from.mix(to, (F64(drop) + 0.5) / F64(drops))
+        amounts[sheet.cell_at(point)] += length / F64(drops) / sheet.spacing
+      }
+    }
+  }
+
+  amounts
+}
