@@ -1,0 +1,10 @@
+// The heavy work of turning a sketch into ground. The page runs this module as Wasm.
+import ../sketch { Sketch }
+import ../water/terrain { Terrain }
+import ./coast { Coast }
+import ./erosion
+import ./relief
+
+export fn terrain_for(sketch: Sketch) -> Terrain {
+  erosion.weathered(relief.fit(sketch, Coast.of(sketch)))
+}

@@ -1,0 +1,59 @@
+// All that the page works out from a sketch.
+import ../land/coast
+import ../land/erosion { meters }
+import ../land/field { Field }
+import ../land/shape
+import ../sheet
+import ../sketch { Sketch }
+import ../water/drainage { Drainage }
+import ./outlines { Outline }
+
+pub const contour_interval = 250
+
+// How many cells out to sea each of the lines that echo the coast is drawn.
+const ripple_distances = [1.6, 3.2, 5.6, 9.0]
+
+pub data Atlas {
+  water: Drainage,
+  coasts: List<Outline>,
+  shores: List<Outline>,
+  ripples: List<List<Outline>>,
+  contours: List<Outline>,
+}
+
+pub fn Atlas.of(sketch: Sketch) -> Atlas {
+  water = Drainage(shape.terrain_for(sketch))
+  Atlas {
+    coasts: outlines.around(cell => not water.is_sea(cell)),
+    shores: outlines.around(cell => water.is_lake(cell)),
+    ripples: ripples(water),
+    contours: contours(water),
+    water,
+  }
+}
+
+fn ripples(water: Drainage) -> List<List<Outline>> {
+  offshore = field.blurred(coast.steps_from(water.terrain.heights.map(height => height > 0)), 0.7)
+
+  // Lines that reach the edge of the sheet close there, under the frame.
+  nearness = field.of(cell => {
+    if sheet.distance_to_edge(sheet.center(cell)) < sheet.spacing {
+      -1000.0
+    } else {
+      -offshore[cell]
+    }
+  })
+
+  ripple_distances.map(distance => outlines.above(nearness, -distance))
+}
+
+fn contours(water: Drainage) -> List<Outline> {
+  heights = water.routes.levels.map(meters)
+  highest = (heights.max() else 0.0).to_int_clamped()
+  var lines = List<Outline>()
+  for level in contour_interval..highest by contour_interval {
+    lines.append(outlines.above(heights, F64(level)))
+  }
+
+  lines
+}

@@ -1,0 +1,56 @@
+// Paints the finished map, from the sea up.
+import browser
+import ../land/erosion { meters }
+import ../map/atlas { Atlas }
+import ../map/wash
+import ../sheet
+import ./brush { Brush, fill, ink, river_ink, stroke, trace_outlines }
+
+pub fn paint(brush: Brush, atlas: Atlas) {
+  paint_sea(brush, atlas)
+  paint_land(brush, atlas)
+  trace_outlines(brush, atlas.shores)
+  fill(brush, "#9cc6d6")
+  stroke(brush, river_ink, 0.8)
+  trace_outlines(brush, atlas.coasts)
+  stroke(brush, ink, 1.2)
+}
+
+fn paint_sea(brush: Brush, atlas: Atlas) {
+  brush.fill_style = "#a9c8c8"
+  brush.fill_rect(0, 0, sheet.width, sheet.height)
+  for at, ripple in atlas.ripples {
+    trace_outlines(brush, ripple)
+    fill(brush, "rgb(240 246 228 / 0.17)")
+    stroke(brush, "rgb(50 92 106 / {0.5 - 0.11 * F64(at)})", 0.5)
+  }
+}
+
+fn paint_land(brush: Brush, atlas: Atlas) {
+  brush.save()
+  trace_outlines(brush, atlas.coasts)
+  brush.clip()
+  paint_wash(
+    brush,
+    wash.pixels(atlas.water, cell => wash.height_color(meters(atlas.water.level(cell)))),
+  )
+  brush.restore()
+  trace_outlines(brush, atlas.contours)
+  stroke(brush, "rgb(92 62 30 / 0.25)", 0.45)
+}
+
+// The browser blends the few pixels smoothly as it stretches them over the sheet.
+fn paint_wash(brush: Brush, pixels: [u8]) {
+  picture = OffscreenCanvas(wash.pixels_across, sheet.rows)
+  context = picture.get_context("2d") else panic("a new canvas has a 2D context")
+  context.put_image_data(ImageData(Uint8ClampedArray(pixels), wash.pixels_across), 0, 0)
+  (across, down) = (sheet.spacing / 2.0, sheet.row_height)
+  brush.image_smoothing_quality = :high
+  brush.draw_image(
+    picture,
+    -across / 2.0,
+    -down / 2.0,
+    across * F64(wash.pixels_across),
+    down * F64(sheet.rows),
+  )
+}
