@@ -3,18 +3,20 @@ import ../land/coast
 import ../land/erosion { meters }
 import ../land/field { Field }
 import ../land/shape
-import ../sheet
+import ../sheet { Point }
 import ../sketch { Sketch }
 import ../water/drainage { Drainage }
 import ./outlines { Outline }
+import ./streams
 
 pub const contour_interval = 250
 
 // How many cells out to sea each of the lines that echo the coast is drawn.
-const ripple_distances = [1.6, 3.2, 5.6, 9.0]
+const ripple_distances = [1.8, 3.8, 6.6, 10.5]
 
 pub data Atlas {
   water: Drainage,
+  bends: List<Point>,
   coasts: List<Outline>,
   shores: List<Outline>,
   ripples: List<List<Outline>>,
@@ -24,6 +26,7 @@ pub data Atlas {
 pub fn Atlas.of(sketch: Sketch) -> Atlas {
   water = Drainage(shape.terrain_for(sketch))
   Atlas {
+    bends: streams.bends(water),
     coasts: outlines.around(cell => not water.is_sea(cell)),
     shores: outlines.around(cell => water.is_lake(cell)),
     ripples: ripples(water),

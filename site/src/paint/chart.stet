@@ -2,9 +2,10 @@
 import browser
 import ../land/erosion { meters }
 import ../map/atlas { Atlas }
+import ../map/streams
 import ../map/wash
 import ../sheet
-import ./brush { Brush, fill, ink, river_ink, stroke, trace_outlines }
+import ./brush { Brush, add_line, fill, ink, river_ink, stroke, trace_outlines }
 
 pub fn paint(brush: Brush, atlas: Atlas) {
   paint_sea(brush, atlas)
@@ -34,9 +35,24 @@ fn paint_land(brush: Brush, atlas: Atlas) {
     brush,
     wash.pixels(atlas.water, cell => wash.height_color(meters(atlas.water.level(cell)))),
   )
-  brush.restore()
   trace_outlines(brush, atlas.contours)
   stroke(brush, "rgb(92 62 30 / 0.25)", 0.45)
+  paint_rivers(brush, atlas)
+  brush.restore()
+}
+
+// Stretches of nearly the same width are inked together, which is much quicker than one by one.
+fn paint_rivers(brush: Brush, atlas: Atlas) {
+  var by_tenths = Map<Int, List<streams.Reach>>()
+  for reach in streams.reaches(atlas.water, atlas.bends, 50) {
+    by_tenths.get_or_insert((reach.width * 10.0).round().to_int_clamped(), []).push(reach)
+  }
+
+  for tenths, reaches in by_tenths {
+    brush.begin_path()
+    for reach in reaches { add_line(brush, [reach.from, reach.to]) }
+    stroke(brush, river_ink, F64(tenths) / 10.0)
+  }
 }
 
 // The browser blends the few pixels smoothly as it stretches them over the sheet.

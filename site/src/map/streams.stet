@@ -1,0 +1,56 @@
+// The lines that rivers are inked along.
+import ../sheet { Point }
+import ../water/drainage { Drainage }
+import ../water/terrain { Cell }
+
+// For each cell, the neighbor that sends it the most water. A spring has itself.
+pub fn main_sources(water: Drainage) -> List<Cell> {
+  var sources = List.filled_by(water.size(), cell => Cell(cell))
+  for cell in 0..water.size() {
+    next = water.downstream(cell)
+    if next == cell { continue }
+    if sources[next] == next or water.counts[cell] > water.counts[sources[next]] {
+      sources[next] = cell
+    }
+  }
+
+  sources
+}
+
+// Where water is drawn as passing through each cell. That's near its middle, but pulled into line
+// with the cells above and below it, so that rivers don't show the honeycomb.
+pub fn bends(water: Drainage) -> List<Point> {
+  sources = main_sources(water)
+  var points = List.filled_by(water.size(), cell => sheet.center(Cell(cell)))
+  for _ in 0..2 {
+    for cell in water.routes.order {
+      if water.is_sea(cell) or sources[cell] == cell { continue }
+      between = points[sources[cell]].mix(points[water.downstream(cell)], 0.5)
+      points[cell] = sheet.center(cell).mix(between, 0.6)
+    }
+  }
+
+  points
+}
+
+// How thickly a river is inked where it has drained this many cells.
+pub fn ink_width(count: u32) -> F64 { min(0.17 * F64(count).pow(0.4), 6.0) }
+
+// One cell's stretch of a river.
+pub data Reach { from: Point, to: Point, width: F64 }
+
+// Every stretch that drains at least `least_count` cells.
+pub fn reaches(water: Drainage, points: [Point], least_count: u32) -> List<Reach> {
+  var found = List<Reach>()
+  for cell in 0..water.size() {
+    count = water.counts[cell]
+    if water.is_sea(cell) or count < least_count { continue }
+    found.push(Reach {
+      from: points[cell],
+      to: points[water.downstream(cell)],
+      width: ink_width(count),
+    })
+  }
+
+  found
+}
