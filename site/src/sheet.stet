@@ -8,8 +8,8 @@ pub type Point = Vec2<F64>
 pub const width = 960.0
 pub const height = 640.0
 
-pub const stride = 240
-pub const rows = 186
+pub const stride = 320
+pub const rows = 248
 pub const cell_count = rows * (2 * stride + 1) / 2
 
 // The distances between the middles of two neighbors, and between two rows.

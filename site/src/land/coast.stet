@@ -46,11 +46,11 @@ fn fill(edit drawn: Field, stroke: Stroke, value: F64) {
 // Gives a smooth hand-drawn line its coves and headlands.
 fn roughened(drawn: Field, seed: u32) -> Field {
   clipped = field.of(cell => if room(cell) < 2.0 * margin { -1.0 } else { drawn[cell] })
-  smooth = field.blurred(clipped, 2.0)
+  smooth = field.blurred(clipped, 2.8)
   field.of(cell => {
     if room(cell) < margin { return -1.0 }
     if smooth[cell].abs() > 0.9 { return smooth[cell] }
-    smooth[cell] + 0.9 * field.noise(sheet.center(cell), seed, 52.0, 3)
+    smooth[cell] + 0.9 * field.noise(sheet.center(cell), seed, 64.0, 4)
   })
 }
 

@@ -9,16 +9,16 @@ import ./field { Field }
 const ages = 3
 
 // How hard a stream cuts, for its size.
-const bite = 0.09
+const bite = 0.14
 
 // A hollow with fewer meters of water than this, or fewer cells, is drained by its own stream.
 const least_lake_depth = 24.0
-const least_lake_size = 12
+const least_lake_size = 30
 
 pub fn weathered(take ground: Field) -> Terrain {
   for _ in 0..ages {
     water = Drainage(terrain_of(ground))
-    cut_valleys(edit ground, water)
+    widen_valleys(edit ground, cuts(ground, water))
     drain_puddles(edit ground, water)
   }
 
@@ -32,14 +32,30 @@ fn terrain_of(ground: Field) -> Terrain {
   Terrain { stride: sheet.stride, heights }
 }
 
-// Lowers each cell toward the next one downstream, and further where more water passes.
-fn cut_valleys(edit ground: Field, water: Drainage) {
+// The share of its height that each cell loses, as it's worn toward the next one downstream. That's
+// more where more water passes.
+fn cuts(ground: Field, water: Drainage) -> Field {
+  var shares = field.flat(0.0)
   for cell in water.routes.order {
     if water.is_sea(cell) or water.is_lake(cell) { continue }
     next = water.downstream(cell)
-    floor = if water.is_lake(next) { meters(water.level(next)) } else { ground[next] }
-    power = min(bite * (F64(water.counts[cell]).sqrt() - 1.0), 1.0)
-    ground[cell] -= max(ground[cell] - floor, 0.0) * power / (1.0 + power)
+    floor = if water.is_lake(next) {
+      meters(water.level(next))
+    } else {
+      ground[next] * (1.0 - shares[next])
+    }
+
+    power = min(bite * (F64(water.counts[cell]).sqrt() - 1.0), 3.0)
+    shares[cell] = max(1.0 - floor / ground[cell], 0.0) * power / (1.0 + power)
+  }
+
+  shares
+}
+
+// A stream's banks slump after it, and so it captures the streams that run beside it.
+fn widen_valleys(edit ground: Field, shares: Field) {
+  for cell, slump in field.blurred(shares, 1.2) {
+    ground[cell] *= (-0.5 * shares[cell] - 1.0 * slump).exp()
   }
 }
 

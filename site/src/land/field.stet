@@ -16,7 +16,7 @@ pub fn of(value_at: fn(Cell) -> F64) -> Field {
 
 // Smooth noise from -1 to 1, whose largest bumps are `size` apart.
 pub fn noise(point: Point, seed: u32, size: F64, octaves: perlin.Octaves) -> F64 {
-  perlin.Noise { grid_spacing: size, seed, octaves, gain: 0.55 }.sample(point.x, point.y)
+  perlin.Noise { grid_spacing: size, seed, octaves, gain: 0.6 }.sample(point.x, point.y)
 }
 
 // Spreads each value over about `reach` cells. It takes the same time however far that is.

@@ -13,13 +13,13 @@ data Slope { reach: F64, height: F64 }
 
 // A sharp crest stands on steep flanks, which stand on wide foothills.
 const ridge_slopes = [
-  Slope { reach: 1.0, height: 480.0 },
-  Slope { reach: 4.0, height: 560.0 },
-  Slope { reach: 13.0, height: 200.0 },
+  Slope { reach: 1.6, height: 540.0 },
+  Slope { reach: 6.0, height: 760.0 },
+  Slope { reach: 20.0, height: 140.0 },
 ]
 
 // These heights are shares, since a valley takes away a part of whatever is there.
-const valley_slopes = [Slope { reach: 1.5, height: 0.7 }, Slope { reach: 5.0, height: 0.7 }]
+const valley_slopes = [Slope { reach: 2.0, height: 0.7 }, Slope { reach: 7.0, height: 0.7 }]
 
 // The sea is at 0, and all land is above it.
 pub fn fit(sketch: Sketch, coast: Coast) -> Field {
@@ -28,7 +28,7 @@ pub fn fit(sketch: Sketch, coast: Coast) -> Field {
   inland = field.blurred(coast.inland, 3.0)
   field.of(cell => {
     if coast.inland[cell] == 0.0 { return 0.0 }
-    mountains = ridges[cell] * crags(cell, sketch.seed) * ramp(coast.inland[cell], -1.0, 7.0)
+    mountains = ridges[cell] * crags(cell, sketch.seed) * ramp(coast.inland[cell], -1.0, 8.0)
     height = (plains(cell, inland[cell], sketch.seed) + mountains) * (-valleys[cell]).exp()
 
     // Water that was drawn inland becomes a pit, for the rain to fill.
@@ -39,13 +39,15 @@ pub fn fit(sketch: Sketch, coast: Coast) -> Field {
 
 // Rolling country that rises away from the sea.
 fn plains(cell: Cell, inland: F64, seed: u32) -> F64 {
-  hills = field.noise(sheet.center(cell), seed +% 1, 170.0, 5)
-  4.5 * inland + (1.0 + hills) * 110.0 * inland / (inland + 9.0)
+  hills = field.noise(sheet.center(cell), seed +% 1, 150.0, 5)
+  1.6 * inland + max(1.0 + 1.2 * hills, 0.0) * 90.0 * inland / (inland + 3.0)
 }
 
-// Breaks a ridge into peaks and passes.
+// Breaks a ridge into peaks, spurs and passes.
 fn crags(cell: Cell, seed: u32) -> F64 {
-  1.0 + 0.38 * field.noise(sheet.center(cell), seed +% 2, 70.0, 4)
+  point = sheet.center(cell)
+  gullies = field.noise(point, seed +% 3, 52.0, 2).abs()
+  1.2 + 0.25 * field.noise(point, seed +% 2, 60.0, 4) - 0.5 * gullies
 }
 
 fn spread(sketch: Sketch, pen: Pen, slopes: [Slope]) -> Field {

@@ -34,7 +34,7 @@ pub fn bends(water: Drainage) -> List<Point> {
 }
 
 // How thickly a river is inked where it has drained this many cells.
-pub fn ink_width(count: u32) -> F64 { min(0.17 * F64(count).pow(0.4), 6.0) }
+pub fn ink_width(count: u32) -> F64 { 0.13 * F64(count).pow(0.4) }
 
 // One cell's stretch of a river.
 pub data Reach { from: Point, to: Point, width: F64 }

@@ -7,7 +7,7 @@ pub type Brush = CanvasRenderingContext2D
 
 pub const ink = "#3d3226"
 pub const paper = "#f4ecd6"
-pub const river_ink = "#2b6490"
+pub const river_ink = "#33709c"
 
 // Returns a brush that works in the sheet's units, whatever the size of the canvas.
 pub fn on_blank(canvas: HTMLCanvasElement) -> Brush {
