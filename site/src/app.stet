@@ -1,26 +1,20 @@
-import browser
 import site
-import worker
-import ./map/atlas { Atlas }
-import ./paint/brush
-import ./paint/chart
-import ./samples
+import ./state/hand
+import ./views/board { Board }
+import ./views/toolbar { Toolbar }
 
 const config = site.Config { base: "./", wasm: ["site/src/land/shape"] }
 
-fn show_example(canvas: HTMLCanvasElement) {
-  atlas = await worker.run(() => Atlas.of(samples.example())) else return
-  chart.paint(brush.on_blank(canvas), atlas)
-}
-
 view Page() {
-  <canvas
-    id="map"
-    width="1920"
-    height="1280"
-    style.width="1200px"
-    role="img"
-    aria-label="The map"
-    on.mount={await show_example(element)}
-  ></canvas>
+  <div class="desk light" on.keydown.escape={hand.interrupt()}>
+    <header>
+      <h1>"Ridges Make Rivers"</h1>
+      <p>"You draw the mountains. The water finds its own way."</p>
+    </header>
+    <main>
+      <Toolbar/>
+      <Board/>
+      <p class="hint">{hand.hint(hand.tool)}</p>
+    </main>
+  </div>
 }

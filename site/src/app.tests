@@ -1,8 +1,76 @@
-import test_tabs { css, open_tab, wait }
+import test_tabs { css, open_blank_tab, open_tab }
+import ./doodles { box, island }
+import ./mapmaker { begin_drawing, board, color_at, draw, looks_wet, open_with, saved, settle }
+import ./sketch { Sketch }
 
-test "the example island is painted on the sea" with test_tabs {
-  tab = open_tab("/")
-  wait(1s)
-  (sea, land) = (tab.color_at(css("#map"), 40.0, 400.0), tab.color_at(css("#map"), 470.0, 240.0))
-  expect sea.b > sea.r and land.r > land.b
+with test_tabs
+
+test "a first visit shows the example, and so does a save that can't be read" {
+  tab = open_blank_tab()
+  tab.store(:local, "sketch", each(none, some(`{"strokes":[{"pen":"ridge","dots":[]}]}`)))
+  tab.visit("/")
+  settle(tab)
+  expect looks_wet(tab, 40.0, 320.0) and not looks_wet(tab, 370.0, 190.0)
+  expect tab.is_disabled("Undo") and tab.is_disabled("Redo")
+}
+
+test "a coast makes land and water cuts a bay, which can be undone, redone and reloaded" {
+  tab = open_with(Sketch {})
+  tab.click("Coast")
+  draw(tab, [(200.0, 120.0), (760.0, 120.0), (760.0, 520.0), (200.0, 520.0)])
+  expect not looks_wet(tab, 300.0, 300.0)
+  tab.click("Water")
+  draw(tab, [(100.0, 250.0), (400.0, 250.0), (400.0, 350.0), (100.0, 350.0)])
+  expect looks_wet(tab, 300.0, 300.0)
+  tab.click("Undo")
+  settle(tab)
+  expect not looks_wet(tab, 300.0, 300.0)
+  tab.click("Redo")
+  tab.reload()
+  settle(tab)
+  expect looks_wet(tab, 300.0, 300.0) and not looks_wet(tab, 300.0, 190.0)
+}
+
+test "a ring of ridges fills before the pen is lifted, and valleys drain it" {
+  tab = open_with(island([]))
+  expect not looks_wet(tab, 310.0, 320.0)
+  begin_drawing(tab, [
+    (240.0, 240.0), (400.0, 240.0), (400.0, 400.0), (240.0, 400.0), (240.0, 240.0),
+  ])
+  settle(tab)
+  expect looks_wet(tab, 310.0, 320.0)
+  tab.pointer_up()
+  tab.click("Valley")
+  for _ in 0..2 { draw(tab, [(310.0, 340.0), (180.0, 340.0)]) }
+  expect not looks_wet(tab, 310.0, 320.0)
+}
+
+test "a stroke that's interrupted leaves no mark" {
+  tab = open_with(island([]))
+  before = color_at(tab, 400.0, 300.0)
+  begin_drawing(tab, [(300.0, 300.0), (500.0, 300.0)])
+  expect color_at(tab, 400.0, 300.0, canvas: "#overlay").a > 0
+  tab.press("escape")
+  tab.pointer_up()
+  tab.finger_down(board(), 300.0, 300.0)
+  tab.finger_move(board(), 500.0, 300.0)
+  tab.cancel_touch()
+  settle(tab)
+  expect saved(tab) == island([]) and color_at(tab, 400.0, 300.0) == before
+  expect color_at(tab, 400.0, 300.0, canvas: "#overlay").a == 0
+}
+
+test "a stroke may run off the sheet" {
+  tab = open_with(island([]))
+  draw(tab, [(300.0, 300.0), (-60.0, 300.0)])
+  expect saved(tab).strokes[1].dots[1].x == 0
+}
+
+test "Undo can't erase what another tab has drawn" {
+  tab = open_with(island([]))
+  draw(tab, [(300.0, 300.0)])
+  other = open_tab("/")
+  settle(other)
+  draw(other, [(500.0, 300.0)])
+  expect tab.is_disabled("Undo") and saved(tab).strokes.size == 3
 }

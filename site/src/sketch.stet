@@ -53,3 +53,7 @@ pub fn Stroke.segments(self) -> List<(Point, Point)> {
 // The seed picks the small bumps of the ground and the coast.
 pub data Sketch { seed: u32 = 0, strokes: List<Stroke> = [] }
 pub Sketch is Json
+
+pub fn Sketch.plus(self, stroke: Stroke) -> Sketch {
+  Sketch { ..self, strokes: @strokes + [stroke] }
+}

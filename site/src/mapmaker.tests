@@ -1,0 +1,53 @@
+// Steps that the page tests share. Places are in the sheet's units.
+import json
+import test_tabs { BrowserTab, TestColor, becomes_true, css, open_blank_tab }
+import ./sketch { Sketch }
+
+pub fn board() -> Text { css("#board") }
+
+pub fn open_with(sketch: Sketch) -> BrowserTab {
+  tab = open_blank_tab()
+  tab.store(:local, "sketch", json.encode(sketch))
+  tab.visit("/")
+  settle(tab)
+  tab
+}
+
+// Waits for the map to catch up with the pen.
+pub fn settle(tab: BrowserTab) {
+  expect becomes_true(5s, () => tab.attribute(board(), "aria-busy") != "true")
+}
+
+pub fn saved(tab: BrowserTab) -> Sketch {
+  json.decode<Sketch>(tab.stored(:local, "sketch") else panic("nothing is saved"))
+}
+
+pub fn scale(tab: BrowserTab) -> F64 { tab.bounding_box(board()).width / 960.0 }
+
+pub fn point_at(tab: BrowserTab, x: F64, y: F64) {
+  tab.point_at(board(), x * scale(tab), y * scale(tab))
+}
+
+// Leaves the pointer down at the last point.
+pub fn begin_drawing(tab: BrowserTab, points: [(F64, F64)]) {
+  for at, (x, y) in points {
+    point_at(tab, x, y)
+    if at == 0 { tab.pointer_down() }
+  }
+}
+
+pub fn draw(tab: BrowserTab, points: [(F64, F64)]) {
+  begin_drawing(tab, points)
+  tab.pointer_up()
+  settle(tab)
+}
+
+pub fn color_at(tab: BrowserTab, x: F64, y: F64, canvas: Str = "#map") -> TestColor {
+  tab.color_at(css(canvas), x * scale(tab), y * scale(tab))
+}
+
+// Whether there's sea or a lake here. A river's ink is blue too, but darker.
+pub fn looks_wet(tab: BrowserTab, x: F64, y: F64) -> Bool {
+  color = color_at(tab, x, y)
+  color.b > color.r and color.b > 190
+}

@@ -1,0 +1,76 @@
+// The sketch that's being worked on, its history, and the map that follows from it.
+import storage
+import worker
+import extra/undo
+import ../map/atlas { Atlas }
+import ../samples
+import ../sheet { Point }
+import ../sketch { Dot, Pen, Sketch, Stroke }
+
+var history = undo.History<Sketch>.new(max_steps: 200)
+
+// Undo mustn't erase what another tab has drawn.
+live saved = storage.slot("sketch", samples.example(), on.outside_change: @history.clear())
+
+pub live sketch = @saved.value
+pub live can_undo = @history.can_undo()
+pub live can_redo = @history.can_redo()
+
+// The stroke that's under the pen.
+pub var draft: Stroke? = none
+
+// Mountains rise as they're drawn, but a loop means nothing until it's closed.
+live wanted = if @draft is some(stroke) and not stroke.pen.is_loop {
+  @sketch.plus(stroke)
+} else {
+  @sketch
+}
+
+// The latest map, which may be a moment behind the pen.
+pub var atlas: Frozen<Atlas>? = none
+var surveyed: Sketch? = none
+pub live is_behind = @surveyed != @wanted
+
+// A survey is never cut short, or a moving pen would keep any from finishing.
+task survey {
+  loop {
+    await until @is_behind
+    next = @wanted
+    found = await worker.run(() => Atlas.of(next))
+    @atlas = Frozen.of(found else Atlas.of(next))
+    @surveyed = next
+  }
+}
+
+// Makes one step that can be undone.
+pub fn change_to(next: Sketch) {
+  drop_stroke()
+  if next == @sketch { return }
+  @history.record(@sketch)
+  @saved.set(next)
+}
+
+pub fn begin_stroke(pen: Pen, point: Point) { @draft = Stroke { pen, dots: [Dot.near(point)] } }
+
+pub fn extend_stroke(point: Point) {
+  if edit @draft is some(stroke) { stroke.extend_to(point) }
+}
+
+pub fn finish_stroke() {
+  if @draft is some(stroke) { change_to(@sketch.plus(stroke)) }
+}
+
+pub fn drop_stroke() { @draft = none }
+
+// In the middle of a stroke, this takes back just that stroke.
+pub fn step_back() {
+  if @draft.take() is not none { return }
+  var shown = copy @sketch
+  if @history.undo(edit shown) { @saved.set(shown) }
+}
+
+pub fn step_forward() {
+  drop_stroke()
+  var shown = copy @sketch
+  if @history.redo(edit shown) { @saved.set(shown) }
+}

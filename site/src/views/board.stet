@@ -1,0 +1,68 @@
+// The map, and over it a clear sheet for whatever moves.
+import browser
+import vectors { vec2 }
+import ../paint/brush
+import ../paint/chart
+import ../paint/pencil
+import ../sheet { Point }
+import ../state/hand
+import ../state/studio
+
+// The pointer that's drawing. Any other, such as a resting palm, is ignored.
+var pointer: Int? = none
+
+fn point_of(event: PointerEvent) -> Point { vec2(event.x, event.y) * (sheet.width / event.width) }
+
+fn press(event: PointerEvent) {
+  if event.button != 0 or @pointer is not none { return }
+  @pointer = event.id
+  hand.press(point_of(event))
+}
+
+fn move(event: PointerEvent) {
+  if @pointer is none or @pointer == event.id { hand.move_to(point_of(event)) }
+}
+
+fn lift(event: PointerEvent) {
+  if @pointer != event.id { return }
+  @pointer = none
+  hand.lift()
+}
+
+fn cancel(event: PointerEvent) {
+  if @pointer != event.id { return }
+  @pointer = none
+  hand.interrupt()
+}
+
+pub view Board() {
+  task paint_map {
+    restart on studio.atlas
+
+    await next_draw()
+    atlas = studio.atlas else return
+    canvas = document.element("canvas#map")
+    chart.paint(brush.on_blank(canvas), atlas.value)
+  }
+
+  task paint_overlay {
+    restart on studio.draft
+
+    await next_draw()
+    canvas = document.element("canvas#overlay")
+    overlay = brush.on_blank(canvas)
+    if studio.draft is some(stroke) { pencil.paint_draft(overlay, stroke) }
+  }
+
+  <div
+    id="board"
+    aria-busy={studio.is_behind}
+    on.pointerdown={press(event)}
+    on.pointermove={move(event)}
+    on.pointerup={lift(event)}
+    on.pointercancel={cancel(event)}
+  >
+    <canvas id="map" width="1920" height="1280" role="img" aria-label="The map"></canvas>
+    <canvas id="overlay" width="1920" height="1280" aria-hidden="true"></canvas>
+  </div>
+}
