@@ -56,7 +56,7 @@ fn spread(sketch: Sketch, pen: Pen, slopes: [Slope]) -> Field {
   for slope in slopes {
     // A wider blur thins the line more, and this makes up for it.
     gain = slope.height * 2.0 * (slope.reach + 0.7)
-    for cell, value in field.blurred(line, slope.reach) { total[cell] += gain * value }
+    for cell, value in field.blurred(copy line, slope.reach) { total[cell] += gain * value }
   }
 
   total

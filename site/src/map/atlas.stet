@@ -7,7 +7,8 @@ import ../sheet { Point }
 import ../sketch { Sketch }
 import ../water/drainage { Drainage }
 import ./outlines { Outline }
-import ./streams
+import ./streams { Bends }
+import ./wash
 
 pub const contour_interval = 250
 
@@ -16,7 +17,8 @@ const ripple_distances = [1.8, 3.8, 6.6, 10.5]
 
 pub data Atlas {
   water: Drainage,
-  bends: List<Point>,
+  bends: Bends,
+  height_wash: List<u8>,
   coasts: List<Outline>,
   shores: List<Outline>,
   ripples: List<List<Outline>>,
@@ -26,7 +28,8 @@ pub data Atlas {
 pub fn Atlas.of(sketch: Sketch) -> Atlas {
   water = Drainage(shape.terrain_for(sketch))
   Atlas {
-    bends: streams.bends(water),
+    bends: Bends.of(water),
+    height_wash: wash.by_height(water),
     coasts: outlines.around(cell => not water.is_sea(cell)),
     shores: outlines.around(cell => water.is_lake(cell)),
     ripples: ripples(water),

@@ -1,4 +1,6 @@
 // The lines that rivers are inked along.
+import vectors { vec2 }
+import ../land/field
 import ../sheet { Point }
 import ../water/drainage { Drainage }
 import ../water/terrain { Cell }
@@ -19,18 +21,28 @@ pub fn main_sources(water: Drainage) -> List<Cell> {
 
 // Where water is drawn as passing through each cell. That's near its middle, but pulled into line
 // with the cells above and below it, so that rivers don't show the honeycomb.
-pub fn bends(water: Drainage) -> List<Point> {
+// It's two lists of numbers because those are far quicker to send from a worker than points are.
+pub data Bends { xs: List<F64>, ys: List<F64> }
+
+pub fn Bends.at(self, cell: Cell) -> Point { vec2(@xs[cell], @ys[cell]) }
+
+pub fn Bends.of(water: Drainage) -> Bends {
   sources = main_sources(water)
-  var points = List.filled_by(water.size(), cell => sheet.center(Cell(cell)))
+  var bends = Bends {
+    xs: field.of(cell => sheet.center(cell).x),
+    ys: field.of(cell => sheet.center(cell).y),
+  }
+
   for _ in 0..2 {
     for cell in water.routes.order {
       if water.is_sea(cell) or sources[cell] == cell { continue }
-      between = points[sources[cell]].mix(points[water.downstream(cell)], 0.5)
-      points[cell] = sheet.center(cell).mix(between, 0.6)
+      between = bends.at(sources[cell]).mix(bends.at(water.downstream(cell)), 0.5)
+      bend = sheet.center(cell).mix(between, 0.6)
+      (bends.xs[cell], bends.ys[cell]) = (bend.x, bend.y)
     }
   }
 
-  points
+  bends
 }
 
 // How thickly a river is inked where it has drained this many cells.
@@ -40,14 +52,14 @@ pub fn ink_width(count: u32) -> F64 { 0.13 * F64(count).pow(0.4) }
 pub data Reach { from: Point, to: Point, width: F64 }
 
 // Every stretch that drains at least `least_count` cells.
-pub fn reaches(water: Drainage, points: [Point], least_count: u32) -> List<Reach> {
+pub fn reaches(water: Drainage, bends: Bends, least_count: u32) -> List<Reach> {
   var found = List<Reach>()
   for cell in 0..water.size() {
     count = water.counts[cell]
     if water.is_sea(cell) or count < least_count { continue }
     found.push(Reach {
-      from: points[cell],
-      to: points[water.downstream(cell)],
+      from: bends.at(cell),
+      to: bends.at(water.downstream(cell)),
       width: ink_width(count),
     })
   }

@@ -3,7 +3,7 @@ import ../samples
 
 test "each stretch runs into one that's at least as thick, or into the sea" {
   water = Drainage(shape.terrain_for(samples.example()))
-  found = reaches(water, bends(water), 60)
+  found = reaches(water, Bends.of(water), 60)
   expect found.size > 500
   for reach in found {
     if found.first_where(other => other.from == reach.to) is some(next) {
@@ -15,8 +15,9 @@ test "each stretch runs into one that's at least as thick, or into the sea" {
 }
 
 test "water is drawn within a step of the cell that it's in" {
-  for cell, bend in bends(Drainage(shape.terrain_for(samples.example()))) {
-    expect sheet.distance(bend, sheet.center(Cell(cell))) < sheet.spacing
+  bends = Bends.of(Drainage(shape.terrain_for(samples.example())))
+  for cell in 0..Cell(sheet.cell_count) {
+    expect sheet.distance(bends.at(cell), sheet.center(cell)) < sheet.spacing
   }
 }
 

@@ -24,7 +24,7 @@ const colors_by_height: [(F64, Color); 7] = [
 const sunlight: Color = vec3(255.0, 250.0, 226.0)
 const shadow: Color = vec3(74.0, 66.0, 88.0)
 
-pub fn height_color(height: F64) -> Color {
+fn height_color(height: F64) -> Color {
   for at in 1..colors_by_height.size {
     ((low, below), (high, above)) = (colors_by_height[at - 1], colors_by_height[at])
     if height < high { return below.mix(above, (height - low) / (high - low)) }
@@ -34,7 +34,7 @@ pub fn height_color(height: F64) -> Color {
 }
 
 // Points uphill, and its length is the rise in meters over one cell.
-pub fn slope(water: Drainage, cell: Cell) -> Point {
+fn slope(water: Drainage, cell: Cell) -> Point {
   [east, southeast, southwest, west, northwest, northeast] = water.terrain.neighbors(cell)
   (across, falling, rising) =
     (rise(water, west, east), rise(water, northwest, southeast), rise(water, southwest, northeast))
@@ -50,8 +50,12 @@ fn lit(color: Color, uphill: Point) -> Color {
   if facing > 0.0 { color.mix(sunlight, 0.6 * facing) } else { color.mix(shadow, -0.62 * facing) }
 }
 
+pub fn by_height(water: Drainage) -> List<u8> {
+  pixels(water, cell => height_color(meters(water.level(cell))))
+}
+
 // Four bytes for each pixel, which are red, green, blue and opacity.
-pub fn pixels(water: Drainage, tint: fn(Cell) -> Color) -> List<u8> {
+fn pixels(water: Drainage, tint: fn(Cell) -> Color) -> List<u8> {
   var bytes = List.filled(4 * pixels_across * sheet.rows, u8(255)), before = tint(0)
   for cell in 0..water.size() {
     color = lit(tint(cell), slope(water, cell))

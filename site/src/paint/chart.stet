@@ -31,10 +31,7 @@ fn paint_land(brush: Brush, atlas: Atlas) {
   brush.save()
   trace_outlines(brush, atlas.coasts)
   brush.clip()
-  paint_wash(
-    brush,
-    wash.pixels(atlas.water, cell => wash.height_color(meters(atlas.water.level(cell)))),
-  )
+  paint_wash(brush, atlas.height_wash)
   trace_outlines(brush, atlas.contours)
   stroke(brush, "rgb(92 62 30 / 0.25)", 0.45)
   paint_rivers(brush, atlas)
