@@ -1,0 +1,32 @@
+// Invents place names. A name comes from the part of the map that it's in, so a river usually keeps
+// its own while the land round it is redrawn.
+import random
+import ../sheet
+import ../water/terrain { Cell }
+
+const beginnings: List<Text> = [
+  "Al", "Ash", "Bran", "Cal", "Cor", "Dun", "El", "Esk", "Fal", "Gal", "Hal", "Is", "Kel", "Lor",
+  "Mer", "Mor", "Nar", "Or", "Pen", "Ros", "Sel", "Tam", "Thal", "Ul", "Var", "Wen", "Yar",
+]
+
+const endings: List<Text> = [
+  "a", "ach", "ara", "den", "dra", "en", "eth", "ian", "in", "is", "low", "on", "ora", "wen",
+  "wick", "wyn",
+]
+
+const district_size = 110.0
+
+pub type Kind = river | lake | peak
+
+pub data Namer { seed: u32, taken: Set<Text> = Set() }
+
+// No name is given twice.
+pub fn Namer.name(edit self, kind: Kind, cell: Cell) -> Text {
+  place = sheet.center(cell) / district_size
+  district = 100 * place.y.floor().to_int_clamped() + place.x.floor().to_int_clamped()
+  var dice = random.stream(@seed, Kind.all.size * district + Int(kind))
+  loop {
+    name = beginnings[dice.below(beginnings.size)] + endings[dice.below(endings.size)]
+    if @taken.add(name) { return name }
+  }
+}

@@ -1,0 +1,101 @@
+// Picks out the rivers, lakes and peaks that deserve a name.
+import ../land/erosion { meters }
+import ../sheet
+import ../water/drainage { Drainage }
+import ../water/lakes { Lake }
+import ../water/terrain { Cell }
+import ./names { Namer }
+import ./streams
+
+pub const most_rivers = 8
+pub const least_river_count = 150
+const most_lakes = 12
+const least_lake_size = 30
+const most_peaks = 4
+const least_peak_meters = 600.0
+
+// A peak is the highest ground for this far around.
+const peak_distance = 100.0
+
+// `course` goes upstream from the mouth, taking the larger branch at each fork.
+pub data River { name: Text, mouth: Cell, course: List<Cell>, count: u32 }
+pub data NamedLake { name: Text, lake: Lake }
+pub data Peak { name: Text, cell: Cell, meters: Int }
+
+// The greatest of each kind comes first.
+pub data Places { rivers: List<River>, lakes: List<NamedLake>, peaks: List<Peak> }
+
+pub fn Places.of(water: Drainage, seed: u32) -> Places {
+  var namer = Namer { seed }
+  sources = streams.main_sources(water)
+  Places {
+    rivers: great_mouths(water).map(mouth => River {
+      name: namer.name(:river, mouth),
+      mouth,
+      course: course_above(mouth, sources),
+      count: water.counts[mouth],
+    }),
+    lakes: great_lakes(water)
+      .map(lake => NamedLake { name: "Lake {namer.name(:lake, lake.outlet)}", lake }),
+    peaks: summits(water).map(cell => Peak {
+      name: "Mount {namer.name(:peak, cell)}",
+      cell,
+      meters: altitude(water, cell),
+    }),
+  }
+}
+
+// The height of a cell's surface, to the nearest meter.
+pub fn altitude(water: Drainage, cell: Cell) -> Int {
+  meters(water.level(cell)).round().to_int_clamped()
+}
+
+fn cells_where(water: Drainage, is_wanted: fn(Cell) -> Bool) -> List<Cell> {
+  List.filled_by(water.size(), cell => Cell(cell)).filter(cell => is_wanted(cell))
+}
+
+fn great_mouths(water: Drainage) -> List<Cell> {
+  var mouths =
+    cells_where(water, cell => not water.is_sea(cell) and water.is_sea(water.downstream(cell)))
+  mouths.retain(cell => water.counts[cell] >= least_river_count)
+  mouths.sort_by(cell => -Int(water.counts[cell]))
+  mouths.truncate(most_rivers)
+  mouths
+}
+
+fn course_above(mouth: Cell, sources: [Cell]) -> List<Cell> {
+  var course: List<Cell> = [mouth], here = mouth
+  while sources[here] != here {
+    here = sources[here]
+    course.push(here)
+  }
+
+  course
+}
+
+fn great_lakes(water: Drainage) -> List<Lake> {
+  var found = lakes.find(water).filter(lake => lake.cells.size >= least_lake_size)
+  found.truncate(most_lakes)
+  found
+}
+
+fn summits(water: Drainage) -> List<Cell> {
+  tops =
+    cells_where(water, cell => is_hilltop(water, cell)).sorted_by(cell => -Int(water.ground(cell)))
+  var found = List<Cell>()
+  for rank, top in tops {
+    if found.size == most_peaks { break }
+    if tops[..rank].all(
+      higher => sheet.distance(sheet.center(higher), sheet.center(top)) > peak_distance
+    ) {
+      found.push(top)
+    }
+  }
+
+  found
+}
+
+fn is_hilltop(water: Drainage, cell: Cell) -> Bool {
+  meters(water.ground(cell)) >= least_peak_meters
+    and water.terrain.neighbors(cell).all(other => water.level(other) <= water.ground(cell))
+}

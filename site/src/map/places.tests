@@ -1,0 +1,46 @@
+import vectors { vec2 }
+import ../doodles { box, cell, island, stroke }
+import ../land/shape
+import ../samples
+import ../sketch { Sketch }
+
+fn places_of(sketch: Sketch) -> Places {
+  Places.of(Drainage(shape.terrain_for(sketch)), sketch.seed)
+}
+
+expect places_of(Sketch {}) == Places { rivers: [], lakes: [], peaks: [] }
+
+test "the named rivers are those that the most raindrops leave by" {
+  water = Drainage(shape.terrain_for(samples.example()))
+  var drops = Map<Cell, u32>()
+  for start in 0..water.size() {
+    if water.trip(start) is [.., mouth, _] { drops.get_or_insert(mouth, 0) += 1 }
+  }
+
+  rivers = Places.of(water, 0).rivers
+  expect rivers.map(river => river.count) == drops.values().sorted().reversed()[..8]
+  for river in rivers {
+    expect drops.get(river.mouth) == river.count
+    expect water.trip(river.course[river.course.size - 1]).reversed()[1..] == river.course
+  }
+}
+
+test "each mountain has one peak, and the one that was tapped more is higher" {
+  taps = List.filled(3, stroke(:ridge, [(300, 300)])) + List.filled(6, stroke(:ridge, [(650, 300)]))
+  [higher, lower] = places_of(island(taps)).peaks else panic("expected two peaks")
+  expect sheet.distance(sheet.center(higher.cell), vec2(650.0, 300.0)) < 10.0
+  expect sheet.distance(sheet.center(lower.cell), vec2(300.0, 300.0)) < 10.0
+}
+
+test "a lake keeps its name when something is drawn far away" {
+  sketch = island([box(:ridge, 240, 240, 400, 400)])
+  (before, after) =
+    (places_of(sketch), places_of(sketch.plus(stroke(:ridge, [(700, 200), (700, 400)]))))
+  expect before.lakes[0].lake.cells.has(cell(310.0, 320.0))
+  expect before.lakes[0].name == after.lakes[0].name
+}
+
+test "names aren't repeated, even if every place is in one district" (seed: u32) {
+  var namer = Namer { seed }
+  expect Set.of(List.filled_by(24, _ => namer.name(:lake, 0))).size == 24
+}
