@@ -60,6 +60,22 @@ main {
 
 .hint { font: italic 1.1rem/1.3 var(--font-heading); text-align: center }
 
+.desk > aside { grid-area: panel; overflow-y: auto; scrollbar-width: thin; font-size: 0.875rem }
+aside section { padding: 0.75rem 2px; border-top: 1px solid var(--rule) }
+
+.settings { display: grid; grid-template-columns: auto minmax(0, 1fr); align-items: center; gap: 0.5rem 1rem }
+.settings > label, .settings > span { color: var(--faded-ink); font: inherit }
+.segmented { width: 100%; background: #e6dbbd }
+.segmented button { flex: 1; color: var(--ink) }
+
+.figures { display: flex; justify-content: space-between; margin: 0 0 0.5rem }
+.figures dt { color: var(--faded-ink); font-size: 0.75rem }
+.figures dd { margin: 0; font: 600 1.1rem var(--font-heading) }
+
+aside table { --row-background: var(--paper) }
+aside :is(th, td) { height: auto; padding: 0.2rem 0.35rem; border-color: #e6dbbd; background: none }
+.swatch { display: inline-block; width: 0.75em; height: 0.75em; margin-right: 0.5em; border-radius: 50% }
+
 @media (max-width: 56rem) {
   .desk {
     grid-template: "header" "main" "panel" / minmax(0, 1fr);

@@ -1,6 +1,7 @@
 import site
 import ./state/hand
 import ./views/board { Board }
+import ./views/panel { Panel }
 import ./views/toolbar { Toolbar }
 
 const config = site.Config { base: "./", wasm: ["site/src/land/shape"] }
@@ -16,5 +17,6 @@ view Page() {
       <Board/>
       <p class="hint">{hand.hint(hand.tool)}</p>
     </main>
+    <Panel/>
   </div>
 }

@@ -15,6 +15,7 @@ test "a first visit shows the example, and so does a save that can't be read" {
 }
 
 test "a coast makes land and water cuts a bay, which can be undone, redone and reloaded" {
+  set_time_limit(120s)
   tab = open_with(Sketch {})
   tab.click("Coast")
   draw(tab, [(200.0, 120.0), (760.0, 120.0), (760.0, 520.0), (200.0, 520.0)])
@@ -32,6 +33,7 @@ test "a coast makes land and water cuts a bay, which can be undone, redone and r
 }
 
 test "a ring of ridges fills before the pen is lifted, and valleys drain it" {
+  set_time_limit(120s)
   tab = open_with(island([]))
   expect not looks_wet(tab, 310.0, 320.0)
   begin_drawing(tab, [

@@ -44,3 +44,6 @@ pub fn distance(a: Point, b: Point) -> F64 { (a - b).length() }
 pub fn distance_to_edge(point: Point) -> F64 {
   min(min(point.x, width - point.x), min(point.y, height - point.y))
 }
+
+// How far it is through this many cells, to the nearest kilometer.
+pub fn kilometers(steps: Int) -> Int { (F64(steps) * km_per_step).round().to_int_clamped() }

@@ -1,11 +1,15 @@
 // Turns the sketch's loops into land and sea.
-import ../sheet
+import vectors { vec2 }
+import ../sheet { Point }
 import ../sketch { Sketch, Stroke }
 import ../water/terrain { Cell }
 import ./field { Field }
 
-// There's always this much sea round the edge of the sheet.
-const margin = 14.0
+// How far a coast may wander from the line that was drawn.
+const wander = 16.0
+
+// Loops are kept this far inside the sheet, so that its edge is always sea.
+const margin = wander + 16.0
 
 // `dryness` is above 0 where land was drawn, and passes smoothly through 0 at the shore. `inland`
 // counts the steps to the sea. Water that's cut off from the sea isn't sea, so it's inland too.
@@ -15,17 +19,21 @@ pub fn Coast.of(sketch: Sketch) -> Coast {
   var drawn = field.flat(-1.0)
   for stroke in sketch.strokes {
     if stroke.pen.is_loop {
-      fill(edit drawn, stroke, if stroke.pen == :coast { 1.0 } else { -1.0 })
+      fill(
+        edit drawn,
+        roughened(stroke, sketch.seed),
+        if stroke.pen == :coast { 1.0 } else { -1.0 },
+      )
     }
   }
 
-  dryness = roughened(drawn, sketch.seed)
+  dryness = field.blurred(drawn, 0.6)
   Coast { inland: steps_from(open_sea(dryness)), dryness }
 }
 
 // Fills all that a loop winds round, so one that overlaps its own start has no hole there.
-fn fill(edit drawn: Field, stroke: Stroke, value: F64) {
-  segments = stroke.segments()
+fn fill(edit drawn: Field, corners: [Point], value: F64) {
+  segments = List.filled_by(corners.size, at => (corners[at], corners[(at + 1) % corners.size]))
   for row in 0..u16(sheet.rows) {
     y = F64(row) * sheet.row_height
     crossings = segments
@@ -36,6 +44,7 @@ fn fill(edit drawn: Field, stroke: Stroke, value: F64) {
           if from.y < to.y { 1 } else { -1 },
         )
       )
+    if crossings.is_empty() { continue }
     for cell in sheet.first_in_row(row)..sheet.first_in_row(row + 1) {
       turns = crossings.sum(((x, turn)) => if x < sheet.center(cell).x { turn } else { 0 })
       if turns != 0 { drawn[cell] = value }
@@ -44,17 +53,22 @@ fn fill(edit drawn: Field, stroke: Stroke, value: F64) {
 }
 
 // Gives a smooth hand-drawn line its coves and headlands.
-fn roughened(drawn: Field, seed: u32) -> Field {
-  clipped = field.of(cell => if room(cell) < 2.0 * margin { -1.0 } else { drawn[cell] })
-  smooth = field.blurred(clipped, 2.8)
-  field.of(cell => {
-    if room(cell) < margin { return -1.0 }
-    if smooth[cell].abs() > 0.9 { return smooth[cell] }
-    smooth[cell] + 0.9 * field.noise(sheet.center(cell), seed, 64.0, 4)
-  })
-}
+fn roughened(stroke: Stroke, seed: u32) -> List<Point> {
+  // Water may go right to the edge, or it would leave a sliver of any land that was held back.
+  inset = if stroke.pen == :coast { margin } else { 0.0 }
+  var points = List<Point>()
+  for (from, to) in stroke.segments() {
+    steps = (sheet.distance(from, to) / sheet.spacing).ceil().to_int_clamped()
+    for step in 0..steps {
+      drawn = from.mix(to, F64(step) / F64(steps))
+      point = drawn.max(vec2(inset, inset)).min(vec2(sheet.width - inset, sheet.height - inset))
+      drift = vec2(field.noise(point, seed, 90.0, 4), field.noise(point, seed -% 1, 90.0, 4))
+      points.push(point + drift * wander)
+    }
+  }
 
-fn room(cell: Cell) -> F64 { sheet.distance_to_edge(sheet.center(cell)) }
+  points
+}
 
 // Marks the water that a ship could reach from the corner of the sheet.
 fn open_sea(dryness: Field) -> List<Bool> {

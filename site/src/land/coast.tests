@@ -14,6 +14,11 @@ test "a loop that's left open is closed, whichever way it goes" {
   expect is_land(sketch, 600.0, 200.0) and not is_land(sketch, 300.0, 400.0)
 }
 
+test "a small loop makes an islet" {
+  coast = Coast.of(Sketch { seed: u32(each(0..5)), strokes: [box(:coast, 400, 300, 416, 316)] })
+  expect coast.inland.count(steps => steps > 0.0) > 10
+}
+
 test "going round twice leaves no hole" {
   once = box(:coast, 200, 120, 760, 520)
   expect is_land(Sketch { strokes: [Stroke { ..once, dots: once.dots + once.dots }] }, 480.0, 320.0)
@@ -32,5 +37,7 @@ test "water that's cut off from the sea isn't sea" {
 
 test "the edge of the sheet stays sea, however much land is drawn" {
   coast = Coast.of(Sketch { seed: u32(each(0..3)), strokes: [box(:coast, 0, 0, 960, 640)] })
-  for at, steps in coast.inland { expect steps == 0.0 or room(Cell(at)) > 2.0 * sheet.spacing }
+  for at, steps in coast.inland {
+    expect steps == 0.0 or sheet.distance_to_edge(sheet.center(Cell(at))) > 2.0 * sheet.spacing
+  }
 }

@@ -4,6 +4,7 @@ import ../sheet
 import ../water/drainage { Drainage }
 import ../water/lakes
 import ../water/terrain { Height, Terrain }
+import ./coast { Coast }
 import ./field { Field }
 
 const ages = 3
@@ -12,14 +13,14 @@ const ages = 3
 const bite = 0.14
 
 // A hollow with fewer meters of water than this, or fewer cells, is drained by its own stream.
-const least_lake_depth = 24.0
+const least_lake_depth = 50.0
 const least_lake_size = 30
 
-pub fn weathered(take ground: Field) -> Terrain {
+pub fn weathered(take ground: Field, coast: Coast) -> Terrain {
   for _ in 0..ages {
     water = Drainage(terrain_of(ground))
     widen_valleys(edit ground, cuts(ground, water))
-    drain_puddles(edit ground, water)
+    drain_puddles(edit ground, water, lasting_lakes(water, coast))
   }
 
   terrain_of(ground)
@@ -60,8 +61,7 @@ fn widen_valleys(edit ground: Field, shares: Field) {
 }
 
 // Cuts a channel out of each shallow hollow, or the plains would be covered in ponds.
-fn drain_puddles(edit ground: Field, water: Drainage) {
-  is_kept = deep_lakes(water)
+fn drain_puddles(edit ground: Field, water: Drainage, is_kept: [Bool]) {
   for cell in reverse water.routes.order {
     next = water.downstream(cell)
     if is_kept[cell] or water.is_sea(next) { continue }
@@ -69,13 +69,14 @@ fn drain_puddles(edit ground: Field, water: Drainage) {
   }
 }
 
-// Marks every cell of each lake that's deep somewhere.
-fn deep_lakes(water: Drainage) -> List<Bool> {
-  var is_deep = List.filled(water.size(), false)
+// Marks the cells of each lake that's large and deep, or that the mapmaker drew.
+fn lasting_lakes(water: Drainage, coast: Coast) -> List<Bool> {
+  var is_kept = List.filled(water.size(), false)
   for lake in lakes.find(water) {
-    if meters(lake.depth) < least_lake_depth or lake.cells.size < least_lake_size { continue }
-    for cell in lake.cells { is_deep[cell] = true }
+    is_puddle = meters(lake.depth) < least_lake_depth or lake.cells.size < least_lake_size
+    if is_puddle and lake.cells.all(cell => coast.dryness[cell] > 0.0) { continue }
+    for cell in lake.cells { is_kept[cell] = true }
   }
 
-  is_deep
+  is_kept
 }

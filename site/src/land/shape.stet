@@ -6,5 +6,6 @@ import ./erosion
 import ./relief
 
 export fn terrain_for(sketch: Sketch) -> Terrain {
-  erosion.weathered(relief.fit(sketch, Coast.of(sketch)))
+  coast = Coast.of(sketch)
+  erosion.weathered(relief.fit(sketch, coast), coast)
 }

@@ -9,6 +9,9 @@ import ../water/drainage { Drainage }
 import ./outlines { Outline }
 import ./streams { Bends }
 import ./wash
+import ./tints { Tints }
+import ./places { Places }
+import ../water/basins
 
 pub const contour_interval = 250
 
@@ -18,7 +21,9 @@ const ripple_distances = [1.8, 3.8, 6.6, 10.5]
 pub data Atlas {
   water: Drainage,
   bends: Bends,
+  places: Places,
   height_wash: List<u8>,
+  basin_wash: List<u8>,
   coasts: List<Outline>,
   shores: List<Outline>,
   ripples: List<List<Outline>>,
@@ -27,15 +32,29 @@ pub data Atlas {
 
 pub fn Atlas.of(sketch: Sketch) -> Atlas {
   water = Drainage(shape.terrain_for(sketch))
+  named = Places.of(water, sketch.seed)
+  mouths = basins.mouths(water)
+  colors = Tints.of(water, mouths, named.rivers)
   Atlas {
+    places: named,
     bends: Bends.of(water),
     height_wash: wash.by_height(water),
+    basin_wash: wash.pixels(water, cell => colors.at(mouths[cell])),
     coasts: outlines.around(cell => not water.is_sea(cell)),
     shores: outlines.around(cell => water.is_lake(cell)),
     ripples: ripples(water),
     contours: contours(water),
     water,
   }
+}
+
+// A cell is a square kilometer, so an area is a count. This one takes in the lakes.
+pub fn Atlas.land_area(self) -> Int { @water.terrain.heights.count(height => height > 0) }
+
+pub fn Atlas.lake_area(self) -> Int { @water.routes.order.count(cell => @water.is_lake(cell)) }
+
+pub fn Atlas.highest(self) -> Int {
+  meters(@water.terrain.heights.max() else 0).round().to_int_clamped()
 }
 
 fn ripples(water: Drainage) -> List<List<Outline>> {

@@ -55,7 +55,7 @@ pub fn by_height(water: Drainage) -> List<u8> {
 }
 
 // Four bytes for each pixel, which are red, green, blue and opacity.
-fn pixels(water: Drainage, tint: fn(Cell) -> Color) -> List<u8> {
+pub fn pixels(water: Drainage, tint: fn(Cell) -> Color) -> List<u8> {
   var bytes = List.filled(4 * pixels_across * sheet.rows, u8(255)), before = tint(0)
   for cell in 0..water.size() {
     color = lit(tint(cell), slope(water, cell))

@@ -5,11 +5,12 @@ import ../map/atlas { Atlas }
 import ../map/streams
 import ../map/wash
 import ../sheet
+import ./look { Look }
 import ./brush { Brush, add_line, fill, ink, river_ink, stroke, trace_outlines }
 
-pub fn paint(brush: Brush, atlas: Atlas) {
+pub fn paint(brush: Brush, atlas: Atlas, look: Look) {
   paint_sea(brush, atlas)
-  paint_land(brush, atlas)
+  paint_land(brush, atlas, look)
   trace_outlines(brush, atlas.shores)
   fill(brush, "#9cc6d6")
   stroke(brush, river_ink, 0.8)
@@ -27,21 +28,25 @@ fn paint_sea(brush: Brush, atlas: Atlas) {
   }
 }
 
-fn paint_land(brush: Brush, atlas: Atlas) {
+fn paint_land(brush: Brush, atlas: Atlas, look: Look) {
   brush.save()
   trace_outlines(brush, atlas.coasts)
   brush.clip()
-  paint_wash(brush, atlas.height_wash)
+  paint_wash(brush, match look.tint {
+    :height => atlas.height_wash
+    :basin => atlas.basin_wash
+  })
+
   trace_outlines(brush, atlas.contours)
   stroke(brush, "rgb(92 62 30 / 0.25)", 0.45)
-  paint_rivers(brush, atlas)
+  paint_rivers(brush, atlas, look)
   brush.restore()
 }
 
 // Stretches of nearly the same width are inked together, which is much quicker than one by one.
-fn paint_rivers(brush: Brush, atlas: Atlas) {
+fn paint_rivers(brush: Brush, atlas: Atlas, look: Look) {
   var by_tenths = Map<Int, List<streams.Reach>>()
-  for reach in streams.reaches(atlas.water, atlas.bends, 50) {
+  for reach in streams.reaches(atlas.water, atlas.bends, look.least_count()) {
     by_tenths.get_or_insert((reach.width * 10.0).round().to_int_clamped(), []).push(reach)
   }
 

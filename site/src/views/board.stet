@@ -5,6 +5,7 @@ import ../paint/brush
 import ../paint/chart
 import ../paint/pencil
 import ../sheet { Point }
+import ../state/easel
 import ../state/hand
 import ../state/studio
 
@@ -37,12 +38,12 @@ fn cancel(event: PointerEvent) {
 
 pub view Board() {
   task paint_map {
-    restart on studio.atlas
+    restart on studio.atlas, easel.look
 
     await next_draw()
     atlas = studio.atlas else return
     canvas = document.element("canvas#map")
-    chart.paint(brush.on_blank(canvas), atlas.value)
+    chart.paint(brush.on_blank(canvas), atlas.value, easel.look)
   }
 
   task paint_overlay {

@@ -1,0 +1,60 @@
+// Chooses a color for each drainage basin.
+import vectors { vec3 }
+import ../water/drainage { Drainage }
+import ../water/terrain { Cell }
+import ./places { River }
+import ./wash { Color }
+
+// A named river's basin has the color at its place in the list of rivers.
+pub const river_colors: [Color; places.most_rivers] = [
+  vec3(240.0, 196.0, 104.0),
+  vec3(226.0, 146.0, 132.0),
+  vec3(150.0, 196.0, 130.0),
+  vec3(188.0, 160.0, 208.0),
+  vec3(238.0, 164.0, 100.0),
+  vec3(116.0, 190.0, 166.0),
+  vec3(232.0, 164.0, 192.0),
+  vec3(200.0, 204.0, 104.0),
+]
+
+const lesser_colors: [Color; 4] = [
+  vec3(232.0, 216.0, 180.0),
+  vec3(204.0, 214.0, 184.0),
+  vec3(228.0, 202.0, 192.0),
+  vec3(208.0, 202.0, 208.0),
+]
+
+// The strips of shore that drain fewer cells than this are left bare.
+const least_tinted_count = 30
+const bare: Color = vec3(240.0, 234.0, 216.0)
+
+// Each basin's color, by its mouth.
+pub data Tints { colors: Map<Cell, Color> }
+
+pub fn Tints.at(self, mouth: Cell) -> Color { @colors.get(mouth) else bare }
+
+pub fn Tints.of(water: Drainage, mouths: [Cell], rivers: [River]) -> Tints {
+  var colors = Map<Cell, Color>()
+  for rank, river in rivers { colors[river.mouth] = river_colors[rank] }
+  for mouth, beside in borders(water, mouths) {
+    if colors.has(mouth) { continue }
+    unused = lesser_colors.first_where(color => not beside.any(other => colors.get(other) == color))
+    colors[mouth] = unused else bare
+  }
+
+  Tints { colors }
+}
+
+// For each basin that's large enough to tint, the others that it touches.
+fn borders(water: Drainage, mouths: [Cell]) -> Map<Cell, Set<Cell>> {
+  var found = Map<Cell, Set<Cell>>()
+  for cell in 0..water.size() {
+    mouth = mouths[cell]
+    if water.is_sea(cell) or water.counts[mouth] < least_tinted_count { continue }
+    for other in water.terrain.neighbors(cell) {
+      if mouths[other] != mouth { found.get_or_insert(mouth, Set()).add(mouths[other]) }
+    }
+  }
+
+  found
+}

@@ -1,0 +1,67 @@
+import test_tabs { BrowserTab, css }
+import ../doodles { box, island }
+import ../mapmaker { color_at, draw, open_with, settle }
+import ../samples
+import ../sketch { Sketch }
+
+with test_tabs
+
+fn figure(tab: BrowserTab, selector: Str) -> Int {
+  tab.texts(css(selector))[0].cut(' ').0.replace(",", "").to_int() else panic("not a number")
+}
+
+test "open sea has no land and no rivers" {
+  tab = open_with(Sketch {})
+  expect tab.texts(css(".figures dd")) == ["0 km²", "0 km²", "0 m"]
+  expect tab.is_visible("No river is large enough for a name yet.")
+}
+
+// A kilometer is 2.79 units, so the island is 200.6 km by 143.3, and its lake 57.3 by 50.1.
+test "the areas are those of what was drawn" {
+  tab = open_with(island([box(:water, 400, 250, 560, 390)]))
+  expect (figure(tab, "#land") - 28_740).abs() < 500
+  expect (figure(tab, "#lakes") - 2_870).abs() < 290
+}
+
+test "going over a ridge again raises the highest point" {
+  set_time_limit(120s)
+  tab = open_with(island([]))
+  for _ in 0..3 {
+    before = figure(tab, "#highest")
+    draw(tab, [(300.0, 320.0), (660.0, 320.0)])
+    expect before + 500 < figure(tab, "#highest") < before + 1600
+  }
+}
+
+test "the table has each river's name, length and basin" {
+  tab = open_with(samples.example())
+  expected = Atlas.of(samples.example()).places.rivers.map(
+    river => "{river.name} {(F64(river.course.size) * 1.07457).to_fixed(0)} {Int(river.count).with_commas()}"
+  )
+  expect expected.size == 8 and tab.texts(css("tbody tr")) == expected
+}
+
+test "a basin is tinted like its swatch, and the choice is remembered" {
+  tab = open_with(samples.example())
+  expect tab.count(css(".swatch")) == 0
+  tab.click("Basins")
+  tab.reload()
+  settle(tab)
+
+  // This is a gentle slope beside the largest river.
+  color = color_at(tab, 610.0, 366.0)
+  expect (tab.attribute(css("tr:first-child .swatch"), "style") else "").contains("240, 196, 104")
+  expect (color.r - 240).abs() < 25 and (color.g - 196).abs() < 25 and (color.b - 104).abs() < 25
+}
+
+test "the slider inks smaller streams, or leaves them out" {
+  atlas = Atlas.of(samples.example())
+  brook = atlas.places.rivers[2].course.first_where(cell => atlas.water.counts[cell] < 120)
+    else panic("no brook")
+  point = atlas.bends.at(brook)
+  tab = open_with(samples.example())
+  tab.type("Streams", "0")
+  dry = color_at(tab, point.x, point.y)
+  tab.type("Streams", "4")
+  expect color_at(tab, point.x, point.y).r < dry.r - 30
+}
