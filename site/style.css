@@ -68,6 +68,14 @@ aside section { padding: 0.75rem 2px; border-top: 1px solid var(--rule) }
 .segmented { width: 100%; background: #e6dbbd }
 .segmented button { flex: 1; color: var(--ink) }
 
+.trip header { display: flex; align-items: center; justify-content: space-between; height: 1.5rem; margin-bottom: 0.25rem }
+.trip h2 { font-size: 1.15rem }
+.trip > svg { width: 100%; max-width: 26rem }
+.trip polygon { fill: #dfd0a8 }
+.trip polyline { fill: none; stroke: #c8321e; stroke-width: 2; stroke-linejoin: round }
+.trip circle { fill: #1c7fe0; stroke: white; stroke-width: 1.5 }
+.trip p { display: inline; margin-right: 0.3em; line-height: 1.4 }
+
 .figures { display: flex; justify-content: space-between; margin: 0 0 0.5rem }
 .figures dt { color: var(--faded-ink); font-size: 0.75rem }
 .figures dd { margin: 0; font: 600 1.1rem var(--font-heading) }

@@ -6,6 +6,7 @@ import ../land/shape
 import ../sheet { Point }
 import ../sketch { Sketch }
 import ../water/drainage { Drainage }
+import ../water/terrain { Terrain }
 import ./outlines { Outline }
 import ./streams { Bends }
 import ./wash
@@ -31,8 +32,12 @@ pub data Atlas {
 }
 
 pub fn Atlas.of(sketch: Sketch) -> Atlas {
-  water = Drainage(shape.terrain_for(sketch))
-  named = Places.of(water, sketch.seed)
+  Atlas.of_terrain(shape.terrain_for(sketch), sketch.seed)
+}
+
+pub fn Atlas.of_terrain(take terrain: Terrain, seed: u32) -> Atlas {
+  water = Drainage(terrain)
+  named = Places.of(water, seed)
   mouths = basins.mouths(water)
   colors = Tints.of(water, mouths, named.rivers)
   Atlas {

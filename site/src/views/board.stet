@@ -4,6 +4,8 @@ import vectors { vec2 }
 import ../paint/brush
 import ../paint/chart
 import ../paint/pencil
+import ../paint/raindrop
+import ../state/rain
 import ../sheet { Point }
 import ../state/easel
 import ../state/hand
@@ -47,11 +49,12 @@ pub view Board() {
   }
 
   task paint_overlay {
-    restart on studio.draft
+    restart on studio.draft, rain.journey, rain.progress
 
     await next_draw()
     canvas = document.element("canvas#overlay")
     overlay = brush.on_blank(canvas)
+    if rain.journey is some(journey) { raindrop.paint(overlay, journey, rain.progress) }
     if studio.draft is some(stroke) { pencil.paint_draft(overlay, stroke) }
   }
 

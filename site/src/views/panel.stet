@@ -8,10 +8,12 @@ import ../paint/look { Look, Tint }
 import ../sheet
 import ../state/easel
 import ../state/studio
+import ./trip { Trip }
 
 pub view Panel() {
   <aside>
     <Settings/>
+    <Trip/>
     if studio.atlas is some(atlas) {
       <section>
         <Figures atlas={atlas}/>

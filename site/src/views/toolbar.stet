@@ -39,5 +39,6 @@ view ToolIcon(tool: Tool) {
     :water => <Icon name={icons.waves}/>
     :ridge => <Icon name={icons.mountain}/>
     :valley => <Icon name={icons.shovel}/>
+    :rain => <Icon name={icons.droplet}/>
   }
 }

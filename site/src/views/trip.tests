@@ -1,0 +1,40 @@
+import test_tabs { BrowserTab, css, wait }
+import ../doodles { box, cell, island }
+import ../map/atlas { Atlas }
+import ../mapmaker { color_at, draw, open_with, saved }
+
+with test_tabs
+
+fn story(tab: BrowserTab) -> List<Text> { tab.texts(css("#story p")) }
+
+test "a drop runs through the lake to the sea, and leaves the sketch alone" {
+  sketch = island([box(:ridge, 240, 240, 400, 400)])
+  journey = Journey.from(Atlas.of(sketch), cell(381.0, 322.0)) else panic("it lands on the ring")
+  tab = open_with(sketch)
+  tab.set_frame_rate(4)
+  tab.click("Rain")
+  draw(tab, [(600.0, 200.0), (381.0, 322.0)])
+  expect story(tab) == journey.story() and story(tab)[1].starts_with("It crosses Lake ")
+
+  (late, end) = (journey.point_at(0.75), journey.point_at(1.0))
+  expect color_at(tab, late.x, late.y, canvas: "#overlay").g == 255
+  wait(6s)
+  expect color_at(tab, late.x, late.y, canvas: "#overlay").g == 0x32
+  expect color_at(tab, end.x, end.y, canvas: "#overlay").b == 0xe0
+  profile = tab.attribute(css(".trip polyline"), "points") else ""
+  expect profile.starts_with("0.0,0.0 ") and profile.ends_with(" 290.0,48.0")
+  expect saved(tab) == sketch
+
+  tab.click("Remove the raindrop")
+  expect color_at(tab, end.x, end.y, canvas: "#overlay").a == 0
+}
+
+test "a drop in the sea gets a journey when land is drawn under it" {
+  tab = open_with(island([]))
+  tab.click("Rain")
+  draw(tab, [(100.0, 320.0)])
+  expect story(tab) == ["It fell in the sea, so it’s already home."]
+  tab.click("Coast")
+  draw(tab, [(50.0, 250.0), (160.0, 250.0), (160.0, 400.0), (50.0, 400.0)])
+  expect story(tab)[0].starts_with("It lands at ")
+}
