@@ -63,13 +63,15 @@ main {
 .desk > aside { grid-area: panel; overflow-y: auto; scrollbar-width: thin; font-size: 0.875rem }
 aside section { padding: 0.75rem 2px; border-top: 1px solid var(--rule) }
 
-.settings { display: grid; grid-template-columns: auto minmax(0, 1fr); align-items: center; gap: 0.5rem 1rem }
+.settings { display: grid; grid-template-columns: auto minmax(0, 1fr) auto auto; align-items: center; gap: 0.5rem 0.75rem }
+#title, .segmented { grid-column: span 3 }
+#title { background: #fbf7ea; border-color: var(--rule) }
 .settings > label, .settings > span { color: var(--faded-ink); font: inherit }
 .segmented { width: 100%; background: #e6dbbd }
 .segmented button { flex: 1; color: var(--ink) }
 
 .trip header { display: flex; align-items: center; justify-content: space-between; height: 1.5rem; margin-bottom: 0.25rem }
-.trip h2 { font-size: 1.15rem }
+.trip h2 { font: 600 1.2rem var(--font-heading); letter-spacing: 0 }
 .trip > svg { width: 100%; max-width: 26rem }
 .trip polygon { fill: #dfd0a8 }
 .trip polyline { fill: none; stroke: #c8321e; stroke-width: 2; stroke-linejoin: round }

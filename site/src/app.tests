@@ -35,16 +35,16 @@ test "a coast makes land and water cuts a bay, which can be undone, redone and r
 test "a ring of ridges fills before the pen is lifted, and valleys drain it" {
   set_time_limit(120s)
   tab = open_with(island([]))
-  expect not looks_wet(tab, 310.0, 320.0)
+  expect not looks_wet(tab, 310.0, 298.0)
   begin_drawing(tab, [
     (240.0, 240.0), (400.0, 240.0), (400.0, 400.0), (240.0, 400.0), (240.0, 240.0),
   ])
   settle(tab)
-  expect looks_wet(tab, 310.0, 320.0)
+  expect looks_wet(tab, 310.0, 298.0)
   tab.pointer_up()
   tab.click("Valley")
   for _ in 0..2 { draw(tab, [(310.0, 340.0), (180.0, 340.0)]) }
-  expect not looks_wet(tab, 310.0, 320.0)
+  expect not looks_wet(tab, 310.0, 298.0)
 }
 
 test "a stroke that's interrupted leaves no mark" {

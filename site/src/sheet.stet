@@ -39,6 +39,9 @@ fn nearest_in_row(row: u16, x: F64) -> Cell {
   first + Cell(steps.to_int_clamped(0, first_in_row(row + 1) - first - 1))
 }
 
+// A step of length 1, at this angle clockwise from the east.
+pub fn toward(angle: F64) -> Point { vec2(angle.cos(), angle.sin()) }
+
 pub fn distance(a: Point, b: Point) -> F64 { (a - b).length() }
 
 pub fn distance_to_edge(point: Point) -> F64 {

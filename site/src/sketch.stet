@@ -50,8 +50,9 @@ pub fn Stroke.segments(self) -> List<(Point, Point)> {
   List.filled_by(points.size - 1, at => (points[at], points[at + 1]))
 }
 
-// The seed picks the small bumps of the ground and the coast.
-pub data Sketch { seed: u32 = 0, strokes: List<Stroke> = [] }
+// The seed picks the small bumps of the ground and the coast, and the names. If the title is blank,
+// the map makes one up.
+pub data Sketch { title: Text = "", seed: u32 = 0, strokes: List<Stroke> = [] }
 pub Sketch is Json
 
 pub fn Sketch.plus(self, stroke: Stroke) -> Sketch {

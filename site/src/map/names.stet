@@ -6,17 +6,17 @@ import ../water/terrain { Cell }
 
 const beginnings: List<Text> = [
   "Al", "Ash", "Bran", "Cal", "Cor", "Dun", "El", "Esk", "Fal", "Gal", "Hal", "Is", "Kel", "Lor",
-  "Mer", "Mor", "Nar", "Or", "Pen", "Ros", "Sel", "Tam", "Thal", "Ul", "Var", "Wen", "Yar",
+  "Mer", "Myr", "Nar", "Or", "Per", "Ros", "Sel", "Tam", "Thal", "Ul", "Var", "Wen", "Yar",
 ]
 
 const endings: List<Text> = [
-  "a", "ach", "ara", "den", "dra", "en", "eth", "ian", "in", "is", "low", "on", "ora", "wen",
-  "wick", "wyn",
+  "a", "ach", "ara", "den", "dra", "en", "eth", "ian", "in", "iel", "low", "on", "ora", "wen",
+  "und", "wyn",
 ]
 
 const district_size = 110.0
 
-pub type Kind = river | lake | peak
+pub type Kind = river | lake | peak | island
 
 pub data Namer { seed: u32, taken: Set<Text> = Set() }
 

@@ -23,12 +23,13 @@ pub data NamedLake { name: Text, lake: Lake }
 pub data Peak { name: Text, cell: Cell, meters: Int }
 
 // The greatest of each kind comes first.
-pub data Places { rivers: List<River>, lakes: List<NamedLake>, peaks: List<Peak> }
+pub data Places { island: Text, rivers: List<River>, lakes: List<NamedLake>, peaks: List<Peak> }
 
 pub fn Places.of(water: Drainage, seed: u32) -> Places {
   var namer = Namer { seed }
   sources = streams.main_sources(water)
   Places {
+    island: "The Isle of {namer.name(:island, 0)}",
     rivers: great_mouths(water).map(mouth => River {
       name: namer.name(:river, mouth),
       mouth,

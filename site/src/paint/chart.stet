@@ -5,10 +5,12 @@ import ../map/atlas { Atlas }
 import ../map/streams
 import ../map/wash
 import ../sheet
+import ./lettering
+import ./ornaments
 import ./look { Look }
 import ./brush { Brush, add_line, fill, ink, river_ink, stroke, trace_outlines }
 
-pub fn paint(brush: Brush, atlas: Atlas, look: Look) {
+pub fn paint(brush: Brush, atlas: Atlas, look: Look, title: Str) {
   paint_sea(brush, atlas)
   paint_land(brush, atlas, look)
   trace_outlines(brush, atlas.shores)
@@ -16,10 +18,16 @@ pub fn paint(brush: Brush, atlas: Atlas, look: Look) {
   stroke(brush, river_ink, 0.8)
   trace_outlines(brush, atlas.coasts)
   stroke(brush, ink, 1.2)
+  if look.has_names { lettering.paint(brush, atlas) }
+  ornaments.paint(brush, title)
 }
 
 fn paint_sea(brush: Brush, atlas: Atlas) {
-  brush.fill_style = "#a9c8c8"
+  (x, y) = (sheet.width / 2.0, sheet.height / 2.0)
+  sea = brush.create_radial_gradient(x, y, 0.6 * y, x, y, x.hypot(y))
+  sea.add_color_stop(0, "#b4d0cc")
+  sea.add_color_stop(1, "#98bcc2")
+  brush.fill_style = sea
   brush.fill_rect(0, 0, sheet.width, sheet.height)
   for at, ripple in atlas.ripples {
     trace_outlines(brush, ripple)

@@ -11,7 +11,7 @@ pub Tint is Json
 
 pub type Detail = Int where 0 <= it <= 4
 
-pub data Look { tint: Tint = :height, detail: Detail = 2 }
+pub data Look { tint: Tint = :height, detail: Detail = 2, has_names: Bool = true }
 pub Look is Json
 
 // Even with the least detail, every named river is inked.

@@ -42,6 +42,23 @@ task survey {
   }
 }
 
+pub live title = if @sketch.title.is_blank() {
+  @atlas?.places.island else ""
+} else {
+  @sketch.title
+}
+
+// What the sketch was after the latest key that was typed in its title.
+var renamed: Sketch? = none
+
+// A run of typing is one step.
+pub fn rename(typed: Str) {
+  next = Sketch { ..@sketch, title: typed }
+  if @renamed != @sketch or @can_redo { @history.record(@sketch) }
+  @renamed = next
+  @saved.set(next)
+}
+
 // Makes one step that can be undone.
 pub fn change_to(next: Sketch) {
   drop_stroke()

@@ -40,12 +40,12 @@ fn cancel(event: PointerEvent) {
 
 pub view Board() {
   task paint_map {
-    restart on studio.atlas, easel.look
+    restart on studio.atlas, easel.look, studio.title
 
     await next_draw()
     atlas = studio.atlas else return
     canvas = document.element("canvas#map")
-    chart.paint(brush.on_blank(canvas), atlas.value, easel.look)
+    chart.paint(brush.on_blank(canvas), atlas.value, easel.look, studio.title)
   }
 
   task paint_overlay {

@@ -25,6 +25,15 @@ pub view Panel() {
 
 view Settings() {
   <section class="settings">
+    <label for="title">"Title"</label>
+    <input
+      id="title"
+      maxlength="40"
+      autocomplete="off"
+      placeholder={studio.title}
+      value={studio.sketch.title}
+      on.input={studio.rename(value)}
+    />
     <span id="tint">"Tint by"</span>
     <div class="segmented" role="group" aria-labelledby="tint">
       for tint in Tint.all {
@@ -44,6 +53,14 @@ view Settings() {
       max="4"
       value={easel.look.detail}
       on.input={easel.set_look(Look { ..easel.look, detail: value })}
+    />
+    <label for="names">"Names"</label>
+    <input
+      id="names"
+      type="checkbox"
+      role="switch"
+      checked={easel.look.has_names}
+      on.change={easel.set_look(Look { ..easel.look, has_names: checked })}
     />
   </section>
 }

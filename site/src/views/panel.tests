@@ -1,6 +1,6 @@
 import test_tabs { BrowserTab, css }
 import ../doodles { box, island }
-import ../mapmaker { color_at, draw, open_with, settle }
+import ../mapmaker { color_at, draw, open_with, saved, settle }
 import ../samples
 import ../sketch { Sketch }
 
@@ -64,4 +64,29 @@ test "the slider inks smaller streams, or leaves them out" {
   dry = color_at(tab, point.x, point.y)
   tab.type("Streams", "4")
   expect color_at(tab, point.x, point.y).r < dry.r - 30
+}
+
+test "a title is typed as one step, even if a stroke begins before the field is left" {
+  tab = open_with(island([]))
+  tab.type("Title", "Skye")
+  draw(tab, [(300.0, 320.0), (400.0, 320.0)])
+  expect saved(tab).title == "Skye" and saved(tab).strokes.size == 2
+  tab.click("Undo")
+  expect tab.value("Title") == "Skye"
+  tab.click("Undo")
+  expect tab.value("Title") == "" and tab.is_disabled("Undo")
+}
+
+test "the highest peak is marked until names are turned off" {
+  top = sheet.center(Atlas.of(samples.example()).places.peaks[0].cell)
+  tab = open_with(samples.example())
+  expect color_at(tab, top.x, top.y).r == 0x3d
+  tab.click("Names")
+  expect color_at(tab, top.x, top.y).r > 150
+}
+
+// Fifty kilometers are 139.6 units, and the bar begins at 38.
+test "the scale bar is as long as it says" {
+  tab = open_with(Sketch {})
+  expect color_at(tab, 176.0, 594.0).r == 0x3d and color_at(tab, 180.0, 594.0).r > 120
 }
