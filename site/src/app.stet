@@ -1,4 +1,5 @@
 import site
+import widgets/toasts
 import ./state/hand
 import ./views/board { Board }
 import ./views/panel { Panel }
@@ -18,5 +19,6 @@ view Page() {
       <p class="hint">{hand.hint(hand.tool)}</p>
     </main>
     <Panel/>
+    <toasts.ToastList/>
   </div>
 }

@@ -1,5 +1,5 @@
 import test_tabs { css, open_blank_tab, open_tab }
-import ./doodles { box, island }
+import ./doodles { island, stroke }
 import ./mapmaker { begin_drawing, board, color_at, draw, looks_wet, open_with, saved, settle }
 import ./sketch { Sketch }
 
@@ -75,4 +75,28 @@ test "Undo can't erase what another tab has drawn" {
   settle(other)
   draw(other, [(500.0, 300.0)])
   expect tab.is_disabled("Undo") and saved(tab).strokes.size == 3
+}
+
+test "the eraser shows every stroke, and takes just the nearest" {
+  (upper, lower) = (stroke(:ridge, [(300, 300), (600, 300)]), stroke(:ridge, [(450, 320)]))
+  tab = open_with(island([upper, lower]))
+  tab.click("Erase")
+  expect color_at(tab, 450.0, 320.0, canvas: "#overlay").a > 0
+  draw(tab, [(450.0, 420.0)])
+  expect tab.is_disabled("Undo")
+  begin_drawing(tab, [(450.0, 306.0)])
+  tab.press("escape")
+  tab.pointer_up()
+  expect tab.is_disabled("Undo")
+  draw(tab, [(450.0, 306.0)])
+  expect saved(tab) == island([lower])
+}
+
+test "a stroke that won't show is explained" {
+  tab = open_with(Sketch {})
+  draw(tab, [(400.0, 300.0), (500.0, 300.0)])
+  expect tab.has_text(css(".toast"), "under the sea")
+  tab.click("Coast")
+  draw(tab, [(300.0, 200.0), (600.0, 200.0)])
+  expect tab.has_text(css(".toast"), "lasso") and saved(tab).strokes.size == 1
 }

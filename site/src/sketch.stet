@@ -1,5 +1,6 @@
 // What the mapmaker has drawn. It's all that is saved, since the map follows from it.
 import json { Json }
+import math
 import vectors { vec2 }
 import ./sheet { Point }
 
@@ -33,6 +34,11 @@ pub Stroke is Json
 // Without this gap between dots, a hand that trembles in one place would pile up a mountain.
 const least_step = 4.0
 
+// A smaller loop than this would fall between the cells.
+const least_area = 40.0
+
+const eraser_reach = 20.0
+
 pub fn Stroke.extend_to(edit self, point: Point) {
   dot = Dot.near(point)
   if sheet.distance(@dots[@dots.size - 1].point(), dot.point()) >= least_step { @dots.push(dot) }
@@ -50,6 +56,24 @@ pub fn Stroke.segments(self) -> List<(Point, Point)> {
   List.filled_by(points.size - 1, at => (points[at], points[at + 1]))
 }
 
+// Points all along the stroke, with no more than a cell between them.
+pub fn Stroke.path(self) -> List<Point> {
+  var points: List<Point> = [@dots[0].point()]
+  for (from, to) in @segments() {
+    steps = (sheet.distance(from, to) / sheet.spacing).ceil().to_int_clamped()
+    for step in 1..=steps { points.push(from.mix(to, F64(step) / F64(steps))) }
+  }
+
+  points
+}
+
+// A tap or a straight line has nothing inside it.
+pub fn Stroke.encloses_anything(self) -> Bool {
+  start = @dots[0].point()
+  math.sum_of(@segments(), ((from, to)) => (from - start).cross(to - start).abs() / 2.0)
+    >= least_area
+}
+
 // The seed picks the small bumps of the ground and the coast, and the names. If the title is blank,
 // the map makes one up.
 pub data Sketch { title: Text = "", seed: u32 = 0, strokes: List<Stroke> = [] }
@@ -57,4 +81,21 @@ pub Sketch is Json
 
 pub fn Sketch.plus(self, stroke: Stroke) -> Sketch {
   Sketch { ..self, strokes: @strokes + [stroke] }
+}
+
+pub fn Sketch.without(self, index: Size) -> Sketch {
+  Sketch { ..self, strokes: @strokes[..index] + @strokes[index + 1..] }
+}
+
+// The position of the nearest stroke, if any is within the eraser's reach.
+pub fn Sketch.stroke_near(self, point: Point) -> Size? {
+  var nearest: Size? = none, least = eraser_reach
+  for index, stroke in @strokes {
+    for place in stroke.path() {
+      gap = sheet.distance(place, point)
+      if gap <= least { (nearest, least) = (index, gap) }
+    }
+  }
+
+  nearest
 }

@@ -56,18 +56,10 @@ fn fill(edit drawn: Field, corners: [Point], value: F64) {
 fn roughened(stroke: Stroke, seed: u32) -> List<Point> {
   // Water may go right to the edge, or it would leave a sliver of any land that was held back.
   inset = if stroke.pen == :coast { margin } else { 0.0 }
-  var points = List<Point>()
-  for (from, to) in stroke.segments() {
-    steps = (sheet.distance(from, to) / sheet.spacing).ceil().to_int_clamped()
-    for step in 0..steps {
-      drawn = from.mix(to, F64(step) / F64(steps))
-      point = drawn.max(vec2(inset, inset)).min(vec2(sheet.width - inset, sheet.height - inset))
-      drift = vec2(field.noise(point, seed, 90.0, 4), field.noise(point, seed -% 1, 90.0, 4))
-      points.push(point + drift * wander)
-    }
-  }
-
-  points
+  stroke.path().map(drawn => {
+    point = drawn.max(vec2(inset, inset)).min(vec2(sheet.width - inset, sheet.height - inset))
+    point + vec2(field.noise(point, seed, 80.0, 5), field.noise(point, seed -% 1, 80.0, 5)) * wander
+  })
 }
 
 // Marks the water that a ship could reach from the corner of the sheet.

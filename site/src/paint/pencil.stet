@@ -1,5 +1,6 @@
 // Paints the mapmaker's own strokes over the map.
 import browser
+import math { tau }
 import ../sketch { Pen, Stroke }
 import ./brush { Brush, add_line, fill, paper, stroke }
 
@@ -10,11 +11,21 @@ table color(pen: Pen) -> Str {
   :valley => "#2f7040"
 }
 
-pub fn paint(brush: Brush, drawn: Stroke, width: F64) {
+fn paint(brush: Brush, drawn: Stroke, width: F64) {
   brush.begin_path()
-  add_line(brush, drawn.points())
+  if drawn.dots is [dab] {
+    brush.arc(dab.point().x, dab.point().y, width / 2.0, 0, tau)
+  } else {
+    add_line(brush, drawn.points())
+  }
+
   stroke(brush, "{paper}b0", width + 2.0)
   stroke(brush, color(drawn.pen), width)
+}
+
+pub fn paint_all(brush: Brush, strokes: [Stroke], highlighted: Size?) {
+  for drawn in strokes { paint(brush, drawn, 1.8) }
+  if highlighted is some(index) { paint(brush, strokes[index], 6.0) }
 }
 
 // A loop is shaded, to show what it will take in when it's closed.

@@ -1,6 +1,7 @@
 // The tool in the mapmaker's hand, and what happens as it's pressed, moved and lifted.
+import widgets/toasts
 import ../sheet { Point }
-import ../sketch { Pen }
+import ../sketch { Pen, Stroke }
 import ./rain
 import ./studio
 
@@ -9,6 +10,7 @@ pub table Tool | label: Str | keys: Str | pen: Pen? {
   water        | "Water"    | "w"       | :water
   ridge        | "Ridge"    | "r"       | :ridge
   valley       | "Valley"   | "v"       | :valley
+  erase        | "Erase"    | "e"       | none
   rain         | "Rain"     | "d"       | none
 }
 
@@ -17,11 +19,22 @@ pub table hint(tool: Tool) -> Str {
   :water  => "Draw a loop across the coast to cut a bay, or inland to dig a lake."
   :ridge  => "Drag across the land to raise mountains. Go over them again to make them higher."
   :valley => "Drag to wear the ground down. Cut through a ridge to let a lake out."
+  :erase  => "These are the strokes that make the map. Press one to rub it out."
   :rain   => "Press anywhere to drop rain, and watch it find the sea. Try both sides of a ridge."
 }
 
 pub var tool = Tool.ridge
 var is_pressed = false
+
+// This is none while the hand is off the map.
+pub var position: Point? = none
+
+// The stroke that the eraser is over.
+pub live doomed: Size? = if @tool == :erase and @position is some(point) {
+  studio.sketch.stroke_near(point)
+} else {
+  none
+}
 
 pub fn pick_up(next: Tool) {
   interrupt()
@@ -30,18 +43,44 @@ pub fn pick_up(next: Tool) {
 
 pub fn press(point: Point) {
   @is_pressed = true
+  @position = point
   if @tool.pen is some(pen) { studio.begin_stroke(pen, point) }
   if @tool == :rain { rain.fall_on(point) }
 }
 
 pub fn move_to(point: Point) {
+  @position = point
   if not @is_pressed { return }
   if @tool == :rain { rain.fall_on(point) } else { studio.extend_stroke(point) }
 }
 
+pub fn move_away() { @position = none }
+
 pub fn lift() {
+  if not @is_pressed { return }
   @is_pressed = false
-  studio.finish_stroke()
+  if @doomed is some(index) { studio.change_to(studio.sketch.without(index)) }
+  if studio.draft is some(stroke) { finish(stroke) }
+}
+
+// Says why, if the stroke won't show on the map.
+fn finish(stroke: Stroke) {
+  if stroke.pen.is_loop and not stroke.encloses_anything() {
+    studio.drop_stroke()
+    toasts.show("Hold and drag all the way round an area, as if with a lasso.")
+    return
+  }
+
+  if not stroke.pen.is_loop and is_at_sea(stroke) {
+    toasts.show("That stroke is under the sea. Draw a coast round it to bring it up.")
+  }
+
+  studio.change_to(studio.sketch.plus(stroke))
+}
+
+fn is_at_sea(stroke: Stroke) -> Bool {
+  atlas = studio.atlas else return false
+  stroke.path().all(point => atlas.water.is_sea(sheet.cell_at(point)))
 }
 
 pub fn interrupt() {

@@ -73,10 +73,6 @@ pub fn extend_stroke(point: Point) {
   if edit @draft is some(stroke) { stroke.extend_to(point) }
 }
 
-pub fn finish_stroke() {
-  if @draft is some(stroke) { change_to(@sketch.plus(stroke)) }
-}
-
 pub fn drop_stroke() { @draft = none }
 
 // In the middle of a stroke, this takes back just that stroke.

@@ -49,12 +49,16 @@ pub view Board() {
   }
 
   task paint_overlay {
-    restart on studio.draft, rain.journey, rain.progress
+    restart on studio.draft, studio.sketch, hand.tool, hand.doomed, rain.journey, rain.progress
 
     await next_draw()
     canvas = document.element("canvas#overlay")
     overlay = brush.on_blank(canvas)
     if rain.journey is some(journey) { raindrop.paint(overlay, journey, rain.progress) }
+    if hand.tool == :erase {
+      pencil.paint_all(overlay, studio.sketch.strokes, hand.doomed)
+    }
+
     if studio.draft is some(stroke) { pencil.paint_draft(overlay, stroke) }
   }
 
@@ -64,6 +68,7 @@ pub view Board() {
     on.pointerdown={press(event)}
     on.pointermove={move(event)}
     on.pointerup={lift(event)}
+    on.pointerleave={hand.move_away()}
     on.pointercancel={cancel(event)}
   >
     <canvas id="map" width="1920" height="1280" role="img" aria-label="The map"></canvas>

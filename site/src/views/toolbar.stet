@@ -39,6 +39,7 @@ view ToolIcon(tool: Tool) {
     :water => <Icon name={icons.waves}/>
     :ridge => <Icon name={icons.mountain}/>
     :valley => <Icon name={icons.shovel}/>
+    :erase => <Icon name={icons.eraser}/>
     :rain => <Icon name={icons.droplet}/>
   }
 }
