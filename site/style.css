@@ -33,6 +33,10 @@ html, body, .desk {
 .desk > header p { color: var(--faded-ink); font: italic 1rem/1.3 var(--font-heading) }
 h1 { font-size: 1.85rem; letter-spacing: 0 }
 
+.files { display: flex; gap: 0.5rem; margin-top: 0.75rem }
+.files > button { flex: auto }
+.files > button:not(.primary) { background-color: #fbf7ea; border-color: var(--rule); color: var(--ink) }
+
 main {
   grid-area: main;
   display: flex;

@@ -2,6 +2,7 @@ import site
 import widgets/toasts
 import ./state/hand
 import ./views/board { Board }
+import ./views/file_menus { FileMenus }
 import ./views/panel { Panel }
 import ./views/toolbar { Toolbar }
 
@@ -12,6 +13,7 @@ view Page() {
     <header>
       <h1>"Ridges Make Rivers"</h1>
       <p>"You draw the mountains. The water finds its own way."</p>
+      <FileMenus/>
     </header>
     <main>
       <Toolbar/>

@@ -16,7 +16,7 @@ test "a first visit shows the example, and so does a save that can't be read" {
 
 test "a coast makes land and water cuts a bay, which can be undone, redone and reloaded" {
   set_time_limit(120s)
-  tab = open_with(Sketch {})
+  tab = open_with(Sketch { strokes: [] })
   tab.click("Coast")
   draw(tab, [(200.0, 120.0), (760.0, 120.0), (760.0, 520.0), (200.0, 520.0)])
   expect not looks_wet(tab, 300.0, 300.0)
@@ -93,7 +93,7 @@ test "the eraser shows every stroke, and takes just the nearest" {
 }
 
 test "a stroke that won't show is explained" {
-  tab = open_with(Sketch {})
+  tab = open_with(Sketch { strokes: [] })
   draw(tab, [(400.0, 300.0), (500.0, 300.0)])
   expect tab.has_text(css(".toast"), "under the sea")
   tab.click("Coast")

@@ -1,4 +1,9 @@
 // Sketches to start from.
+import math { tau }
+import random
+import vectors { vec2 }
+import ./land/field
+import ./sheet { Point }
 import ./sketch { Dot, Pen, Sketch, Stroke }
 
 pub fn example() -> Sketch {
@@ -38,4 +43,42 @@ fn line(pen: Pen, points: Str) -> Stroke {
 
 fn number(digits: Str) -> u16 {
   u16(digits.to_int() else panic("a sample has whole numbers"))
+}
+
+const middle: Point = vec2(sheet.width / 2.0, sheet.height / 2.0 - 10.0)
+
+// An oval, with bays and capes that the seed picks.
+pub fn blank_island(seed: u32) -> Sketch {
+  dots = List.filled_by(72, at => {
+    outward = sheet.toward(tau * F64(at) / 72.0)
+    reach = 1.0 + 0.36 * field.noise(outward, seed, 1.5, 3)
+    Dot.near(middle + outward.times(vec2(335.0, 205.0)) * reach)
+  })
+
+  Sketch { seed, strokes: [Stroke { pen: :coast, dots }] }
+}
+
+// A blank island with one long range, which is higher in the middle and has a few spurs.
+pub fn surprise(seed: u32) -> Sketch {
+  var dice = random.new(seed), island = blank_island(seed)
+  tilt = dice.float() - 0.5
+  spine = ramble(edit dice, middle - sheet.toward(tilt) * 250.0, tilt, 20)
+  island.strokes.extend([spine, Stroke { pen: :ridge, dots: spine.dots[6..13] }])
+  for joint in [3, 8, 12, 17] {
+    heading = tilt + (if dice.chance(0.5) { 0.25 } else { -0.25 }) * tau
+    island.strokes.push(ramble(edit dice, spine.dots[joint].point(), heading, dice.between(3, 7)))
+  }
+
+  island
+}
+
+fn ramble(edit dice: random.Rng, start: Point, heading: F64, steps: Int) -> Stroke {
+  var ridge = Stroke { pen: :ridge, dots: [Dot.near(start)] }, here = start, swerve = 0.0
+  for _ in 0..steps {
+    swerve = 0.8 * swerve + 1.3 * (dice.float() - 0.5)
+    here += sheet.toward(heading + swerve) * 28.0
+    ridge.dots.push(Dot.near(here))
+  }
+
+  ridge
 }

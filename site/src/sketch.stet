@@ -76,7 +76,7 @@ pub fn Stroke.encloses_anything(self) -> Bool {
 
 // The seed picks the small bumps of the ground and the coast, and the names. If the title is blank,
 // the map makes one up.
-pub data Sketch { title: Text = "", seed: u32 = 0, strokes: List<Stroke> = [] }
+pub data Sketch { title: Text = "", seed: u32 = 0, strokes: List<Stroke> }
 pub Sketch is Json
 
 pub fn Sketch.plus(self, stroke: Stroke) -> Sketch {

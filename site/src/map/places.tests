@@ -8,7 +8,7 @@ fn places_of(sketch: Sketch) -> Places {
   Places.of(Drainage(shape.terrain_for(sketch)), sketch.seed)
 }
 
-expect places_of(Sketch {}) is Places { rivers: [], lakes: [], peaks: [], .. }
+expect places_of(Sketch { strokes: [] }) is Places { rivers: [], lakes: [], peaks: [], .. }
 
 test "the named rivers are those that the most raindrops leave by" {
   water = Drainage(shape.terrain_for(samples.example()))

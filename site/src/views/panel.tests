@@ -11,7 +11,7 @@ fn figure(tab: BrowserTab, selector: Str) -> Int {
 }
 
 test "open sea has no land and no rivers" {
-  tab = open_with(Sketch {})
+  tab = open_with(Sketch { strokes: [] })
   expect tab.texts(css(".figures dd")) == ["0 km²", "0 km²", "0 m"]
   expect tab.is_visible("No river is large enough for a name yet.")
 }
@@ -87,6 +87,6 @@ test "the highest peak is marked until names are turned off" {
 
 // Fifty kilometers are 139.6 units, and the bar begins at 38.
 test "the scale bar is as long as it says" {
-  tab = open_with(Sketch {})
+  tab = open_with(Sketch { strokes: [] })
   expect color_at(tab, 176.0, 594.0).r == 0x3d and color_at(tab, 180.0, 594.0).r > 120
 }
