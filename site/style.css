@@ -56,11 +56,27 @@ main {
   background: #a9c8c8;
   box-shadow: 0 0 0 1px var(--ink), 0 6px 20px rgb(61 50 38 / 0.25);
   cursor: crosshair;
-  touch-action: none;
+  /* One finger draws, and two zoom the page. */
+  touch-action: pinch-zoom;
   user-select: none;
 }
 
 #board canvas { position: absolute; inset: 0; width: 100%; height: 100% }
+
+/* This shows where the pen is, for someone who's drawing with the keys. */
+.nib {
+  display: none;
+  position: absolute;
+  width: 14px;
+  height: 14px;
+  translate: -50% -50%;
+  border: 2px solid var(--ink);
+  border-radius: 50%;
+  outline: 2px solid white;
+  pointer-events: none;
+}
+
+#board:focus-visible .nib { display: block }
 
 .hint { font: italic 1.1rem/1.3 var(--font-heading); text-align: center }
 

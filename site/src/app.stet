@@ -1,5 +1,7 @@
 import site
 import widgets/toasts
+import widgets/tooltips
+import ./views/keys
 import ./state/hand
 import ./views/board { Board }
 import ./views/file_menus { FileMenus }
@@ -9,7 +11,7 @@ import ./views/toolbar { Toolbar }
 const config = site.Config { base: "./", wasm: ["site/src/land/shape"] }
 
 view Page() {
-  <div class="desk light" on.keydown.escape={hand.interrupt()}>
+  <div class="desk light" on.keydown={keys.press_on_page(event)}>
     <header>
       <h1>"Ridges Make Rivers"</h1>
       <p>"You draw the mountains. The water finds its own way."</p>
@@ -22,5 +24,6 @@ view Page() {
     </main>
     <Panel/>
     <toasts.ToastList/>
+    <tooltips.Tooltips/>
   </div>
 }

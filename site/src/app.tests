@@ -100,3 +100,19 @@ test "a stroke that won't show is explained" {
   draw(tab, [(300.0, 200.0), (600.0, 200.0)])
   expect tab.has_text(css(".toast"), "lasso") and saved(tab).strokes.size == 1
 }
+
+test "on a phone the page fits, a finger draws, and a second finger doesn't" {
+  tab = open_with(island([]))
+  tab.resize(360, 740)
+  expect not tab.overflows_horizontally(css("html"))
+  tab.finger_down(board(), 168.0, 112.0)
+  tab.finger_down(board(), 100.0, 60.0, finger: 2)
+  tab.finger_up(finger: 2)
+  tab.finger_up()
+  expect saved(tab) == island([stroke(:ridge, [(480, 320)])])
+}
+
+test "nothing that's pressed at random breaks the page" {
+  set_time_limit(120s)
+  open_with(island([])).run_random_steps(30)
+}

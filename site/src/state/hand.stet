@@ -24,7 +24,7 @@ pub table hint(tool: Tool) -> Str {
 }
 
 pub var tool = Tool.ridge
-var is_pressed = false
+pub var is_pressed = false
 
 // This is none while the hand is off the map.
 pub var position: Point? = none

@@ -10,20 +10,23 @@ import ../sheet { Point }
 import ../state/easel
 import ../state/hand
 import ../state/studio
+import ./keys
 
 // The pointer that's drawing. Any other, such as a resting palm, is ignored.
 var pointer: Int? = none
 
 fn point_of(event: PointerEvent) -> Point { vec2(event.x, event.y) * (sheet.width / event.width) }
 
+fn is_another(event: PointerEvent) -> Bool { @pointer is some(id) and id != event.id }
+
 fn press(event: PointerEvent) {
-  if event.button != 0 or @pointer is not none { return }
+  if event.button != 0 or is_another(event) { return }
   @pointer = event.id
   hand.press(point_of(event))
 }
 
 fn move(event: PointerEvent) {
-  if @pointer is none or @pointer == event.id { hand.move_to(point_of(event)) }
+  if not is_another(event) { hand.move_to(point_of(event)) }
 }
 
 fn lift(event: PointerEvent) {
@@ -64,6 +67,11 @@ pub view Board() {
 
   <div
     id="board"
+    role="application"
+    tabindex="0"
+    aria-label="Drawing board. The arrow keys move the pen, and Space presses or lifts it."
+    on.keydown={keys.press_on_map(event)}
+    on.blur={hand.interrupt()}
     aria-busy={studio.is_behind}
     on.pointerdown={press(event)}
     on.pointermove={move(event)}
@@ -73,5 +81,12 @@ pub view Board() {
   >
     <canvas id="map" width="1920" height="1280" role="img" aria-label="The map"></canvas>
     <canvas id="overlay" width="1920" height="1280" aria-hidden="true"></canvas>
+    if hand.position is some(point) {
+      <span
+        class="nib"
+        style.left="{100.0 * point.x / sheet.width}%"
+        style.top="{100.0 * point.y / sheet.height}%"
+      ></span>
+    }
   </div>
 }

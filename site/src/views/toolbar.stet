@@ -6,7 +6,13 @@ pub view Toolbar() {
   <div class="toolbar">
     <div class="tools" role="group" aria-label="Tools">
       for tool in Tool.all {
-        <button class="ghost" aria-pressed={hand.tool == tool} on.click={hand.pick_up(tool)}>
+        <button
+          class="ghost"
+          aria-pressed={hand.tool == tool}
+          data-tip={tool.label}
+          data-tip-keys={tool.keys.upper_ascii()}
+          on.click={hand.pick_up(tool)}
+        >
           <ToolIcon tool={tool}/>
           {tool.label}
         </button>
@@ -16,6 +22,8 @@ pub view Toolbar() {
       <button
         class="ghost icon"
         aria-label="Undo"
+        data-tip="Undo"
+        data-tip-keys="Ctrl+Z"
         disabled={not studio.can_undo}
         on.click={studio.step_back()}
       >
@@ -24,6 +32,8 @@ pub view Toolbar() {
       <button
         class="ghost icon"
         aria-label="Redo"
+        data-tip="Redo"
+        data-tip-keys="Ctrl+Shift+Z"
         disabled={not studio.can_redo}
         on.click={studio.step_forward()}
       >

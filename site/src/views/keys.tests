@@ -1,0 +1,36 @@
+import test_tabs
+import ../doodles { island, stroke }
+import ../mapmaker { begin_drawing, board, draw, open_with, saved }
+
+with test_tabs
+
+test "a valley can be drawn, undone and redone with just the keys" {
+  tab = open_with(island([]))
+  tab.focus(board())
+  for key in ["v", "space", "right", "down", "space"] { tab.press(key) }
+  drawn = island([stroke(:valley, [(480, 320), (492, 320), (492, 332)])])
+  expect saved(tab) == drawn
+  tab.press("ctrl+z")
+  expect saved(tab) == island([])
+  tab.press("ctrl+shift+z")
+  expect saved(tab) == drawn
+}
+
+test "Undo, another tool or leaving the map drops just the stroke that's under way" {
+  set_time_limit(120s)
+  tab = open_with(island([]))
+  draw(tab, [(300.0, 300.0)])
+  for key in ["ctrl+z", "e", "tab"] {
+    tab.press("r")
+    begin_drawing(tab, [(300.0, 300.0)])
+    tab.press(key)
+    tab.pointer_up()
+    expect saved(tab).strokes.size == 2
+  }
+}
+
+test "the letters of a title don't pick tools" {
+  tab = open_with(island([]))
+  tab.type("Title", "cove")
+  expect tab.attribute("Ridge", "aria-pressed") == "true"
+}
