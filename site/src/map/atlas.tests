@@ -1,0 +1,36 @@
+import random
+import ../doodles { island }
+import ../sketch { Dot, Pen, Stroke }
+
+// Wild strokes of every pen, which reach the edges of the sheet.
+fn scribbles(seed: Int) -> Sketch {
+  var dice = random.new(seed), sketch = Sketch { ..island([]), seed: u32(seed) }
+  for _ in 0..dice.between(1, 40) {
+    dots = List.filled_by(dice.between(1, 12), _ => Dot {
+      x: u16(40 * dice.below(25)),
+      y: u16(40 * dice.below(17)),
+    })
+
+    sketch.strokes.push(Stroke { pen: Pen.all[dice.below(4)], dots })
+  }
+
+  sketch
+}
+
+test "any scribble makes a map, on which water only moves to the cell beside it" {
+  set_time_limit(120s)
+  water = Atlas.of(scribbles(each(0..12))).water
+  for cell in 0..water.size() {
+    expect sheet.distance(sheet.center(cell), sheet.center(water.downstream(cell)))
+      < 1.01 * sheet.spacing
+  }
+}
+
+test "the rivers' mouths together drain all the land" {
+  atlas = Atlas.of(scribbles(each(0..3)))
+  water = atlas.water
+  mouths = water.routes.order.filter(
+    cell => not water.is_sea(cell) and water.is_sea(water.downstream(cell))
+  )
+  expect mouths.sum(mouth => Int(water.counts[mouth])) == atlas.land_area()
+}
