@@ -102,6 +102,7 @@ aside section { padding: 0.75rem 2px; border-top: 1px solid var(--rule) }
 .figures dt { color: var(--faded-ink); font-size: 0.75rem }
 .figures dd { margin: 0; font: 600 1.1rem var(--font-heading) }
 
+.rivers { margin-inline: 0 }
 aside table { --row-background: var(--paper) }
 aside :is(th, td) { height: auto; padding: 0.2rem 0.35rem; border-color: #e6dbbd; background: none }
 .swatch { display: inline-block; width: 0.75em; height: 0.75em; margin-right: 0.5em; border-radius: 50% }

@@ -11,6 +11,11 @@ pub fn paint(brush: Brush, title: Str) {
   brush.fill_style = ink
   brush.font = "italic 27px {typeface}"
   brush.text_align = :left
+
+  // A pale edge keeps the title clear if there's land under it.
+  brush.stroke_style = "{paper}88"
+  brush.line_width = 4
+  brush.stroke_text(title, 34, sheet.height - 60.0, max_width: 420)
   brush.fill_text(title, 34, sheet.height - 60.0, max_width: 420)
 
   brush.font = "11px {typeface}"

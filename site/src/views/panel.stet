@@ -98,6 +98,7 @@ view Rivers(rivers: List<River>) {
   <data_table.Table
     table={@table}
     label="Greatest rivers"
+    class="rivers"
     cards={false}
     empty="No river is large enough for a name yet."
   >

@@ -39,6 +39,7 @@ test "the table has each river's name, length and basin" {
     river => "{river.name} {(F64(river.course.size) * 1.07457).to_fixed(0)} {Int(river.count).with_commas()}"
   )
   expect expected.size == 8 and tab.texts(css("tbody tr")) == expected
+  expect not tab.overflows_horizontally(css("aside"))
 }
 
 test "a basin is tinted like its swatch, and the choice is remembered" {
@@ -52,6 +53,20 @@ test "a basin is tinted like its swatch, and the choice is remembered" {
   color = color_at(tab, 610.0, 366.0)
   expect (tab.attribute(css("tr:first-child .swatch"), "style") else "").contains("240, 196, 104")
   expect (color.r - 240).abs() < 25 and (color.g - 196).abs() < 25 and (color.b - 104).abs() < 25
+}
+
+test "a river's ink is wider near its mouth than near its spring" {
+  atlas = Atlas.of(samples.example())
+  course = atlas.places.rivers[0].course
+  upstream = course.find_where(cell => atlas.water.counts[cell] < 300) else panic("no brook")
+  tab = open_with(samples.example())
+  tab.click("Names")
+  for (step, is_wide) in [(8, true), (upstream, false)] {
+    along =
+      (atlas.bends.at(course[step + 1]) - atlas.bends.at(course[step - 1])).normalize_or_zero()
+    bank = atlas.bends.at(course[step]) + along.perpendicular() * 1.7
+    expect (color_at(tab, bank.x, bank.y).r == 0x33) == is_wide
+  }
 }
 
 test "the slider inks smaller streams, or leaves them out" {
