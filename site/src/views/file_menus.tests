@@ -1,6 +1,6 @@
 import test_tabs { css, wait }
 import ../doodles { island }
-import ../mapmaker { open_with, saved, settle }
+import ../mapmaker { board, open_with, saved, settle }
 
 with test_tabs
 
@@ -24,8 +24,12 @@ test "a saved sketch opens again, and any other file is refused" {
   tab = open_with(skye)
   tab.click("Save")
   tab.click("The sketch, to open later")
+  tab.click("Rain")
+  tab.click(board())
+  expect tab.is_visible("Remove the raindrop")
   tab.click("New map")
   tab.click("The example")
+  expect not tab.is_visible("Remove the raindrop")
   tab.add_file("other.json", "application/json", `{"title":"Shopping"}`)
   tab.type(css("input[type=file]"), "other.json")
   expect tab.has_text(css(".toast"), "isn’t a sketch") and saved(tab) == samples.example()

@@ -23,6 +23,8 @@ test "a drop runs through the lake to the sea, and leaves the sketch alone" {
   expect color_at(tab, end.x, end.y, canvas: "#overlay").b == 0xe0
   profile = tab.attribute(css(".trip polyline"), "points") else ""
   expect profile.starts_with("0.0,0.0 ") and profile.ends_with(" 290.0,48.0")
+  lake_surface = 48.0 - 48.0 * F64(journey.crossings[0].meters) / F64(journey.altitudes[0])
+  expect profile.words().list().count(point => point.ends_with(",{lake_surface.to_fixed(1)}")) > 20
   expect saved(tab) == sketch
 
   tab.click("Remove the raindrop")
