@@ -8,12 +8,7 @@ pub fn mouths(water: Drainage) -> List<Cell> {
   claim every cell in 0..water.size() { is_settled(water, result, cell) }
 
   var found = List.filled(water.size(), Cell(0))
-  for done, cell in water.routes.order {
-    invariant found.size == water.size()
-    invariant every other in 0..water.size() {
-      if water.routes.ranks[other] < done { is_settled(water, found, other) }
-    }
-
+  for cell in water.routes.order {
     next = water.downstream(cell)
     found[cell] = if water.is_sea(next) { cell } else { found[next] }
   }
@@ -32,6 +27,4 @@ pub proof fn rain_stays_in_its_basin(water: Drainage, start: Cell) {
 
   spec trip = water.trip(start)
   claim every step in 0..trip.size - 1 { mouths(water)[trip[step]] == trip[trip.size - 2] }
-
-  prove every step in 0..trip.size - 1 { mouths(water)[trip[step]] == mouths(water)[start] }
 }

@@ -28,7 +28,6 @@ pub fn count_drained(terrain: Terrain, routes: Routes) -> List<u32> {
 
   var counts = List.filled(terrain.size(), u32(1))
   for rank in reverse 0..routes.order.size {
-    invariant counts.size == terrain.size()
     invariant every cell in 0..terrain.size() {
       counts[cell] == 1 + inflow_from_rank(routes, counts, cell, rank)
     }

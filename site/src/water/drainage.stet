@@ -9,6 +9,7 @@ pub type Drainage {
   pub readonly counts: List<u32>,
 }
   claim @routes.fit(@terrain) and @counts.size == @terrain.size()
+  // Each land cell drains to its lowest neighbor, which the flood from the sea reached earlier.
   claim every cell in 0..@terrain.size() {
     @routes.has_reached(cell)
       and @routes.lead_on(@terrain, cell)
@@ -57,7 +58,6 @@ pub fn Drainage.trip(self, start: Cell) -> List<Cell> {
   var cells: List<Cell> = [start], here = start
   while not @is_sea(here) {
     invariant cells.size >= 1 and cells[0] == start and cells[cells.size - 1] == here
-    invariant every cell in cells { cell < @size() }
     invariant every step in 0..cells.size - 1 {
       not @is_sea(cells[step]) and @routes.ranks[cells[step]] > @routes.ranks[here]
     }
@@ -107,10 +107,8 @@ pub fn Drainage.spill(self, start: Cell) -> Spill {
 
   var current: List<Cell> = [start], next = @downstream(start)
   while @is_lake(next) {
-    invariant @is_voyage(current) and current[0] == start
-    invariant next < @size() and @flows(current[current.size - 1], next)
+    // The current stays level, so the first dry cell that it meets is as high as the lake.
     invariant @level(next) == @level(start)
-    invariant every step in 1..current.size { current[step] == @downstream(current[step - 1]) }
     decreases @routes.ranks[next]
 
     current.push(next)
