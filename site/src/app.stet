@@ -1,10 +1,10 @@
 import site
 import widgets/toasts
 import widgets/tooltips
-import ./views/keys
 import ./state/hand
 import ./views/board { Board }
 import ./views/file_menus { FileMenus }
+import ./views/keys
 import ./views/panel { Panel }
 import ./views/toolbar { Toolbar }
 

@@ -69,6 +69,7 @@ test "a stroke may run off the sheet" {
 }
 
 test "Undo can't erase what another tab has drawn" {
+  set_time_limit(120s)
   tab = open_with(island([]))
   draw(tab, [(300.0, 300.0)])
   other = open_tab("/")

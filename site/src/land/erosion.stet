@@ -56,7 +56,7 @@ fn cuts(ground: Field, water: Drainage) -> Field {
 // A stream's banks slump after it, and so it captures the streams that run beside it.
 fn widen_valleys(edit ground: Field, shares: Field) {
   for cell, slump in field.blurred(shares, 1.2) {
-    ground[cell] *= (-0.5 * shares[cell] - 1.0 * slump).exp()
+    ground[cell] *= (-0.5 * shares[cell] - slump).exp()
   }
 }
 

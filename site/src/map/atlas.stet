@@ -5,14 +5,14 @@ import ../land/field { Field }
 import ../land/shape
 import ../sheet { Point }
 import ../sketch { Sketch }
+import ../water/basins
 import ../water/drainage { Drainage }
 import ../water/terrain { Terrain }
 import ./outlines { Outline }
-import ./streams { Bends }
-import ./wash
-import ./tints { Tints }
 import ./places { Places }
-import ../water/basins
+import ./streams { Bends }
+import ./tints { Tints }
+import ./wash
 
 pub const contour_interval = 250
 

@@ -5,10 +5,10 @@ import ../map/atlas { Atlas }
 import ../map/streams
 import ../map/wash
 import ../sheet
-import ./lettering
-import ./ornaments
-import ./look { Look }
 import ./brush { Brush, add_line, fill, ink, river_ink, stroke, trace_outlines }
+import ./lettering
+import ./look { Look }
+import ./ornaments
 
 pub fn paint(brush: Brush, atlas: Atlas, look: Look, title: Str) {
   paint_sea(brush, atlas)

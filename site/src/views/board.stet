@@ -5,10 +5,10 @@ import ../paint/brush
 import ../paint/chart
 import ../paint/pencil
 import ../paint/raindrop
-import ../state/rain
 import ../sheet { Point }
 import ../state/easel
 import ../state/hand
+import ../state/rain
 import ../state/studio
 import ./keys
 

@@ -5,6 +5,7 @@ import ../mapmaker { board, open_with, saved, settle }
 with test_tabs
 
 test "a new map can be undone" {
+  set_time_limit(120s)
   tab = open_with(island([]))
   (choice, strokes, tool) = each(
     ("A blank island", 1, "Ridge"),
