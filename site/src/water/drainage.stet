@@ -15,6 +15,8 @@ pub type Drainage {
       and @routes.lead_on(@terrain, cell)
       and @routes.lead_lowest(@terrain, cell)
   }
+  // Flooded cells that touch have the same outlet.
+  claim every cell in 0..@terrain.size() { @routes.lead_out(@terrain, cell) }
   // A cell's count is its own cell, plus the counts of everything that flows into it.
   claim every cell in 0..@terrain.size() { @counts[cell] == 1 + inflow(@routes, @counts, cell) }
 
@@ -104,11 +106,13 @@ pub fn Drainage.spill(self, start: Cell) -> Spill {
 
   // The lake is full to the brim.
   claim @ground(result.outlet) == @level(start)
+  claim result.outlet == @routes.outlets[start]
 
   var current: List<Cell> = [start], next = @downstream(start)
   while @is_lake(next) {
     // The current stays level, so the first dry cell that it meets is as high as the lake.
     invariant @level(next) == @level(start)
+    invariant @routes.outlets[next] == @routes.outlets[start]
     decreases @routes.ranks[next]
 
     current.push(next)
@@ -125,4 +129,15 @@ pub proof fn spills_at_the_lowest_point(water: Drainage, voyage: [Cell], shore: 
 
   // A lake's surface is flat.
   prove every step in 0..voyage.size { water.level(voyage[step]) == water.level(voyage[0]) }
+}
+
+// Wherever a boat could go on a lake, the water there leaves over the same cell of the rim, even if
+// the rim has other gaps that are just as low.
+pub proof fn has_one_outlet(water: Drainage, voyage: [Cell]) {
+  require water.is_voyage(voyage)
+  claim every cell in voyage { water.spill(cell).outlet == water.spill(voyage[0]).outlet }
+
+  prove every step in 0..voyage.size {
+    water.routes.outlets[voyage[step]] == water.routes.outlets[voyage[0]]
+  }
 }

@@ -1,4 +1,4 @@
-import ./islands { crater, rough_island }
+import ./islands { crater, rough_island, trough }
 
 test "rain crosses the crater's lake, and leaves by the gap" {
   water = Drainage(crater())
@@ -6,6 +6,12 @@ test "rain crosses the crater's lake, and leaves by the gap" {
   expect water.spill(18).outlet == 19
   expect water.trip(18) == [18, 19, 20, 21]
   expect water.counts[18..=20] == [1, 2, 3]
+}
+
+test "all of a trough's water leaves by one of its two equal gaps" {
+  water = Drainage(trough())
+  expect water.trip(20) == [20, 19, 18, 17, 16, water.downstream(16)]
+    or water.trip(17) == [17, 18, 19, 20, 21, water.downstream(21)]
 }
 
 test "a map with no land has only sea" {

@@ -5,11 +5,13 @@ import ./terrain { Cell, Height, Terrain }
 
 // `levels` has the height of each cell's surface, which is above its ground if it's under a lake.
 // `order` has the cells as the flood reached them, and `ranks` has each cell's place in that.
+// `outlets` has the first cell on each one's way to the sea that isn't under a lake.
 pub data Routes {
   downstream: List<Cell>,
   levels: List<Height>,
   order: List<Cell>,
   ranks: List<u32>,
+  outlets: ProofOnly<List<Cell>>,
 }
 
 const unreached = u32.max_value()
@@ -28,6 +30,7 @@ pub spec fn Routes.fit(self, terrain: Terrain) -> Bool {
   @downstream.size == size
     and @levels.size == size
     and @ranks.size == size
+    and @outlets.size == size
     and (every rank, cell in @order { cell < size and @ranks[cell] == rank })
 }
 
@@ -55,6 +58,20 @@ pub spec fn Routes.lead_lowest(self, terrain: Terrain, cell: Cell) -> Bool {
   }
 }
 
+spec fn Routes.is_flooded(self, terrain: Terrain, cell: Cell) -> Bool {
+  @has_reached(cell) and @levels[cell] > terrain.heights[cell]
+}
+
+// Whether the cell has its outlet, and if it's under a lake, shares that with the water beside it.
+pub spec fn Routes.lead_out(self, terrain: Terrain, cell: Cell) -> Bool {
+  if not @is_flooded(terrain, cell) { return @outlets[cell] == cell }
+  @outlets[cell] == @outlets[@downstream[cell]] and every other in 0..terrain.size() {
+    if terrain.touches(cell, other) and @is_flooded(terrain, other) {
+      @outlets[other] == @outlets[cell]
+    }
+  }
+}
+
 pub fn Routes.has_reached(self, cell: Cell) -> Bool { @ranks[cell] != unreached }
 
 pub fn flood(terrain: Terrain) -> Routes {
@@ -65,9 +82,11 @@ pub fn flood(terrain: Terrain) -> Routes {
     result.has_reached(cell) and result.lead_on(terrain, cell) and result.lead_lowest(terrain, cell)
   }
 
+  claim every cell in 0..terrain.size() { result.lead_out(terrain, cell) }
+
   var tide = Tide.over_the_sea(terrain)
   while not tide.edges.is_empty() {
-    invariant tide.is_sound(terrain)
+    invariant tide.is_sound(terrain) and tide.has_one_way_in(terrain)
     invariant every cell in 0..terrain.size() { tide.remembers(terrain, cell) }
     decreases tide.work_left(terrain)
 
@@ -79,8 +98,13 @@ pub fn flood(terrain: Terrain) -> Routes {
   tide.routes
 }
 
-// A flood that's under way.
-data Tide { routes: Routes, edges: Heap<Edge>, level: Height = 0 }
+// A flood that's under way. `gap` is the latest dry cell that it has spread from.
+data Tide {
+  routes: Routes,
+  edges: Heap<Edge>,
+  level: Height = 0,
+  gap: ProofOnly<Cell> = proof_only(0),
+}
 
 // Every cell that has been reached has its route, and no edge has been left below the tide.
 spec fn Tide.is_sound(self, terrain: Terrain) -> Bool {
@@ -91,6 +115,7 @@ spec fn Tide.is_sound(self, terrain: Terrain) -> Bool {
       edge.cell < terrain.size()
         and @routes.has_reached(edge.cell)
         and @level <= edge.level == @routes.levels[edge.cell]
+        and edge.ground == terrain.heights[edge.cell]
     })
     and every cell in 0..terrain.size() {
       if @routes.has_reached(cell) {
@@ -98,6 +123,19 @@ spec fn Tide.is_sound(self, terrain: Terrain) -> Bool {
           and @routes.lead_lowest(terrain, cell)
           and @routes.levels[@routes.downstream[cell]] <= @level
       }
+    }
+}
+
+// The tide fills a lake before it spreads from any other dry cell. So every edge that's under water
+// was reached through the same gap.
+spec fn Tide.has_one_way_in(self, terrain: Terrain) -> Bool {
+  (every edge in @edges.items() {
+    if @routes.is_flooded(terrain, edge.cell) {
+      edge.level == @level and @routes.outlets[edge.cell] == @gap
+    }
+  })
+    and every cell in 0..terrain.size() {
+      if @routes.has_reached(cell) { @routes.lead_out(terrain, cell) }
     }
 }
 
@@ -115,7 +153,7 @@ spec fn Tide.work_left(self, terrain: Terrain) -> Int {
 }
 
 fn Tide.over_the_sea(terrain: Terrain) -> Tide {
-  claim result.is_sound(terrain)
+  claim result.is_sound(terrain) and result.has_one_way_in(terrain)
   claim every cell in 0..terrain.size() { result.remembers(terrain, cell) }
 
   size = terrain.size()
@@ -124,10 +162,12 @@ fn Tide.over_the_sea(terrain: Terrain) -> Tide {
     levels: List.filled(size, Height(0)),
     order: [],
     ranks: List.filled(size, unreached),
+    outlets: proof_only(List.filled(size, Cell(0))),
   }
 
   var tide = Tide { routes, edges: Heap<Edge>() }
   for cell in 0..size {
+    invariant tide.is_sound(terrain) and tide.has_one_way_in(terrain)
     invariant every other in 0..size {
       if other < cell { tide.remembers(terrain, other) } else { not tide.routes.has_reached(other) }
     }
@@ -140,13 +180,15 @@ fn Tide.over_the_sea(terrain: Terrain) -> Tide {
 
 // Spreads from the lowest edge.
 fn Tide.rise(edit self, terrain: Terrain) {
-  proved require @is_sound(terrain) and not @edges.is_empty()
+  proved require @is_sound(terrain) and @has_one_way_in(terrain) and not @edges.is_empty()
   proved require every cell in 0..terrain.size() { @remembers(terrain, cell) }
   claim @is_sound(terrain) and @work_left(terrain) < old @work_left(terrain)
   claim every cell in 0..terrain.size() { @remembers(terrain, cell) }
+  claim @has_one_way_in(terrain)
 
   lowest = @edges.pop(is_lower) else panic("the tide has an edge")
   @level = lowest.level
+  @gap = proof_only(@routes.outlets[lowest.cell])
   neighbors = terrain.neighbors(lowest.cell)
   for done, cell in neighbors {
     invariant @is_sound(terrain) and @work_left(terrain) < old @work_left(terrain)
@@ -155,6 +197,7 @@ fn Tide.rise(edit self, terrain: Terrain) {
       other == lowest.cell or @remembers(terrain, other)
     }
 
+    invariant @has_one_way_in(terrain) and @routes.outlets[lowest.cell] == @gap
     invariant every other in neighbors[..done] { @routes.has_reached(other) }
 
     if not @routes.has_reached(cell) { @reach(terrain, cell, lowest.cell) }
@@ -176,13 +219,24 @@ fn Tide.reach(edit self, terrain: Terrain, cell: Cell, from: Cell) {
     }
   }
 
+  proved require @has_one_way_in(terrain)
+  proved require if not terrain.is_sea(cell) {
+    @routes.outlets[from] == @gap and every other in 0..terrain.size() {
+      if terrain.touches(cell, other) and @routes.is_flooded(terrain, other) {
+        @routes.outlets[other] == @gap
+      }
+    }
+  }
+
   claim @is_sound(terrain) and @level == old @level
+  claim @has_one_way_in(terrain) and @gap == old @gap
   claim @work_left(terrain) == old @work_left(terrain)
   claim @routes.has_reached(cell) and @remembers(terrain, cell)
   claim every other in 0..terrain.size() {
     if other != cell {
       @routes.ranks[other] == old @routes.ranks[other]
         and @routes.levels[other] == old @routes.levels[other]
+        and @routes.outlets[other] == old @routes.outlets[other]
         and if old @remembers(terrain, other) { @remembers(terrain, other) }
     }
   }
@@ -193,5 +247,7 @@ fn Tide.reach(edit self, terrain: Terrain, cell: Cell, from: Cell) {
   @routes.levels[cell] = level
   @routes.ranks[cell] = u32(@routes.order.size)
   @routes.order.push(cell)
+  @routes.outlets =
+    proof_only(@routes.outlets.with_item_at(cell, if level > ground { @gap } else { cell }))
   @edges.push(Edge { level, ground, cell }, is_lower)
 }

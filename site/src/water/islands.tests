@@ -15,6 +15,20 @@ pub fn crater() -> Terrain {
   }
 }
 
+// A long hollow from cell 17 to cell 20, whose rim has a gap at each end. Both are 5 high.
+pub fn trough() -> Terrain {
+  Terrain {
+    stride: 7,
+    heights: [
+      0, 0, 0, 0, 0, 0, 0, 0,
+      0, 9, 9, 9, 9, 9, 0,
+      0, 5, 2, 4, 3, 1, 5, 0,
+      0, 9, 9, 9, 9, 9, 0,
+      0, 0, 0, 0, 0, 0, 0, 0,
+    ],
+  }
+}
+
 // With so few heights there are many ties, flats and lakes within lakes.
 pub fn rough_island(width: u8, ground: [u8]) -> Terrain {
   var heights: List<Height> = [0]
