@@ -26,6 +26,11 @@ pub data Peak { name: Text, cell: Cell, meters: Int }
 pub data Places { island: Text, rivers: List<River>, lakes: List<NamedLake>, peaks: List<Peak> }
 
 pub fn Places.of(water: Drainage, seed: u32) -> Places {
+  claim every named in result.lakes { named.lake.is_true_of(water) }
+  claim every river in result.rivers {
+    is_mouth(water, river.mouth) and river.count == water.counts[river.mouth]
+  }
+
   var namer = Namer { seed }
   sources = streams.main_sources(water)
   Places {
@@ -55,7 +60,13 @@ fn cells_where(water: Drainage, is_wanted: fn(Cell) -> Bool) -> List<Cell> {
   List.filled_by(water.size(), cell => Cell(cell)).filter(cell => is_wanted(cell))
 }
 
+spec fn is_mouth(water: Drainage, cell: Cell) -> Bool {
+  cell < water.size() and not water.is_sea(cell) and water.is_sea(water.downstream(cell))
+}
+
 fn great_mouths(water: Drainage) -> List<Cell> {
+  claim every cell in result { is_mouth(water, cell) }
+
   var mouths =
     cells_where(water, cell => not water.is_sea(cell) and water.is_sea(water.downstream(cell)))
   mouths.retain(cell => water.counts[cell] >= least_river_count)
@@ -75,6 +86,8 @@ fn course_above(mouth: Cell, sources: [Cell]) -> List<Cell> {
 }
 
 fn great_lakes(water: Drainage) -> List<Lake> {
+  claim every lake in result { lake.is_true_of(water) }
+
   var found = lakes.find(water).filter(lake => lake.cells.size >= least_lake_size)
   found.truncate(most_lakes)
   found

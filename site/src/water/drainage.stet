@@ -113,6 +113,9 @@ pub fn Drainage.spill(self, start: Cell) -> Spill {
     // The current stays level, so the first dry cell that it meets is as high as the lake.
     invariant @level(next) == @level(start)
     invariant @routes.outlets[next] == @routes.outlets[start]
+
+    // The list stays small, so a claim that calls this knows that it returns.
+    invariant current.size + @routes.ranks[next] <= @routes.ranks[start]
     decreases @routes.ranks[next]
 
     current.push(next)
