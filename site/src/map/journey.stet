@@ -1,5 +1,6 @@
 // The story of one raindrop.
 import ../sheet { Point }
+import ../water/catchments
 import ../water/drainage { Drainage }
 import ../water/terrain { Cell }
 import ./atlas { Atlas }
@@ -63,11 +64,7 @@ fn crossings(atlas: Atlas, trip: [Cell]) -> List<Crossing> {
 }
 
 fn catchment(water: Drainage, start: Cell) -> List<Outline> {
-  var is_upstream = List.filled(water.size(), false)
-  for cell in water.routes.order {
-    is_upstream[cell] = cell == start or is_upstream[water.downstream(cell)]
-  }
-
+  is_upstream = catchments.mark(water, start)
   outlines.around(cell => is_upstream[cell])
 }
 

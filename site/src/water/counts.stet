@@ -13,7 +13,7 @@ spec fn inflow_from_rank(routes: Routes, counts: [u32], cell: Cell, from_rank: I
     .sum(source => share(routes, counts, source, cell, from_rank))
 }
 
-spec fn share(routes: Routes, counts: [u32], source: Int, cell: Cell, from_rank: Int) -> Int {
+pub spec fn share(routes: Routes, counts: [u32], source: Int, cell: Int, from_rank: Int) -> Int {
   flows_in = source != cell and routes.downstream.get(source) == cell
   rank = routes.ranks.get(source) else 0
   if flows_in and rank >= from_rank { counts.get(source) else 0 } else { 0 }

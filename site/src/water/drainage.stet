@@ -64,6 +64,8 @@ pub fn Drainage.trip(self, start: Cell) -> List<Cell> {
       not @is_sea(cells[step]) and @routes.ranks[cells[step]] > @routes.ranks[here]
     }
 
+    // The list stays small, so a claim that calls this knows that it returns.
+    invariant cells.size + @routes.ranks[here] <= @routes.ranks[start] + 1
     decreases @routes.ranks[here]
 
     here = @downstream(here)
