@@ -1,6 +1,7 @@
 import random
 import ../doodles { island }
 import ../sketch { Dot, Pen, Stroke }
+import ./enclosures { cells_inside, cells_where }
 
 // Wild strokes of every pen, which reach the edges of the sheet.
 fn scribbles(seed: Int) -> Sketch {
@@ -33,4 +34,11 @@ test "the rivers' mouths together drain all the land" {
     cell => not water.is_sea(cell) and water.is_sea(water.downstream(cell))
   )
   expect mouths.sum(mouth => Int(water.counts[mouth])) == atlas.land_area()
+}
+
+test "the coasts go round just the land, and the shores round just the lakes" {
+  atlas = Atlas.of(scribbles(each(0..3)))
+  expect atlas.lake_area() > 0
+  expect cells_inside(atlas.coasts) == cells_where(cell => not atlas.water.is_sea(cell))
+  expect cells_inside(atlas.shores) == cells_where(cell => atlas.water.is_lake(cell))
 }

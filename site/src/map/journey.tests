@@ -1,5 +1,7 @@
 import ../doodles { cell }
+import ../samples
 import ../water/terrain { Height, Terrain }
+import ./enclosures { cells_inside, cells_where }
 
 // A plateau at 900 m, with a channel that falls 2 m a cell from (300, 320) east to the sea, which
 // is 100 cells away. A dam 400 m high at the 60th cell floods the channel from the 26th to the
@@ -38,6 +40,41 @@ fn river_at(atlas: Atlas, mouth: Cell) -> Text {
 test "a drop that lands in a lake starts at its surface" {
   journey = Journey.from(dammed_channel(), spring() + 50) else panic("the lake isn't sea")
   expect journey.altitudes[0] == 400 and journey.crossings.size == 1
+}
+
+test "the outline goes round just the land whose rain passes the spot" {
+  atlas = Atlas.of(samples.example())
+  (course, lake) = (atlas.places.rivers[0].course, atlas.places.lakes[0].lake)
+  for spot in [
+    course[0],
+    course[course.size / 2],
+    course[course.size - 1],
+    lake.outlet,
+    lake.cells[0],
+  ] {
+    journey = Journey.from(atlas, spot) else panic("the spot is on land")
+    passing = cells_where(start => atlas.water.trip(start).has(spot))
+    expect cells_inside(journey.catchment) == passing
+    expect journey.gathered == passing.size
+  }
+}
+
+test "each lake on the way is told once, in order, and a small one is a pool" {
+  var terrain = dammed_channel().water.terrain
+  terrain.heights[spring() + 80] = 30_000
+  atlas = Atlas.of_terrain(terrain, 0)
+  journey = Journey.from(atlas, spring()) else panic("the spring is on land")
+  expect journey.crossings.map(crossing => sheet.cell_at(crossing.outlet))
+    == [spring() + 60, spring() + 80]
+  expect journey.story()[1..3] == [
+    "It crosses {atlas.places.lakes[0].name}, which spills at 400 m.",
+    "It crosses a pool, which spills at 300 m.",
+  ]
+}
+
+test "the drop is drawn through each cell of the channel in turn" {
+  journey = Journey.from(dammed_channel(), spring() + 5) else panic("the channel is on land")
+  expect journey.points.map(sheet.cell_at) == List.filled_by(96, step => spring() + 5 + Cell(step))
 }
 
 expect Journey.from(dammed_channel(), cell(50.0, 50.0)) is none

@@ -2,6 +2,8 @@ import test_tabs { BrowserTab, css, wait }
 import ../doodles { box, cell, island }
 import ../map/atlas { Atlas }
 import ../mapmaker { color_at, draw, open_with, saved }
+import ../samples
+import ../sheet
 
 with test_tabs
 
@@ -29,6 +31,40 @@ test "a drop runs through the lake to the sea, and leaves the sketch alone" {
 
   tab.click("Remove the raindrop")
   expect color_at(tab, end.x, end.y, canvas: "#overlay").a == 0
+}
+
+test "the land that drains through the drop's spot is shaded, and no other" {
+  set_time_limit(120s)
+  atlas = Atlas.of(samples.example())
+  (water, spot) = (atlas.water, atlas.places.rivers[0].course[12])
+  tab = open_with(samples.example())
+  tab.set_reduced_motion(true)
+  tab.click("Rain")
+  draw(tab, [(sheet.center(spot).x, sheet.center(spot).y)])
+
+  var shaded = 0
+  for x in 200..860 by 30 {
+    for y in 110..540 by 30 {
+      here = cell(F64(x), F64(y))
+      point = sheet.center(here)
+
+      // The drop's trail and the outline itself are drawn in other inks.
+      if water.trip(spot).any(other => sheet.distance(sheet.center(other), point) < 16.0) {
+        continue
+      }
+
+      is_upstream = water.trip(here).has(spot)
+      if water.terrain.neighbors(here).any(other => water.trip(other).has(spot) != is_upstream) {
+        continue
+      }
+
+      expect color_at(tab, point.x, point.y, canvas: "#overlay").a
+        == if is_upstream { 0x22 } else { 0 }
+      shaded += Int(is_upstream)
+    }
+  }
+
+  expect shaded >= 10
 }
 
 test "a drop in the sea gets a journey when land is drawn under it" {
