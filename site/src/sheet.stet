@@ -1,6 +1,6 @@
 // The sheet of paper that the map is drawn on, and where each cell lies on it.
 import vectors { Vec2, vec2 }
-import ./water/terrain { Cell }
+import ./water/terrain { Cell, Terrain }
 
 // A place on the sheet, from its top left corner.
 pub type Point = Vec2<F64>
@@ -21,8 +21,11 @@ pub const km_per_step = (spacing / row_height).sqrt()
 
 pub fn first_in_row(row: u16) -> Cell { (Cell(row) * (2 * stride + 1) + 1) / 2 }
 
+// A cell's row, and how many half steps its middle is from the left of the sheet.
+fn position(cell: Cell) -> (u32, u32) { (2 * cell / (2 * stride + 1), 2 * cell % (2 * stride + 1)) }
+
 pub fn center(cell: Cell) -> Point {
-  (row, half_steps) = (2 * cell / (2 * stride + 1), 2 * cell % (2 * stride + 1))
+  (row, half_steps) = position(cell)
   vec2(F64(half_steps) * spacing / 2.0, F64(row) * row_height)
 }
 
@@ -50,3 +53,40 @@ pub fn distance_to_edge(point: Point) -> F64 {
 
 // How far it is through this many cells, to the nearest kilometer.
 pub fn kilometers(steps: Int) -> Int { (F64(steps) * km_per_step).round().to_int_clamped() }
+
+// Whether the cell has fewer than six others round it on the sheet.
+pub fn is_on_edge(cell: Cell) -> Bool {
+  (row, half_steps) = position(cell)
+  row == 0 or row == rows - 1 or half_steps < 2 or half_steps > 2 * stride - 2
+}
+
+// Whether the terrain has the sheet's cells, with sea all round the edge.
+pub spec fn frames(terrain: Terrain) -> Bool {
+  terrain.stride == stride and terrain.size() == cell_count and every cell in 0..terrain.size() {
+    if is_on_edge(cell) { terrain.is_sea(cell) }
+  }
+}
+
+// The cells' numbers wrap from one side of the sheet to the other, but only at sea. On land, the
+// water's rules say that two cells touch just when they're side by side.
+pub proof fn land_never_wraps(terrain: Terrain, land: Cell, other: Cell) {
+  require frames(terrain) and land < terrain.size() and other < terrain.size()
+  require not terrain.is_sea(land)
+  claim terrain.touches(land, other) == are_side_by_side(land, other)
+  claim if terrain.touches(land, other) {
+    (distance(center(land), center(other)) - spacing).abs() < 0.001
+  }
+
+  if terrain.touches(land, other) {
+    (dx, dy) = (center(land).x - center(other).x, center(land).y - center(other).y)
+    prove are_side_by_side(land, other)
+    prove (2.9999 < dx.abs() < 3.0001 and dy.abs() < 0.0001)
+      or (1.4999 < dx.abs() < 1.5001 and 2.598 < dy.abs() < 2.5982)
+  }
+}
+
+pub spec fn are_side_by_side(a: Cell, b: Cell) -> Bool {
+  down = (Int(position(a).0) - position(b).0).abs()
+  across = (Int(position(a).1) - position(b).1).abs()
+  (down == 0 and across == 2) or (down == 1 and across == 1)
+}

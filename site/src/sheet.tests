@@ -1,3 +1,5 @@
+import math
+
 test "each cell is found at its own middle" {
   for cell in 0..Cell(cell_count) { expect cell_at(center(cell)) == cell }
 }
@@ -11,4 +13,12 @@ test "the cells that water treats as neighbors are side by side on the sheet" {
   cell = cell_at(vec2(300.0, each(200.0, 203.0)))
   other = cell + Cell(each(1, stride, stride + 1))
   expect distance(center(cell), center(other)).is_near(spacing, 1e-9)
+}
+
+test "the edge is just the cells that lack a neighbor in some direction" {
+  for cell in 0..Cell(cell_count) {
+    around =
+      List.filled_by(6, sixth => center(cell) + toward(math.tau * F64(sixth) / 6.0) * spacing)
+    expect is_on_edge(cell) == around.any(point => distance(center(cell_at(point)), point) > 0.001)
+  }
 }

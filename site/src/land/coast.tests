@@ -1,4 +1,5 @@
 import ../doodles { box, cell, island, stroke }
+import ../sketch { Pen }
 
 fn is_land(sketch: Sketch, x: F64, y: F64) -> Bool { Coast.of(sketch).inland[cell(x, y)] > 0.0 }
 
@@ -37,6 +38,20 @@ test "water that's cut off from the sea isn't sea" {
 
 test "the edge of the sheet stays sea, however much land is drawn" {
   coast = Coast.of(Sketch { seed: u32(each(0..3)), strokes: [box(:coast, 0, 0, 960, 640)] })
+  for at, steps in coast.inland {
+    expect steps == 0.0 or sheet.distance_to_edge(sheet.center(Cell(at))) > 2.0 * sheet.spacing
+  }
+}
+
+// Each corner is on a side of the sheet or halfway across it, so most loops run along the edge.
+type Halves = u16 where it <= 2
+type Corners = List<(Halves, Halves)> where 1 <= it.size <= 6
+type Loops = List<(Pen, Corners)> where it.size <= 3
+
+test "no coast comes near the edge, where it would be cut off" (seed: u32, loops: Loops) {
+  set_time_limit(120s)
+  strokes = loops.map(((pen, corners)) => stroke(pen, corners.map(((x, y)) => (480 * x, 320 * y))))
+  coast = Coast.of(Sketch { seed, strokes: [box(:coast, 0, 0, 960, 640)] + strokes })
   for at, steps in coast.inland {
     expect steps == 0.0 or sheet.distance_to_edge(sheet.center(Cell(at))) > 2.0 * sheet.spacing
   }

@@ -3,7 +3,7 @@
 import ../sheet
 import ../water/drainage { Drainage }
 import ../water/lakes
-import ../water/terrain { Height, Terrain }
+import ../water/terrain { Cell, Height, Terrain }
 import ./coast { Coast }
 import ./field { Field }
 
@@ -17,6 +17,8 @@ const least_lake_depth = 50.0
 const least_lake_size = 30
 
 pub fn weathered(take ground: Field, coast: Coast) -> Terrain {
+  claim sheet.frames(result)
+
   for _ in 0..ages {
     water = Drainage(terrain_of(ground))
     widen_valleys(edit ground, cuts(ground, water))
@@ -28,8 +30,16 @@ pub fn weathered(take ground: Field, coast: Coast) -> Terrain {
 
 pub fn meters(height: Height) -> F64 { F64(height) / 100.0 }
 
+// Coasts are held back from the sheet's edge, so making it sea here drowns nothing. It means that
+// the rule doesn't rest on how far noise and blurring can move a coast.
 fn terrain_of(ground: Field) -> Terrain {
-  heights = ground.map(height => Height((height * 100.0).ceil().to_int_clamped()))
+  claim sheet.frames(result)
+
+  heights = List.filled_by(sheet.cell_count, cell => {
+    if sheet.is_on_edge(Cell(cell)) { return Height(0) }
+    Height((ground[cell] * 100.0).ceil().to_int_clamped())
+  })
+
   Terrain { stride: sheet.stride, heights }
 }
 

@@ -21,3 +21,9 @@ test "neither rain nor the deepest valley turns land into sea" {
   water = drain(sketch)
   for at, steps in Coast.of(sketch).inland { expect water.is_sea(u32(at)) == (steps == 0.0) }
 }
+
+test "ground that covered the whole sheet would lose just its edge" {
+  for cell, height in terrain_of(field.flat(2.5)).heights {
+    expect height == if sheet.is_on_edge(Cell(cell)) { 0 } else { 250 }
+  }
+}

@@ -1,4 +1,5 @@
 // The heavy work of turning a sketch into ground. The page runs this module as Wasm.
+import ../sheet
 import ../sketch { Sketch }
 import ../water/terrain { Terrain }
 import ./coast { Coast }
@@ -6,6 +7,8 @@ import ./erosion
 import ./relief
 
 export fn terrain_for(sketch: Sketch) -> Terrain {
+  claim sheet.frames(result)
+
   coast = Coast.of(sketch)
   erosion.weathered(relief.fit(sketch, coast), coast)
 }

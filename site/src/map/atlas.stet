@@ -7,7 +7,7 @@ import ../sheet { Point }
 import ../sketch { Sketch }
 import ../water/basins
 import ../water/drainage { Drainage }
-import ../water/terrain { Terrain }
+import ../water/terrain { Cell, Terrain }
 import ./outlines { Outline }
 import ./places { Places }
 import ./streams { Bends }
@@ -19,23 +19,29 @@ pub const contour_interval = 250
 // How many cells out to sea each of the lines that echo the coast is drawn.
 const ripple_distances = [1.8, 3.8, 6.6, 10.5]
 
-pub data Atlas {
-  water: Drainage,
-  bends: Bends,
-  places: Places,
-  height_wash: List<u8>,
-  basin_wash: List<u8>,
-  coasts: List<Outline>,
-  shores: List<Outline>,
-  ripples: List<List<Outline>>,
-  contours: List<Outline>,
+pub type Atlas {
+  pub readonly water: Drainage,
+  pub readonly bends: Bends,
+  pub readonly places: Places,
+  pub readonly height_wash: List<u8>,
+  pub readonly basin_wash: List<u8>,
+  pub readonly coasts: List<Outline>,
+  pub readonly shores: List<Outline>,
+  pub readonly ripples: List<List<Outline>>,
+  pub readonly contours: List<Outline>,
 }
+  // Whatever was drawn, the edge of the sheet is sea.
+  claim sheet.frames(@water.terrain)
+  claim @places.are_true_of(@water)
 
 pub fn Atlas.of(sketch: Sketch) -> Atlas {
   Atlas.of_terrain(shape.terrain_for(sketch), sketch.seed)
 }
 
 pub fn Atlas.of_terrain(take terrain: Terrain, seed: u32) -> Atlas {
+  proved require sheet.frames(terrain)
+  claim result.water.terrain == terrain
+
   water = Drainage(terrain)
   named = Places.of(water, seed)
   mouths = basins.mouths(water)
@@ -51,6 +57,17 @@ pub fn Atlas.of_terrain(take terrain: Terrain, seed: u32) -> Atlas {
     contours: contours(water),
     water,
   }
+}
+
+// On any map, each step of a raindrop's trip is to a cell that's beside it on the sheet.
+pub proof fn rain_never_jumps(atlas: Atlas, start: Cell, step: Size) {
+  require start < sheet.cell_count and 1 <= step < atlas.water.trip(start).size
+
+  spec trip = atlas.water.trip(start)
+  spec gap = sheet.distance(sheet.center(trip[step - 1]), sheet.center(trip[step]))
+  claim (gap - sheet.spacing).abs() < 0.001
+
+  sheet.land_never_wraps(atlas.water.terrain, trip[step - 1], trip[step])
 }
 
 // A cell is a square kilometer, so an area is a count. This one takes in the lakes.

@@ -25,11 +25,15 @@ pub data Peak { name: Text, cell: Cell, meters: Int }
 // The greatest of each kind comes first.
 pub data Places { island: Text, rivers: List<River>, lakes: List<NamedLake>, peaks: List<Peak> }
 
-pub fn Places.of(water: Drainage, seed: u32) -> Places {
-  claim every named in result.lakes { named.lake.is_true_of(water) }
-  claim every river in result.rivers {
+// Whether each named lake is a whole lake of this water, and each river has a real mouth's count.
+pub spec fn Places.are_true_of(self, water: Drainage) -> Bool {
+  (every named in @lakes { named.lake.is_true_of(water) }) and every river in @rivers {
     is_mouth(water, river.mouth) and river.count == water.counts[river.mouth]
   }
+}
+
+pub fn Places.of(water: Drainage, seed: u32) -> Places {
+  claim result.are_true_of(water)
 
   var namer = Namer { seed }
   sources = streams.main_sources(water)
