@@ -1,6 +1,6 @@
 // Steps that the page tests share. Places are in the sheet's units.
 import json
-import test_tabs { BrowserTab, TestColor, becomes_true, css, open_blank_tab }
+import test_tabs { BrowserTab, TestColor, TestFile, becomes_true, css, open_blank_tab, wait }
 import ./sketch { Sketch }
 
 pub fn board() -> Text { css("#board") }
@@ -50,4 +50,13 @@ pub fn color_at(tab: BrowserTab, x: F64, y: F64, canvas: Str = "#map") -> TestCo
 pub fn looks_wet(tab: BrowserTab, x: F64, y: F64) -> Bool {
   color = color_at(tab, x, y)
   color.b > color.r and color.b > 190
+}
+
+pub fn save_picture(tab: BrowserTab) -> TestFile {
+  tab.click("Save")
+  tab.click("A picture (PNG)")
+
+  // The browser encodes it in real time, which a wait on the test's clock doesn't cover.
+  while tab.downloads().is_empty() { wait(20ms) }
+  tab.downloads()[0]
 }

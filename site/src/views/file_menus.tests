@@ -1,6 +1,6 @@
-import test_tabs { css, wait }
+import test_tabs { css }
 import ../doodles { island }
-import ../mapmaker { board, open_with, saved, settle }
+import ../mapmaker { board, open_with, save_picture, saved, settle }
 
 with test_tabs
 
@@ -42,12 +42,7 @@ test "a saved sketch opens again, and any other file is refused" {
 test "the picture is a large PNG that's named after the map" {
   set_time_limit(120s)
   tab = open_with(Sketch { ..island([]), title: "Skye" })
-  tab.click("Save")
-  tab.click("A picture (PNG)")
-
-  // The browser encodes it in real time, which a wait on the test's clock doesn't cover.
-  while tab.downloads().is_empty() { wait(20ms) }
-  picture = tab.downloads()[0]
+  picture = save_picture(tab)
   expect picture.name == "Skye.png" and picture.body.size > 500_000
   expect picture.body.be32(16) == 2880 and picture.body.be32(20) == 1920
 }

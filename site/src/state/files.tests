@@ -1,0 +1,118 @@
+import test_tabs { BrowserTab, css }
+import vectors { Vec3, vec2, vec3 }
+import ../map/atlas { Atlas }
+import ../map/labels
+import ../mapmaker { board, open_with, save_picture, scale, settle }
+import ../pictures/picture { Picture }
+import ../samples
+import ../sheet { Point }
+
+with test_tabs
+
+fn download_picture(tab: BrowserTab) -> Picture { Picture.from_png(save_picture(tab).body) }
+
+// The average color of the unit square that a point is in, where a unit is `side` pixels.
+fn average(point: Point, side: Int, color_of: fn(Int, Int) -> Vec3<F64>) -> Vec3<F64> {
+  (left, top) = (side * point.x.floor().to_int_clamped(), side * point.y.floor().to_int_clamped())
+  var total = vec3(0.0, 0.0, 0.0)
+  for at in 0..side * side { total += color_of(left + at % side, top + at / side) }
+  total / F64(side * side)
+}
+
+// How far apart the picture's and the screen's colors are, at the worst of these points.
+fn difference(tab: BrowserTab, saved: Picture, points: [Point]) -> F64 {
+  pixel_size = scale(tab) / 2.0
+  var worst = 0.0
+  for point in points {
+    on_screen = average(point, 2, (x, y) => {
+      color = tab.color_at(css("#map"), (F64(x) + 0.5) * pixel_size, (F64(y) + 0.5) * pixel_size)
+      vec3(F64(color.r), F64(color.g), F64(color.b))
+    })
+
+    in_picture = average(point, 3, (x, y) => {
+      pixel = saved.bytes[4 * (y * saved.width + x)..]
+      vec3(F64(pixel[0]), F64(pixel[1]), F64(pixel[2]))
+    })
+
+    worst = max(worst, (on_screen - in_picture).length())
+  }
+
+  worst
+}
+
+// Where to look for each part of the map.
+data Probes { title: List<Point>, tint: List<Point>, streams: List<Point>, names: List<Point> }
+
+fn Probes.of(atlas: Atlas) -> Probes {
+  water = atlas.water
+
+  // Each step of the slider inks one more of these.
+  brooks = [140, 80, 50, 25].map(count => {
+    water.routes.order.first_where(
+      cell => water.counts[cell] == count and not water.is_sea(cell) and not water.is_lake(cell)
+    ) else panic("no such brook")
+  })
+
+  Probes {
+    title: List.filled_by(24, at => vec2(36.0 + 4.0 * F64(at), 574.0)),
+    tint: List.filled_by(24, at => vec2(80.0 + 160.0 * F64(at % 6), 110.0 + 130.0 * F64(at / 6))),
+    streams: brooks.map(
+      cell => atlas.bends.at(cell).mix(atlas.bends.at(water.downstream(cell)), 0.5)
+    ),
+    names: labels.place(atlas).flat_map(label => [label.middle, label.middle + label.along * 2.0]),
+  }
+}
+
+// The picture has finer pixels than the screen, so edges are smoothed a little differently. A font
+// also fits its letters to the pixels, which moves them by a part of one. Ink is about 270 from
+// sea.
+const paint_tolerance = 25.0
+const letter_tolerance = 135.0
+
+fn parts_that_differ(tab: BrowserTab, saved: Picture, probes: Probes) -> List<Text> {
+  var parts = List<Text>()
+  if difference(tab, saved, probes.title) > letter_tolerance { parts.push("title") }
+  if difference(tab, saved, probes.names) > letter_tolerance { parts.push("names") }
+  if difference(tab, saved, probes.streams) > paint_tolerance { parts.push("streams") }
+  if difference(tab, saved, probes.tint) > paint_tolerance { parts.push("tint") }
+  parts
+}
+
+test "the picture is the map on the screen, until a setting is changed" {
+  set_time_limit(180s)
+  probes = Probes.of(Atlas.of(samples.example()))
+  tab = open_with(samples.example())
+  saved = download_picture(tab)
+  expect parts_that_differ(tab, saved, probes) == []
+
+  // Each change has to be noticed, or the comparison above could pass without seeing that part.
+  tab.type("Title", "Skye")
+  expect parts_that_differ(tab, saved, probes) == ["title"]
+  tab.click("Names")
+  expect parts_that_differ(tab, saved, probes) == ["title", "names"]
+  tab.type("Streams", "3")
+  expect parts_that_differ(tab, saved, probes) == ["title", "names", "streams"]
+  tab.click("Basins")
+  expect parts_that_differ(tab, saved, probes) == ["title", "names", "streams", "tint"]
+}
+
+test "the picture has the title, tint, streams and names that were chosen" {
+  set_time_limit(180s)
+  tab = open_with(samples.example())
+  tab.type("Title", "Skye")
+  tab.click("Names")
+  tab.type("Streams", "4")
+  tab.click("Basins")
+  expect parts_that_differ(tab, download_picture(tab), Probes.of(Atlas.of(samples.example()))) == []
+}
+
+test "a picture that's asked for before the map has caught up is of the new map" {
+  set_time_limit(180s)
+  tab = open_with(Sketch { strokes: [] })
+  tab.click("New map")
+  tab.click("The example")
+  expect tab.attribute(board(), "aria-busy") == "true"
+  saved = download_picture(tab)
+  settle(tab)
+  expect parts_that_differ(tab, saved, Probes.of(Atlas.of(samples.example()))) == []
+}
