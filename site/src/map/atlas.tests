@@ -1,7 +1,7 @@
 import random
-import ../doodles { island }
+import ../doodles { box, island }
 import ../sketch { Dot, Pen, Stroke }
-import ./enclosures { cells_inside, cells_where }
+import ./enclosures { cells_inside, cells_where, windings }
 
 // Wild strokes of every pen, which reach the edges of the sheet.
 fn scribbles(seed: Int) -> Sketch {
@@ -41,4 +41,12 @@ test "the coasts go round just the land, and the shores round just the lakes" {
   expect atlas.lake_area() > 0
   expect cells_inside(atlas.coasts) == cells_where(cell => not atlas.water.is_sea(cell))
   expect cells_inside(atlas.shores) == cells_where(cell => atlas.water.is_lake(cell))
+}
+
+test "each contour follows one height of the surface, and they're 250 m apart" {
+  atlas = Atlas.of(island([box(:ridge, 400, 250, 560, 390)]))
+  expect atlas.highest() > 1000 and atlas.lake_area() > 1000
+  for cell, rings in windings(atlas.contours) {
+    expect rings == max(Int(atlas.water.level(Cell(cell))) - 1, 0) / 25_000
+  }
 }

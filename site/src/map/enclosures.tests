@@ -9,13 +9,19 @@ pub fn cells_where(is_wanted: fn(Cell) -> Bool) -> List<Cell> {
 
 // The cells whose middles a canvas would cover, if it filled these outlines.
 pub fn cells_inside(lines: [Outline]) -> List<Cell> {
-  var found = List<Cell>()
+  turns = windings(lines)
+  cells_where(cell => turns[cell] != 0)
+}
+
+// How many times the outlines go clockwise round each cell's middle.
+pub fn windings(lines: [Outline]) -> List<Int> {
+  var found = List<Int>()
   for row in 0..u16(sheet.rows) {
     first = sheet.first_in_row(row)
     crossed = crossings(lines, sheet.center(first).y)
     for cell in first..sheet.first_in_row(row + 1) {
       middle = sheet.center(cell).x
-      if crossed.sum(((x, turn)) => if x < middle { turn } else { 0 }) != 0 { found.push(cell) }
+      found.push(crossed.sum(((x, turn)) => if x > middle { turn } else { 0 }))
     }
   }
 

@@ -1,5 +1,6 @@
 import ../land/shape
 import ../samples
+import ./enclosures { cells_where }
 
 test "each stretch runs into one that's at least as thick, or into the sea" {
   water = Drainage(shape.terrain_for(samples.example()))
@@ -12,6 +13,17 @@ test "each stretch runs into one that's at least as thick, or into the sea" {
       expect water.is_sea(sheet.cell_at(reach.to))
     }
   }
+}
+
+test "a land cell is inked just if it drains enough, toward where it drains and by its own count" {
+  water = Drainage(shape.terrain_for(samples.example()))
+  bends = Bends.of(water)
+  least_count = u32(each(1, 60))
+  inked = cells_where(cell => not water.is_sea(cell) and water.counts[cell] >= least_count)
+  found = reaches(water, bends, least_count)
+  expect found.map(reach => reach.from) == inked.map(cell => bends.at(cell))
+  expect found.map(reach => reach.to) == inked.map(cell => bends.at(water.trip(cell)[1]))
+  expect found.map(reach => reach.width) == inked.map(cell => ink_width(water.counts[cell]))
 }
 
 test "water is drawn within a step of the cell that it's in" {
