@@ -18,3 +18,11 @@ pub fn island(strokes: List<Stroke>) -> Sketch {
 }
 
 pub fn cell(x: F64, y: F64) -> Cell { sheet.cell_at(vec2(x, y)) }
+
+// An island with fifteen drawn lakes, which is more than get a name.
+pub fn lake_district() -> Sketch {
+  island(List.filled_by(15, at => {
+    (left, top) = (u16(250 + 100 * (at % 5)), u16(180 + 120 * (at / 5)))
+    box(:water, left, top, left + 40, top + 40)
+  }))
+}

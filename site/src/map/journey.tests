@@ -1,4 +1,4 @@
-import ../doodles { cell }
+import ../doodles { cell, lake_district }
 import ../samples
 import ../water/terrain { Height, Terrain }
 import ./enclosures { cells_inside, cells_where }
@@ -70,6 +70,25 @@ test "each lake on the way is told once, in order, and a small one is a pool" {
     "It crosses {atlas.places.lakes[0].name}, which spills at 400 m.",
     "It crosses a pool, which spills at 300 m.",
   ]
+}
+
+test "a journey names the lake that it starts in, and the river that it leaves by" {
+  atlas = Atlas.of(lake_district())
+  for named in atlas.places.lakes {
+    journey = Journey.from(atlas, named.lake.cells[5]) else panic("a lake isn't sea")
+    expect journey.crossings[0].name == named.name
+  }
+
+  for river in atlas.places.rivers {
+    expect Journey.from(atlas, river.course[river.course.size - 1])?.river == river.name
+  }
+}
+
+test "a drop that runs straight off the shore names no river" {
+  atlas = Atlas.of(samples.example())
+  shore = cells_where(at => atlas.water.counts[at] == 1 and atlas.water.trip(at).size == 2)[0]
+  journey = Journey.from(atlas, shore) else panic("the shore is land")
+  expect journey.story()[1..] == ["It reaches the sea after 1 km."]
 }
 
 test "the drop is drawn through each cell of the channel in turn" {

@@ -1,3 +1,4 @@
+import ../doodles { lake_district }
 import ../samples
 
 test "a river's name is beside that river, and is never upside down" {
@@ -9,6 +10,31 @@ test "a river's name is beside that river, and is never upside down" {
     expect river.course.any(cell => sheet.distance(sheet.center(cell), label.middle) < 20.0)
     expect label.along.x >= 0.0
   }
+}
+
+test "a peak's name and height are beside that peak" {
+  atlas = Atlas.of(samples.example())
+  labels = place(atlas)
+  for peak in atlas.places.peaks {
+    expect labels.any(
+      label => label.text == "{peak.name} {peak.meters.with_commas()} m"
+        and sheet.distance(sheet.center(peak.cell), label.middle) < 20.0
+    )
+  }
+}
+
+test "a lake's name is on that lake or beside it" {
+  atlas = Atlas.of(lake_district())
+  labels = place(atlas)
+  for named in atlas.places.lakes {
+    label = labels.first_where(it => it.text == named.name) else panic("there's room for each")
+    expect named.lake.cells.any(cell => sheet.distance(sheet.center(cell), label.middle) < 20.0)
+  }
+}
+
+test "no name is written across another" {
+  labels = place(Atlas.of(each(lake_district(), samples.example(), samples.surprise(1))))
+  for at, label in labels { expect label.fits_among(labels[..at]) }
 }
 
 test "a name doesn't fit across another, or over the frame" {

@@ -1,5 +1,5 @@
 import vectors { vec2 }
-import ../doodles { box, cell, island, stroke }
+import ../doodles { box, cell, island, lake_district, stroke }
 import ../land/shape
 import ../samples
 import ../sketch { Sketch }
@@ -30,6 +30,22 @@ test "each mountain has one peak, and the one that was tapped more is higher" {
   [higher, lower] = places_of(island(taps)).peaks else panic("expected two peaks")
   expect sheet.distance(sheet.center(higher.cell), vec2(650.0, 300.0)) < 10.0
   expect sheet.distance(sheet.center(lower.cell), vec2(300.0, 300.0)) < 10.0
+}
+
+test "a peak's height is that of its own ground, and the first is the highest on the map" {
+  terrain = shape.terrain_for(samples.example())
+  peaks = Places.of(Drainage(terrain), 0).peaks
+  expect terrain.heights[peaks[0].cell] == terrain.heights.max()
+  for peak in peaks {
+    expect peak.meters == (terrain.heights[peak.cell] + 50) / 100
+  }
+}
+
+test "the twelve largest lakes are named" {
+  water = Drainage(shape.terrain_for(lake_district()))
+  found = lakes.find(water)
+  expect found[12].cells.size >= 30
+  expect Places.of(water, 0).lakes.map(named => named.lake) == found[..12]
 }
 
 test "a lake keeps its name when something is drawn far away" {
