@@ -1,5 +1,8 @@
+import vectors { vec2 }
 import ../doodles { box, cell, island }
+import ../samples
 import ../sketch { Sketch }
+import ./relief
 import ./shape
 
 fn drain(sketch: Sketch) -> Drainage { Drainage(shape.terrain_for(sketch)) }
@@ -14,6 +17,39 @@ test "a pond that's drawn on low ground isn't drained as a puddle" {
   middle = sheet.center(cell(240.0, 310.0))
   expect lakes.find(water)
     .any(lake => lake.cells.size > 10 and sheet.distance(sheet.center(lake.outlet), middle) < 30.0)
+}
+
+test "a hollow that wasn't drawn keeps its lake only if it's both large and deep" {
+  (radius, depth, is_kept) = each((40.0, 200.0, true), (40.0, 20.0, false), (5.0, 200.0, false))
+  coast = Coast.of(island([]))
+  plateau = field.of(at => {
+    if coast.inland[at] == 0.0 { return 0.0 }
+    if sheet.distance(sheet.center(at), vec2(480.0, 320.0)) < radius {
+      210.0 - depth
+    } else {
+      210.0
+    }
+  })
+
+  expect Drainage(weathered(plateau, coast)).is_lake(cell(480.0, 320.0)) == is_kept
+}
+
+test "rain raises no ground, and wears more from rivers' beds than from the land between" {
+  sketch = samples.example()
+  coast = Coast.of(sketch)
+  before = relief.fit(sketch, coast)
+  water = Drainage(weathered(before, coast))
+  var beds = List<F64>(), between = List<F64>()
+  for at in 0..water.size() {
+    if water.is_sea(at) { continue }
+    after = meters(water.ground(at))
+    expect after <= before[at] + 0.01
+    if water.counts[at] >= 100 { beds.push(1.0 - after / before[at]) }
+    if water.counts[at] == 1 { between.push(1.0 - after / before[at]) }
+  }
+
+  // A typical bed loses 15% of its height, and the land between slumps by 4%.
+  expect beds.sorted()[beds.size / 2] / 2.0 > between.sorted()[between.size / 2] > 0.01
 }
 
 test "neither rain nor the deepest valley turns land into sea" {
