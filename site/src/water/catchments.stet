@@ -3,6 +3,7 @@ import ./counts { share }
 import ./drainage { Drainage }
 import ./terrain { Cell }
 
+// Says of each cell whether its rain passes through the spot.
 pub fn mark(water: Drainage, spot: Cell) -> List<Bool> {
   require spot < water.size()
   claim never panics
@@ -61,11 +62,15 @@ proof fn adds_up(water: Drainage, spot: Cell, is_upstream: [Bool]) {
   claim is_upstream.count(is_marked => is_marked) == water.counts[spot]
 
   cells = range_list(0, water.size())
+
+  // The flood reached the spot first, so the spot's own water leaves the catchment.
   prove every rank in 0..water.routes.order.size {
     if is_upstream[water.routes.order[rank]] { rank >= water.routes.ranks[spot] }
   }
 
   prove water.is_sea(spot) or not is_upstream[water.downstream(spot)]
+
+  // All that's handed on within the catchment is received within it.
   prove every from in cells {
     handed_on(water, spot, is_upstream, from) == cells.sum(to => flow(water, is_upstream, from, to))
   } by {
@@ -102,6 +107,7 @@ proof fn adds_up(water: Drainage, spot: Cell, is_upstream: [Bool]) {
   }
 }
 
+// The count that one cell hands to another of the catchment.
 spec fn flow(water: Drainage, is_upstream: [Bool], from: Int, to: Int) -> Int {
   if is_upstream.get(to) == true { share(water.routes, water.counts, from, to, 0) } else { 0 }
 }

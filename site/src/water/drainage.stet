@@ -141,8 +141,4 @@ pub proof fn spills_at_the_lowest_point(water: Drainage, voyage: [Cell], shore: 
 pub proof fn has_one_outlet(water: Drainage, voyage: [Cell]) {
   require water.is_voyage(voyage)
   claim every cell in voyage { water.spill(cell).outlet == water.spill(voyage[0]).outlet }
-
-  prove every step in 0..voyage.size {
-    water.routes.outlets[voyage[step]] == water.routes.outlets[voyage[0]]
-  }
 }

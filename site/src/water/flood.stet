@@ -167,7 +167,6 @@ fn Tide.over_the_sea(terrain: Terrain) -> Tide {
 
   var tide = Tide { routes, edges: Heap<Edge>() }
   for cell in 0..size {
-    invariant tide.is_sound(terrain) and tide.has_one_way_in(terrain)
     invariant every other in 0..size {
       if other < cell { tide.remembers(terrain, other) } else { not tide.routes.has_reached(other) }
     }

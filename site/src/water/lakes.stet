@@ -66,8 +66,8 @@ pub fn find(water: Drainage) -> List<Lake> {
 
   var is_seen = List.filled(water.size(), false), lakes = List<Lake>()
   for cell in 0..water.size() {
+    // Each search takes in a whole lake, so the next can't run into cells that were seen before.
     invariant has_whole_lakes(water, is_seen)
-    invariant every lake in lakes { lake.is_true_of(water) }
     invariant every other in 0..cell {
       if water.is_lake(other) { is_seen[other] }
     }
@@ -91,12 +91,16 @@ fn measure(water: Drainage, take cells: List<Cell>) -> Lake {
   claim result.is_measured(water)
 
   level = water.level(cells[0])
+
+  // Each cell touches an earlier one, so they all have the first one's surface and outlet.
   prove every at in 0..cells.size {
     water.level(cells[at]) == level
       and water.routes.outlets[cells[at]] == water.routes.outlets[cells[0]]
   }
 
   spill = water.spill(cells[0])
+
+  // The current stays in this lake, so it ends on this lake's rim.
   prove every step in 0..spill.current.size { cells.has(spill.current[step]) }
   prove every cell in cells { water.spill(cell).outlet == spill.outlet }
   bed = cells.map(it => water.ground(it)).min() else panic("a lake has a cell")
