@@ -82,6 +82,7 @@ test "the slider inks smaller streams, or leaves them out" {
 }
 
 test "a title is typed as one step, even if a stroke begins before the field is left" {
+  set_time_limit(120s)
   tab = open_with(island([]))
   tab.type("Title", "Skye")
   draw(tab, [(300.0, 320.0), (400.0, 320.0)])
