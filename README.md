@@ -19,20 +19,31 @@ Sketch mountain ridges on an island, and the map supplies the slopes, lakes and 
 
 ## The rules
 
-The map is a honeycomb of about 79,000 cells, of one square kilometer each. These rules are **proved** for every terrain, in [drainage.stet](site/src/water/drainage.stet) and [basins.stet](site/src/water/basins.stet).
+The map is a honeycomb of about 79,000 cells, of one square kilometer each. These rules are **proved** for every terrain, in [site/src/water](site/src/water).
 
 - **Every land cell drains to the sea along a path with no loops.** A drop's trip goes from neighbor to neighbor, never climbs, never visits a cell twice, and always ends in the sea. Across a lake, its height is that of the surface.
-- **A lake spills at the lowest point of its rim.** Its water leaves over a cell of the rim that's level with its surface, and no cell of the rim is lower.
-- **A river's count of drained cells is its own cell plus the counts of everything flowing into it.** That holds for every cell.
+- **A lake spills at the lowest point of its rim.** Its water leaves over a cell of the rim that's level with its surface, and no cell of the rim is lower. All of it leaves by that one cell, even if another gap is just as low.
+- **A river's count of drained cells is its own cell plus the counts of everything flowing into it.** That holds for every cell, and the count is also the number of cells whose rain passes there.
+- The list of lakes has every flooded cell once, with the largest lake first. Each lake in it is one connected stretch of water with dry ground all round, and has its true outlet, level and depth.
+- The land that's found to drain through a spot is just the cells whose trips pass it.
 - All the land on a drop's trip is in one basin, which is that of the mouth that it leaves by.
 
-These are **only tested**.
+These are **proved** for every map that the page can make, in [atlas.stet](site/src/map/atlas.stet) and [sheet.stet](site/src/sheet.stet).
 
-- Making ground from strokes: loops make land, repeated strokes raise peaks, and scribbles don't crash the page.
-- That cells which the rules call neighbors are side by side on the sheet. The numbering wraps from one side to the other, so this relies on the sheet's edge being sea.
-- That a lake whose rim has two equally low gaps uses just one.
-- What's drawn and written from the rules' answers: ink widths, shores, tints, names, figures and the raindrop's story.
+- The edge of the sheet is sea, because the last step in making ground sets it so. A land cell's neighbors are therefore the cells beside it on the sheet, and no trip jumps from one side to the other.
+- Each named lake is a whole lake with its true outlet, level and depth. Each named river has a real mouth, and that mouth's count.
+
+The proofs stop at cells and their numbers, and say nothing of what's drawn. These are **only tested**.
+
+- Making ground from strokes: loops make land, repeated strokes raise peaks, rain carves valleys and drains puddles, and no coast comes near enough to the edge to be cut off by it.
+- That a map gets made at all, which is tried on random scribbles. The flood, the trips and the search for lakes are proved to finish without a panic. Elsewhere, some indexes and sums are checked at run time.
+- That the outlines go round the right cells: the coasts, shores and contours, and the land that drains through a raindrop's spot.
+- Which lakes, rivers and peaks get names, a river's course and length, and where the names are written.
+- Ink widths, tints, figures, and the raindrop's line and story.
+- That the saved picture is the map on the screen. The tests read the PNG, and compare it with the screen at sample points in its title, tint, streams and names.
 - The tools, Undo, saving, and interrupted gestures.
+
+A sketch that's opened or reloaded is **checked at run time**. It's refused if it has an empty stroke, or a point off the sheet.
 
 ## What the brief left open
 
@@ -41,9 +52,10 @@ These are **only tested**.
 - A coast is roughened a little, and is held back from the edge of the sheet.
 - Mountains level off toward 9,000 m.
 - Names are made up from where things are, so one can change when you move a river's mouth. You can turn them off, to letter the picture yourself.
+- The saved picture leaves out the raindrop.
 
 ## The code
 
-In site/src, water/ has the proved rules. land/ turns a sketch into ground, and runs as Wasm in a worker. map/ works out what to draw, paint/ draws it, and state/ and views/ are the page.
+In site/src, water/ has the proved rules. land/ turns a sketch into ground, and runs as Wasm in a worker. map/ works out what to draw, paint/ draws it, and state/ and views/ are the page. pictures/ reads PNGs for the tests.
 
 The table, menus, toasts, tooltips, shortcuts, icons, file button and undo history are Stet's own parts. extra/zoomable was left out, because it pans by dragging, and here a drag draws. On a phone, two fingers zoom the page.
