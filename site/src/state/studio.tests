@@ -1,5 +1,5 @@
 import json
-import test_tabs { BrowserTab }
+import test_tabs { BrowserTab, css }
 import ../doodles { island, stroke }
 import ../mapmaker { draw, open_with }
 
@@ -16,4 +16,68 @@ test "a stroke doesn't erase one that another tab drew while this one slept" {
   save_unheard(tab, island([theirs]))
   draw(tab, [(300.0, 300.0)])
   expect mapmaker.saved(tab) == island([theirs, mine])
+}
+
+type Change = stroke | erasure | title | new_map | opening
+
+fn make(tab: BrowserTab, change: Change) {
+  match change {
+    :stroke => draw(tab, [(600.0, 400.0)])
+    :erasure => {
+      tab.click("Erase")
+      draw(tab, [(300.0, 300.0)])
+    }
+    :title => tab.type("Title", "Skye")
+    :new_map => {
+      tab.click("New map")
+      tab.click("The example")
+    }
+    :opening => {
+      tab.add_file("isle.json", "application/json", json.encode(island([])))
+      tab.type(css("input[type=file]"), "isle.json")
+    }
+  }
+}
+
+test "every change starts from the newest save, and Undo goes back to that and no further" {
+  set_time_limit(120s)
+  (mine, other) = (stroke(:ridge, [(300, 300)]), stroke(:valley, [(400, 200)]))
+  theirs = Sketch { ..island([other, mine]), seed: 9 }
+  change = each(Change.all)
+  tab = open_with(island([]))
+  draw(tab, [(300.0, 300.0)])
+  save_unheard(tab, theirs)
+  make(tab, change)
+  expect mapmaker.saved(tab) == match change {
+    :stroke => theirs.plus(stroke(:ridge, [(600, 400)]))
+    :erasure => Sketch { ..island([other]), seed: 9 }
+    :title => Sketch { ..theirs, title: "Skye" }
+    :new_map => samples.example()
+    :opening => island([])
+  }
+
+  tab.click("Undo")
+  expect mapmaker.saved(tab) == theirs and tab.is_disabled("Undo")
+}
+
+test "neither Undo nor Redo replaces a save that this tab hadn't heard of" {
+  set_time_limit(120s)
+  theirs = island([stroke(:valley, [(400, 200)])])
+  tab = open_with(island([]))
+  for x in [300.0, 500.0] { draw(tab, [(x, 300.0)]) }
+  tab.click("Undo")
+  save_unheard(tab, theirs)
+  tab.click(each("Undo", "Redo"))
+  expect mapmaker.saved(tab) == theirs and tab.is_disabled("Undo") and tab.is_disabled("Redo")
+}
+
+test "strokes that are drawn while the storage is full are saved when there's room" {
+  set_time_limit(120s)
+  tab = open_with(island([]))
+  tab.set_storage_full(true)
+  for x in [300.0, 400.0, 500.0] { draw(tab, [(x, 300.0)]) }
+  tab.click("Undo")
+  tab.set_storage_full(false)
+  draw(tab, [(600.0, 300.0)])
+  expect mapmaker.saved(tab) == island([300, 400, 600].map(x => stroke(:ridge, [(u16(x), 300)])))
 }
