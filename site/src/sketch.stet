@@ -83,7 +83,21 @@ pub fn Sketch.plus(self, stroke: Stroke) -> Sketch {
   Sketch { ..self, strokes: @strokes + [stroke] }
 }
 
-pub fn Sketch.without(self, index: Size) -> Sketch {
+// What the mapmaker did, in a form that can also be done to a sketch that another tab has changed.
+pub type Edit = draw(Stroke) | erase(Stroke) | rename(Text) | start_with(Sketch)
+
+pub fn Sketch.after(self, made: Edit) -> Sketch {
+  match made {
+    :draw(stroke) => @plus(stroke)
+    :erase(stroke) => @without(stroke)
+    :rename(title) => Sketch { ..self, title }
+    :start_with(next) => next
+  }
+}
+
+// Of strokes that are just alike, the eraser is over the last.
+fn Sketch.without(self, stroke: Stroke) -> Sketch {
+  index = @strokes.find_last_where(other => other == stroke) else return self
   Sketch { ..self, strokes: @strokes[..index] + @strokes[index + 1..] }
 }
 

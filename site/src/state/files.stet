@@ -13,7 +13,7 @@ import ./studio
 // The old map is one Undo away.
 pub fn start_with(next: Sketch) {
   rain.dry_up()
-  studio.change_to(next)
+  studio.apply(:start_with(next))
 }
 
 pub action save_picture() {

@@ -59,7 +59,7 @@ pub fn move_away() { @position = none }
 pub fn lift() {
   if not @is_pressed { return }
   @is_pressed = false
-  if @doomed is some(index) { studio.change_to(studio.sketch.without(index)) }
+  if @doomed is some(index) { studio.apply(:erase(studio.sketch.strokes[index])) }
   if studio.draft is some(stroke) { finish(stroke) }
 }
 
@@ -75,7 +75,7 @@ fn finish(stroke: Stroke) {
     toasts.show("That stroke is under the sea. Draw a coast round it to bring it up.")
   }
 
-  studio.change_to(studio.sketch.plus(stroke))
+  studio.apply(:draw(stroke))
 }
 
 fn is_at_sea(stroke: Stroke) -> Bool {

@@ -5,11 +5,11 @@ import extra/undo
 import ../map/atlas { Atlas }
 import ../samples
 import ../sheet { Point }
-import ../sketch { Dot, Pen, Sketch, Stroke }
+import ../sketch { Dot, Edit, Pen, Sketch, Stroke }
 
 var history = undo.History<Sketch>.new(max_steps: 200)
 
-// Undo mustn't erase what another tab has drawn.
+// Undo mustn't erase what another tab has drawn. A `change` that finds such work runs this too.
 live saved = storage.slot("sketch", samples.example(), on.outside_change: @history.clear())
 
 pub live sketch = @saved.value
@@ -53,19 +53,20 @@ var renamed: Sketch? = none
 
 // A run of typing is one step.
 pub fn rename(typed: Str) {
-  next = Sketch { ..@sketch, title: typed }
-  if @renamed != @sketch or @can_redo { @history.record(@sketch) }
-  @renamed = next
-  @saved.set(next)
+  before = save(:rename(typed))
+  if @renamed != before or @can_redo { @history.record(before) }
+  @renamed = @sketch
 }
 
 // Makes one step that can be undone.
-pub fn change_to(next: Sketch) {
+pub fn apply(made: Edit) {
   drop_stroke()
-  if next == @sketch { return }
-  @history.record(@sketch)
-  @saved.set(next)
+  before = save(made)
+  if before != @sketch { @history.record(before) }
 }
+
+// Edits the newest save, which a tab that has slept may not have heard of. Returns what that was.
+fn save(made: Edit) -> Sketch { @saved.change(it => replace(edit it, it.after(made))) }
 
 pub fn begin_stroke(pen: Pen, point: Point) { @draft = Stroke { pen, dots: [Dot.near(point)] } }
 
@@ -78,12 +79,18 @@ pub fn drop_stroke() { @draft = none }
 // In the middle of a stroke, this takes back just that stroke.
 pub fn step_back() {
   if @draft.take() is not none { return }
-  var shown = copy @sketch
-  if @history.undo(edit shown) { @saved.set(shown) }
+  var step = copy @sketch
+  if @history.undo(edit step) { restore(step) }
 }
 
 pub fn step_forward() {
   drop_stroke()
-  var shown = copy @sketch
-  if @history.redo(edit shown) { @saved.set(shown) }
+  var step = copy @sketch
+  if @history.redo(edit step) { restore(step) }
+}
+
+// The history only leads from the sketch that's shown, so it can't replace any other.
+fn restore(step: Sketch) {
+  shown = copy @sketch
+  @saved.change(it => if it == shown { it = copy step })
 }
