@@ -1,7 +1,7 @@
 import json
-import test_tabs { BrowserTab, css }
+import test_tabs { BrowserTab, css, open_blank_tab }
 import ../doodles { island, stroke }
-import ../mapmaker { draw, open_with }
+import ../mapmaker { draw, open_with, settle }
 
 with test_tabs
 
@@ -80,4 +80,19 @@ test "strokes that are drawn while the storage is full are saved when there's ro
   tab.set_storage_full(false)
   draw(tab, [(600.0, 300.0)])
   expect mapmaker.saved(tab) == island([300, 400, 600].map(x => stroke(:ridge, [(u16(x), 300)])))
+}
+
+// No step of a test can kill the browser, so this asks where the sketch is kept.
+test "the sketch is kept where it outlasts a crash, even one that an earlier version saved" {
+  set_time_limit(120s)
+  tab = open_blank_tab()
+  tab.store(:local, "sketch", json.encode(island([])))
+  for x in [300.0, 400.0] {
+    tab.visit("/")
+    settle(tab)
+    draw(tab, [(x, 300.0)])
+  }
+
+  expect tab.stored(:unsent, "sketch")
+    == json.encode(island([stroke(:ridge, [(300, 300)]), stroke(:ridge, [(400, 300)])]))
 }
