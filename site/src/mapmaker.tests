@@ -5,6 +5,7 @@ import ./sketch { Sketch }
 
 pub fn board() -> Text { css("#board") }
 
+// The page saves to :unsent, but a test can't reach that before the page has loaded.
 pub fn open_with(sketch: Sketch) -> BrowserTab {
   tab = open_blank_tab()
   tab.store(:local, "sketch", json.encode(sketch))
@@ -19,7 +20,9 @@ pub fn settle(tab: BrowserTab) {
 }
 
 pub fn saved(tab: BrowserTab) -> Sketch {
-  json.decode<Sketch>(tab.stored(:local, "sketch") else panic("nothing is saved"))
+  text =
+    tab.stored(:unsent, "sketch") else tab.stored(:local, "sketch") else panic("nothing is saved")
+  json.decode<Sketch>(text)
 }
 
 pub fn scale(tab: BrowserTab) -> F64 { tab.bounding_box(board()).width / 960.0 }

@@ -9,8 +9,12 @@ import ../sketch { Dot, Edit, Pen, Sketch, Stroke }
 
 var history = undo.History<Sketch>.new(max_steps: 200)
 
+// Earlier versions of the page kept the sketch here, where a crash could lose the latest strokes.
+live saved_earlier = storage.slot("sketch", samples.example())
+
 // Undo mustn't erase what another tab has drawn. A `change` that finds such work runs this too.
-live saved = storage.slot("sketch", samples.example(), on.outside_change: @history.clear())
+live saved =
+  storage.slot("sketch", @saved_earlier.value, area: :unsent, on.outside_change: @history.clear())
 
 pub live sketch = @saved.value
 pub live can_undo = @history.can_undo()

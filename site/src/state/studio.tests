@@ -7,7 +7,7 @@ with test_tabs
 
 // A tab that's frozen, or in the back/forward cache, isn't told of another's save.
 fn save_unheard(tab: BrowserTab, theirs: Sketch) {
-  tab.store(:local, "sketch", json.encode(theirs), is_heard: false)
+  tab.store(:unsent, "sketch", json.encode(theirs), is_heard: false)
 }
 
 test "a stroke doesn't erase one that another tab drew while this one slept" {
