@@ -96,3 +96,14 @@ test "the sketch is kept where it outlasts a crash, even one that an earlier ver
   expect tab.stored(:unsent, "sketch")
     == json.encode(island([stroke(:ridge, [(300, 300)]), stroke(:ridge, [(400, 300)])]))
 }
+
+test "an erasure and the title that's typed next are undone one at a time" {
+  set_time_limit(120s)
+  tab = open_with(island([]))
+  tab.type("Title", "Mull")
+  draw(tab, [(300.0, 300.0)])
+  make(tab, :erasure)
+  tab.type("Title", "Skye")
+  tab.click("Undo")
+  expect mapmaker.saved(tab) == Sketch { ..island([]), title: "Mull" }
+}
