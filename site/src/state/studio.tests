@@ -18,6 +18,11 @@ test "a stroke doesn't erase one that another tab drew while this one slept" {
   expect mapmaker.saved(tab) == island([theirs, mine])
 }
 
+fn open_file(tab: BrowserTab, contents: Sketch) {
+  tab.add_file("isle.json", "application/json", json.encode(contents))
+  tab.type(css("input[type=file]"), "isle.json")
+}
+
 type Change = stroke | erasure | title | new_map | opening
 
 fn make(tab: BrowserTab, change: Change) {
@@ -32,10 +37,7 @@ fn make(tab: BrowserTab, change: Change) {
       tab.click("New map")
       tab.click("The example")
     }
-    :opening => {
-      tab.add_file("isle.json", "application/json", json.encode(island([])))
-      tab.type(css("input[type=file]"), "isle.json")
-    }
+    :opening => open_file(tab, island([]))
   }
 }
 
@@ -106,4 +108,31 @@ test "an erasure and the title that's typed next are undone one at a time" {
   tab.type("Title", "Skye")
   tab.click("Undo")
   expect mapmaker.saved(tab) == Sketch { ..island([]), title: "Mull" }
+}
+
+type Detour = erased | undone | redone | reopened | other_tab
+
+test "typing is a new step after anything else, even what leaves the sketch as it was" {
+  set_time_limit(120s)
+  mull = Sketch { ..island([]), title: "Mull" }
+  tab = open_with(island([]))
+  tab.type("Title", "Mull")
+  match each(Detour.all) {
+    :erased => {
+      draw(tab, [(300.0, 300.0)])
+      make(tab, :erasure)
+    }
+    :undone => {
+      make(tab, :stroke)
+      tab.click("Undo")
+    }
+    :redone => for button in ["Undo", "Redo"] { tab.click(button) }
+    :reopened => for next in [island([]), mull] { open_file(tab, next) }
+    :other_tab => for next in [island([]), mull] { tab.store(:unsent, "sketch", json.encode(next)) }
+  }
+
+  expect mapmaker.saved(tab) == mull
+  tab.type("Title", "Skye")
+  tab.click("Undo")
+  expect mapmaker.saved(tab) == mull
 }
