@@ -9,12 +9,15 @@ import ../sketch { Dot, Edit, Pen, Sketch, Stroke }
 
 var history = undo.History<Sketch>.new(max_steps: 200)
 
+// Whether the latest step is a run of typing in the title, which the next key would join.
+var is_typing = false
+
 // Earlier versions of the page kept the sketch here, where a crash could lose the latest strokes.
 live saved_earlier = storage.slot("sketch", samples.example())
 
 // Undo mustn't erase what another tab has drawn. A `change` that finds such work runs this too.
 live saved =
-  storage.slot("sketch", @saved_earlier.value, area: :unsent, on.outside_change: @history.clear())
+  storage.slot("sketch", @saved_earlier.value, area: :unsent, on.outside_change: forget_history())
 
 pub live sketch = @saved.value
 pub live can_undo = @history.can_undo()
@@ -52,25 +55,15 @@ pub live title = if @sketch.title.is_blank() {
   @sketch.title
 }
 
-// What the sketch was after the latest key that was typed in its title.
-var renamed: Sketch? = none
-
-// A run of typing is one step.
-pub fn rename(typed: Str) {
-  before = save(:rename(typed))
-  if @renamed != before or @can_redo { @history.record(before) }
-  @renamed = @sketch
-}
-
-// Makes one step that can be undone.
+// Makes one step that can be undone, or goes on with a run of typing. It edits the newest save,
+// which a tab that has slept may not have heard of.
 pub fn apply(made: Edit) {
   drop_stroke()
-  before = save(made)
-  if before != @sketch { @history.record(before) }
+  before = @saved.change(it => replace(edit it, it.after(made)))
+  if before == @sketch { return }
+  if not (@is_typing and made is :rename(_)) { @history.record(before) }
+  @is_typing = made is :rename(_)
 }
-
-// Edits the newest save, which a tab that has slept may not have heard of. Returns what that was.
-fn save(made: Edit) -> Sketch { @saved.change(it => replace(edit it, it.after(made))) }
 
 pub fn begin_stroke(pen: Pen, point: Point) { @draft = Stroke { pen, dots: [Dot.near(point)] } }
 
@@ -95,6 +88,12 @@ pub fn step_forward() {
 
 // The history only leads from the sketch that's shown, so it can't replace any other.
 fn restore(step: Sketch) {
+  @is_typing = false
   shown = copy @sketch
   @saved.change(it => if it == shown { it = copy step })
+}
+
+fn forget_history() {
+  @history.clear()
+  @is_typing = false
 }
