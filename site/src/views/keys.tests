@@ -1,6 +1,6 @@
 import test_tabs
 import ../doodles { island, stroke }
-import ../mapmaker { begin_drawing, board, draw, open_with, saved }
+import ../mapmaker { begin_drawing, board, draw, open_with, point_at, saved }
 
 with test_tabs
 
@@ -33,4 +33,20 @@ test "the letters of a title don't pick tools" {
   tab = open_with(island([]))
   tab.type("Title", "cove")
   expect tab.attribute("Ridge", "aria-pressed") == "true"
+}
+
+test "Space begins a new stroke after one was undone halfway" {
+  tab = open_with(island([]))
+  tab.focus(board())
+  for key in ["space", "right", "ctrl+z", "space", "down", "space"] { tab.press(key) }
+  expect saved(tab) == island([stroke(:ridge, [(492, 320), (492, 332)])])
+}
+
+test "a nudge of the mouse doesn't join a stroke that the keys are drawing" {
+  tab = open_with(island([]))
+  tab.focus(board())
+  tab.press("space")
+  point_at(tab, 700.0, 200.0)
+  for key in ["right", "space"] { tab.press(key) }
+  expect saved(tab) == island([stroke(:ridge, [(480, 320), (492, 320)])])
 }
