@@ -1,6 +1,6 @@
 import test_tabs
 import ../doodles { island, stroke }
-import ../mapmaker { begin_drawing, board, draw, open_with, point_at, saved }
+import ../mapmaker { begin_drawing, board, draw, open_with, point_at, saved, scale }
 
 with test_tabs
 
@@ -49,4 +49,62 @@ test "a nudge of the mouse doesn't join a stroke that the keys are drawing" {
   point_at(tab, 700.0, 200.0)
   for key in ["right", "space"] { tab.press(key) }
   expect saved(tab) == island([stroke(:ridge, [(480, 320), (492, 320)])])
+}
+
+test "however a stroke is dropped, the pen is up for the next" {
+  set_time_limit(120s)
+  tab = open_with(island([]))
+  for done, dropping in ["escape", "r", "tab", "ctrl+z", "ctrl+shift+z"] {
+    tab.focus(board())
+    for key in ["space", dropping] { tab.press(key) }
+    tab.focus(board())
+    for key in ["space", "right", "space", "left"] { tab.press(key) }
+    expect saved(tab) == island(List.filled(done + 1, stroke(:ridge, [(480, 320), (492, 320)])))
+  }
+}
+
+type Device = keys | mouse | finger
+
+test "only what began a stroke can move it or finish it" {
+  set_time_limit(120s)
+  holder = each(Device.all)
+  tab = open_with(island([]))
+  unit = scale(tab)
+  tab.focus(board())
+  match holder {
+    :keys => tab.press("space")
+    :mouse => begin_drawing(tab, [(480.0, 320.0)])
+    :finger => tab.finger_down(board(), 480.0 * unit, 320.0 * unit)
+  }
+
+  if holder != :keys {
+    for key in ["up", "space", "left"] { tab.press(key) }
+  }
+
+  if holder != :mouse {
+    point_at(tab, 700.0, 200.0)
+    tab.hover("Basins")
+  }
+
+  match holder {
+    :keys => for key in ["right", "space"] { tab.press(key) }
+    :mouse => {
+      point_at(tab, 492.0, 320.0)
+      tab.pointer_up()
+    }
+    :finger => {
+      tab.finger_move(board(), 492.0 * unit, 320.0 * unit)
+      tab.finger_up()
+    }
+  }
+
+  expect saved(tab) == island([stroke(:ridge, [(480, 320), (492, 320)])])
+}
+
+test "a pointer can take the pen from the keys, so a stray Space doesn't lock it out" {
+  tab = open_with(island([]))
+  tab.focus(board())
+  tab.press("space")
+  draw(tab, [(300.0, 300.0)])
+  expect saved(tab) == island([stroke(:ridge, [(300, 300)])])
 }
