@@ -24,7 +24,16 @@ pub table hint(tool: Tool) -> Str {
 }
 
 pub var tool = Tool.ridge
-pub var is_pressed = false
+
+pub type Device = keys | pointer(id: Int)
+
+var pressed_by: Device? = none
+
+// What's holding the tool down. A pen comes up whenever its stroke is dropped.
+pub live holder: Device? = if @tool.pen is not none and studio.draft is none { none } else { @pressed_by }
+
+// While one device holds the tool, any other is ignored, such as a resting palm.
+fn is_ignored(device: Device) -> Bool { @holder is some(holder) and holder != device }
 
 // This is none while the hand is off the map.
 pub var position: Point? = none
@@ -41,24 +50,29 @@ pub fn pick_up(next: Tool) {
   @tool = next
 }
 
-pub fn press(point: Point) {
-  @is_pressed = true
+// A pointer can take over from the keys, or a stray Space would shut it out.
+pub fn press(device: Device, point: Point) {
+  if is_ignored(device) and @holder != :keys { return }
+  @pressed_by = device
   @position = point
   if @tool.pen is some(pen) { studio.begin_stroke(pen, point) }
   if @tool == :rain { rain.fall_on(point) }
 }
 
-pub fn move_to(point: Point) {
+pub fn move_to(device: Device, point: Point) {
+  if is_ignored(device) { return }
   @position = point
-  if not @is_pressed { return }
+  if @holder is none { return }
   if @tool == :rain { rain.fall_on(point) } else { studio.extend_stroke(point) }
 }
 
-pub fn move_away() { @position = none }
+pub fn move_away(device: Device) {
+  if not is_ignored(device) { @position = none }
+}
 
-pub fn lift() {
-  if not @is_pressed { return }
-  @is_pressed = false
+pub fn lift(device: Device) {
+  if @holder != device { return }
+  @pressed_by = none
   if @doomed is some(index) { studio.apply(:erase(studio.sketch.strokes[index])) }
   if studio.draft is some(stroke) { finish(stroke) }
 }
@@ -83,7 +97,11 @@ fn is_at_sea(stroke: Stroke) -> Bool {
   stroke.path().all(point => atlas.water.is_sea(sheet.cell_at(point)))
 }
 
+pub fn cancel(device: Device) {
+  if @holder == device { interrupt() }
+}
+
 pub fn interrupt() {
-  @is_pressed = false
+  @pressed_by = none
   studio.drop_stroke()
 }

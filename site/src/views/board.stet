@@ -12,34 +12,7 @@ import ../state/rain
 import ../state/studio
 import ./keys
 
-// The pointer that's drawing. Any other, such as a resting palm, is ignored.
-var pointer: Int? = none
-
 fn point_of(event: PointerEvent) -> Point { vec2(event.x, event.y) * (sheet.width / event.width) }
-
-fn is_another(event: PointerEvent) -> Bool { @pointer is some(id) and id != event.id }
-
-fn press(event: PointerEvent) {
-  if event.button != 0 or is_another(event) { return }
-  @pointer = event.id
-  hand.press(point_of(event))
-}
-
-fn move(event: PointerEvent) {
-  if not is_another(event) { hand.move_to(point_of(event)) }
-}
-
-fn lift(event: PointerEvent) {
-  if @pointer != event.id { return }
-  @pointer = none
-  hand.lift()
-}
-
-fn cancel(event: PointerEvent) {
-  if @pointer != event.id { return }
-  @pointer = none
-  hand.interrupt()
-}
 
 pub view Board() {
   task paint_map {
@@ -73,11 +46,11 @@ pub view Board() {
     on.keydown={keys.press_on_map(event)}
     on.blur={hand.interrupt()}
     aria-busy={studio.is_behind}
-    on.pointerdown={press(event)}
-    on.pointermove={move(event)}
-    on.pointerup={lift(event)}
-    on.pointerleave={hand.move_away()}
-    on.pointercancel={cancel(event)}
+    on.pointerdown={if event.button == 0 { hand.press(:pointer(event.id), point_of(event)) }}
+    on.pointermove={hand.move_to(:pointer(event.id), point_of(event))}
+    on.pointerup={hand.lift(:pointer(event.id))}
+    on.pointerleave={hand.move_away(:pointer(event.id))}
+    on.pointercancel={hand.cancel(:pointer(event.id))}
   >
     <canvas id="map" width="1920" height="1280" role="img" aria-label="The map"></canvas>
     <canvas id="overlay" width="1920" height="1280" aria-hidden="true"></canvas>

@@ -38,12 +38,12 @@ pub fn press_on_map(event: KeyEvent) {
   if event.ctrl or event.meta or event.alt { return }
   here = Dot.near(hand.position else vec2(sheet.width / 2.0, sheet.height / 2.0)).point()
   match event.key {
-    "ArrowLeft" => hand.move_to(here - vec2(nudge, 0.0))
-    "ArrowRight" => hand.move_to(here + vec2(nudge, 0.0))
-    "ArrowUp" => hand.move_to(here - vec2(0.0, nudge))
-    "ArrowDown" => hand.move_to(here + vec2(0.0, nudge))
+    "ArrowLeft" => hand.move_to(:keys, here - vec2(nudge, 0.0))
+    "ArrowRight" => hand.move_to(:keys, here + vec2(nudge, 0.0))
+    "ArrowUp" => hand.move_to(:keys, here - vec2(0.0, nudge))
+    "ArrowDown" => hand.move_to(:keys, here + vec2(0.0, nudge))
     " " | "Enter" if event.repeat => {}
-    " " | "Enter" => if hand.is_pressed { hand.lift() } else { hand.press(here) }
+    " " | "Enter" => if hand.holder == :keys { hand.lift(:keys) } else { hand.press(:keys, here) }
     else => return
   }
 

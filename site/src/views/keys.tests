@@ -86,19 +86,21 @@ test "only what began a stroke can move it or finish it" {
     tab.hover("Basins")
   }
 
+  // A finger slides in small moves, so it goes only as far as the next dot.
+  end: u16 = if holder == :finger { 484 } else { 492 }
   match holder {
     :keys => for key in ["right", "space"] { tab.press(key) }
     :mouse => {
-      point_at(tab, 492.0, 320.0)
+      point_at(tab, F64(end), 320.0)
       tab.pointer_up()
     }
     :finger => {
-      tab.finger_move(board(), 492.0 * unit, 320.0 * unit)
+      tab.finger_move(board(), F64(end) * unit, 320.0 * unit)
       tab.finger_up()
     }
   }
 
-  expect saved(tab) == island([stroke(:ridge, [(480, 320), (492, 320)])])
+  expect saved(tab) == island([stroke(:ridge, [(480, 320), (end, 320)])])
 }
 
 test "a pointer can take the pen from the keys, so a stray Space doesn't lock it out" {
