@@ -1,5 +1,7 @@
-import test_tabs
-import ../doodles { island, stroke }
+import test_tabs { css }
+import ../doodles { cell, island, stroke }
+import ../map/atlas { Atlas }
+import ../map/journey { Journey }
 import ../mapmaker { begin_drawing, board, draw, open_with, point_at, saved, scale }
 
 with test_tabs
@@ -109,4 +111,21 @@ test "a pointer can take the pen from the keys, so a stray Space doesn't lock it
   tab.press("space")
   draw(tab, [(300.0, 300.0)])
   expect saved(tab) == island([stroke(:ridge, [(300, 300)])])
+}
+
+test "with Shift, the keys can drop rain on the cell beside the pen" {
+  journey = Journey.from(Atlas.of(island([])), cell(483.0, 320.0)) else panic("it's on the island")
+  tab = open_with(island([]))
+  tab.focus(board())
+  for key in ["d", "shift+right", "shift+right", "shift+right", "space"] { tab.press(key) }
+  expect tab.texts(css("#story p")) == journey.story()
+}
+
+test "tabbing to the map shows the pen, and the keys that work it" {
+  tab = open_with(island([]))
+  expect not tab.is_visible(css(".key-hint"))
+  tab.focus("Rain")
+  tab.press("tab")
+  expect tab.is_focused(board())
+  expect tab.is_visible(css(".nib")) and tab.is_visible(css(".key-hint"))
 }
