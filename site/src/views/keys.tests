@@ -129,3 +129,24 @@ test "tabbing to the map shows the pen, and the keys that work it" {
   expect tab.is_focused(board())
   expect tab.is_visible(css(".nib")) and tab.is_visible(css(".key-hint"))
 }
+
+// A sketch's points are whole units, so steps of one unit each way reach all that a pointer can.
+test "each arrow moves the pen by one unit with Shift, and none takes it off the sheet" {
+  set_time_limit(120s)
+  tab = open_with(island([]))
+  tab.focus("Rain")
+  tab.press("tab")
+  for (key, times, x, y) in [
+    ("shift+right", 1, 481, 320),
+    ("shift+down", 1, 481, 321),
+    ("shift+left", 1, 480, 321),
+    ("shift+up", 1, 480, 320),
+    ("up", 28, 480, 0),
+    ("right", 42, 960, 0),
+  ] {
+    for _ in 0..times { tab.press(key) }
+    (nib, map) = (tab.bounding_box(css(".nib")), tab.bounding_box(board()))
+    expect ((nib.x + nib.width / 2.0 - map.x) / scale(tab)).round() == F64(x)
+    expect ((nib.y + nib.height / 2.0 - map.y) / scale(tab)).round() == F64(y)
+  }
+}
