@@ -79,6 +79,8 @@ main {
 #board:focus-visible .nib { display: block }
 
 .hint { font: italic 1.1rem/1.3 var(--font-heading); text-align: center }
+.key-hint { display: none; margin-top: -0.75rem; color: var(--faded-ink); font-size: 0.8rem; text-align: center }
+#board:focus-visible ~ .key-hint { display: block }
 
 .desk > aside { grid-area: panel; overflow-y: auto; scrollbar-width: thin; font-size: 0.875rem }
 aside section { padding: 0.75rem 2px; border-top: 1px solid var(--rule) }

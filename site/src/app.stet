@@ -21,6 +21,7 @@ view Page() {
       <Toolbar/>
       <Board/>
       <p class="hint">{hand.hint(hand.tool)}</p>
+      <p class="key-hint">{keys.map_hint}</p>
     </main>
     <Panel/>
     <toasts.ToastList/>

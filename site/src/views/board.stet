@@ -42,7 +42,7 @@ pub view Board() {
     id="board"
     role="application"
     tabindex="0"
-    aria-label="Drawing board. The arrow keys move the pen, and Space presses or lifts it."
+    aria-label="Drawing board. {keys.map_hint}"
     on.keydown={keys.press_on_map(event)}
     on.blur={hand.interrupt()}
     aria-busy={studio.is_behind}
@@ -54,12 +54,10 @@ pub view Board() {
   >
     <canvas id="map" width="1920" height="1280" role="img" aria-label="The map"></canvas>
     <canvas id="overlay" width="1920" height="1280" aria-hidden="true"></canvas>
-    if hand.position is some(point) {
-      <span
-        class="nib"
-        style.left="{100.0 * point.x / sheet.width}%"
-        style.top="{100.0 * point.y / sheet.height}%"
-      ></span>
-    }
+    <span
+      class="nib"
+      style.left="{100.0 * keys.pen_point.x / sheet.width}%"
+      style.top="{100.0 * keys.pen_point.y / sheet.height}%"
+    ></span>
   </div>
 }

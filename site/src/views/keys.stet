@@ -1,7 +1,7 @@
 // The page's shortcuts, and drawing without a pointer.
 import vectors { vec2 }
 import widgets/shortcuts { Command }
-import ../sheet
+import ../sheet { Point }
 import ../sketch { Dot }
 import ../state/hand { Tool }
 import ../state/studio
@@ -31,12 +31,16 @@ pub fn press_on_page(event: KeyEvent) {
   }
 }
 
-const nudge = 12.0
+// Where the next key will act.
+pub live pen_point = Dot.near(hand.position else vec2(sheet.width, sheet.height) / 2.0).point()
+
+pub const map_hint = "The arrows move the pen, finely with Shift, and Space presses or lifts it."
 
 // The arrows move the hand, and Space or Enter presses it or lifts it.
 pub fn press_on_map(event: KeyEvent) {
   if event.ctrl or event.meta or event.alt { return }
-  here = Dot.near(hand.position else vec2(sheet.width / 2.0, sheet.height / 2.0)).point()
+  here = @pen_point
+  nudge = if event.shift { 1.0 } else { 12.0 }
   match event.key {
     "ArrowLeft" => hand.move_to(:keys, here - vec2(nudge, 0.0))
     "ArrowRight" => hand.move_to(:keys, here + vec2(nudge, 0.0))
