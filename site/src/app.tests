@@ -102,6 +102,16 @@ test "a stroke that won't show is explained" {
   expect tab.has_text(css(".toast"), "lasso") and saved(tab).strokes.size == 1
 }
 
+test "a ridge on land that was just drawn isn't said to be under the sea" {
+  tab = open_with(Sketch { strokes: [] })
+  tab.click("Coast")
+  begin_drawing(tab, [(200.0, 120.0), (760.0, 120.0), (760.0, 520.0), (200.0, 520.0)])
+  tab.pointer_up()
+  tab.press("r")
+  draw(tab, [(400.0, 300.0)])
+  expect tab.texts(css(".toast")) == []
+}
+
 test "on a phone the page fits, a finger draws, and a second finger doesn't" {
   tab = open_with(island([]))
   tab.resize(360, 740)

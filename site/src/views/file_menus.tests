@@ -46,3 +46,13 @@ test "the picture is a large PNG that's named after the map" {
   expect picture.name == "Skye.png" and picture.body.size > 500_000
   expect picture.body.be32(16) == 2880 and picture.body.be32(20) == 1920
 }
+
+test "a sketch that's saved before its map has appeared has its own name" {
+  tab = open_with(island([]))
+  for choice in ["New map", "The example", "Save", "The sketch, to open later"] {
+    tab.click(choice)
+  }
+
+  settle(tab)
+  expect tab.downloads()[0].name == "The Isle of Uliel.json"
+}
