@@ -1,5 +1,6 @@
-import test_tabs { css, open_blank_tab, open_tab }
-import ./doodles { island, stroke }
+import json
+import test_tabs { TestFile, css, open_blank_tab, open_tab }
+import ./doodles { box, island, stroke }
 import ./mapmaker { begin_drawing, board, color_at, draw, looks_wet, open_with, saved, settle }
 import ./sketch { Sketch }
 
@@ -110,6 +111,35 @@ test "a ridge on land that was just drawn isn't said to be under the sea" {
   tab.press("r")
   draw(tab, [(400.0, 300.0)])
   expect tab.texts(css(".toast")) == []
+}
+
+// Opens a map over this one, draws on its land and at sea, and saves it. Returns all that the page
+// said and gave.
+fn session(first: Sketch, is_patient: Bool) -> (Text, List<TestFile>) {
+  tab = open_blank_tab(browser: if is_patient { "patient" } else { "hasty" })
+  tab.store(:local, "sketch", json.encode(first))
+  tab.visit("/")
+  settle(tab)
+  tab.click("New map")
+  tab.click("The example")
+  for (tool, x, y) in [("r", 400.0, 300.0), ("v", 60.0, 320.0), ("d", 500.0, 300.0)] {
+    if is_patient { settle(tab) }
+    tab.press(tool)
+    begin_drawing(tab, [(x, y)])
+    tab.pointer_up()
+  }
+
+  expect tab.attribute(board(), "aria-busy") == "{not is_patient}"
+  tab.click("Save")
+  tab.click("The sketch, to open later")
+  settle(tab)
+  (tab.screen(), tab.downloads())
+}
+
+test "nothing depends on waiting for the map to catch up" {
+  set_time_limit(180s)
+  first = Sketch { strokes: each([], [box(:coast, 0, 0, 960, 640)]) }
+  expect session(first, false) == session(first, true)
 }
 
 test "on a phone the page fits, a finger draws, and a second finger doesn't" {
