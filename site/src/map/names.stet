@@ -30,3 +30,8 @@ pub fn Namer.name(edit self, kind: Kind, cell: Cell) -> Text {
     if @taken.add(name) { return name }
   }
 }
+
+pub fn island(seed: u32) -> Text {
+  var namer = Namer { seed }
+  namer.name(:island, 0)
+}

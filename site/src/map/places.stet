@@ -23,7 +23,7 @@ pub data NamedLake { name: Text, lake: Lake }
 pub data Peak { name: Text, cell: Cell, meters: Int }
 
 // The greatest of each kind comes first.
-pub data Places { island: Text, rivers: List<River>, lakes: List<NamedLake>, peaks: List<Peak> }
+pub data Places { rivers: List<River>, lakes: List<NamedLake>, peaks: List<Peak> }
 
 // Whether each named lake is a whole lake of this water, and each river has a real mouth's count.
 pub spec fn Places.are_true_of(self, water: Drainage) -> Bool {
@@ -35,10 +35,9 @@ pub spec fn Places.are_true_of(self, water: Drainage) -> Bool {
 pub fn Places.of(water: Drainage, seed: u32) -> Places {
   claim result.are_true_of(water)
 
-  var namer = Namer { seed }
+  var namer = Namer { seed, taken: Set.of([names.island(seed)]) }
   sources = streams.main_sources(water)
   Places {
-    island: "The Isle of {namer.name(:island, 0)}",
     rivers: great_mouths(water).map(mouth => River {
       name: namer.name(:river, mouth),
       mouth,

@@ -1,7 +1,9 @@
 // The tool in the mapmaker's hand, and what happens as it's pressed, moved and lifted.
 import widgets/toasts
+import worker
+import ../land/advice
 import ../sheet { Point }
-import ../sketch { Pen, Stroke }
+import ../sketch { Pen, Sketch, Stroke }
 import ./rain
 import ./studio
 
@@ -77,7 +79,6 @@ pub fn lift(device: Device) {
   if studio.draft is some(stroke) { finish(stroke) }
 }
 
-// Says why, if the stroke won't show on the map.
 fn finish(stroke: Stroke) {
   if stroke.pen.is_loop and not stroke.encloses_anything() {
     studio.drop_stroke()
@@ -85,16 +86,16 @@ fn finish(stroke: Stroke) {
     return
   }
 
-  if not stroke.pen.is_loop and is_at_sea(stroke) {
-    toasts.show("That stroke is under the sea. Draw a coast round it to bring it up.")
-  }
-
+  advise(studio.sketch, stroke)
   studio.apply(:draw(stroke))
 }
 
-fn is_at_sea(stroke: Stroke) -> Bool {
-  atlas = studio.atlas else return false
-  stroke.path().all(point => atlas.water.is_sea(sheet.cell_at(point)))
+// This can't ask the map, which may be behind the sketch.
+action advise(before: Sketch, stroke: Stroke) {
+  queue if running
+
+  found = await worker.run(() => advice.on_drawing(before, stroke))
+  if (found else advice.on_drawing(before, stroke)) is some(text) { toasts.show(text) }
 }
 
 pub fn cancel(device: Device) {

@@ -3,6 +3,7 @@ import storage
 import worker
 import extra/undo
 import ../map/atlas { Atlas }
+import ../map/names
 import ../samples
 import ../sheet { Point }
 import ../sketch { Dot, Edit, Pen, Sketch, Stroke }
@@ -50,7 +51,7 @@ task survey {
 }
 
 pub live title = if @sketch.title.is_blank() {
-  @atlas?.places.island else ""
+  "The Isle of {names.island(@sketch.seed)}"
 } else {
   @sketch.title
 }
