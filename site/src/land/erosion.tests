@@ -1,7 +1,7 @@
 import vectors { vec2 }
-import ../doodles { box, cell, island }
+import ../doodles { box, cell, island, stroke }
 import ../samples
-import ../sketch { Sketch }
+import ../sketch { Sketch, Stroke }
 import ./relief
 import ./shape
 
@@ -10,6 +10,13 @@ fn drain(sketch: Sketch) -> Drainage { Drainage(shape.terrain_for(sketch)) }
 test "a ring of ridges holds a lake, and so does water that's drawn inland" {
   water = drain(island([box(each(:ridge, :water), 400, 250, 560, 390)]))
   expect water.is_lake(cell(480.0, 320.0))
+}
+
+test "a lake that's drawn wide, or over a mountain, has water in its middle" {
+  range = List.filled(3, stroke(:ridge, [(300, 320), (660, 320)]))
+  strokes: List<Stroke> =
+    each([box(:water, 220, 140, 740, 500)], range + [box(:water, 400, 250, 560, 390)])
+  expect drain(island(strokes)).is_lake(cell(480.0, 320.0))
 }
 
 test "a pond that's drawn on low ground isn't drained as a puddle" {
