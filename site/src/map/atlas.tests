@@ -1,5 +1,6 @@
 import random
 import ../doodles { box, island }
+import ../land/coast { Coast }
 import ../sketch { Dot, Pen, Stroke }
 import ./enclosures { cells_inside, cells_where, windings }
 
@@ -25,6 +26,17 @@ test "any scribble makes a map, on which water only moves to the cell beside it"
     expect sheet.distance(sheet.center(cell), sheet.center(water.downstream(cell)))
       < 1.01 * sheet.spacing
   }
+}
+
+test "all that's drawn as water is sea or lake, and no land is sea" {
+  set_time_limit(120s)
+  sketch = scribbles(each(0..12))
+  water = Atlas.of(sketch).water
+  dryness = Coast.of(sketch).dryness
+  expect cells_where(
+    cell => dryness[cell] <= 0.0 and not water.is_sea(cell) and not water.is_lake(cell)
+  ).size == 0
+  expect cells_where(cell => dryness[cell] > 0.0 and water.is_sea(cell)).size == 0
 }
 
 test "the rivers' mouths together drain all the land" {
