@@ -12,6 +12,9 @@ pub const stride = 320
 pub const rows = 248
 pub const cell_count = rows * (2 * stride + 1) / 2
 
+// The steps to a cell's neighbors, clockwise from the east.
+pub const compass: [i32; 6] = [1, stride + 1, stride, -1, -stride - 1, -stride]
+
 // The distances between the middles of two neighbors, and between two rows.
 pub const spacing = width / F64(stride)
 pub const row_height = spacing * F64(3).sqrt() / 2.0

@@ -6,7 +6,9 @@ import ./coast { Coast }
 // This is none if the stroke will show.
 pub fn on_drawing(sketch: Sketch, stroke: Stroke) -> Text? {
   if stroke.pen.is_loop { return none }
-  before = Coast.of(sketch)
-  if stroke.path().any(point => before.inland[sheet.cell_at(point)] > 0.0) { return none }
-  "That stroke is under the sea. Draw a coast round it to bring it up."
+  before = Coast.of(sketch).plan.zones
+  crossed = stroke.path().map(point => before[sheet.cell_at(point)])
+  if crossed.has(:land) { return none }
+  water = if crossed.has(:sea) { "the sea" } else { "a lake" }
+  "That stroke is under {water}. Draw a coast round it to bring it up."
 }

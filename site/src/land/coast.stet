@@ -4,6 +4,7 @@ import ../sheet { Point }
 import ../sketch { Sketch, Stroke }
 import ../water/terrain { Cell }
 import ./field { Field }
+import ./plan { Plan }
 
 // How far a coast may wander from the line that was drawn.
 const wander = 16.0
@@ -13,7 +14,7 @@ const margin = wander + 16.0
 
 // `dryness` is above 0 where land was drawn, and passes smoothly through 0 at the shore. `inland`
 // counts the steps to the sea. Water that's cut off from the sea isn't sea, so it's inland too.
-pub data Coast { dryness: Field, inland: Field }
+pub data Coast { dryness: Field, plan: Plan, inland: Field }
 
 pub fn Coast.of(sketch: Sketch) -> Coast {
   var drawn = field.flat(-1.0)
@@ -28,7 +29,8 @@ pub fn Coast.of(sketch: Sketch) -> Coast {
   }
 
   dryness = field.blurred(drawn, 0.6)
-  Coast { inland: steps_from(open_sea(dryness)), dryness }
+  planned = Plan.of(dryness)
+  Coast { inland: steps_from(planned.zones.map(zone => zone == :sea)), plan: planned, dryness }
 }
 
 // Fills all that a loop winds round, so one that overlaps its own start has no hole there.
@@ -60,22 +62,6 @@ fn roughened(stroke: Stroke, seed: u32) -> List<Point> {
     point = drawn.max(vec2(inset, inset)).min(vec2(sheet.width - inset, sheet.height - inset))
     point + vec2(field.noise(point, seed, 80.0, 5), field.noise(point, seed -% 1, 80.0, 5)) * wander
   })
-}
-
-// Marks the water that a ship could reach from the corner of the sheet.
-fn open_sea(dryness: Field) -> List<Bool> {
-  var is_sea = List.filled(sheet.cell_count, false)
-  var waiting: List<Cell> = [0]
-  while waiting.pop() is some(cell) {
-    if is_sea[cell] or dryness[cell] > 0.0 { continue }
-    is_sea[cell] = true
-    for step in field.axes {
-      if cell >= step { waiting.push(cell - step) }
-      if cell + step < sheet.cell_count { waiting.push(cell + step) }
-    }
-  }
-
-  is_sea
 }
 
 // How many steps each cell is from the nearest of the marked ones.

@@ -6,6 +6,7 @@ import ../water/lakes
 import ../water/terrain { Cell, Height, Terrain }
 import ./coast { Coast }
 import ./field { Field }
+import ./plan { Plan }
 
 const ages = 3
 
@@ -17,28 +18,26 @@ const least_lake_depth = 50.0
 const least_lake_size = 30
 
 pub fn weathered(take ground: Field, coast: Coast) -> Terrain {
-  claim sheet.frames(result)
+  claim coast.plan.is_kept_by(result)
 
   for _ in 0..ages {
-    water = Drainage(terrain_of(ground))
+    water = Drainage(terrain_of(ground, coast.plan))
     widen_valleys(edit ground, cuts(ground, water))
     drain_puddles(edit ground, water, lasting_lakes(water, coast))
   }
 
-  terrain_of(ground)
+  terrain_of(ground, coast.plan)
 }
 
 pub fn meters(height: Height) -> F64 { F64(height) / 100.0 }
 
-// Coasts are held back from the sheet's edge, so making it sea here drowns nothing. It means that
-// the rule doesn't rest on how far noise and blurring can move a coast.
-fn terrain_of(ground: Field) -> Terrain {
-  claim sheet.frames(result)
+fn terrain_of(ground: Field, plan: Plan) -> Terrain {
+  claim plan.is_kept_by(result)
 
-  heights = List.filled_by(sheet.cell_count, cell => {
-    if sheet.is_on_edge(Cell(cell)) { return Height(0) }
-    Height((ground[cell] * 100.0).ceil().to_int_clamped())
-  })
+  heights = List.filled_by(
+    sheet.cell_count,
+    cell => plan.height(Cell(cell), Height((ground[cell] * 100.0).ceil().to_int_clamped())),
+  )
 
   Terrain { stride: sheet.stride, heights }
 }

@@ -19,6 +19,13 @@ test "a lake that's drawn wide, or over a mountain, has water in its middle" {
   expect drain(island(strokes)).is_lake(cell(480.0, 320.0))
 }
 
+// The shortest way over a honeycomb is at most 2 / √3 times a straight line.
+test "the current crosses a drawn lake without wandering" {
+  spill = drain(island([box(:water, 220, 140, 740, 500)])).spill(cell(480.0, 320.0))
+  straight = sheet.distance(vec2(480.0, 320.0), sheet.center(spill.outlet)) / sheet.spacing
+  expect F64(spill.current.size) < 1.16 * straight + 3.0
+}
+
 test "a pond that's drawn on low ground isn't drained as a puddle" {
   water = drain(island([box(:water, 230, 300, 250, 320)]))
   middle = sheet.center(cell(240.0, 310.0))
@@ -66,7 +73,7 @@ test "neither rain nor the deepest valley turns land into sea" {
 }
 
 test "ground that covered the whole sheet would lose just its edge" {
-  for cell, height in terrain_of(field.flat(2.5)).heights {
+  for cell, height in terrain_of(field.flat(2.5), Plan.of(field.flat(1.0))).heights {
     expect height == if sheet.is_on_edge(Cell(cell)) { 0 } else { 250 }
   }
 }

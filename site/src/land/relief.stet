@@ -31,7 +31,7 @@ pub fn fit(sketch: Sketch, coast: Coast) -> Field {
     mountains = ridges[cell] * crags(cell, sketch.seed) * ramp(coast.inland[cell], -1.0, 8.0)
     height = (plains(cell, inland[cell], sketch.seed) + mountains) * (-valleys[cell]).exp()
 
-    // Water that was drawn inland becomes a pit, for the rain to fill.
+    // The ground dips toward water that was drawn inland.
     dug = height * (0.1 + 0.9 * ramp(coast.dryness[cell], -0.7, 0.5))
     1.0 + ceiling * (1.0 - (-dug / ceiling).exp())
   })

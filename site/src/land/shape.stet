@@ -7,7 +7,7 @@ import ./erosion
 import ./relief
 
 export fn terrain_for(sketch: Sketch) -> Terrain {
-  claim sheet.frames(result)
+  claim Coast.of(sketch).plan.is_kept_by(result)
 
   coast = Coast.of(sketch)
   erosion.weathered(relief.fit(sketch, coast), coast)

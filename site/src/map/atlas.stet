@@ -1,5 +1,5 @@
 // All that the page works out from a sketch.
-import ../land/coast
+import ../land/coast { Coast }
 import ../land/erosion { meters }
 import ../land/field { Field }
 import ../land/shape
@@ -35,6 +35,8 @@ pub type Atlas {
   claim @places.are_true_of(@water)
 
 pub fn Atlas.of(sketch: Sketch) -> Atlas {
+  claim Coast.of(sketch).plan.is_kept_by(result.water.terrain)
+
   Atlas.of_terrain(shape.terrain_for(sketch), sketch.seed)
 }
 

@@ -1,13 +1,10 @@
 // Traces the lines where a field crosses 0, for coasts, lake shores and contours.
 import ../land/field { Field }
-import ../sheet { Point }
+import ../sheet { Point, compass }
 import ../water/terrain { Cell }
 
 // A closed line.
 pub type Outline = List<Point>
-
-// The steps to a cell's neighbors, clockwise from the east.
-const compass: [i32; 6] = [1, sheet.stride + 1, sheet.stride, -1, -sheet.stride - 1, -sheet.stride]
 
 // Goes round each region that's above `level`, and each hole in one. No such region may touch the
 // edge of the sheet.

@@ -1,6 +1,6 @@
 // The tool in the mapmaker's hand, and what happens as it's pressed, moved and lifted.
-import widgets/toasts
 import worker
+import widgets/toasts
 import ../land/advice
 import ../sheet { Point }
 import ../sketch { Pen, Sketch, Stroke }
@@ -32,7 +32,11 @@ pub type Device = keys | pointer(id: Int)
 var pressed_by: Device? = none
 
 // What's holding the tool down. A pen comes up whenever its stroke is dropped.
-pub live holder: Device? = if @tool.pen is not none and studio.draft is none { none } else { @pressed_by }
+pub live holder: Device? = if @tool.pen is not none and studio.draft is none {
+  none
+} else {
+  @pressed_by
+}
 
 // While one device holds the tool, any other is ignored, such as a resting palm.
 fn is_ignored(device: Device) -> Bool { @holder is some(holder) and holder != device }

@@ -1,7 +1,7 @@
 // Finds each cell's way to the sea by imagining the sea rising over the land. The water always
 // spreads from the lowest cell on its edge, so it enters each hollow over the lowest point of the
 // rim, and rain can leave by the way that the flood came in. This is known as a priority flood.
-import ./terrain { Cell, Height, Terrain }
+import ./terrain { Cell, Height, Terrain, lake_bed }
 
 // `levels` has the height of each cell's surface, which is above its ground if it's under a lake.
 // `order` has the cells as the flood reached them, and `ranks` has each cell's place in that.
@@ -17,12 +17,20 @@ pub data Routes {
 const unreached = u32.max_value()
 
 // A cell that the flood has reached, and has yet to spread from.
-data Edge { level: Height, ground: Height, cell: Cell }
+data Edge { level: Height, ground: Height, turn: u32, cell: Cell }
+
+// A drawn lake's bed is flat. Its cells go in the order that they were reached, so that the current
+// takes the shortest way across.
+fn Routes.edge(self, terrain: Terrain, cell: Cell) -> Edge {
+  (level, ground) = (@levels[cell], terrain.heights[cell])
+  Edge { level, ground, turn: if ground == lake_bed { @ranks[cell] } else { 0 }, cell }
+}
 
 // Among cells at one level the deepest goes first. That floods a whole lake through one outlet,
 // even if its rim has two equal gaps, and leads the current along its bed.
 fn is_lower(a: Edge, b: Edge) -> Bool {
-  a.level < b.level or (a.level == b.level and a.ground < b.ground)
+  a.level < b.level
+    or (a.level == b.level and (a.ground < b.ground or (a.ground == b.ground and a.turn < b.turn)))
 }
 
 pub spec fn Routes.fit(self, terrain: Terrain) -> Bool {
@@ -142,10 +150,9 @@ spec fn Tide.has_one_way_in(self, terrain: Terrain) -> Bool {
 // A cell that has been reached is waiting its turn, unless the flood has already surrounded it.
 spec fn Tide.remembers(self, terrain: Terrain, cell: Cell) -> Bool {
   if not @routes.has_reached(cell) { return not terrain.is_sea(cell) }
-  @edges.items().has(Edge { level: @routes.levels[cell], ground: terrain.heights[cell], cell })
-    or every other in 0..terrain.size() {
-      if terrain.touches(cell, other) { @routes.has_reached(other) }
-    }
+  @edges.items().has(@routes.edge(terrain, cell)) or every other in 0..terrain.size() {
+    if terrain.touches(cell, other) { @routes.has_reached(other) }
+  }
 }
 
 spec fn Tide.work_left(self, terrain: Terrain) -> Int {
@@ -248,5 +255,5 @@ fn Tide.reach(edit self, terrain: Terrain, cell: Cell, from: Cell) {
   @routes.order.push(cell)
   @routes.outlets =
     proof_only(@routes.outlets.with_item_at(cell, if level > ground { @gap } else { cell }))
-  @edges.push(Edge { level, ground, cell }, is_lower)
+  @edges.push(@routes.edge(terrain, cell), is_lower)
 }

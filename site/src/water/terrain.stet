@@ -12,6 +12,9 @@ pub type Cell = u32
 // In centimeters above the sea. A cell at 0 is sea, and any other is land.
 pub type Height = u32
 
+// A drawn lake's bed is below all other land, so the rain fills the whole of it.
+pub const lake_bed: Height = 1
+
 // The first cell is always sea, so that water has somewhere to go.
 pub data Terrain { stride: u16, heights: List<Height> }
   where stride >= 2 and 1 <= heights.size <= Cell.max_value() and heights[0] == 0
