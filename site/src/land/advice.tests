@@ -1,5 +1,7 @@
+import random
 import ../doodles { box, island, stroke }
 import ../sketch { Pen }
+import ../water/terrain { Height, lake_bed }
 import ./shape
 
 test "a ridge or a valley is explained if it's all under water that was drawn" {
@@ -20,4 +22,27 @@ test "a coast that makes no land is explained" {
   sketch = Sketch { seed: 1, strokes: [] }
   expect drawn.encloses_anything() and shape.terrain_for(sketch.plus(drawn)).heights.max() == 0
   expect on_drawing(sketch, drawn) is not none
+}
+
+// The strokes are small and near the left of the sheet, where there's margin, sea, land and a lake.
+test "a loop is explained just when it moves no shore" {
+  set_time_limit(120s)
+  sketch = Sketch { strokes: [box(:coast, 90, 120, 400, 520), box(:water, 150, 200, 300, 400)] }
+  before = shores(sketch)
+  var dice = random.new(1), explained = 0
+  for _ in 0..40 {
+    left = dice.below(200)
+    dots = List.filled_by(4, _ => (u16(left + dice.below(30)), u16(300 + dice.below(30))))
+    drawn = stroke(if dice.chance(0.5) { :coast } else { :water }, dots)
+    is_explained = on_drawing(sketch, drawn) is not none
+    expect is_explained == (shores(sketch.plus(drawn)) == before)
+    explained += Int(is_explained)
+  }
+
+  expect 5 <= explained <= 35
+}
+
+// The finished ground, with all land cut down to one height.
+fn shores(sketch: Sketch) -> List<Height> {
+  shape.terrain_for(sketch).heights.map(height => min(height, lake_bed + 1))
 }
