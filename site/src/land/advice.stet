@@ -5,8 +5,16 @@ import ./coast { Coast }
 
 // This is none if the stroke will show.
 pub fn on_drawing(sketch: Sketch, stroke: Stroke) -> Text? {
-  if stroke.pen.is_loop { return none }
   before = Coast.of(sketch).plan.zones
+  if stroke.pen.is_loop {
+    if Coast.of(sketch.plus(stroke)).plan.zones != before { return none }
+    return if stroke.pen == :coast {
+      "That made no new land. Draw a wider loop round some open water, away from the frame."
+    } else {
+      "That made no new water. Draw a wider loop round some land."
+    }
+  }
+
   crossed = stroke.path().map(point => before[sheet.cell_at(point)])
   if crossed.has(:land) { return none }
   water = if crossed.has(:sea) { "the sea" } else { "a lake" }
