@@ -1,6 +1,9 @@
 import ../doodles { box }
+import ../land/field
 import ../samples
+import ../sheet
 import ../water/basins
+import ../water/terrain { Height, Terrain }
 import ./atlas { Atlas }
 
 test "two tinted basins that touch have different colors" {
@@ -23,6 +26,28 @@ test "a large basin isn't left bare because its neighbors took every color" {
   for mouth in mouths {
     if chosen.at(mouth) == bare and not atlas.water.is_sea(mouth) {
       expect atlas.water.counts[mouth] < 30
+    }
+  }
+}
+
+test "on any hills, each basin of 30 km² has a tint that no basin beside it has" {
+  set_time_limit(120s)
+  seed = u32(each(0..12))
+  heights = List.filled_by(sheet.cell_count, at => {
+    if sheet.is_on_edge(Cell(at)) { return Height(0) }
+    point = sheet.center(Cell(at))
+    meters = sheet.distance_to_edge(point) + 60.0 * (1.1 + field.noise(point, seed, 40.0, 2))
+    Height((100.0 * meters).to_int_clamped())
+  })
+
+  water = Drainage(Terrain { stride: sheet.stride, heights })
+  mouths = basins.mouths(water)
+  chosen = Tints.of(water, mouths, [])
+  for cell, mouth in mouths {
+    if water.is_sea(mouth) or water.counts[mouth] < 30 { continue }
+    expect chosen.at(mouth) != bare
+    for other in water.terrain.neighbors(Cell(cell)) {
+      expect mouths[other] == mouth or chosen.at(mouths[other]) != chosen.at(mouth)
     }
   }
 }
