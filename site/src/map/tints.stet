@@ -36,13 +36,29 @@ pub fn Tints.at(self, mouth: Cell) -> Color { @colors.get(mouth) else bare }
 pub fn Tints.of(water: Drainage, mouths: [Cell], rivers: [River]) -> Tints {
   var colors = Map<Cell, Color>()
   for rank, river in rivers { colors[river.mouth] = river_colors[rank] }
-  for mouth, beside in borders(water, mouths) {
+  neighbors = borders(water, mouths)
+  for mouth in coloring_order(neighbors) {
     if colors.has(mouth) { continue }
+    beside = neighbors[mouth]
     unused = lesser_colors.first_where(color => not beside.any(other => colors.get(other) == color))
-    colors[mouth] = unused else bare
+    colors[mouth] = unused else panic("at most two of its neighbors came before it")
   }
 
   Tints { colors }
+}
+
+// Puts each basin after no more than two of its neighbors. Basins all touch the one sea, so among
+// any of them there's one that touches at most two of the rest, and that one can go last.
+fn coloring_order(neighbors: Map<Cell, Set<Cell>>) -> List<Cell> {
+  var waiting = Set.of(neighbors.keys()), order = List<Cell>()
+  while not waiting.is_empty() {
+    last = waiting.keys().first_where(mouth => neighbors[mouth].count(it => waiting.has(it)) <= 2)
+      else panic("every basin touches the open sea")
+    waiting.swap_remove(last)
+    order.push(last)
+  }
+
+  order.reversed()
 }
 
 // For each basin that's large enough to tint, the others that it touches.
