@@ -1,4 +1,4 @@
-import ../doodles { lake_district }
+import ../doodles { box, island, lake_district }
 import ../samples
 
 test "a river's name is beside that river, and is never upside down" {
@@ -42,4 +42,18 @@ test "a name doesn't fit across another, or over the frame" {
   expect not Label { ..lake, middle: vec2(430.0, 330.0), along: vec2(0.0, 1.0) }.fits_among([lake])
   expect not Label { ..lake, middle: vec2(40.0, 300.0) }.fits_among([])
   expect Label { ..lake, middle: vec2(400.0, 320.0) }.fits_among([lake])
+}
+
+test "a river's name isn't written under the title" {
+  labels = place(Atlas.of(samples.surprise(57).plus(box(:coast, 0, 0, 960, 640))))
+  for label in labels {
+    expect sheet.distance(label.middle, vec2(105.0, 575.0)) > 20.0
+  }
+}
+
+test "a moat's name isn't written on the island inside it" {
+  atlas = Atlas.of(island([box(:water, 300, 170, 660, 470), box(:coast, 350, 220, 610, 420)]))
+  moat = atlas.places.lakes[0]
+  label = place(atlas).first_where(it => it.text == moat.name) else panic("there's room for it")
+  expect moat.lake.cells.any(cell => sheet.distance(sheet.center(cell), label.middle) < 20.0)
 }
