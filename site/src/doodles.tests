@@ -1,4 +1,5 @@
 // Strokes for the tests to build their sketches from.
+import random
 import vectors { vec2 }
 import ./sheet
 import ./sketch { Dot, Pen, Sketch, Stroke }
@@ -25,4 +26,19 @@ pub fn lake_district() -> Sketch {
     (left, top) = (u16(250 + 100 * (at % 5)), u16(180 + 120 * (at / 5)))
     box(:water, left, top, left + 40, top + 40)
   }))
+}
+
+// Wild strokes of every pen, which reach the edges of the sheet.
+pub fn scribbles(seed: Int) -> Sketch {
+  var dice = random.new(seed), sketch = Sketch { ..island([]), seed: u32(seed) }
+  for _ in 0..dice.between(1, 40) {
+    dots = List.filled_by(dice.between(1, 12), _ => Dot {
+      x: u16(40 * dice.below(25)),
+      y: u16(40 * dice.below(17)),
+    })
+
+    sketch.strokes.push(Stroke { pen: Pen.all[dice.below(4)], dots })
+  }
+
+  sketch
 }

@@ -1,23 +1,6 @@
-import random
-import ../doodles { box, island }
+import ../doodles { box, island, scribbles }
 import ../land/coast { Coast }
-import ../sketch { Dot, Pen, Stroke }
 import ./enclosures { cells_inside, cells_where, windings }
-
-// Wild strokes of every pen, which reach the edges of the sheet.
-fn scribbles(seed: Int) -> Sketch {
-  var dice = random.new(seed), sketch = Sketch { ..island([]), seed: u32(seed) }
-  for _ in 0..dice.between(1, 40) {
-    dots = List.filled_by(dice.between(1, 12), _ => Dot {
-      x: u16(40 * dice.below(25)),
-      y: u16(40 * dice.below(17)),
-    })
-
-    sketch.strokes.push(Stroke { pen: Pen.all[dice.below(4)], dots })
-  }
-
-  sketch
-}
 
 test "any scribble makes a map, on which water only moves to the cell beside it" {
   set_time_limit(120s)

@@ -1,5 +1,6 @@
-import ../doodles { box, island, lake_district }
+import ../doodles { box, island, lake_district, scribbles }
 import ../samples
+import ../sketch { Sketch }
 
 test "a river's name is beside that river, and is never upside down" {
   atlas = Atlas.of(samples.example())
@@ -56,4 +57,23 @@ test "a moat's name isn't written on the island inside it" {
   moat = atlas.places.lakes[0]
   label = place(atlas).first_where(it => it.text == moat.name) else panic("there's room for it")
   expect moat.lake.cells.any(cell => sheet.distance(sheet.center(cell), label.middle) < 20.0)
+}
+
+test "on any map, a name is clear of the ornaments, and a lake's is by its water" {
+  set_time_limit(120s)
+  wild = scribbles(each(0..16))
+  atlas = Atlas.of(Sketch { ..wild, strokes: [box(:coast, 0, 0, 960, 640)] + wild.strokes })
+  labels = place(atlas)
+  expect labels.size >= 3
+  for label in labels {
+    // These are where the compass, the longest title and the scale are painted.
+    for point in label.spine() {
+      expect sheet.distance(point, vec2(894.0, 80.0)) > 40.0
+      expect not (30.0 < point.x < 458.0 and 556.0 < point.y < 590.0)
+      expect not (30.0 < point.x < 196.0 and 588.0 < point.y < 613.0)
+    }
+
+    named = atlas.places.lakes.first_where(it => it.name == label.text) else continue
+    expect named.lake.cells.any(cell => sheet.distance(sheet.center(cell), label.middle) < 20.0)
+  }
 }
