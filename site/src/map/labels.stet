@@ -2,6 +2,7 @@
 import vectors { vec2 }
 import ../sheet { Point }
 import ./atlas { Atlas }
+import ./layout
 import ./names { Kind }
 import ./places { NamedLake, Peak, River }
 
@@ -18,21 +19,24 @@ fn Label.spine(self) -> List<Point> {
   List.filled_by(13, at => @middle + @along * (@width() * (F64(at) / 12.0 - 0.5)))
 }
 
-fn Label.fits_among(self, placed: [Label]) -> Bool {
+fn Label.fits_among(self, placed: [Label], title_width: F64 = layout.widest_title) -> Bool {
   taken = placed.flat_map(other => other.spine())
   @spine().all(
     point => sheet.distance_to_edge(point) > 20.0
+      and layout.distance_to_ornament(point, title_width) > 0.6 * letter_height
       and taken.all(other => sheet.distance(point, other) > 1.1 * letter_height)
   )
 }
 
-pub fn place(atlas: Atlas) -> List<Label> {
+pub fn place(atlas: Atlas, title_width: F64 = layout.widest_title) -> List<Label> {
   wishes = atlas.places.peaks.map(peak => peak_choices(peak))
     + atlas.places.lakes.map(lake => lake_choices(lake))
     + atlas.places.rivers.map(river => river_choices(atlas, river))
   var placed = List<Label>()
   for choices in wishes {
-    if choices.first_where(label => label.fits_among(placed)) is some(label) { placed.push(label) }
+    if choices.first_where(label => label.fits_among(placed, title_width)) is some(label) {
+      placed.push(label)
+    }
   }
 
   placed
@@ -49,11 +53,29 @@ fn peak_choices(peak: Peak) -> List<Label> {
 // A large lake has its name on the water, and a small one has it on the shore.
 fn lake_choices(named: NamedLake) -> List<Label> {
   size = F64(named.lake.cells.size)
-  var middle = vec2(0.0, 0.0)
-  for cell in named.lake.cells { middle += sheet.center(cell) / size }
+  water = named.lake.cells.map(sheet.center)
+  var average = vec2(0.0, 0.0)
+  for point in water { average += point / size }
+
+  // The average of a ring or a crescent is on land.
+  middle = nearest(water, average)
   clearance = 0.6 * size.sqrt() * sheet.spacing + 0.6 * letter_height
   offsets: List<F64> = if size > 350.0 { [0.0, 16.0, -16.0] } else { [clearance, -clearance] }
-  offsets.map(down => Label { kind: :lake, text: named.name, middle: middle + vec2(0.0, down) })
+  offsets.map(down => {
+    // The clearance suits a round lake, so a narrow one's name is drawn back to the shore.
+    wanted = middle + vec2(0.0, down)
+    shore = nearest(water, wanted)
+    away = min(sheet.distance(shore, wanted), letter_height)
+    Label {
+      kind: :lake,
+      text: named.name,
+      middle: shore + (wanted - shore).normalize_or_zero() * away,
+    }
+  })
+}
+
+fn nearest(points: [Point], to: Point) -> Point {
+  points.min_by(point => sheet.distance(point, to)) else panic("a lake has a cell")
 }
 
 // A river's name goes beside its straightest stretch, and the lower down the better.

@@ -77,3 +77,8 @@ test "on any map, a name is clear of the ornaments, and a lake's is by its water
     expect named.lake.cells.any(cell => sheet.distance(sheet.center(cell), label.middle) < 20.0)
   }
 }
+
+test "a name may go where a short title doesn't reach" {
+  lake = Label { kind: :lake, text: "Lake Merwen", middle: vec2(400.0, 570.0) }
+  expect lake.fits_among([], title_width: 200.0) and not lake.fits_among([], title_width: 380.0)
+}

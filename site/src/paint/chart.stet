@@ -18,7 +18,10 @@ pub fn paint(brush: Brush, atlas: Atlas, look: Look, title: Str) {
   stroke(brush, river_ink, 0.8)
   trace_outlines(brush, atlas.coasts)
   stroke(brush, ink, 1.2)
-  if look.has_names { lettering.paint(brush, atlas) }
+  if look.has_names {
+    lettering.paint(brush, atlas, ornaments.title_width(brush, title))
+  }
+
   ornaments.paint(brush, title)
 }
 

@@ -8,9 +8,9 @@ import ./brush { Brush, fill, ink, paper, stroke }
 pub const typeface =
   `"Iowan Old Style", "Palatino Linotype", Palatino, Georgia, "Liberation Serif", serif`
 
-pub fn paint(brush: Brush, atlas: Atlas) {
+pub fn paint(brush: Brush, atlas: Atlas, title_width: F64) {
   for peak in atlas.places.peaks { mark_summit(brush, sheet.center(peak.cell)) }
-  for label in labels.place(atlas) { write(brush, label) }
+  for label in labels.place(atlas, title_width) { write(brush, label) }
 }
 
 fn mark_summit(brush: Brush, top: Point) {

@@ -1,27 +1,34 @@
 // What makes a picture into a map: its frame, title, scale and compass.
 import browser
 import math { tau }
-import vectors { vec2 }
+import ../map/layout { ten_km, title_start, widest_title }
 import ../sheet { Point, toward }
 import ./brush { Brush, add_line, fill, ink, paper, stroke }
 import ./lettering { typeface }
 
+const title_font: Text = "italic {layout.title_height}px {typeface}"
+
+pub fn title_width(brush: Brush, title: Str) -> F64 {
+  brush.font = title_font
+  min(brush.measure_text(title).width, widest_title)
+}
+
 pub fn paint(brush: Brush, title: Str) {
   paint_frame(brush)
   brush.fill_style = ink
-  brush.font = "italic 27px {typeface}"
+  brush.font = title_font
   brush.text_align = :left
 
   // A pale edge keeps the title clear if there's land under it.
   brush.stroke_style = "{paper}88"
   brush.line_width = 4
-  brush.stroke_text(title, 34, sheet.height - 60.0, max_width: 420)
-  brush.fill_text(title, 34, sheet.height - 60.0, max_width: 420)
+  brush.stroke_text(title, title_start.x, title_start.y, max_width: widest_title)
+  brush.fill_text(title, title_start.x, title_start.y, max_width: widest_title)
 
   brush.font = "11px {typeface}"
   brush.text_align = :center
-  paint_scale(brush, vec2(38.0, sheet.height - 48.0))
-  paint_compass(brush, vec2(sheet.width - 66.0, 80.0))
+  paint_scale(brush, layout.scale_corner)
+  paint_compass(brush, layout.compass_middle)
 }
 
 fn paint_frame(brush: Brush) {
@@ -43,7 +50,6 @@ fn trace_border(brush: Brush, inset: F64) {
 }
 
 fn paint_scale(brush: Brush, corner: Point) {
-  ten_km = 10.0 / sheet.km_per_step * sheet.spacing
   for block in 0..5 {
     brush.begin_path()
     brush.rect(corner.x + F64(block) * ten_km, corner.y, ten_km, 4.5)
