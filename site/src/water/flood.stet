@@ -94,6 +94,7 @@ pub fn flood(terrain: Terrain) -> Routes {
 
   var tide = Tide.over_the_sea(terrain)
   while not tide.edges.is_empty() {
+    // Each rise keeps the rules for the cells that have been reached so far.
     invariant tide.is_sound(terrain) and tide.has_one_way_in(terrain)
     invariant every cell in 0..terrain.size() { tide.remembers(terrain, cell) }
     decreases tide.work_left(terrain)
