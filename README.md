@@ -7,6 +7,17 @@ Sketch mountain ridges on an island, and the map supplies the slopes, lakes and 
     stet test           # runs the tests, some of them in Chromium
     stet release        # writes the site to site/dist
 
+## Questions for the owner
+
+The brief doesn't settle these.
+
+1. **Should New map and Open ask before they replace a map?** The browser keeps one map for all its tabs. The old one is an Undo away, but only in the tab that replaced it, and it's lost once that tab is reloaded or closed. The page could ask first, or keep a shelf of maps.
+2. **Should a ridge fill in an older valley?** A valley takes a share of every ridge, even a later one. A stroke that adds 1,150 m on a plain adds 50 m where three valleys were drawn, and 6 m after five, until they're erased. Applying strokes in order would mend that, but would reshape saved maps.
+3. **Should a tap that slips count as a tap?** A tap makes an 840 m hill, and the shortest drag makes a 400 m one. Evening them out would reshape saved maps too.
+4. **Should Coast raise an island in a lake that ridges hold?** It only undoes sea and drawn water, so there the page says that it made no land.
+5. **Should the saved picture show the raindrop?** It's left out.
+6. **Should the page say when the browser's save can't be read?** It quietly shows the example, or an earlier version's save, and keeps the damaged text aside.
+
 ## Using it
 
 - **Ridge** (R) raises mountains as you drag. Go over them again to make them higher, or close a ring to hold a lake.
@@ -15,7 +26,9 @@ Sketch mountain ridges on an island, and the map supplies the slopes, lakes and 
 - **Erase** (E) shows your strokes, and rubs out the one that you press.
 - **Rain** (D) follows a drop to the sea, and outlines the land that drains through the spot where it fell. Its route changes as you go on drawing.
 
-**Basins** tints the map by where each place drains to. **New map** starts from a blank island, open sea or a random range. **Save** gives a 2880 × 1920 picture, or a sketch to open later. The browser keeps the current map, and Ctrl+Z undoes changes to it until the page is reloaded. Without a pointer, focus the map, move with the arrows, and press or lift the pen with Space.
+**Basins** tints the map by where each place drains to. **New map** starts from a blank island, open sea or a random range. **Save** gives a 2880 × 1920 picture, or a sketch to open later. The browser keeps the current map, and Ctrl+Z undoes changes to it until the page is reloaded. Without a pointer, focus the map, move with the arrows (finely with Shift), and press or lift the pen with Space.
+
+The page explains a loop that moves no shore, and a ridge or a valley that's all under the sea or a drawn lake.
 
 ## The rules
 
@@ -28,9 +41,11 @@ The map is a honeycomb of about 79,000 cells, of one square kilometer each. Thes
 - The land that's found to drain through a spot is just the cells whose trips pass it.
 - All the land on a drop's trip is in one basin, which is that of the mouth that it leaves by.
 
-These are **proved** for every map that the page can make, in [atlas.stet](site/src/map/atlas.stet) and [sheet.stet](site/src/sheet.stet).
+These are **proved** for every map that the page can make, in [atlas.stet](site/src/map/atlas.stet), [plan.stet](site/src/land/plan.stet) and [sheet.stet](site/src/sheet.stet).
 
 - The edge of the sheet is sea, because the last step in making ground sets it so. A land cell's neighbors are therefore the cells beside it on the sheet, and no trip jumps from one side to the other.
+- All the sea is joined to the edge of the sheet, so no river ends in a hole inland.
+- Each cell that was drawn as water is sea or lies under a lake, and no cell inside the edge that was drawn as land is sea. Which cells a loop takes in is only tested.
 - Each named lake is a whole lake with its true outlet, level and depth. Each named river has a real mouth, and that mouth's count.
 
 The proofs stop at cells and their numbers, and say nothing of what's drawn. These are **only tested**.
@@ -41,18 +56,19 @@ The proofs stop at cells and their numbers, and say nothing of what's drawn. The
 - Which lakes, rivers and peaks get names, a river's course and length, and where the names are written.
 - Ink widths, tints, figures, and the raindrop's line and story.
 - That the saved picture is the map on the screen. The tests read the PNG, and compare it with the screen at sample points in its title, tint, streams and names.
-- The tools, Undo, saving, and interrupted gestures.
+- The tools and their advice, the keys, Undo, saving from several tabs, and interrupted gestures. That a save outlasts a crash of the browser was tried by hand, and the tests only check where it's kept.
 
 A sketch that's opened or reloaded is **checked at run time**. It's refused if it has an empty stroke, or a point off the sheet.
 
 ## What the brief left open
 
 - Between your strokes the ground gets small random hills, and three rounds of erosion, which is what makes rivers branch. Erosion cuts a channel out of a small or shallow hollow, unless you drew it with Water. The rules apply to the ground that's left.
-- Water that's cut off from the sea is a lake, so it has a river out.
+- Water that's cut off from the sea is a lake, so it has a river out. Its bed is flat and below all land, so no valley drains it, and a ridge only rises from it inside a coast.
 - A coast is roughened a little, and is held back from the edge of the sheet.
 - Mountains level off toward 9,000 m.
 - Names are made up from where things are, so one can change when you move a river's mouth. You can turn them off, to letter the picture yourself.
-- The saved picture leaves out the raindrop.
+- A name that has no room, beside the others and the title, scale and compass, is left off the map.
+- A basin under 30 km² has no tint.
 
 ## The code
 
