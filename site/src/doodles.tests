@@ -18,6 +18,11 @@ pub fn island(strokes: List<Stroke>) -> Sketch {
   Sketch { strokes: [box(:coast, 200, 120, 760, 520)] + strokes }
 }
 
+// A larger one, from (100, 70) to (860, 570).
+pub fn wide_island(strokes: List<Stroke>) -> Sketch {
+  Sketch { strokes: [stroke(:coast, [(100, 70), (860, 70), (860, 570), (100, 570)])] + strokes }
+}
+
 pub fn cell(x: F64, y: F64) -> Cell { sheet.cell_at(vec2(x, y)) }
 
 // An island with fifteen drawn lakes, which is more than get a name.
