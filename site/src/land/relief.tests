@@ -1,4 +1,5 @@
-import ../doodles { cell, island, stroke }
+import ../doodles { box, cell, island, scribbles, stroke }
+import ../sketch { Pen }
 
 fn height_at(sketch: Sketch, x: F64, y: F64) -> F64 { fit(sketch, Coast.of(sketch))[cell(x, y)] }
 
@@ -28,4 +29,36 @@ test "a dab makes a hill, and a valley cuts a pass" {
   expect height_at(island([stroke(:ridge, [(480, 320)])]), 480.0, 320.0) > plain + 300.0
   pass = height_at(island([ridge, stroke(:valley, [(480, 250), (480, 400)])]), 480.0, 320.0)
   expect 0.0 < pass < height_at(island([ridge]), 480.0, 320.0) / 2.0
+}
+
+// The heights as they'd be if mountains didn't level off.
+fn unleveled(sketch: Sketch, coast: Coast) -> Field {
+  fit(sketch, coast).map(height => -9000.0 * (1.0 - max(height - 1.0, 0.0) / 9000.0).ln())
+}
+
+// A ridge adds the same meters as it would to the plains, and a valley leaves the same share.
+test "a stroke does to the ground before it just what it would do to bare plains" {
+  set_time_limit(120s)
+  wild = scribbles(each(0..12))
+  pen = each(Pen.ridge, Pen.valley)
+  at = wild.strokes.find_last_where(drawn => drawn.pen == pen) else return
+  coast = Coast.of(Sketch { strokes: [box(:coast, 0, 0, 960, 640)] })
+  (bare, worked) = (Sketch { strokes: [] }, Sketch { strokes: wild.strokes[..at] })
+  (plain, alone) = (unleveled(bare, coast), unleveled(bare.plus(wild.strokes[at]), coast))
+  before = unleveled(worked, coast)
+  for place, after in unleveled(worked.plus(wild.strokes[at]), coast) {
+    if coast.inland[place] == 0.0 { continue }
+    if pen == :ridge {
+      expect (after - before[place]).is_near(alone[place] - plain[place], 0.001)
+    } else {
+      expect after.is_near(before[place] * alone[place] / plain[place], 0.001)
+    }
+  }
+}
+
+test "it makes no difference to ridges and valleys when the loops were drawn" {
+  set_time_limit(120s)
+  (wild, are_last) = (scribbles(each(0..4)), each(false, true))
+  moved = Sketch { ..wild, strokes: wild.strokes.sorted_by(drawn => drawn.pen.is_loop == are_last) }
+  expect fit(moved, Coast.of(moved)) == fit(wild, Coast.of(wild))
 }
