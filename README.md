@@ -12,16 +12,15 @@ Sketch mountain ridges on an island, and the map supplies the slopes, lakes and 
 The brief doesn't settle these.
 
 1. **Should New map and Open ask before they replace a map?** The browser keeps one map for all its tabs. The old one is an Undo away, but only in the tab that replaced it, and it's lost once that tab is reloaded or closed. The page could ask first, or keep a shelf of maps.
-2. **Should a ridge fill in an older valley?** A valley takes a share of every ridge, even a later one. A stroke that adds 1,150 m on a plain adds 50 m where three valleys were drawn, and 6 m after five, until they're erased. Applying strokes in order would mend that, but would reshape saved maps.
-3. **Should a tap that slips count as a tap?** A tap makes an 840 m hill, and the shortest drag makes a 400 m one. Evening them out would reshape saved maps too.
-4. **Should Coast raise an island in a lake that ridges hold?** It only undoes sea and drawn water, so there the page says that it made no land.
-5. **Should the saved picture show the raindrop?** It's left out.
-6. **Should the page say when the browser's save can't be read?** It quietly shows the example, or an earlier version's save, and keeps the damaged text aside.
+2. **Should a tap that slips count as a tap?** A tap makes an 840 m hill, and the shortest drag makes a 400 m one. Evening them out would reshape saved maps too.
+3. **Should Coast raise an island in a lake that ridges hold?** It only undoes sea and drawn water, so there the page says that it made no land.
+4. **Should the saved picture show the raindrop?** It's left out.
+5. **Should the page say when the browser's save can't be read?** It quietly shows the example, or an earlier version's save, and keeps the damaged text aside.
 
 ## Using it
 
 - **Ridge** (R) raises mountains as you drag. Go over them again to make them higher, or close a ring to hold a lake.
-- **Valley** (V) wears the ground down.
+- **Valley** (V) wears down the plains, and the ridges that were drawn before it. A later ridge rises from its floor about as far as it would from a plain. What counts is the order of the strokes that are left in the sketch, and not when a coast was drawn.
 - **Coast** (C) makes land of whatever you loop round, and **Water** (W) makes it a bay or a lake.
 - **Erase** (E) shows your strokes, and rubs out the one that you press.
 - **Rain** (D) follows a drop to the sea, and outlines the land that drains through the spot where it fell. Its route changes as you go on drawing.
@@ -51,6 +50,7 @@ These are **proved** for every map that the page can make, in [atlas.stet](site/
 The proofs stop at cells and their numbers, and say nothing of what's drawn. These are **only tested**.
 
 - Making ground from strokes: loops make land, repeated strokes raise peaks, rain carves valleys and drains puddles, and no coast comes near enough to the edge to be cut off by it.
+- That a valley takes nothing from a later ridge, which is tried at every cell of random scribbles, before the rain wears them. Twelve sketches with no ridge after a valley have their ground pinned to the centimeter.
 - That a map gets made at all, which is tried on random scribbles. The flood, the trips and the search for lakes are proved to finish without a panic. Elsewhere, some indexes and sums are checked at run time.
 - That the outlines go round the right cells: the coasts, shores and contours, and the land that drains through a raindrop's spot.
 - Which lakes, rivers and peaks get names, a river's course and length, and where the names are written.

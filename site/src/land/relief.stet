@@ -1,6 +1,6 @@
 // Fits a smooth landscape between the coast and the ridges. Heights here are in meters.
 import ../sheet
-import ../sketch { Pen, Sketch }
+import ../sketch { Sketch, Stroke }
 import ../water/terrain { Cell }
 import ./coast { Coast }
 import ./field { Field, ramp }
@@ -23,18 +23,39 @@ const valley_slopes = [Slope { reach: 2.0, height: 0.7 }, Slope { reach: 7.0, he
 
 // The sea is at 0, and all land is above it.
 pub fn fit(sketch: Sketch, coast: Coast) -> Field {
-  ridges = spread(sketch, :ridge, ridge_slopes)
-  valleys = spread(sketch, :valley, valley_slopes)
-  inland = field.blurred(coast.inland, 3.0)
+  heights = sculpted(sketch, coast)
   field.of(cell => {
     if coast.inland[cell] == 0.0 { return 0.0 }
-    mountains = ridges[cell] * crags(cell, sketch.seed) * ramp(coast.inland[cell], -1.0, 8.0)
-    height = (plains(cell, inland[cell], sketch.seed) + mountains) * (-valleys[cell]).exp()
 
     // The ground dips toward water that was drawn inland.
-    dug = height * (0.1 + 0.9 * ramp(coast.dryness[cell], -0.7, 0.5))
+    dug = heights[cell] * (0.1 + 0.9 * ramp(coast.dryness[cell], -0.7, 0.5))
     1.0 + ceiling * (1.0 - (-dug / ceiling).exp())
   })
+}
+
+// Each stroke works on the ground that those before it left, so a valley takes nothing from a later
+// ridge. Strokes of one pen commute, so a run of them is spread all at once.
+fn sculpted(sketch: Sketch, coast: Coast) -> Field {
+  inland = field.blurred(coast.inland, 3.0)
+  var heights = on_land(coast, cell => plains(cell, inland[cell], sketch.seed))
+  roughness = on_land(coast, cell => crags(cell, sketch.seed))
+  taper = on_land(coast, cell => ramp(coast.inland[cell], -1.0, 8.0))
+  lines = sketch.strokes.filter(stroke => not stroke.pen.is_loop)
+  for run in lines.chunks_by(stroke => stroke.pen) {
+    if run[0].pen == :ridge {
+      for cell, rise in spread(run, ridge_slopes) {
+        heights[cell] += rise * roughness[cell] * taper[cell]
+      }
+    } else {
+      for cell, wear in spread(run, valley_slopes) { heights[cell] *= (-wear).exp() }
+    }
+  }
+
+  heights
+}
+
+fn on_land(coast: Coast, value_at: fn(Cell) -> F64) -> Field {
+  field.of(cell => if coast.inland[cell] == 0.0 { 0.0 } else { value_at(cell) })
 }
 
 // Rolling country that rises away from the sea.
@@ -50,8 +71,8 @@ fn crags(cell: Cell, seed: u32) -> F64 {
   1.2 + 0.25 * field.noise(point, seed +% 2, 60.0, 4) - 0.5 * gullies
 }
 
-fn spread(sketch: Sketch, pen: Pen, slopes: [Slope]) -> Field {
-  line = ink(sketch, pen)
+fn spread(strokes: [Stroke], slopes: [Slope]) -> Field {
+  line = ink(strokes)
   var total = field.flat(0.0)
   for slope in slopes {
     // A wider blur thins the line more, and this makes up for it.
@@ -64,11 +85,9 @@ fn spread(sketch: Sketch, pen: Pen, slopes: [Slope]) -> Field {
 
 // How much of a pen's line crosses each cell. Ink adds up, so going over a ridge again raises it,
 // whether or not the pen was lifted.
-fn ink(sketch: Sketch, pen: Pen) -> Field {
+fn ink(strokes: [Stroke]) -> Field {
   var amounts = field.flat(0.0)
-  for stroke in sketch.strokes {
-    if stroke.pen != pen { continue }
-
+  for stroke in strokes {
     // A dab counts as a short line, so that tapping builds a lone peak.
     if stroke.dots is [dab] { amounts[sheet.cell_at(dab.point())] += 4.0 }
     for (from, to) in stroke.segments() {
