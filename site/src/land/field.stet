@@ -22,19 +22,56 @@ pub fn noise(point: Point, seed: u32, size: F64, octaves: perlin.Octaves) -> F64
 // Spreads each value over about `reach` cells. It takes the same time however far that is.
 pub fn blurred(take field: Field, reach: F64) -> Field {
   carried = reach / (reach + 1.5)
-  for step in axes {
-    for cell in step..Cell(sheet.cell_count) {
-      if not wraps(cell, step) { field[cell] += carried * (field[cell - step] - field[cell]) }
+  for row in 0..u16(sheet.rows) {
+    smear(edit field[sheet.first_in_row(row)..sheet.first_in_row(row + 1)], carried)
+  }
+
+  // Along the two slanting axes, a whole row can follow the one above or below it at once.
+  for step in axes[1..] {
+    for row in 1..u16(sheet.rows) {
+      (from, to) = linked_cells(row, step)
+      field.edit_split(from, (above, below) => {
+        pull(edit below[..to - from], above[from - step..to - step], carried)
+      })
     }
 
-    for cell in reverse step..Cell(sheet.cell_count) {
-      if not wraps(cell, step) {
-        field[cell - step] += carried * (field[cell] - field[cell - step])
-      }
+    for row in reverse 1..u16(sheet.rows) {
+      (from, to) = linked_cells(row, step)
+      field.edit_split(from, (above, below) => {
+        pull(edit above[from - step..to - step], below[..to - from], carried)
+      })
     }
   }
 
   field
+}
+
+// Carries each value along the row, and back again.
+fn smear(edit row: [F64], carried: F64) {
+  // This is the slow axis, and a stroke leaves most rows blank.
+  if row.all(value => value == 0.0) { return }
+  var last = row[0]
+  for at in 1..row.size {
+    last = row[at] + carried * (last - row[at])
+    row[at] = last
+  }
+
+  for at in reverse 0..row.size - 1 {
+    last = row[at] + carried * (last - row[at])
+    row[at] = last
+  }
+}
+
+fn pull(edit values: [F64], toward: [F64], carried: F64) {
+  require values.size == toward.size
+
+  for at in 0..values.size { values[at] += carried * (toward[at] - values[at]) }
+}
+
+// The range of a row's cells that have a neighbor one step back. Only those at its ends can wrap.
+fn linked_cells(row: u16, step: Cell) -> (Cell, Cell) {
+  (from, to) = (sheet.first_in_row(row), sheet.first_in_row(row + 1))
+  (from + Cell(wraps(from, step)), to - Cell(wraps(to - 1, step)))
 }
 
 // Whether a step back from this cell leaves one side of the sheet, and comes in at the other.
