@@ -12,10 +12,7 @@ Sketch mountain ridges on an island, and the map supplies the slopes, lakes and 
 The brief doesn't settle these.
 
 1. **Should New map and Open ask before they replace a map?** The browser keeps one map for all its tabs. The old one is an Undo away, but only in the tab that replaced it, and it's lost once that tab is reloaded or closed. The page could ask first, or keep a shelf of maps.
-2. **Should a tap that slips count as a tap?** A tap makes an 840 m hill, and the shortest drag makes a 400 m one. Evening them out would reshape saved maps too.
-3. **Should Coast raise an island in a lake that ridges hold?** It only undoes sea and drawn water, so there the page says that it made no land.
-4. **Should the saved picture show the raindrop?** It's left out.
-5. **Should the page say when the browser's save can't be read?** It quietly shows the example, or an earlier version's save, and keeps the damaged text aside.
+2. **Should the page say when the browser's save can't be read?** It quietly shows the example, or an earlier version's save, and keeps the damaged text aside.
 
 ## Using it
 
@@ -65,7 +62,10 @@ A sketch that's opened or reloaded is **checked at run time**. It's refused if i
 - Between your strokes the ground gets small random hills, and three rounds of erosion, which is what makes rivers branch. Erosion cuts a channel out of a small or shallow hollow, unless you drew it with Water. The rules apply to the ground that's left.
 - Water that's cut off from the sea is a lake, so it has a river out. Its bed is flat and below all land, so no valley drains it, and a ridge only rises from it inside a coast.
 - A coast is roughened a little, and is held back from the edge of the sheet.
+- Coast only undoes sea and drawn water, so it raises no island in a lake that ridges hold. Ridge does, and Coast's advice there says so.
 - Mountains level off toward 9,000 m.
+- A tap that slips is a short stroke, which makes a lower hill than a tap does.
+- The saved picture leaves out the raindrop.
 - Names are made up from where things are, so one can change when you move a river's mouth. You can turn them off, to letter the picture yourself.
 - A name that has no room, beside the others and the title, scale and compass, is left off the map.
 - A basin under 30 km² has no tint.

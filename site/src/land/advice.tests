@@ -1,6 +1,9 @@
+import math { tau }
 import random
-import ../doodles { box, island, stroke }
-import ../sketch { Pen }
+import vectors { vec2 }
+import ../doodles { box, cell, island, stroke, wide_island }
+import ../sketch { Dot, Pen }
+import ../water/drainage { Drainage }
 import ../water/terrain { Height, lake_bed }
 import ./shape
 
@@ -21,7 +24,21 @@ test "a coast that makes no land is explained" {
   )
   sketch = Sketch { seed: 1, strokes: [] }
   expect drawn.encloses_anything() and shape.terrain_for(sketch.plus(drawn)).heights.max() == 0
-  expect on_drawing(sketch, drawn) is not none
+  expect on_drawing(sketch, drawn) is some(text) and text.contains("open water")
+}
+
+test "in a lake that ridges hold, Coast raises no island, and sends you to Ridge, which does" {
+  dots = List.filled_by(
+    37,
+    at => Dot.near(vec2(480.0, 320.0) + sheet.toward(tau * F64(at) / 36.0) * 100.0),
+  )
+  (sketch, islet) = (wide_island([Stroke { pen: :ridge, dots }]), box(:coast, 460, 300, 500, 340))
+  expect on_drawing(sketch, islet) is some(text)
+    and text.contains("Ridge raises an island")
+    and not text.contains("open water")
+  for (drawn, is_flooded) in [(islet, true), (stroke(:ridge, [(480, 320)]), false)] {
+    expect Drainage(shape.terrain_for(sketch.plus(drawn))).is_lake(cell(480.0, 320.0)) == is_flooded
+  }
 }
 
 // The strokes are small and near the left of the sheet, where there's margin, sea, land and a lake.
