@@ -1,9 +1,16 @@
 // Steps that the page tests share. Places are in the sheet's units.
 import json
-import test_tabs { BrowserTab, TestColor, TestFile, becomes_true, css, open_blank_tab, wait }
+import test_tabs { BrowserTab, TestColor, TestFile, becomes_true, css, open_blank_tab, open_tab, wait }
 import ./sketch { Sketch }
 
 pub fn board() -> Text { css("#board") }
+
+// With nothing saved, this shows the example.
+pub fn open_page() -> BrowserTab {
+  tab = open_tab("/")
+  settle(tab)
+  tab
+}
 
 // The page saves to :unsent, but a test can't reach that before the page has loaded.
 pub fn open_with(sketch: Sketch) -> BrowserTab {
@@ -63,3 +70,20 @@ pub fn save_picture(tab: BrowserTab) -> TestFile {
   while tab.downloads().is_empty() { wait(20ms) }
   tab.downloads()[0]
 }
+
+pub fn save_sketch(tab: BrowserTab) {
+  tab.click("Save")
+  tab.click("The sketch, to open later")
+}
+
+pub fn new_map(tab: BrowserTab, choice: Str) {
+  tab.click("New map")
+  tab.click(choice)
+}
+
+pub fn open_file(tab: BrowserTab, contents: Sketch) {
+  tab.add_file("isle.json", "application/json", json.encode(contents))
+  tab.type(css("input[type=file]"), "isle.json")
+}
+
+pub fn is_asking(tab: BrowserTab) -> Bool { tab.is_visible(css("dialog")) }

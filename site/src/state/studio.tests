@@ -1,7 +1,7 @@
 import json
 import test_tabs { BrowserTab, css, open_blank_tab }
 import ../doodles { island, stroke }
-import ../mapmaker { draw, open_with, settle }
+import ../mapmaker { draw, open_file, open_with, settle }
 
 with test_tabs
 
@@ -16,11 +16,6 @@ test "a stroke doesn't erase one that another tab drew while this one slept" {
   save_unheard(tab, island([theirs]))
   draw(tab, [(300.0, 300.0)])
   expect mapmaker.saved(tab) == island([theirs, mine])
-}
-
-fn open_file(tab: BrowserTab, contents: Sketch) {
-  tab.add_file("isle.json", "application/json", json.encode(contents))
-  tab.type(css("input[type=file]"), "isle.json")
 }
 
 type Change = stroke | erasure | title | new_map | opening
