@@ -11,8 +11,7 @@ Sketch mountain ridges on an island, and the map supplies the slopes, lakes and 
 
 The brief doesn't settle these.
 
-1. **Should New map and Open ask before they replace a map?** The browser keeps one map for all its tabs. The old one is an Undo away, but only in the tab that replaced it, and it's lost once that tab is reloaded or closed. The page could ask first, or keep a shelf of maps.
-2. **Should the page say when the browser's save can't be read?** It quietly shows the example, or an earlier version's save, and keeps the damaged text aside.
+1. **Should the page say when the browser's save can't be read?** It quietly shows the example, or an earlier version's save, and keeps the damaged text aside.
 
 ## Using it
 
@@ -23,6 +22,8 @@ The brief doesn't settle these.
 - **Rain** (D) follows a drop to the sea, and outlines the land that drains through the spot where it fell. Its route changes as you go on drawing.
 
 **Basins** tints the map by where each place drains to. **New map** starts from a blank island, open sea or a random range. **Save** gives a 2880 × 1920 picture, or a sketch to open later. The browser keeps the current map, and Ctrl+Z undoes changes to it until the page is reloaded. Without a pointer, focus the map, move with the arrows (finely with Shift), and press or lift the pen with Space.
+
+**New map** and **Open** ask first if the map's strokes or title differ from when it was started, opened or last saved as a sketch, whichever came last. A picture doesn't count. That holds across reloads and tabs, and a map that an earlier version kept is always asked about. You can save the sketch and go on, replace it, or cancel, as Escape does. If another tab changes the map before you choose to replace it, you're asked again. One Undo brings the old map back, saved or unsaved as it was left.
 
 The page explains a loop that moves no shore, and a ridge or a valley that's all under the sea or a drawn lake.
 
@@ -44,7 +45,11 @@ These are **proved** for every map that the page can make, in [atlas.stet](site/
 - Each cell that was drawn as water is sea or lies under a lake, and no cell inside the edge that was drawn as land is sea. Which cells a loop takes in is only tested.
 - Each named lake is a whole lake with its true outlet, level and depth. Each named river has a real mouth, and that mouth's count.
 
-The proofs stop at cells and their numbers, and say nothing of what's drawn. These are **only tested**.
+This is **proved** of the kept map, in [work.stet](site/src/work.stet).
+
+- The step that New map and Open take replaces the sketch just when it's the very one that you gave up, or has the SHA-256 fingerprint that it had when started, opened or last saved. Otherwise it changes nothing. Editing a sketch leaves that fingerprint alone.
+
+The proofs say nothing of what's drawn or shown. These are **only tested**.
 
 - Making ground from strokes: loops make land, repeated strokes raise peaks, rain carves valleys and drains puddles, and no coast comes near enough to the edge to be cut off by it.
 - That a valley takes nothing from a later ridge, which is tried at every cell of random scribbles, before the rain wears them. Twelve sketches with no ridge after a valley have their ground pinned to the centimeter.
@@ -53,6 +58,7 @@ The proofs stop at cells and their numbers, and say nothing of what's drawn. The
 - Which lakes, rivers and peaks get names, a river's course and length, and where the names are written.
 - Ink widths, tints, figures, and the raindrop's line and story.
 - That the saved picture is the map on the screen. The tests read the PNG, and compare it with the screen at sample points in its title, tint, streams and names.
+- That the page puts the question and does as it's told, and that Undo, a reload and other tabs keep track of what's saved. That's tried on random sessions in two tabs.
 - The tools and their advice, the keys, Undo, saving from several tabs, and interrupted gestures. That a save outlasts a crash of the browser was tried by hand, and the tests only check where it's kept.
 
 A sketch that's opened or reloaded is **checked at run time**. It's refused if it has an empty stroke, or a point off the sheet.

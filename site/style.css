@@ -37,6 +37,9 @@ h1 { font-size: 1.85rem; letter-spacing: 0 }
 .files > button { flex: auto }
 .files > button:not(.primary) { background-color: #fbf7ea; border-color: var(--rule); color: var(--ink) }
 
+.question { width: 32rem; background: #fbf7ea; color: var(--ink) }
+.question h2 { overflow-wrap: anywhere }
+
 main {
   grid-area: main;
   display: flex;

@@ -6,6 +6,7 @@ import ./views/board { Board }
 import ./views/file_menus { FileMenus }
 import ./views/keys
 import ./views/panel { Panel }
+import ./views/question { Question }
 import ./views/toolbar { Toolbar }
 
 const config = site.Config { base: "./", wasm: ["site/src/land/shape"] }
@@ -24,6 +25,7 @@ view Page() {
       <p class="key-hint">{keys.map_hint}</p>
     </main>
     <Panel/>
+    <Question/>
     <toasts.ToastList/>
     <tooltips.Tooltips/>
   </div>

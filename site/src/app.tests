@@ -122,6 +122,7 @@ fn session(first: Sketch, is_patient: Bool) -> (Text, List<TestFile>) {
   settle(tab)
   tab.click("New map")
   tab.click("The example")
+  tab.click("Replace it")
   for (tool, x, y) in [("r", 400.0, 300.0), ("v", 60.0, 320.0), ("d", 500.0, 300.0)] {
     if is_patient { settle(tab) }
     tab.press(tool)

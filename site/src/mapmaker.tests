@@ -1,6 +1,8 @@
 // Steps that the page tests share. Places are in the sheet's units.
 import json
-import test_tabs { BrowserTab, TestColor, TestFile, becomes_true, css, open_blank_tab, open_tab, wait }
+import test_tabs {
+  BrowserTab, TestColor, TestFile, becomes_true, css, open_blank_tab, open_tab, wait,
+}
 import ./sketch { Sketch }
 
 pub fn board() -> Text { css("#board") }

@@ -84,14 +84,13 @@ pub fn Sketch.plus(self, stroke: Stroke) -> Sketch {
 }
 
 // What the mapmaker did, in a form that can also be done to a sketch that another tab has changed.
-pub type Edit = draw(Stroke) | erase(Stroke) | rename(Text) | start_with(Sketch)
+pub type Edit = draw(Stroke) | erase(Stroke) | rename(Text)
 
 pub fn Sketch.after(self, made: Edit) -> Sketch {
   match made {
     :draw(stroke) => @plus(stroke)
     :erase(stroke) => @without(stroke)
     :rename(title) => Sketch { ..self, title }
-    :start_with(next) => next
   }
 }
 

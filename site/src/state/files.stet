@@ -7,13 +7,39 @@ import ../paint/brush
 import ../paint/chart
 import ../sketch { Sketch }
 import ./easel
+import ./hand { Tool }
 import ./rain
 import ./studio
 
-// The old map is one Undo away.
-pub fn start_with(next: Sketch) {
+// A map that's waiting to replace the sketch that was asked `about`.
+pub data Question { about: Sketch, next: Sketch, tool: Tool?, is_repeated: Bool }
+pub type Answer = save | replace | cancel
+
+pub var question: Question? = none
+
+// If work would be lost, this asks and does nothing else. The old map is one Undo away.
+pub fn start_with(next: Sketch, tool: Tool? = none, given_up: Sketch? = none) {
+  studio.start_with(next, given_up) catch _ {
+    @question = Question { about: studio.sketch, next, tool, is_repeated: @question is not none }
+    return
+  }
+
+  @question = none
   rain.dry_up()
-  studio.apply(:start_with(next))
+  if tool is some(chosen) { hand.pick_up(chosen) }
+}
+
+// An answer doesn't cover what another tab has done since the question was put.
+pub fn answer(given: Answer) {
+  asked = (copy @question) else return
+  match given {
+    :save => {
+      save_sketch()
+      start_with(asked.next, asked.tool)
+    }
+    :replace => start_with(asked.next, asked.tool, given_up: asked.about)
+    :cancel => @question = none
+  }
 }
 
 pub action save_picture() {
@@ -34,6 +60,7 @@ pub action save_picture() {
 
 pub fn save_sketch() {
   Files.download(File([json.encode(studio.sketch)], "{studio.title}.json"))
+  studio.note_saved()
 }
 
 pub action open_sketch(file: File) {

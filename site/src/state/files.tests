@@ -111,6 +111,7 @@ test "a picture that's asked for before the map has caught up is of the new map"
   tab = open_with(Sketch { strokes: [] })
   tab.click("New map")
   tab.click("The example")
+  tab.click("Replace it")
   expect tab.attribute(board(), "aria-busy") == "true"
   saved = download_picture(tab)
   settle(tab)

@@ -7,20 +7,28 @@ import ../map/names
 import ../samples
 import ../sheet { Point }
 import ../sketch { Dot, Edit, Pen, Sketch, Stroke }
+import ../work { Work }
 
-var history = undo.History<Sketch>.new(max_steps: 200)
+// Each map that this tab starts or opens has the next number.
+data Step { work: Work, map_number: Int }
+
+var history = undo.History<Step>.new(max_steps: 200)
+var map_number = 0
+
+// The sketch that the history leads from.
+var latest: Sketch? = none
 
 // Whether the latest step is a run of typing in the title, which the next key would join.
 var is_typing = false
 
 // Earlier versions of the page kept the sketch here, where a crash could lose the latest strokes.
-live saved_earlier = storage.slot("sketch", samples.example())
+live saved_earlier = storage.slot("sketch", Work(samples.example()))
 
 // Undo mustn't erase what another tab has drawn. A `change` that finds such work runs this too.
 live saved =
-  storage.slot("sketch", @saved_earlier.value, area: :unsent, on.outside_change: forget_history())
+  storage.slot("sketch", @saved_earlier.value, area: :unsent, on.outside_change: hear_other_tab())
 
-pub live sketch = @saved.value
+pub live sketch = @saved.value.sketch()
 pub live can_undo = @history.can_undo()
 pub live can_redo = @history.can_redo()
 
@@ -60,10 +68,41 @@ pub live title = if @sketch.title.is_blank() {
 // which a tab that has slept may not have heard of.
 pub fn apply(made: Edit) {
   drop_stroke()
-  before = @saved.change(it => replace(edit it, it.after(made)))
-  if before == @sketch { return }
-  if not (@is_typing and made is :rename(_)) { @history.record(before) }
+  before = @saved.change(it => {
+    found = copy it
+    it.revise(found.sketch().after(made))
+    found
+  })
+
+  if before.sketch() == @sketch { return }
+  if not (@is_typing and made is :rename(_)) {
+    @history.record(Step { work: before, map_number: @map_number })
+  }
+
   @is_typing = made is :rename(_)
+  @latest = @sketch
+}
+
+// This fails, and changes nothing, if the newest save has work in it that wasn't given up.
+pub fn start_with(next: Sketch, given_up: Sketch?) {
+  before = @saved.change(it => {
+    found = copy it
+    it.start_with(next, given_up)
+    found
+  })
+
+  drop_stroke()
+  if before.sketch() == @sketch { return }
+  @history.record(Step { work: before, map_number: @map_number })
+  @map_number += 1
+  @is_typing = false
+  @latest = @sketch
+}
+
+// The sketch that's shown has gone into a file.
+pub fn note_saved() {
+  shown = copy @sketch
+  @saved.change(it => it.note_saved(shown))
 }
 
 pub fn begin_stroke(pen: Pen, point: Point) { @draft = Stroke { pen, dots: [Dot.near(point)] } }
@@ -77,24 +116,32 @@ pub fn drop_stroke() { @draft = none }
 // In the middle of a stroke, this takes back just that stroke.
 pub fn step_back() {
   if @draft.take() is not none { return }
-  var step = copy @sketch
+  var step = Step { work: @saved.value, map_number: @map_number }
   if @history.undo(edit step) { restore(step) }
 }
 
 pub fn step_forward() {
   drop_stroke()
-  var step = copy @sketch
+  var step = Step { work: @saved.value, map_number: @map_number }
   if @history.redo(edit step) { restore(step) }
 }
 
 // The history only leads from the sketch that's shown, so it can't replace any other.
-fn restore(step: Sketch) {
+fn restore(step: Step) {
+  (shown, is_same_map) = (copy @sketch, step.map_number == @map_number)
   @is_typing = false
-  shown = copy @sketch
-  @saved.change(it => if it == shown { it = copy step })
+  @map_number = step.map_number
+  @saved.change(it => if it.sketch() == shown {
+    // Undo doesn't take back the saving of a file, but another map comes back as it was left.
+    if is_same_map { it.revise(step.work.sketch()) } else { it = copy step.work }
+  })
+
+  @latest = @sketch
 }
 
-fn forget_history() {
+// A tab that has only saved a file leaves the history good.
+fn hear_other_tab() {
+  if @sketch == @latest { return }
   @history.clear()
   @is_typing = false
 }

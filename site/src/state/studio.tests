@@ -34,6 +34,8 @@ fn make(tab: BrowserTab, change: Change) {
     }
     :opening => open_file(tab, island([]))
   }
+
+  if change is :new_map | :opening { tab.click("Replace it") }
 }
 
 test "every change starts from the newest save, and Undo goes back to that and no further" {
@@ -122,7 +124,10 @@ test "typing is a new step after anything else, even what leaves the sketch as i
       tab.click("Undo")
     }
     :redone => for button in ["Undo", "Redo"] { tab.click(button) }
-    :reopened => for next in [island([]), mull] { open_file(tab, next) }
+    :reopened => {
+      make(tab, :opening)
+      open_file(tab, mull)
+    }
     :other_tab => for next in [island([]), mull] { tab.store(:unsent, "sketch", json.encode(next)) }
   }
 

@@ -3,27 +3,23 @@ import widgets/menus { Menu, MenuItem }
 import ../samples
 import ../sketch { Sketch }
 import ../state/files
-import ../state/hand { Tool }
 
 fn new_seed() -> u32 { u32(Random.below(1_000_000)) }
-
-fn start(next: Sketch, tool: Tool) {
-  files.start_with(next)
-  hand.pick_up(tool)
-}
 
 pub view FileMenus() {
   <div class="files">
     <Menu class="primary">
       view label() { "New map" }
-      <MenuItem on.click={start(samples.blank_island(new_seed()), :ridge)}>
+      <MenuItem on.click={files.start_with(samples.blank_island(new_seed()), :ridge)}>
         "A blank island"
       </MenuItem>
-      <MenuItem on.click={start(Sketch { seed: new_seed(), strokes: [] }, :coast)}>
+      <MenuItem on.click={files.start_with(Sketch { seed: new_seed(), strokes: [] }, :coast)}>
         "Open sea, to draw a coast"
       </MenuItem>
-      <MenuItem on.click={start(samples.surprise(new_seed()), :ridge)}>"A surprise"</MenuItem>
-      <MenuItem on.click={start(samples.example(), :ridge)}>"The example"</MenuItem>
+      <MenuItem on.click={files.start_with(samples.surprise(new_seed()), :ridge)}>
+        "A surprise"
+      </MenuItem>
+      <MenuItem on.click={files.start_with(samples.example(), :ridge)}>"The example"</MenuItem>
     </Menu>
     <uploads.FileButton
       accept=".json"

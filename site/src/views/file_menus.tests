@@ -14,6 +14,7 @@ test "a new map can be undone" {
   )
   tab.click("New map")
   tab.click(choice)
+  tab.click("Replace it")
   expect saved(tab) != island([]) and saved(tab).strokes.size == strokes
   expect tab.attribute(tool, "aria-pressed") == "true"
   tab.click("Undo")
@@ -49,7 +50,7 @@ test "the picture is a large PNG that's named after the map" {
 
 test "a sketch that's saved before its map has appeared has its own name" {
   tab = open_with(island([]))
-  for choice in ["New map", "The example", "Save", "The sketch, to open later"] {
+  for choice in ["New map", "The example", "Replace it", "Save", "The sketch, to open later"] {
     tab.click(choice)
   }
 
