@@ -3,7 +3,8 @@ import random
 import test_tabs { css }
 import ../doodles { island, stroke }
 import ../mapmaker {
-  board, draw, is_asking, new_map, open_file, open_page, save_picture, save_sketch, saved, settle,
+  board, draw, is_asking, new_map, open_file, open_page, open_with, save_picture, save_sketch,
+  saved, settle,
 }
 import ../samples
 import ../sketch { Sketch }
@@ -70,6 +71,95 @@ test "another tab's work is asked about, but not for a file that isn't a sketch"
   tab.type(css("input[type=file]"), "hello.json")
   expect tab.has_text(css(".toast"), "isn’t a sketch") and not is_asking(tab)
   expect saved(tab) == samples.example().plus(hill)
+}
+
+test "cancelling leaves the map, the tool, the raindrop, Undo and Redo, whatever keys are pressed" {
+  set_time_limit(120s)
+  tab = open_page()
+  for x in [480.0, 500.0] { draw(tab, [(x, 320.0)]) }
+  tab.click("Undo")
+  tab.click("Rain")
+  draw(tab, [(400.0, 300.0)])
+  (shown, kept) = (tab.screen(), tab.stored(:unsent, "sketch"))
+  new_map(tab, "Open sea, to draw a coast")
+  for key in ["v", "ctrl+z", "escape"] { tab.press(key) }
+  expect tab.is_focused("New map")
+  for _ in 0..2 {
+    open_file(tab, island([]))
+    tab.click(css("dialog h2"))
+    for key in ["v", "ctrl+z"] { tab.press(key) }
+    tab.click("Cancel")
+  }
+
+  expect tab.screen() == shown and tab.stored(:unsent, "sketch") == kept
+  tab.click("Undo")
+  expect saved(tab) == samples.example() and tab.is_disabled("Undo")
+}
+
+test "the question is answered by the keys, and starts on the answer that loses nothing" {
+  set_time_limit(120s)
+  tab = open_with(island([]))
+  new_map(tab, "Open sea, to draw a coast")
+  expect tab.is_focused("Save the sketch and go on")
+  for key in ["tab", "enter"] { tab.press(key) }
+  expect saved(tab).strokes == [] and tab.downloads() == []
+  expect tab.attribute("Coast", "aria-pressed") == "true"
+}
+
+test "an answer doesn't give up what another tab drew after the question" {
+  set_time_limit(120s)
+  (answer, is_heard) = (each("Replace it", "Save the sketch and go on"), each(false, true))
+  theirs = Sketch { ..island([hill]), title: "Skye" }
+  tab = open_with(island([]))
+  new_map(tab, "The example")
+  tab.store(:unsent, "sketch", json.encode(theirs), is_heard: is_heard)
+  tab.click(answer)
+  if answer == "Replace it" or not is_heard {
+    expect saved(tab) == theirs and tab.name_of(css("dialog")).contains("Skye")
+    expect tab.has_text(css("dialog"), "another tab")
+    tab.click(answer)
+  }
+
+  expect saved(tab) == samples.example() and not is_asking(tab)
+  expect tab.downloads().any(file => file.text() == json.encode(theirs)) == (answer != "Replace it")
+}
+
+test "a sketch that's saved in another tab counts as saved, and leaves Undo alone" {
+  set_time_limit(120s)
+  (tab, other) = (open_page(), open_page())
+  draw(tab, [(480.0, 320.0)])
+  save_sketch(other)
+  new_map(tab, "A surprise")
+  expect not is_asking(tab)
+  tab.click("Undo")
+  new_map(tab, "A surprise")
+  expect not is_asking(tab)
+  for _ in 0..2 { tab.click("Undo") }
+  new_map(tab, "A surprise")
+  expect is_asking(tab) and saved(tab) == samples.example()
+}
+
+test "a stroke that's undone or erased leaves nothing to ask about" {
+  set_time_limit(120s)
+  tab = open_page()
+  draw(tab, [(480.0, 320.0)])
+  tab.click("Undo")
+  draw(tab, [(480.0, 320.0)])
+  tab.click("Erase")
+  draw(tab, [(480.0, 320.0)])
+  new_map(tab, "A surprise")
+  expect not is_asking(tab) and saved(tab).strokes.size == 7
+}
+
+test "work that the browser had no room for is asked about, and can be saved" {
+  set_time_limit(120s)
+  tab = open_page()
+  tab.set_storage_full(true)
+  draw(tab, [(480.0, 320.0)])
+  open_file(tab, Sketch { ..island([]), title: "Skye" })
+  tab.click("Save the sketch and go on")
+  expect tab.downloads()[0].text() == json.encode(samples.example().plus(hill))
+  expect not is_asking(tab) and tab.value("Title") == "Skye"
 }
 
 type Move = draw | title | save | undo | redo | reload | other_tab | new_map | open
