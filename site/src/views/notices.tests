@@ -1,7 +1,9 @@
-import test_tabs { css, open_blank_tab }
-import ../doodles { stroke }
-import ../mapmaker { draw, saved, settle }
+import json
+import test_tabs { TabStorageArea, css, open_blank_tab }
+import ../doodles { island, stroke }
+import ../mapmaker { draw, new_map, open_page, save_sketch, saved, settle }
 import ../samples
+import ../sketch { Sketch }
 
 with test_tabs
 
@@ -22,5 +24,78 @@ test "a save that can't be read is reported and offered, until that's dismissed"
   tab.click("Dismiss")
   tab.reload()
   expect saved(tab) == samples.example().plus(stroke(:ridge, [(480, 320)]))
+  expect not tab.is_visible(css(".damage"))
+}
+
+type Discovery = reloading | hearing | drawing | undoing | saving | replacing
+
+test "however damage is found, its notice outlasts drawing and reloading, and has its very text" {
+  set_time_limit(180s)
+  discovery = each(Discovery.all)
+  older = json.encode(Sketch { ..island([]), title: "Mull" })
+  texts: List<Text> = [
+    older[..40],
+    "",
+    "\u{feff} é\r\n\u{0}\"\\ ",
+    "null",
+    older.replace("760", "961"),
+    empty_stroke,
+  ]
+  (text, has_older) = (texts[Int(discovery)], Int(discovery) % 2 == 0)
+  tab = open_blank_tab()
+  if has_older { tab.store(:local, "sketch", older) }
+  tab.visit("/")
+  draw(tab, [(400.0, 320.0)])
+  expect not tab.is_visible(css(".damage"))
+  tab.store(:unsent, "sketch", text, is_heard: discovery == :hearing)
+  match discovery {
+    :reloading => tab.reload()
+    :hearing => {}
+    :drawing => draw(tab, [(440.0, 320.0)])
+    :undoing => tab.click("Undo")
+    :saving => save_sketch(tab)
+    :replacing => new_map(tab, "A blank island")
+  }
+
+  notices = tab.texts(css(".damage p"))
+  expect notices is [said]
+    and said.contains(if has_older { "an older map, “Mull”" } else { "the example" })
+  draw(tab, [(480.0, 320.0)])
+  tab.reload()
+  expect tab.texts(css(".damage p")) == notices
+  tab.click("Download the damaged text")
+  expect tab.downloads().last()?.body == text.bytes.list()
+}
+
+test "a notice that's dismissed stays away, until a save is damaged again" {
+  set_time_limit(120s)
+  area = each(TabStorageArea.local, TabStorageArea.unsent)
+  tab = open_page()
+  expect not tab.is_visible(css(".damage"))
+  tab.store(area, "sketch", empty_stroke, is_heard: false)
+  for _ in 0..2 { tab.reload() }
+  other = open_page()
+  other.click("Dismiss")
+  expect not tab.is_visible(css(".damage"))
+  tab.reload()
+  expect not tab.is_visible(css(".damage"))
+  draw(tab, [(480.0, 320.0)])
+  for text in [empty_stroke, "worse"] { tab.store(:unsent, "sketch", text) }
+  for place in ["first", "last"] {
+    tab.click(css(".damage:{place}-of-type button", showing: "Download"))
+  }
+
+  expect tab.downloads().map(file => file.text()) == [empty_stroke, "worse"]
+}
+
+test "damage is reported and offered even if the browser has no room to note it" {
+  set_time_limit(120s)
+  tab = open_page()
+  tab.store(:unsent, "sketch", empty_stroke, is_heard: false)
+  tab.set_storage_full(true)
+  draw(tab, [(480.0, 320.0)])
+  tab.click("Download the damaged text")
+  expect tab.downloads()[0].text() == empty_stroke
+  tab.click(css(".damage button", text: "Dismiss"))
   expect not tab.is_visible(css(".damage"))
 }
