@@ -7,12 +7,6 @@ Sketch mountain ridges on an island, and the map supplies the slopes, lakes and 
     stet test           # runs the tests, some of them in Chromium
     stet release        # writes the site to site/dist
 
-## Questions for the owner
-
-The brief doesn't settle these.
-
-1. **Should the page say when the browser's save can't be read?** It quietly shows the example, or an earlier version's save, and keeps the damaged text aside.
-
 ## Using it
 
 - **Ridge** (R) raises mountains as you drag. Go over them again to make them higher, or close a ring to hold a lake.
@@ -24,6 +18,8 @@ The brief doesn't settle these.
 **Basins** tints the map by where each place drains to. **New map** starts from a blank island, open sea or a random range. **Save** gives a 2880 × 1920 picture, or a sketch to open later. The browser keeps the current map, and Ctrl+Z undoes changes to it until the page is reloaded. Without a pointer, focus the map, move with the arrows (finely with Shift), and press or lift the pen with Space.
 
 **New map** and **Open** ask first if the map's strokes or title differ from when it was started, opened or last saved as a sketch, whichever came last. A picture doesn't count. That holds across reloads and tabs, and a map that an earlier version kept is always asked about. You can save the sketch and go on, replace it, or cancel, as Escape does. If another tab changes the map before you choose to replace it, you're asked again. One Undo brings the old map back, saved or unsaved as it was left.
+
+If the browser's save can't be read, a notice says so, and names what was shown instead: the example, or an older map. It offers the damaged text as a download. It stays in every tab, through drawing and reloading, until you dismiss it, which gives up the text. The browser has no room to note a damaged text of over about 2 MB, and the page then says that it couldn't save, so download that one before you reload.
 
 The page explains a loop that moves no shore, and a ridge or a valley that's all under the sea or a drawn lake.
 
@@ -59,6 +55,7 @@ The proofs say nothing of what's drawn or shown. These are **only tested**.
 - Ink widths, tints, figures, and the raindrop's line and story.
 - That the saved picture is the map on the screen. The tests read the PNG, and compare it with the screen at sample points in its title, tint, streams and names.
 - That the page puts the question and does as it's told, and that Undo, a reload and other tabs keep track of what's saved. That's tried on random sessions in two tabs.
+- The notice of a save that can't be read, and its download.
 - The tools and their advice, the keys, Undo, saving from several tabs, and interrupted gestures. That a save outlasts a crash of the browser was tried by hand, and the tests only check where it's kept.
 
 A sketch that's opened or reloaded is **checked at run time**. It's refused if it has an empty stroke, or a point off the sheet.
@@ -80,4 +77,4 @@ A sketch that's opened or reloaded is **checked at run time**. It's refused if i
 
 In site/src, water/ has the proved rules. land/ turns a sketch into ground, and runs as Wasm in a worker. map/ works out what to draw, paint/ draws it, and state/ and views/ are the page. pictures/ reads PNGs for the tests.
 
-The table, menus, toasts, tooltips, shortcuts, icons, file button and undo history are Stet's own parts. extra/zoomable was left out, because it pans by dragging, and here a drag draws. On a phone, two fingers zoom the page.
+The table, menus, dialog, toasts, tooltips, shortcuts, icons, file button and undo history are Stet's own parts. extra/zoomable was left out, because it pans by dragging, and here a drag draws. The notice of a damaged save isn't a toast, because a toast goes when its button is pressed. On a phone, two fingers zoom the page.

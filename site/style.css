@@ -30,12 +30,14 @@ html, body, .desk {
 }
 
 .desk > header { grid-area: header }
-.desk > header p { color: var(--faded-ink); font: italic 1rem/1.3 var(--font-heading) }
+.desk > header > p { color: var(--faded-ink); font: italic 1rem/1.3 var(--font-heading) }
 h1 { font-size: 1.85rem; letter-spacing: 0 }
 
 .files { display: flex; gap: 0.5rem; margin-top: 0.75rem }
 .files > button { flex: auto }
-.files > button:not(.primary) { background-color: #fbf7ea; border-color: var(--rule); color: var(--ink) }
+.files > button:not(.primary), .damage button { background-color: #fbf7ea; border-color: var(--rule); color: var(--ink) }
+
+.damage { flex-direction: column; margin-top: 0.75rem; border: 1px solid #b9822b; overflow-wrap: anywhere }
 
 .question { width: 32rem; background: #fbf7ea; color: var(--ink) }
 .question h2 { overflow-wrap: anywhere }

@@ -5,6 +5,7 @@ import ./state/hand
 import ./views/board { Board }
 import ./views/file_menus { FileMenus }
 import ./views/keys
+import ./views/notices { Notices }
 import ./views/panel { Panel }
 import ./views/question { Question }
 import ./views/toolbar { Toolbar }
@@ -17,6 +18,7 @@ view Page() {
       <h1>"Ridges Make Rivers"</h1>
       <p>"You draw the mountains. The water finds its own way."</p>
       <FileMenus/>
+      <Notices/>
     </header>
     <main>
       <Toolbar/>

@@ -63,6 +63,8 @@ pub fn save_sketch() {
   studio.note_saved()
 }
 
+pub fn save_damaged(text: Str) { Files.download(File([text], "Damaged map.txt")) }
+
 pub action open_sketch(file: File) {
   restart if running
 

@@ -1,4 +1,5 @@
 // The sketch that's being worked on, its history, and the map that follows from it.
+import json
 import storage
 import worker
 import extra/undo
@@ -8,6 +9,7 @@ import ../samples
 import ../sheet { Point }
 import ../sketch { Dot, Edit, Pen, Sketch, Stroke }
 import ../work { Work }
+import ./damage { Damage }
 
 // Each map that this tab starts or opens has the next number.
 data Step { work: Work, map_number: Int }
@@ -68,7 +70,7 @@ pub live title = if @sketch.title.is_blank() {
 // which a tab that has slept may not have heard of.
 pub fn apply(made: Edit) {
   drop_stroke()
-  before = @saved.change(it => {
+  before = change_saved(it => {
     found = copy it
     it.revise(found.sketch().after(made))
     found
@@ -85,7 +87,7 @@ pub fn apply(made: Edit) {
 
 // This fails, and changes nothing, if the newest save has work in it that wasn't given up.
 pub fn start_with(next: Sketch, given_up: Sketch?) {
-  before = @saved.change(it => {
+  before = change_saved(it => {
     found = copy it
     it.start_with(next, given_up)
     found
@@ -102,7 +104,7 @@ pub fn start_with(next: Sketch, given_up: Sketch?) {
 // The sketch that's shown has gone into a file.
 pub fn note_saved() {
   shown = copy @sketch
-  @saved.change(it => it.note_saved(shown))
+  change_saved(it => it.note_saved(shown))
 }
 
 pub fn begin_stroke(pen: Pen, point: Point) { @draft = Stroke { pen, dots: [Dot.near(point)] } }
@@ -131,7 +133,7 @@ fn restore(step: Step) {
   (shown, is_same_map) = (copy @sketch, step.map_number == @map_number)
   @is_typing = false
   @map_number = step.map_number
-  @saved.change(it => if it.sketch() == shown {
+  change_saved(it => if it.sketch() == shown {
     // Undo doesn't take back the saving of a file, but another map comes back as it was left.
     if is_same_map { it.revise(step.work.sketch()) } else { it = copy step.work }
   })
@@ -144,4 +146,39 @@ fn hear_other_tab() {
   if @sketch == @latest { return }
   @history.clear()
   @is_typing = false
+}
+
+// A save that can't be read is reported before anything is written over it.
+fn change_saved<R: Owned, E>(make_change: pure fn(edit Work) -> R fails E) -> R fails E {
+  report_damage()
+
+  // The slot would set aside one more copy of the damage, and save nothing if that didn't fit.
+  if @saved.is_unreadable and damage.is_kept {
+    _ = Storage.set(:unsent, "sketch", json.encode(@saved.value))
+  }
+
+  @saved.change(make_change)
+}
+
+task check_first_save { report_damage() }
+
+// A slot doesn't tell of another tab's save that it can't read, and keeps the value that it had.
+live other_tabs = storage.watch("sketch", on.outside_change: report_damage())
+
+// An earlier version's save only matters while there's no newer one.
+live is_damaged = @saved.is_unreadable or (@saved.found is none and @saved_earlier.is_unreadable)
+
+fn report_damage() {
+  @saved.read_again()
+  if not @is_damaged { return }
+  text = Storage.get(if @saved.is_unreadable { :unsent } else { :local }, "sketch") else return
+  is_example = @saved.found is none and @saved_earlier.found is none
+  damage.note(Damage { text, stand_in: if is_example { :example } else { :older_map(@title) } })
+}
+
+// Until the damage has been saved over, each visit finds it, and has to know that it was dismissed.
+task forget_damage {
+  run while damage.is_any_dismissed and not @is_damaged
+
+  damage.forget_dismissed()
 }

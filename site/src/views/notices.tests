@@ -17,7 +17,7 @@ test "a save that can't be read is reported and offered, until that's dismissed"
   settle(tab)
   expect tab.texts(css(".figures dd")) == ["34,439 km²", "1,515 km²", "3,048 m"]
   expect tab.texts(css(".damage p"))
-    == ["The map that this browser kept couldn’t be read, so the page opened the example instead."]
+    == ["The map that this browser kept couldn’t be read, so the page showed the example instead."]
   draw(tab, [(480.0, 320.0)])
   tab.click("Download the damaged text")
   expect tab.downloads().map(file => file.text()) == [empty_stroke]
@@ -54,12 +54,17 @@ test "however damage is found, its notice outlasts drawing and reloading, and ha
     :drawing => draw(tab, [(440.0, 320.0)])
     :undoing => tab.click("Undo")
     :saving => save_sketch(tab)
-    :replacing => new_map(tab, "A blank island")
+    :replacing => {
+      new_map(tab, "A blank island")
+      tab.click("Cancel")
+    }
   }
 
+  // A tab that was already open goes on with the last map that it could read.
+  title = if has_older { "Mull" } else { "The Isle of Uliel" }
   notices = tab.texts(css(".damage p"))
-  expect notices is [said]
-    and said.contains(if has_older { "an older map, “Mull”" } else { "the example" })
+  expect notices is [said] and said.contains("an older map, “{title}”")
+  expect tab.attribute("Title", "placeholder") == title
   draw(tab, [(480.0, 320.0)])
   tab.reload()
   expect tab.texts(css(".damage p")) == notices
@@ -86,6 +91,18 @@ test "a notice that's dismissed stays away, until a save is damaged again" {
   }
 
   expect tab.downloads().map(file => file.text()) == [empty_stroke, "worse"]
+}
+
+test "a large damaged save leaves room to go on drawing" {
+  set_time_limit(120s)
+  text = `{"x":123,"y":456},`.repeat(100_000)
+  tab = open_page()
+  tab.store(:unsent, "sketch", text)
+  draw(tab, [(480.0, 320.0)])
+  tab.reload()
+  expect saved(tab) == samples.example().plus(stroke(:ridge, [(480, 320)]))
+  tab.click("Download the damaged text")
+  expect tab.downloads()[0].text() == text
 }
 
 test "damage is reported and offered even if the browser has no room to note it" {
