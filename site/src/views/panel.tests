@@ -1,5 +1,5 @@
 import test_tabs { BrowserTab, css }
-import ../doodles { box, island }
+import ../doodles { box, island, stroke, wide_island }
 import ../mapmaker { color_at, draw, open_with, saved, settle }
 import ../samples
 import ../sketch { Sketch }
@@ -31,6 +31,25 @@ test "going over a ridge again raises the highest point" {
     draw(tab, [(300.0, 320.0), (660.0, 320.0)])
     expect before + 500 < figure(tab, "#highest") < before + 1600
   }
+}
+
+test "a ridge rises over old valleys, and Erase, Undo and a reload agree on how far" {
+  set_time_limit(120s)
+  tab = open_with(wide_island(List.filled(3, stroke(:valley, [(380, 320), (580, 320)]))))
+  var heights = List<Int>()
+  for _ in 0..2 {
+    draw(tab, [(380.0, 320.0), (580.0, 320.0)])
+    heights.push(figure(tab, "#highest"))
+  }
+
+  expect 1000 < heights[0] < 2000 < heights[1]
+  tab.click("Erase")
+  draw(tab, [(480.0, 320.0)])
+  expect figure(tab, "#highest") == heights[0]
+  tab.click("Undo")
+  tab.reload()
+  settle(tab)
+  expect figure(tab, "#highest") == heights[1]
 }
 
 test "the table has each river's name, length and basin" {
