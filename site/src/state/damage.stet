@@ -27,4 +27,6 @@ pub fn dismiss(text: Str) {
   })
 }
 
-pub fn forget_dismissed() { @saved.change(it => it.retain(damage => not damage.is_dismissed)) }
+pub fn forget_dismissed() {
+  @saved.change(it => it.retain(damage => not damage.is_dismissed))
+}
