@@ -43,7 +43,7 @@ These are **proved** for every map that the page can make, in [atlas.stet](site/
 
 This is **proved** of the kept map, in [work.stet](site/src/work.stet).
 
-- The step that New map and Open take replaces the sketch just when it's the very one that you gave up, or has the SHA-256 fingerprint that it had when started, opened or last saved. Otherwise it changes nothing. Editing a sketch leaves that fingerprint alone.
+- The step that New map and Open take replaces the sketch just when it's the very one that you gave up, or has the fingerprint that it had when started, opened or last saved. Otherwise it changes nothing. Editing a sketch never counts as saving it. That a change of strokes or title changes the fingerprint is only tested.
 
 The proofs say nothing of what's drawn or shown. These are **only tested**.
 

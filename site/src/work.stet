@@ -28,6 +28,9 @@ pub fn Work.is_safe(self) -> Bool { @safe == fingerprint(@sketch()) }
 // Changing the sketch never counts as saving it.
 pub fn Work.revise(edit self, take revised: Sketch) {
   claim @sketch() == revised and @safe == old @safe
+  claim if old @is_safe() {
+    @is_safe() == (fingerprint(revised) == fingerprint(old @sketch()))
+  }
 
   @flat = format.Flat(revised)
 }
