@@ -13,15 +13,35 @@ Sketch mountain ridges on an island, and the map supplies the slopes, lakes and 
 - **Valley** (V) wears down the plains, and the ridges that were drawn before it. A later ridge rises from its floor about as far as it would from a plain. What counts is the order of the strokes that are left in the sketch, and not when a coast was drawn.
 - **Coast** (C) makes land of whatever you loop round, and **Water** (W) makes it a bay or a lake.
 - **Erase** (E) shows your strokes, and rubs out the one that you press.
-- **Rain** (D) follows a drop to the sea, and outlines the land that drains through the spot where it fell. Its route changes as you go on drawing.
+- **Name** (N) names a river, a lake, a peak or a region, or marks a town. See [Your names](#your-names).
+- **Rain** (D) follows a drop to the sea, and outlines the land that drains through the spot where it fell. Its route changes as you go on drawing, and passes under the names. Its story tells, in order, each named river that it follows, each lake of 5 km² or more that it crosses, and each town that it passes within 5 km, where it comes closest.
 
-**Basins** tints the map by where each place drains to. **New map** starts from a blank island, open sea or a random range. **Save** gives a 2880 × 1920 picture, or a sketch to open later. The browser keeps the current map, and Ctrl+Z undoes changes to it until the page is reloaded. Without a pointer, focus the map, move with the arrows (finely with Shift), and press or lift the pen with Space.
+**Basins** tints the map by where each place drains to, with a thin line along the divides of the tinted basins. **New map** starts from a blank island, open sea or a random range. **Save** gives a 2880 × 1920 picture, or a sketch to open later. The browser keeps the current map, and Ctrl+Z undoes changes to it until the page is reloaded. Without a pointer, focus the map, move with the arrows (finely with Shift), and press or lift the pen with Space.
 
-**New map** and **Open** ask first if the map's strokes or title differ from when it was started, opened or last saved as a sketch, whichever came last. A picture doesn't count. That holds across reloads and tabs, and a map that an earlier version kept is always asked about. You can save the sketch and go on, replace it, or cancel, as Escape does. If another tab changes the map before you choose to replace it, you're asked again. One Undo brings the old map back, saved or unsaved as it was left.
+**New map** and **Open** ask first if the map's strokes, names or title differ from when it was started, opened or last saved as a sketch, whichever came last. A picture doesn't count. That holds across reloads and tabs, and a map that an earlier version kept is always asked about. You can save the sketch and go on, replace it, or cancel, as Escape does. If another tab changes the map before you choose to replace it, you're asked again. One Undo brings the old map back, saved or unsaved as it was left.
 
 If the browser's save can't be read, a notice says so, and names what was shown instead: the example, or an older map. It offers the damaged text as a download. It stays in every tab, through drawing and reloading, until you dismiss it, which gives up the text. The browser has no room to note a damaged text of over about 2 MB, and the page then says that it couldn't save, so download that one before you reload.
 
 The page explains a loop that moves no shore, and a ridge or a valley that's all under the sea or a drawn lake.
+
+## Your names
+
+Press a spot with Name, and a box offers the nearest river, lake and peak within 5 km, a town if it's dry land, and a region. The map highlights your choice. Type up to 40 characters. Enter keeps them, Escape changes nothing, and a blank removes your name. Keeping a made-up name makes it yours. Press a town or a region's name to edit it, or drag it to move it, though a town won't go into water. With the keys, Space picks one up, and Space again puts it down, or edits it if it hasn't moved.
+
+- **A river** runs upstream by the branch that drains more at each fork, through lakes, and downstream until it meets the sea or a greater branch. You can press it wherever it's out of a lake and drains at least 50 km². **A lake** covers at least 5 km². **A peak** is dry ground of 600 m or more, with none higher within 5 km.
+- **Ties** go to the cell that comes first in reading order, which is the more northerly, and then the more westerly. That settles two branches that drain the same, two summits of one height within 5 km, and two cells that are equally near a press or a pin.
+- **A name is pinned** to the point of its thing that was nearest your press. After any change it belongs to the nearest thing of its kind within 5 km of the pin, and for a river that's measured to where it can be pressed. If there's none, it waits, off the map. If two names fall on one thing, the older shows and the other waits. A town waits while it's under water. Renaming keeps a name's pin and age, and moving keeps its age.
+- **The panel lists** your names, oldest first, to rename or remove. It gives each one's figures, or why it's waiting, and flags any that has no room on the map.
+- **Yours replace made-up names** on the map, in the table, in a drop's story and in the picture. No other made-up name changes, unless it's the same as one of yours, capitals aside. Then it gains a syllable, so Selund becomes Nyselund.
+- **Yours are lettered first,** oldest first, clear of each other and of the title, scale and compass. A river that you've named is inked at every Streams setting, from its spring and on down to the sea.
+- **Names** chooses what's lettered on the map and the picture: All, Mine or None, which hides towns too.
+- **Each naming, move or removal** is one Undo step and counts as unsaved work. Names are kept with the sketch, and Erase leaves them alone.
+
+These must always hold:
+
+- Names never change the ground or the water, and redrawing never loses or alters one of yours.
+- Every land cell lies on exactly one river, which ends in the sea or in a river that drains more.
+- A river, lake or peak shows one name at most, the same everywhere.
 
 ## The rules
 
@@ -58,7 +78,7 @@ The proofs say nothing of what's drawn or shown. These are **only tested**.
 - The notice of a save that can't be read, and its download.
 - The tools and their advice, the keys, Undo, saving from several tabs, and interrupted gestures. That a save outlasts a crash of the browser was tried by hand, and the tests only check where it's kept.
 
-A sketch that's opened or reloaded is **checked at run time**. It's refused if it has an empty stroke, or a point off the sheet.
+A sketch that's opened or reloaded is **checked at run time**. It's refused if it has an empty stroke, a point or a pin off the sheet, or a name that's blank, has a control character or is over 40 characters.
 
 ## What the brief left open
 
@@ -69,7 +89,7 @@ A sketch that's opened or reloaded is **checked at run time**. It's refused if i
 - Mountains level off toward 9,000 m.
 - A tap that slips is a short stroke, which makes a lower hill than a tap does.
 - The saved picture leaves out the raindrop.
-- Names are made up from where things are, so one can change when you move a river's mouth. You can turn them off, to letter the picture yourself.
+- Names that you haven't given are made up from where things are, so one can change when you move a river's mouth.
 - A name that has no room, beside the others and the title, scale and compass, is left off the map.
 - A basin under 30 km² has no tint.
 
