@@ -3,9 +3,9 @@ import ../land/erosion { meters }
 import ../sheet
 import ../water/drainage { Drainage }
 import ../water/lakes { Lake }
+import ../water/rivers { course_above, main_sources }
 import ../water/terrain { Cell }
 import ./names { Namer }
-import ./streams
 
 pub const most_rivers = 8
 pub const least_river_count = 150
@@ -36,12 +36,12 @@ pub fn Places.of(water: Drainage, seed: u32) -> Places {
   claim result.are_true_of(water)
 
   var namer = Namer { seed, taken: Set.of([names.island(seed)]) }
-  sources = streams.main_sources(water)
+  sources = main_sources(water)
   Places {
     rivers: great_mouths(water).map(mouth => River {
       name: namer.name(:river, mouth),
       mouth,
-      course: course_above(mouth, sources),
+      course: course_above(water, sources, mouth),
       count: water.counts[mouth],
     }),
     lakes: great_lakes(water)
@@ -76,16 +76,6 @@ fn great_mouths(water: Drainage) -> List<Cell> {
   mouths.sort_by(cell => -Int(water.counts[cell]))
   mouths.truncate(most_rivers)
   mouths
-}
-
-fn course_above(mouth: Cell, sources: [Cell]) -> List<Cell> {
-  var course: List<Cell> = [mouth], here = mouth
-  while sources[here] != here {
-    here = sources[here]
-    course.push(here)
-  }
-
-  course
 }
 
 fn great_lakes(water: Drainage) -> List<Lake> {

@@ -3,21 +3,8 @@ import vectors { vec2 }
 import ../land/field
 import ../sheet { Point }
 import ../water/drainage { Drainage }
+import ../water/rivers
 import ../water/terrain { Cell }
-
-// For each cell, the neighbor that sends it the most water. A spring has itself.
-pub fn main_sources(water: Drainage) -> List<Cell> {
-  var sources = List.filled_by(water.size(), cell => Cell(cell))
-  for cell in 0..water.size() {
-    next = water.downstream(cell)
-    if next == cell { continue }
-    if sources[next] == next or water.counts[cell] > water.counts[sources[next]] {
-      sources[next] = cell
-    }
-  }
-
-  sources
-}
 
 // Where water is drawn as passing through each cell. That's near its middle, but pulled into line
 // with the cells above and below it, so that rivers don't show the honeycomb.
@@ -27,7 +14,7 @@ pub data Bends { xs: List<F64>, ys: List<F64> }
 pub fn Bends.at(self, cell: Cell) -> Point { vec2(@xs[cell], @ys[cell]) }
 
 pub fn Bends.of(water: Drainage) -> Bends {
-  sources = main_sources(water)
+  sources = rivers.main_sources(water)
   var bends = Bends {
     xs: field.of(cell => sheet.center(cell).x),
     ys: field.of(cell => sheet.center(cell).y),
