@@ -2,7 +2,7 @@
 import random
 import vectors { vec2 }
 import ./sheet
-import ./sketch { Dot, Pen, Sketch, Stroke }
+import ./sketch { Dot, Kind, Name, Pen, Sketch, Stroke }
 import ./water/terrain { Cell }
 
 pub fn stroke(pen: Pen, dots: [(u16, u16)]) -> Stroke {
@@ -11,6 +11,10 @@ pub fn stroke(pen: Pen, dots: [(u16, u16)]) -> Stroke {
 
 pub fn box(pen: Pen, left: u16, top: u16, right: u16, bottom: u16) -> Stroke {
   stroke(pen, [(left, top), (right, top), (right, bottom), (left, bottom), (left, top)])
+}
+
+pub fn name(kind: Kind, text: Str, x: u16, y: u16) -> Name {
+  Name { kind, text, pin: Dot { x, y } }
 }
 
 // An oblong island from (200, 120) to (760, 520), with these strokes on it.

@@ -1,6 +1,7 @@
 // What the mapmaker has drawn. It's all that is saved, since the map follows from it.
 import json { Json }
 import math
+import unicode
 import vectors { vec2 }
 import ./sheet { Point }
 
@@ -74,24 +75,84 @@ pub fn Stroke.encloses_anything(self) -> Bool {
     >= least_area
 }
 
-// The seed picks the small bumps of the ground and the coast, and the names. If the title is blank,
-// the map makes one up.
-pub data Sketch { title: Text = "", seed: u32 = 0, strokes: List<Stroke> }
+pub table Kind | label: Str {
+  river        | "River"
+  lake         | "Lake"
+  peak         | "Peak"
+  town         | "Town"
+  region       | "Region"
+}
+
+pub Kind is Json
+
+pub const longest_name = 40
+
+pub type Spelling = Text
+  where it.char_count() <= longest_name
+    and not unicode.trim(it).is_empty()
+    and not it.chars.any(is_control)
+
+fn is_control(letter: Char) -> Bool { Int(letter) is 0..=0x1f | 0x7f..=0x9f }
+
+// This is none for a blank. A tab or the like can be pasted, and counts as a space.
+pub fn spelling_of(typed: Str) -> Spelling? {
+  require typed.char_count() <= longest_name
+
+  Spelling.of(unicode.trim(unicode.split_where(typed, is_control).join(" ")))
+}
+
+// A town or a region is at its pin. Any other name is for the nearest thing of its kind.
+pub data Name { kind: Kind, text: Spelling, pin: Dot }
+pub Name is Json
+
+// The seed picks the small bumps of the ground and the coast, and the made-up names. If the title
+// is blank, the map makes one up. The oldest name comes first.
+pub data Sketch { title: Text = "", seed: u32 = 0, strokes: List<Stroke>, names: List<Name> = [] }
 pub Sketch is Json
 
 pub fn Sketch.plus(self, stroke: Stroke) -> Sketch {
   Sketch { ..self, strokes: @strokes + [stroke] }
 }
 
+// This is all that the ground and the water are made from.
+pub fn Sketch.unnamed(self) -> Sketch { Sketch { ..self, names: [] } }
+
 // What the mapmaker did, in a form that can also be done to a sketch that another tab has changed.
-pub type Edit = draw(Stroke) | erase(Stroke) | rename(Text)
+pub type Edit = draw(Stroke) | erase(Stroke) | rename(Text) | name(Naming)
+
+pub type Naming = add(Name) | respell(Name, Spelling) | move(Name, Dot) | remove(Name)
 
 pub fn Sketch.after(self, made: Edit) -> Sketch {
+  // Naming changes nothing but names, and nothing else changes a name.
+  claim if made is :name(_) { result.unnamed() == @unnamed() } else { result.names == @names }
+
   match made {
     :draw(stroke) => @plus(stroke)
     :erase(stroke) => @without(stroke)
     :rename(title) => Sketch { ..self, title }
+    :name(naming) => Sketch { ..self, names: names_after(@names, naming) }
   }
+}
+
+fn names_after(take names: List<Name>, naming: Naming) -> List<Name> {
+  match naming {
+    :add(name) => names.push(name)
+    :respell(name, text) => if find(names, name) is some(age) {
+      names[age].text = text
+    } else {
+      // Another tab has taken it away, and what was typed here mustn't be lost.
+      names.push(Name { ..name, text })
+    }
+    :move(name, pin) => if find(names, name) is some(age) { names[age].pin = pin }
+    :remove(name) => if names.find(name) is some(age) { _ = names.remove(age) }
+  }
+
+  names
+}
+
+// Another tab may have respelled it.
+fn find(names: [Name], name: Name) -> Size? {
+  names.find(name) else names.find_where(other => other.kind == name.kind and other.pin == name.pin)
 }
 
 // Of strokes that are just alike, the eraser is over the last.

@@ -13,7 +13,10 @@ pub Work is Json
 pub data WouldBeLost {}
 
 // A second copy of the sketch would halve the size of map that the browser has room for.
-fn fingerprint(sketch: Sketch) -> Text { codec.hex(sha256.sha256(json.encode(sketch))) }
+fn fingerprint(sketch: Sketch) -> Text {
+  // A sketch with no names has the fingerprint that earlier versions of the page gave it.
+  codec.hex(sha256.sha256(json.encode(sketch).replace(`,"names":[]`, "")))
+}
 
 pub fn Work.new(take sketch: Sketch) -> Work {
   claim result.sketch() == sketch and result.is_safe()

@@ -37,11 +37,14 @@ pub live can_redo = @history.can_redo()
 // The stroke that's under the pen.
 pub var draft: Stroke? = none
 
+// A change of names needs no new survey.
+live drawn = @sketch.unnamed()
+
 // Mountains rise as they're drawn, but a loop means nothing until it's closed.
 live wanted = if @draft is some(stroke) and not stroke.pen.is_loop {
-  @sketch.plus(stroke)
+  @drawn.plus(stroke)
 } else {
-  @sketch
+  @drawn
 }
 
 // The latest map, which may be a moment behind the pen.
