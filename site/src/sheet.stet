@@ -45,6 +45,20 @@ fn nearest_in_row(row: u16, x: F64) -> Cell {
   first + Cell(steps.to_int_clamped(0, first_in_row(row + 1) - first - 1))
 }
 
+// The cells whose middles are no further than this, in reading order.
+pub fn cells_within(point: Point, radius: F64) -> List<Cell> {
+  top = u16(((point.y - radius) / row_height).ceil().to_int_clamped(0, rows - 1))
+  bottom = u16(((point.y + radius) / row_height).floor().to_int_clamped(0, rows - 1))
+  var cells = List<Cell>()
+  for row in top..=bottom {
+    for cell in nearest_in_row(row, point.x - radius)..=nearest_in_row(row, point.x + radius) {
+      if distance(center(cell), point) <= radius { cells.push(cell) }
+    }
+  }
+
+  cells
+}
+
 // A step of length 1, at this angle clockwise from the east.
 pub fn toward(angle: F64) -> Point { vec2(angle.cos(), angle.sin()) }
 

@@ -22,3 +22,10 @@ test "the edge is just the cells that lack a neighbor in some direction" {
     expect is_on_edge(cell) == around.any(point => distance(center(cell_at(point)), point) > 0.001)
   }
 }
+
+test "the cells within a circle are found, even where it runs off the sheet" {
+  point = vec2(each(0.0, 7.0, 481.0, 960.0), each(0.0, 323.0, 633.0, 640.0))
+  expect cells_within(point, 14.0) == List
+    .filled_by(cell_count, at => Cell(at))
+    .filter(cell => distance(center(cell), point) <= 14.0)
+}

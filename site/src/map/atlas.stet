@@ -4,13 +4,15 @@ import ../land/erosion { meters }
 import ../land/field { Field }
 import ../land/shape
 import ../sheet { Point }
-import ../sketch { Sketch }
+import ../sketch { Kind, Sketch }
 import ../water/basins
 import ../water/drainage { Drainage }
+import ../water/rivers
 import ../water/terrain { Cell, Terrain }
 import ./outlines { Outline }
 import ./places { Places }
 import ./streams { Bends }
+import ./things { Found, Thing, Things }
 import ./tints { Tints }
 import ./wash
 
@@ -23,6 +25,7 @@ pub type Atlas {
   pub readonly water: Drainage,
   pub readonly bends: Bends,
   pub readonly places: Places,
+  pub readonly things: Things,
   pub readonly height_wash: List<u8>,
   pub readonly basin_wash: List<u8>,
   pub readonly coasts: List<Outline>,
@@ -33,6 +36,7 @@ pub type Atlas {
   // Whatever was drawn, the edge of the sheet is sea.
   claim sheet.frames(@water.terrain)
   claim @places.are_true_of(@water)
+  claim @things.rivers.are_true_of(@water)
 
 pub fn Atlas.of(sketch: Sketch) -> Atlas {
   claim Coast.of(sketch).plan.is_kept_by(result.water.terrain)
@@ -50,6 +54,7 @@ pub fn Atlas.of_terrain(take terrain: Terrain, seed: u32) -> Atlas {
   colors = Tints.of(water, mouths, named.rivers)
   Atlas {
     places: named,
+    things: Things.of(water),
     bends: Bends.of(water),
     height_wash: wash.by_height(water),
     basin_wash: wash.pixels(water, cell => colors.at(mouths[cell])),
@@ -71,6 +76,17 @@ pub proof fn rain_never_jumps(atlas: Atlas, start: Cell, step: Size) {
 
   sheet.land_never_wraps(atlas.water.terrain, trip[step - 1], trip[step])
 }
+
+pub fn Atlas.nearest(self, kind: Kind, point: Point) -> Found? {
+  @things.nearest(@water, kind, point)
+}
+
+// A river's cells, from its last one up to its spring.
+pub fn Atlas.course(self, river: Thing) -> List<Cell> {
+  rivers.course_above(@water, @things.rivers.sources, river.cell)
+}
+
+pub fn Atlas.is_dry(self, point: Point) -> Bool { things.is_dry(@water, sheet.cell_at(point)) }
 
 // A cell is a square kilometer, so an area is a count. This one takes in the lakes.
 pub fn Atlas.land_area(self) -> Int { @water.terrain.heights.count(height => height > 0) }

@@ -102,7 +102,7 @@ fn summits(water: Drainage) -> List<Cell> {
   found
 }
 
-fn is_hilltop(water: Drainage, cell: Cell) -> Bool {
+pub fn is_hilltop(water: Drainage, cell: Cell) -> Bool {
   meters(water.ground(cell)) >= least_peak_meters
     and water.terrain.neighbors(cell).all(other => water.level(other) <= water.ground(cell))
 }

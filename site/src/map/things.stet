@@ -1,0 +1,76 @@
+// The rivers, lakes and peaks that the mapmaker can name, and which of them is nearest to a point.
+import ../sheet { Point }
+import ../sketch { Kind }
+import ../water/drainage { Drainage }
+import ../water/lakes { Lake }
+import ../water/rivers { Rivers }
+import ../water/terrain { Cell }
+import ./places
+
+// Five kilometers, which is how far a press or a pin reaches.
+pub const reach = 5.0 / sheet.km_per_step * sheet.spacing
+
+const least_river_count = 50
+const least_lake_size = 5
+
+// A river is known by its last cell, a lake by its first, and a peak by its summit.
+pub data Thing { kind: Kind, cell: Cell }
+
+pub fn Thing.of_lake(lake: Lake) -> Thing { Thing { kind: :lake, cell: lake.cells[0] } }
+
+// `lakes` has each by its first cell, and `firsts` has that for each cell. Off a lake it has 0,
+// which is sea.
+pub data Things { rivers: Rivers, lakes: Map<Cell, Lake>, firsts: List<Cell> }
+
+pub fn Things.of(water: Drainage) -> Things {
+  claim result.rivers.are_true_of(water)
+
+  var by_first = Map<Cell, Lake>(), firsts = List.filled(water.size(), Cell(0))
+  for lake in lakes.find(water) {
+    if lake.cells.size < least_lake_size { continue }
+    for cell in lake.cells { firsts[cell] = lake.cells[0] }
+    by_first[lake.cells[0]] = lake
+  }
+
+  Things { rivers: Rivers.of(water), lakes: by_first, firsts }
+}
+
+pub fn Things.river_through(self, land: Cell) -> Thing {
+  Thing { kind: :river, cell: @rivers.ends[land] }
+}
+
+pub fn Things.lake_over(self, cell: Cell) -> Thing? { Thing.of_lake(try @lakes.get(@firsts[cell])) }
+
+pub fn is_dry(water: Drainage, cell: Cell) -> Bool {
+  not water.is_sea(cell) and not water.is_lake(cell)
+}
+
+// The thing of this kind that can be pressed on this very cell.
+fn Things.at(self, water: Drainage, kind: Kind, cell: Cell) -> Thing? {
+  match kind {
+    :river if is_dry(water, cell) and water.counts[cell] >= least_river_count =>
+      @river_through(cell)
+    :lake => @lake_over(cell)
+    :peak if is_peak(water, cell) => Thing { kind, cell }
+    else => none
+  }
+}
+
+// Of summits that are just as high, the one that comes first on the sheet is the peak.
+fn is_peak(water: Drainage, cell: Cell) -> Bool {
+  places.is_hilltop(water, cell)
+    and sheet.cells_within(sheet.center(cell), reach).all(
+      other => water.ground(other) < water.ground(cell)
+        or (water.ground(other) == water.ground(cell) and other >= cell)
+    )
+}
+
+// A thing, and its cell that's nearest to the point that was asked about.
+pub data Found { thing: Thing, spot: Cell }
+
+// Of cells that are just as near, the one that comes first on the sheet wins.
+pub fn Things.nearest(self, water: Drainage, kind: Kind, point: Point) -> Found? {
+  sheet.cells_within(point, reach)
+    .filter_map(spot => Found { thing: try @at(water, kind, spot), spot })
+    .min_by(found => sheet.distance(sheet.center(found.spot), point))
+}
