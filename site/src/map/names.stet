@@ -31,6 +31,17 @@ pub fn Namer.name(edit self, kind: Kind, cell: Cell) -> Text {
   }
 }
 
+// Stands in for a name that the mapmaker has taken. No other begins with this syllable, so the rest
+// can all stay as they are.
+pub fn lengthened(name: Str) -> Text {
+  match name.cut(' ') {
+    (title, some(own)) => "{title} Ny{own.lower_ascii()}"
+    else => "Ny{name.lower_ascii()}"
+  }
+}
+
+expect not beginnings.any(beginning => beginning.starts_with("Ny"))
+
 pub fn island(seed: u32) -> Text {
   var namer = Namer { seed }
   namer.name(:island, 0)

@@ -5,7 +5,7 @@ import ../water/drainage { Drainage }
 import ../water/lakes { Lake }
 import ../water/rivers { Rivers }
 import ../water/terrain { Cell }
-import ./places
+import ./places { Peak, River }
 
 // Five kilometers, which is how far a press or a pin reaches.
 pub const reach = 5.0 / sheet.km_per_step * sheet.spacing
@@ -17,6 +17,10 @@ const least_lake_size = 5
 pub data Thing { kind: Kind, cell: Cell }
 
 pub fn Thing.of_lake(lake: Lake) -> Thing { Thing { kind: :lake, cell: lake.cells[0] } }
+
+pub fn Thing.of_river(river: River) -> Thing { Thing { kind: :river, cell: river.mouth } }
+
+pub fn Thing.of_peak(peak: Peak) -> Thing { Thing { kind: :peak, cell: peak.cell } }
 
 // `lakes` has each by its first cell, and `firsts` has that for each cell. Off a lake it has 0,
 // which is sea.
