@@ -10,7 +10,7 @@ import ./lettering
 import ./look { Look }
 import ./ornaments
 
-pub fn paint(brush: Brush, atlas: Atlas, look: Look, title: Str) {
+pub fn paint_ground(brush: Brush, atlas: Atlas, look: Look) {
   paint_sea(brush, atlas)
   paint_land(brush, atlas, look)
   trace_outlines(brush, atlas.shores)
@@ -18,6 +18,10 @@ pub fn paint(brush: Brush, atlas: Atlas, look: Look, title: Str) {
   stroke(brush, river_ink, 0.8)
   trace_outlines(brush, atlas.coasts)
   stroke(brush, ink, 1.2)
+}
+
+// On the screen this has a layer of its own, so that a raindrop can pass under it.
+pub fn paint_lettering(brush: Brush, atlas: Atlas, look: Look, title: Str) {
   if look.has_names {
     lettering.paint(brush, atlas, ornaments.title_width(brush, title))
   }

@@ -50,7 +50,9 @@ pub action save_picture() {
   canvas = document.create_element("canvas")
   canvas.width = 2880
   canvas.height = 1920
-  chart.paint(brush.on_blank(canvas), atlas.value, easel.look, studio.title)
+  pen = brush.on_blank(canvas)
+  chart.paint_ground(pen, atlas.value, easel.look)
+  chart.paint_lettering(pen, atlas.value, easel.look, studio.title)
   if await canvas.blob("image/png") is some(picture) {
     Files.download(File([picture], "{studio.title}.png", type: "image/png"))
   } else {

@@ -2,7 +2,7 @@ import test_tabs { BrowserTab, css }
 import vectors { Vec3, vec2, vec3 }
 import ../map/atlas { Atlas }
 import ../map/labels
-import ../mapmaker { board, open_with, save_picture, scale, settle }
+import ../mapmaker { blend, board, open_with, save_picture, scale, settle }
 import ../pictures/picture { Picture }
 import ../samples
 import ../sheet { Point }
@@ -25,7 +25,8 @@ fn difference(tab: BrowserTab, saved: Picture, points: [Point]) -> F64 {
   var worst = 0.0
   for point in points {
     on_screen = average(point, 2, (x, y) => {
-      color = tab.color_at(css("#map"), (F64(x) + 0.5) * pixel_size, (F64(y) + 0.5) * pixel_size)
+      (left, top) = ((F64(x) + 0.5) * pixel_size, (F64(y) + 0.5) * pixel_size)
+      color = blend(["#map", "#lettering"].map(layer => tab.color_at(css(layer), left, top)))
       vec3(F64(color.r), F64(color.g), F64(color.b))
     })
 

@@ -1,4 +1,4 @@
-// The map, and over it a clear sheet for whatever moves.
+// The map, and over it clear sheets for the raindrop, the lettering and the pencil.
 import browser
 import vectors { vec2 }
 import ../paint/brush
@@ -16,21 +16,35 @@ fn point_of(event: PointerEvent) -> Point { vec2(event.x, event.y) * (sheet.widt
 
 pub view Board() {
   task paint_map {
+    restart on studio.atlas, easel.look
+
+    await next_draw()
+    atlas = studio.atlas else return
+    chart.paint_ground(brush.on_blank(document.element("canvas#map")), atlas.value, easel.look)
+  }
+
+  task paint_trail {
+    restart on rain.journey, rain.progress
+
+    await next_draw()
+    trail = brush.on_blank(document.element("canvas#trail"))
+    if rain.journey is some(journey) { raindrop.paint(trail, journey, rain.progress) }
+  }
+
+  task paint_lettering {
     restart on studio.atlas, easel.look, studio.title
 
     await next_draw()
     atlas = studio.atlas else return
-    canvas = document.element("canvas#map")
-    chart.paint(brush.on_blank(canvas), atlas.value, easel.look, studio.title)
+    layer = brush.on_blank(document.element("canvas#lettering"))
+    chart.paint_lettering(layer, atlas.value, easel.look, studio.title)
   }
 
   task paint_overlay {
-    restart on studio.draft, studio.sketch, hand.tool, hand.doomed, rain.journey, rain.progress
+    restart on studio.draft, studio.sketch, hand.tool, hand.doomed
 
     await next_draw()
-    canvas = document.element("canvas#overlay")
-    overlay = brush.on_blank(canvas)
-    if rain.journey is some(journey) { raindrop.paint(overlay, journey, rain.progress) }
+    overlay = brush.on_blank(document.element("canvas#overlay"))
     if hand.tool == :erase {
       pencil.paint_all(overlay, studio.sketch.strokes, hand.doomed)
     }
@@ -53,6 +67,8 @@ pub view Board() {
     on.pointercancel={hand.cancel(:pointer(event.id))}
   >
     <canvas id="map" width="1920" height="1280" role="img" aria-label="The map"></canvas>
+    <canvas id="trail" width="1920" height="1280" aria-hidden="true"></canvas>
+    <canvas id="lettering" width="1920" height="1280" aria-hidden="true"></canvas>
     <canvas id="overlay" width="1920" height="1280" aria-hidden="true"></canvas>
     <span
       class="nib"

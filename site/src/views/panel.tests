@@ -1,6 +1,6 @@
 import test_tabs { BrowserTab, css }
 import ../doodles { box, island, stroke, wide_island }
-import ../mapmaker { color_at, draw, open_with, saved, settle }
+import ../mapmaker { color_at, draw, open_with, saved, seen_at, settle }
 import ../samples
 import ../sketch { Sketch }
 
@@ -115,13 +115,13 @@ test "a title is typed as one step, even if a stroke begins before the field is 
 test "the highest peak is marked until names are turned off" {
   top = sheet.center(Atlas.of(samples.example()).places.peaks[0].cell)
   tab = open_with(samples.example())
-  expect color_at(tab, top.x, top.y).r == 0x3d
+  expect seen_at(tab, top.x, top.y).r == 0x3d
   tab.click("Names")
-  expect color_at(tab, top.x, top.y).r > 150
+  expect seen_at(tab, top.x, top.y).r > 150
 }
 
 // Fifty kilometers are 139.6 units, and the bar begins at 38.
 test "the scale bar is as long as it says" {
   tab = open_with(Sketch { strokes: [] })
-  expect color_at(tab, 176.0, 594.0).r == 0x3d and color_at(tab, 180.0, 594.0).r > 120
+  expect seen_at(tab, 176.0, 594.0).r == 0x3d and seen_at(tab, 180.0, 594.0).r > 120
 }
