@@ -3,6 +3,7 @@ import random
 import vectors { vec2 }
 import ./sheet
 import ./sketch { Dot, Kind, Name, Pen, Sketch, Stroke }
+import ./water/drainage { Drainage }
 import ./water/terrain { Cell }
 
 pub fn stroke(pen: Pen, dots: [(u16, u16)]) -> Stroke {
@@ -50,4 +51,15 @@ pub fn scribbles(seed: Int) -> Sketch {
   }
 
   sketch
+}
+
+// Two hundred names of every kind and length, which are pinned along the streams.
+pub fn many_names(water: Drainage, seed: Int) -> List<Name> {
+  streams = water.routes.order.filter(at => not water.is_sea(at) and water.counts[at] >= 50)
+  var dice = random.new(seed)
+  List.filled_by(200, age => Name {
+    kind: Kind.all[age % 5],
+    text: "{"Long Water ".repeat(if age % 11 == 0 { 3 } else { 0 })}Ea {age}",
+    pin: Dot.near(sheet.center(streams[dice.below(streams.size)])),
+  })
 }

@@ -59,7 +59,12 @@ pub fn color_at(tab: BrowserTab, x: F64, y: F64, canvas: Str = "#map") -> TestCo
 }
 
 // The color of these layers, laid one on another.
-pub fn seen_at(tab: BrowserTab, x: F64, y: F64, layers: [Str] = ["#map", "#lettering"]) -> TestColor {
+pub fn seen_at(
+  tab: BrowserTab,
+  x: F64,
+  y: F64,
+  layers: [Str] = ["#map", "#lettering"],
+) -> TestColor {
   unit = scale(tab)
   blend(layers.map(layer => tab.color_at(css(layer), x * unit, y * unit)))
 }

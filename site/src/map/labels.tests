@@ -1,10 +1,14 @@
-import ../doodles { box, island, lake_district, scribbles }
+import ../doodles { box, island, lake_district, many_names, name, scribbles }
 import ../samples
-import ../sketch { Sketch }
+import ../sketch { Dot, Name, Sketch }
+
+fn place_on(atlas: Atlas, names: [Name] = []) -> List<Label> {
+  place(atlas, Gazetteer.of(atlas, names))
+}
 
 test "a river's name is beside that river, and is never upside down" {
   atlas = Atlas.of(samples.example())
-  labels = place(atlas).filter(label => label.kind == :river)
+  labels = place_on(atlas).filter(label => label.kind == :river)
   expect labels.size >= 3
   for label in labels {
     river = atlas.places.rivers.first_where(it => it.name == label.text) else panic("no such river")
@@ -15,7 +19,7 @@ test "a river's name is beside that river, and is never upside down" {
 
 test "a peak's name and height are beside that peak" {
   atlas = Atlas.of(samples.example())
-  labels = place(atlas)
+  labels = place_on(atlas)
   for peak in atlas.places.peaks {
     expect labels.any(
       label => label.text == "{peak.name} {peak.meters.with_commas()} m"
@@ -26,7 +30,7 @@ test "a peak's name and height are beside that peak" {
 
 test "a lake's name is on that lake or beside it" {
   atlas = Atlas.of(lake_district())
-  labels = place(atlas)
+  labels = place_on(atlas)
   for named in atlas.places.lakes {
     label = labels.first_where(it => it.text == named.name) else panic("there's room for each")
     expect named.lake.cells.any(cell => sheet.distance(sheet.center(cell), label.middle) < 20.0)
@@ -34,19 +38,19 @@ test "a lake's name is on that lake or beside it" {
 }
 
 test "no name is written across another" {
-  labels = place(Atlas.of(each(lake_district(), samples.example(), samples.surprise(1))))
+  labels = place_on(Atlas.of(each(lake_district(), samples.example(), samples.surprise(1))))
   for at, label in labels { expect label.fits_among(labels[..at]) }
 }
 
 test "a name doesn't fit across another, or over the frame" {
-  lake = Label { kind: :lake, text: "Lake Merwen", middle: vec2(400.0, 300.0) }
+  lake = Label { ..Label.made_up(:lake, "Lake Merwen"), middle: vec2(400.0, 300.0) }
   expect not Label { ..lake, middle: vec2(430.0, 330.0), along: vec2(0.0, 1.0) }.fits_among([lake])
   expect not Label { ..lake, middle: vec2(40.0, 300.0) }.fits_among([])
   expect Label { ..lake, middle: vec2(400.0, 320.0) }.fits_among([lake])
 }
 
 test "a river's name isn't written under the title" {
-  labels = place(Atlas.of(samples.surprise(57).plus(box(:coast, 0, 0, 960, 640))))
+  labels = place_on(Atlas.of(samples.surprise(57).plus(box(:coast, 0, 0, 960, 640))))
   for label in labels {
     expect sheet.distance(label.middle, vec2(105.0, 575.0)) > 20.0
   }
@@ -55,7 +59,7 @@ test "a river's name isn't written under the title" {
 test "a moat's name isn't written on the island inside it" {
   atlas = Atlas.of(island([box(:water, 300, 170, 660, 470), box(:coast, 350, 220, 610, 420)]))
   moat = atlas.places.lakes[0]
-  label = place(atlas).first_where(it => it.text == moat.name) else panic("there's room for it")
+  label = place_on(atlas).first_where(it => it.text == moat.name) else panic("there's room for it")
   expect moat.lake.cells.any(cell => sheet.distance(sheet.center(cell), label.middle) < 20.0)
 }
 
@@ -63,7 +67,7 @@ test "on any map, a name is clear of the ornaments, and a lake's is by its water
   set_time_limit(120s)
   wild = scribbles(each(0..16))
   atlas = Atlas.of(Sketch { ..wild, strokes: [box(:coast, 0, 0, 960, 640)] + wild.strokes })
-  labels = place(atlas)
+  labels = place_on(atlas)
   expect labels.size >= 3
   for label in labels {
     // These are where the compass, the longest title and the scale are painted.
@@ -79,6 +83,64 @@ test "on any map, a name is clear of the ornaments, and a lake's is by its water
 }
 
 test "a name may go where a short title doesn't reach" {
-  lake = Label { kind: :lake, text: "Lake Merwen", middle: vec2(400.0, 570.0) }
+  lake = Label { ..Label.made_up(:lake, "Lake Merwen"), middle: vec2(400.0, 570.0) }
   expect lake.fits_among([], title_width: 200.0) and not lake.fits_among([], title_width: 380.0)
+}
+
+test "each kind of my names is lettered by its thing, in place of the made-up one" {
+  atlas = Atlas.of(samples.example())
+  names = [
+    name(:river, "Cold Beck", 286, 127),
+    name(:river, "Rill", 814, 439),
+    name(:lake, "The Deep", 620, 255),
+    name(:peak, "Gull Rock", 130, 117),
+    name(:town, "Ford", 560, 410),
+    name(:region, "Sea of Þórr", 400, 600),
+    name(:town, "Drowned", 20, 20),
+  ]
+  labels = place_on(atlas, names)
+  expect labels[..6].map(label => label.text)
+    == ["Cold Beck", "Rill", "The Deep", "Gull Rock 823 m", "Ford", "SEA OF ÞÓRR"]
+  for age, label in labels[..6] {
+    expect label.age == age and label.distance_to(names[age].pin.point()) < 40.0
+  }
+
+  expect labels[6..].all(label => label.age is none and label.text != "Lake Wenara")
+  expect marks(atlas, Gazetteer.of(atlas, names)).filter_map(mark => mark.age) == [3, 4]
+}
+
+test "of names that want the same room, the oldest get it" {
+  names = List.filled_by(7, at => name(:region, "The March {at}", 351, 176))
+  labels = place_on(Atlas.of(samples.example()), names)
+  expect labels.filter_map(label => label.age) == [0, 1, 2, 3, 4]
+  expect labels[0].middle == vec2(351.0, 176.0)
+  expect not labels.any(label => label.text.starts_with("Mount Perach"))
+}
+
+test "a long name in a corner slides onto the sheet, but none goes over the compass" {
+  names = [name(:region, "W".repeat(40), 0, 0), name(:region, "Ice", 894, 75)]
+  expect place_on(Atlas.of(Sketch { strokes: [] }), names).map(label => label.age) == [some(0)]
+}
+
+test "among 200 names, no letters overlap, or lie on an ornament or an older mark" {
+  set_time_limit(120s)
+  seed = each(0..3)
+  atlas = Atlas.of(samples.surprise(u32(seed)).plus(box(:coast, 0, 0, 960, 640)))
+  gazetteer = Gazetteer.of(atlas, many_names(atlas.water, seed))
+  (labels, signs) = (place(atlas, gazetteer), marks(atlas, gazetteer))
+  expect labels.count(label => label.age is not none) > 80
+  for at, label in labels {
+    older = signs.filter(mark => mark.age is some(age) and age <= (label.age else 200))
+    for step in 0..=label.width.to_int_clamped() / 2 {
+      for side in [-5.0, 0.0, 5.0] {
+        point = label.middle
+          + label.along * (2.0 * F64(step) - label.width / 2.0)
+          + label.along.perpendicular() * side
+        expect labels[..at].all(other => other.distance_to(point) > 0.0)
+        expect layout.distance_to_ornament(point, layout.widest_title) > 0.0
+        expect sheet.distance_to_edge(point) > 14.0
+        expect older.all(mark => sheet.distance(mark.point, point) > 3.0)
+      }
+    }
+  }
 }

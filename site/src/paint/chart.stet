@@ -2,6 +2,7 @@
 import browser
 import ../land/erosion { meters }
 import ../map/atlas { Atlas }
+import ../map/labels { Label, Mark }
 import ../map/streams
 import ../map/wash
 import ../sheet
@@ -21,11 +22,8 @@ pub fn paint_ground(brush: Brush, atlas: Atlas, look: Look) {
 }
 
 // On the screen this has a layer of its own, so that a raindrop can pass under it.
-pub fn paint_lettering(brush: Brush, atlas: Atlas, look: Look, title: Str) {
-  if look.has_names {
-    lettering.paint(brush, atlas, ornaments.title_width(brush, title))
-  }
-
+pub fn paint_lettering(brush: Brush, marks: [Mark], labels: [Label], title: Str) {
+  lettering.paint(brush, marks, labels)
   ornaments.paint(brush, title)
 }
 

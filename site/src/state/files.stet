@@ -8,6 +8,7 @@ import ../paint/chart
 import ../sketch { Sketch }
 import ./easel
 import ./hand { Tool }
+import ./letters
 import ./rain
 import ./studio
 
@@ -52,7 +53,7 @@ pub action save_picture() {
   canvas.height = 1920
   pen = brush.on_blank(canvas)
   chart.paint_ground(pen, atlas.value, easel.look)
-  chart.paint_lettering(pen, atlas.value, easel.look, studio.title)
+  chart.paint_lettering(pen, letters.shown_marks, letters.shown_labels, studio.title)
   if await canvas.blob("image/png") is some(picture) {
     Files.download(File([picture], "{studio.title}.png", type: "image/png"))
   } else {

@@ -1,6 +1,7 @@
 import test_tabs { BrowserTab, css }
 import vectors { Vec3, vec2, vec3 }
 import ../map/atlas { Atlas }
+import ../map/gazetteer { Gazetteer }
 import ../map/labels
 import ../mapmaker { blend, board, open_with, save_picture, scale, settle }
 import ../pictures/picture { Picture }
@@ -60,7 +61,8 @@ fn Probes.of(atlas: Atlas) -> Probes {
     streams: brooks.map(
       cell => atlas.bends.at(cell).mix(atlas.bends.at(water.downstream(cell)), 0.5)
     ),
-    names: labels.place(atlas).flat_map(label => [label.middle, label.middle + label.along * 2.0]),
+    names: labels.place(atlas, Gazetteer.of(atlas, []))
+      .flat_map(label => [label.middle, label.middle + label.along * 2.0]),
   }
 }
 

@@ -8,6 +8,7 @@ import ../paint/raindrop
 import ../sheet { Point }
 import ../state/easel
 import ../state/hand
+import ../state/letters
 import ../state/rain
 import ../state/studio
 import ./keys
@@ -32,12 +33,11 @@ pub view Board() {
   }
 
   task paint_lettering {
-    restart on studio.atlas, easel.look, studio.title
+    restart on letters.shown_marks, letters.shown_labels, studio.title
 
     await next_draw()
-    atlas = studio.atlas else return
     layer = brush.on_blank(document.element("canvas#lettering"))
-    chart.paint_lettering(layer, atlas.value, easel.look, studio.title)
+    chart.paint_lettering(layer, letters.shown_marks, letters.shown_labels, studio.title)
   }
 
   task paint_overlay {

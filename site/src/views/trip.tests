@@ -2,6 +2,7 @@ import test_tabs { BrowserTab, css, wait }
 import vectors { vec2 }
 import ../doodles { box, cell, island }
 import ../map/atlas { Atlas }
+import ../map/gazetteer { Gazetteer }
 import ../map/labels
 import ../mapmaker { color_at, draw, open_with, saved, seen_at }
 import ../samples
@@ -82,7 +83,8 @@ test "a drop in the sea gets a journey when land is drawn under it" {
 test "the drop's line passes under a name" {
   set_time_limit(120s)
   atlas = Atlas.of(samples.example())
-  label = labels.place(atlas).first_where(it => it.text == "Lake Wenara") else panic("no label")
+  label = labels.place(atlas, Gazetteer.of(atlas, [])).first_where(it => it.text == "Lake Wenara")
+    else panic("no label")
   journey =
     Journey.from(atlas, sheet.cell_at(label.middle - vec2(10.0, 8.0))) else panic("it's no sea")
   tab = open_with(samples.example())

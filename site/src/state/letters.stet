@@ -1,0 +1,37 @@
+// What the places on the map are called, and where that's written.
+import browser
+import ../map/gazetteer { Gazetteer }
+import ../map/labels { Label, Mark }
+import ../map/layout
+import ../paint/brush
+import ../paint/ornaments
+import ./easel
+import ./studio
+
+pub live gazetteer: Gazetteer? =
+  studio.atlas.map(atlas => Gazetteer.of(atlas.value, studio.sketch.names))
+
+var title_width = layout.widest_title
+
+task measure_title {
+  restart on studio.title
+
+  @title_width =
+    ornaments.title_width(brush.on_blank(document.create_element("canvas")), studio.title)
+}
+
+// Every name that has room, whether or not it's shown.
+pub live placed: List<Label> = if studio.atlas is some(atlas) and @gazetteer is some(gazetteer) {
+  labels.place(atlas.value, gazetteer, @title_width)
+} else {
+  []
+}
+
+pub live shown_labels = @placed.filter(_ => easel.look.has_names)
+
+pub live shown_marks: List<Mark> = if studio.atlas is some(atlas)
+    and @gazetteer is some(gazetteer) {
+  labels.marks(atlas.value, gazetteer).filter(_ => easel.look.has_names)
+} else {
+  []
+}
