@@ -90,8 +90,7 @@ main {
 .desk > aside { grid-area: panel; overflow-y: auto; scrollbar-width: thin; font-size: 0.875rem }
 aside section { padding: 0.75rem 2px; border-top: 1px solid var(--rule) }
 
-.settings { display: grid; grid-template-columns: auto minmax(0, 1fr) auto auto; align-items: center; gap: 0.5rem 0.75rem }
-#title, .segmented { grid-column: span 3 }
+.settings { display: grid; grid-template-columns: auto minmax(0, 1fr); align-items: center; gap: 0.5rem 0.75rem }
 #title { background: #fbf7ea; border-color: var(--rule) }
 .settings > label, .settings > span { color: var(--faded-ink); font: inherit }
 .segmented { width: 100%; background: #e6dbbd }

@@ -2,6 +2,7 @@
 // here, so they can't disagree.
 import unicode
 import ../sketch { Name }
+import ../water/terrain { Cell }
 import ./atlas { Atlas }
 import ./names { lengthened }
 import ./things { Thing }
@@ -101,4 +102,17 @@ pub fn Gazetteer.towns(self) -> List<Name> {
   @entries
     .filter(entry => entry.name.kind == :town and entry.standing == :at_its_pin)
     .map(entry => entry.name)
+}
+
+// The cells of each river that the mapmaker has named, and of its way on to the sea, so that its
+// ink doesn't stop in a field.
+pub fn Gazetteer.named_streams(self, atlas: Atlas) -> List<Cell> {
+  var cells = Set<Cell>()
+  for thing, _ in @given {
+    if thing.kind != :river { continue }
+    var here = atlas.course(thing).last() else panic("a river has a spring")
+    while not atlas.water.is_sea(here) and cells.add(here) { here = atlas.water.downstream(here) }
+  }
+
+  cells.keys()
 }

@@ -71,3 +71,18 @@ test "a town waits under a lake or the sea, and on open sea only a region shows"
   expect standings(Sketch { strokes: [] }, names)
     == [:nothing_near, :nothing_near, :nothing_near, :at_its_pin]
 }
+
+test "a named river's ink runs from its spring to the sea" {
+  atlas = Atlas.of(samples.example())
+  gazetteer = Gazetteer.of(atlas, [wend, name(:lake, "The Deep", 620, 255), harn])
+  var wanted = Set<Cell>()
+  for mine in [wend, harn] {
+    course = atlas.course(atlas.nearest(:river, mine.pin.point())?.thing else panic("no river"))
+    for cell in atlas.water.trip(course[course.size - 1]) {
+      if not atlas.water.is_sea(cell) { wanted.add(cell) }
+    }
+  }
+
+  expect gazetteer.named_streams(atlas).sorted() == wanted.keys().sorted()
+  expect Gazetteer.of(atlas, [wend]).named_streams(atlas).has(atlas.places.rivers[0].mouth)
+}

@@ -38,18 +38,17 @@ pub fn ink_width(count: u32) -> F64 { 0.13 * F64(count).pow(0.4) }
 // One cell's stretch of a river.
 pub data Reach { from: Point, to: Point, width: F64 }
 
-// Every stretch that drains at least `least_count` cells.
-pub fn reaches(water: Drainage, bends: Bends, least_count: u32) -> List<Reach> {
-  var found = List<Reach>()
+// Every stretch that drains at least `least_count` cells, and then the lesser ones among `named`.
+pub fn reaches(water: Drainage, bends: Bends, least_count: u32, named: [Cell] = []) -> List<Reach> {
+  var cells = List<Cell>()
   for cell in 0..water.size() {
-    count = water.counts[cell]
-    if water.is_sea(cell) or count < least_count { continue }
-    found.push(Reach {
-      from: bends.at(cell),
-      to: bends.at(water.downstream(cell)),
-      width: ink_width(count),
-    })
+    if not water.is_sea(cell) and water.counts[cell] >= least_count { cells.push(cell) }
   }
 
-  found
+  cells.append(named.filter(cell => water.counts[cell] < least_count))
+  cells.map(cell => Reach {
+    from: bends.at(cell),
+    to: bends.at(water.downstream(cell)),
+    width: ink_width(water.counts[cell]),
+  })
 }

@@ -6,14 +6,16 @@ import ../map/labels { Label, Mark }
 import ../map/streams
 import ../map/wash
 import ../sheet
+import ../water/terrain { Cell }
 import ./brush { Brush, add_line, fill, ink, river_ink, stroke, trace_outlines }
 import ./lettering
 import ./look { Look }
 import ./ornaments
 
-pub fn paint_ground(brush: Brush, atlas: Atlas, look: Look) {
+// The `named` cells of rivers are inked however little they drain.
+pub fn paint_ground(brush: Brush, atlas: Atlas, look: Look, named: [Cell]) {
   paint_sea(brush, atlas)
-  paint_land(brush, atlas, look)
+  paint_land(brush, atlas, look, named)
   trace_outlines(brush, atlas.shores)
   fill(brush, "#9cc6d6")
   stroke(brush, river_ink, 0.8)
@@ -41,7 +43,7 @@ fn paint_sea(brush: Brush, atlas: Atlas) {
   }
 }
 
-fn paint_land(brush: Brush, atlas: Atlas, look: Look) {
+fn paint_land(brush: Brush, atlas: Atlas, look: Look, named: [Cell]) {
   brush.save()
   trace_outlines(brush, atlas.coasts)
   brush.clip()
@@ -52,14 +54,14 @@ fn paint_land(brush: Brush, atlas: Atlas, look: Look) {
 
   trace_outlines(brush, atlas.contours)
   stroke(brush, "rgb(92 62 30 / 0.25)", 0.45)
-  paint_rivers(brush, atlas, look)
+  paint_rivers(brush, atlas, look, named)
   brush.restore()
 }
 
 // Stretches of nearly the same width are inked together, which is much quicker than one by one.
-fn paint_rivers(brush: Brush, atlas: Atlas, look: Look) {
+fn paint_rivers(brush: Brush, atlas: Atlas, look: Look, named: [Cell]) {
   var by_tenths = Map<Int, List<streams.Reach>>()
-  for reach in streams.reaches(atlas.water, atlas.bends, look.least_count()) {
+  for reach in streams.reaches(atlas.water, atlas.bends, look.least_count(), named) {
     by_tenths.get_or_insert((reach.width * 10.0).round().to_int_clamped(), []).push(reach)
   }
 

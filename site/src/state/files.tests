@@ -91,7 +91,7 @@ test "the picture is the map on the screen, until a setting is changed" {
   // Each change has to be noticed, or the comparison above could pass without seeing that part.
   tab.type("Title", "Skye")
   expect parts_that_differ(tab, saved, probes) == ["title"]
-  tab.click("Names")
+  tab.click("None")
   expect parts_that_differ(tab, saved, probes) == ["title", "names"]
   tab.type("Streams", "3")
   expect parts_that_differ(tab, saved, probes) == ["title", "names", "streams"]
@@ -103,7 +103,7 @@ test "the picture has the title, tint, streams and names that were chosen" {
   set_time_limit(180s)
   tab = open_with(samples.example())
   tab.type("Title", "Skye")
-  tab.click("Names")
+  tab.click("None")
   tab.type("Streams", "4")
   tab.click("Basins")
   expect parts_that_differ(tab, download_picture(tab), Probes.of(Atlas.of(samples.example()))) == []

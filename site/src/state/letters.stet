@@ -5,6 +5,7 @@ import ../map/labels { Label, Mark }
 import ../map/layout
 import ../paint/brush
 import ../paint/ornaments
+import ../water/terrain { Cell }
 import ./easel
 import ./studio
 
@@ -27,11 +28,17 @@ pub live placed: List<Label> = if studio.atlas is some(atlas) and @gazetteer is 
   []
 }
 
-pub live shown_labels = @placed.filter(_ => easel.look.has_names)
+pub live shown_labels = @placed.filter(label => easel.look.shows(label.age is not none))
 
 pub live shown_marks: List<Mark> = if studio.atlas is some(atlas)
     and @gazetteer is some(gazetteer) {
-  labels.marks(atlas.value, gazetteer).filter(_ => easel.look.has_names)
+  labels.marks(atlas.value, gazetteer).filter(mark => easel.look.shows(mark.age is not none))
+} else {
+  []
+}
+
+pub live inked: List<Cell> = if studio.atlas is some(atlas) and @gazetteer is some(gazetteer) {
+  gazetteer.named_streams(atlas.value)
 } else {
   []
 }

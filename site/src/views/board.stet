@@ -17,11 +17,12 @@ fn point_of(event: PointerEvent) -> Point { vec2(event.x, event.y) * (sheet.widt
 
 pub view Board() {
   task paint_map {
-    restart on studio.atlas, easel.look
+    restart on studio.atlas, easel.look, letters.inked
 
     await next_draw()
     atlas = studio.atlas else return
-    chart.paint_ground(brush.on_blank(document.element("canvas#map")), atlas.value, easel.look)
+    layer = brush.on_blank(document.element("canvas#map"))
+    chart.paint_ground(layer, atlas.value, easel.look, letters.inked)
   }
 
   task paint_trail {

@@ -2,11 +2,14 @@
 import fields
 import extra/data_table
 import ../map/atlas { Atlas }
+import ../map/gazetteer { Gazetteer }
 import ../map/places { River }
+import ../map/things { Thing }
 import ../map/tints
-import ../paint/look { Look, Tint }
+import ../paint/look { Look, Names, Tint }
 import ../sheet
 import ../state/easel
+import ../state/letters
 import ../state/studio
 import ./trip { Trip }
 
@@ -14,10 +17,10 @@ pub view Panel() {
   <aside>
     <Settings/>
     <Trip/>
-    if studio.atlas is some(atlas) {
+    if studio.atlas is some(atlas) and letters.gazetteer is some(gazetteer) {
       <section>
         <Figures atlas={atlas}/>
-        <Rivers rivers={atlas.places.rivers}/>
+        <Rivers rivers={atlas.places.rivers} gazetteer={gazetteer}/>
       </section>
     }
   </aside>
@@ -54,14 +57,17 @@ view Settings() {
       value={easel.look.detail}
       on.input={easel.set_look(Look { ..easel.look, detail: value })}
     />
-    <label for="names">"Names"</label>
-    <input
-      id="names"
-      type="checkbox"
-      role="switch"
-      checked={easel.look.has_names}
-      on.change={easel.set_look(Look { ..easel.look, has_names: checked })}
-    />
+    <span id="names">"Names"</span>
+    <div class="segmented" role="group" aria-labelledby="names">
+      for names in Names.all {
+        <button
+          aria-pressed={easel.look.names() == names}
+          on.click={easel.set_look(easel.look.with_names(names))}
+        >
+          {names.label}
+        </button>
+      }
+    </div>
   </section>
 }
 
@@ -82,18 +88,18 @@ const columns = [
   data_table.column("basin", "Drains km²"),
 ]
 
-view Rivers(rivers: List<River>) {
+view Rivers(rivers: List<River>, gazetteer: Gazetteer) {
   live rows = List.filled_by(rivers.size, rank => {
     river = rivers[rank]
     RiverRow {
       rank,
-      name: river.name,
+      name: gazetteer.name_of(Thing.of_river(river)) else panic("each of these rivers has a name"),
       length: sheet.kilometers(river.course.size),
       basin: river.count,
     }
   })
 
-  live table = data_table.table(@rows, row => row.name, columns, default_sort: "-basin")
+  live table = data_table.table(@rows, row => "{row.rank}", columns, default_sort: "-basin")
 
   <data_table.Table
     table={@table}

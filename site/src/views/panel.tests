@@ -1,8 +1,9 @@
-import test_tabs { BrowserTab, css }
-import ../doodles { box, island, stroke, wide_island }
+import test_tabs { BrowserTab, css, open_blank_tab }
+import vectors { vec2 }
+import ../doodles { box, island, name, stroke, wide_island }
 import ../mapmaker { color_at, draw, open_with, saved, seen_at, settle }
 import ../samples
-import ../sketch { Sketch }
+import ../sketch { Name, Sketch }
 
 with test_tabs
 
@@ -79,7 +80,7 @@ test "a river's ink is wider near its mouth than near its spring" {
   course = atlas.places.rivers[0].course
   upstream = course.find_where(cell => atlas.water.counts[cell] < 300) else panic("no brook")
   tab = open_with(samples.example())
-  tab.click("Names")
+  tab.click("None")
   for (step, is_wide) in [(8, true), (upstream, false)] {
     along =
       (atlas.bends.at(course[step + 1]) - atlas.bends.at(course[step - 1])).normalize_or_zero()
@@ -116,7 +117,7 @@ test "the highest peak is marked until names are turned off" {
   top = sheet.center(Atlas.of(samples.example()).places.peaks[0].cell)
   tab = open_with(samples.example())
   expect seen_at(tab, top.x, top.y).r == 0x3d
-  tab.click("Names")
+  tab.click("None")
   expect seen_at(tab, top.x, top.y).r > 150
 }
 
@@ -124,4 +125,44 @@ test "the highest peak is marked until names are turned off" {
 test "the scale bar is as long as it says" {
   tab = open_with(Sketch { strokes: [] })
   expect seen_at(tab, 176.0, 594.0).r == 0x3d and seen_at(tab, 180.0, 594.0).r > 120
+}
+
+fn example_with(names: List<Name>) -> Sketch { Sketch { ..samples.example(), names } }
+
+test "two rivers of the table may have the same name of mine" {
+  tab = open_with(example_with([name(:river, "Avon", 592, 434), name(:river, "Avon", 286, 127)]))
+  expect tab.texts(css("tbody tr", showing: "Avon")) == ["Avon 203 11,831", "Avon 41 493"]
+}
+
+test "a river that I've named is inked with the fewest streams" {
+  set_time_limit(120s)
+  atlas = Atlas.of(samples.example())
+  point = atlas.bends.at(atlas.nearest(:river, vec2(814.0, 439.0))?.spot else panic("no brook"))
+  names = each(List<Name>(), [name(:river, "Rill", 814, 439)])
+  tab = open_with(example_with(names))
+  tab.type("Streams", "0")
+  expect (color_at(tab, point.x, point.y).r < 130) == not names.is_empty()
+}
+
+test "Mine hides the made-up marks, None hides towns too, and the choice is remembered" {
+  set_time_limit(120s)
+  top = sheet.center(Atlas.of(samples.example()).places.peaks[0].cell)
+  tab = open_with(example_with([name(:town, "Ford", 560, 410)]))
+  for (choice, has_peak, has_town) in [
+    ("None", false, false), ("All", true, true), ("Mine", false, true),
+  ] {
+    tab.click(choice)
+    expect (seen_at(tab, top.x, top.y).r == 0x3d) == has_peak
+    expect (seen_at(tab, 560.0, 410.0).r == 0x3d) == has_town
+  }
+
+  tab.reload()
+  expect tab.texts(css(".settings [aria-pressed=true]")) == ["Height", "Mine"]
+}
+
+test "a browser that had names off shows None" {
+  tab = open_blank_tab()
+  tab.store(:local, "look", `{"tint":"basin","detail":1,"has_names":false}`)
+  tab.visit("/")
+  expect tab.texts(css(".settings [aria-pressed=true]")) == ["Basins", "None"]
 }
