@@ -1,6 +1,9 @@
 // Strokes for the tests to build their sketches from.
 import random
 import vectors { vec2 }
+import ./map/atlas { Atlas }
+import ./map/gazetteer { Gazetteer }
+import ./map/journey { Journey }
 import ./sheet
 import ./sketch { Dot, Kind, Name, Pen, Sketch, Stroke }
 import ./water/drainage { Drainage }
@@ -62,4 +65,8 @@ pub fn many_names(water: Drainage, seed: Int) -> List<Name> {
     text: "{"Long Water ".repeat(if age % 11 == 0 { 3 } else { 0 })}Ea {age}",
     pin: Dot.near(sheet.center(streams[dice.below(streams.size)])),
   })
+}
+
+pub fn journey_on(atlas: Atlas, start: Cell, names: [Name] = []) -> Journey? {
+  Journey.from(atlas, Gazetteer.of(atlas, names), start)
 }

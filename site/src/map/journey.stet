@@ -4,32 +4,35 @@ import ../water/catchments
 import ../water/drainage { Drainage }
 import ../water/terrain { Cell }
 import ./atlas { Atlas }
+import ./gazetteer { Gazetteer }
+import ./names
 import ./outlines { Outline }
 import ./places { altitude }
+import ./things
 
 // A lake on the way, and where it spills.
 pub data Crossing { name: Text?, outlet: Point, meters: Int }
+
+pub type Sight = river(Text) | lake(Crossing) | town(Text)
 
 // `catchment` goes round the `gathered` cells whose rain passes the place where the drop fell.
 pub data Journey {
   points: List<Point>,
   altitudes: List<Int>,
-  crossings: List<Crossing>,
-  river: Text?,
+  sights: List<Sight>,
   gathered: Int,
   catchment: List<Outline>,
 }
 
 // A drop that falls in the sea has no journey.
-pub fn Journey.from(atlas: Atlas, start: Cell) -> Journey? {
+pub fn Journey.from(atlas: Atlas, gazetteer: Gazetteer, start: Cell) -> Journey? {
   water = atlas.water
   trip = water.trip(start)
-  [.., mouth, _] = trip else return none
+  if water.is_sea(start) { return none }
   Journey {
     points: trip.map(cell => atlas.bends.at(cell)),
     altitudes: trip.map(cell => altitude(water, cell)),
-    crossings: crossings(atlas, trip),
-    river: atlas.places.rivers.first_where(river => river.mouth == mouth)?.name,
+    sights: sights(atlas, gazetteer, trip),
     gathered: water.counts[start],
     catchment: catchment(water, start),
   }
@@ -47,20 +50,44 @@ pub fn Journey.point_at(self, progress: F64) -> Point {
   @points[step].mix(@points[min(step + 1, @steps())], progress * F64(@steps()) - F64(step))
 }
 
-fn crossings(atlas: Atlas, trip: [Cell]) -> List<Crossing> {
-  water = atlas.water
-  var found = List<Crossing>()
-  for step, cell in trip {
-    if not water.is_lake(cell) or (step > 0 and water.is_lake(trip[step - 1])) { continue }
-    outlet = water.spill(cell).outlet
-    found.push(Crossing {
-      name: atlas.places.lakes.first_where(named => named.lake.cells.has(cell))?.name,
-      outlet: atlas.bends.at(outlet),
-      meters: altitude(water, outlet),
-    })
+pub fn Journey.crossings(self) -> List<Crossing> {
+  @sights.filter_map(sight => if sight is :lake(crossing) { crossing } else { none })
+}
+
+// A lake or a river is told where the drop enters it, and a town where the drop comes closest.
+fn sights(atlas: Atlas, gazetteer: Gazetteer, trip: [Cell]) -> List<Sight> {
+  var found = List<(Int, Sight)>()
+  for step, cell in trip[..trip.size - 1] {
+    if atlas.things.lake_over(cell) is some(lake)
+        and (step == 0 or atlas.things.lake_over(trip[step - 1]) != lake) {
+      outlet = atlas.water.spill(cell).outlet
+      found.push(
+        (
+          step,
+          :lake(Crossing {
+            name: gazetteer.name_of(lake),
+            outlet: atlas.bends.at(outlet),
+            meters: altitude(atlas.water, outlet),
+          }),
+        )
+      )
+    }
+
+    river = atlas.things.river_through(cell)
+    if step > 0 and atlas.things.river_through(trip[step - 1]) == river { continue }
+    if gazetteer.name_of(river) is some(name) { found.push((step, :river(name))) }
   }
 
-  found
+  points = trip.map(sheet.center)
+  for town in gazetteer.towns() {
+    gaps = points.map(point => sheet.distance(point, town.pin.point()))
+    least = gaps.min() else panic("a trip has a cell")
+    if least <= things.reach and gaps.find(least) is some(step) {
+      found.push((step, :town(town.text)))
+    }
+  }
+
+  found.sorted_by(((step, _)) => step).map(((_, sight)) => sight)
 }
 
 fn catchment(water: Drainage, start: Cell) -> List<Outline> {
@@ -72,13 +99,14 @@ pub fn Journey.story(self) -> List<Text> {
   var lines: List<Text> = [
     "It lands at {@altitudes[0].with_commas()} m, on a spot that drains {@gathered.with_commas()} km².",
   ]
-  for crossing in @crossings {
-    lines.push(
-      "It crosses {crossing.name else "a pool"}, which spills at {crossing.meters.with_commas()} m."
-    )
+  for sight in @sights {
+    lines.push(match sight {
+      :river(name) => "It follows {names.with_article(name)}."
+      :lake(crossing) => "It crosses {crossing.name else "a lake"}, which spills at {crossing.meters.with_commas()} m."
+      :town(name) => "It passes {name}."
+    })
   }
 
-  way = if @river is some(name) { " by the {name}" } else { "" }
-  lines.push("It reaches the sea{way} after {sheet.kilometers(@steps()).with_commas()} km.")
+  lines.push("It reaches the sea after {sheet.kilometers(@steps()).with_commas()} km.")
   lines
 }

@@ -1,4 +1,4 @@
-import ../doodles { cell, lake_district }
+import ../doodles { cell, journey_on, lake_district, name }
 import ../samples
 import ../water/terrain { Height, Terrain }
 import ./enclosures { cells_inside, cells_where }
@@ -21,14 +21,15 @@ fn spring() -> Cell { cell(300.0, 322.0) }
 
 test "a journey tells where the drop lands, where the lake spills, and how far it goes" {
   atlas = dammed_channel()
-  journey = Journey.from(atlas, spring()) else panic("the spring is on land")
+  journey = journey_on(atlas, spring()) else panic("the spring is on land")
   passing = atlas.water.routes.order.count(start => atlas.water.trip(start).has(spring()))
   expect journey.story() == [
     "It lands at 450 m, on a spot that drains {passing.with_commas()} km².",
+    "It follows the {river_at(atlas, spring() + 99)}.",
     "It crosses {atlas.places.lakes[0].name}, which spills at 400 m.",
-    "It reaches the sea by the {river_at(atlas, spring() + 99)} after 107 km.",
+    "It reaches the sea after 107 km.",
   ]
-  expect sheet.distance(journey.crossings[0].outlet, sheet.center(spring() + 60)) < 1.0
+  expect sheet.distance(journey.crossings()[0].outlet, sheet.center(spring() + 60)) < 1.0
   expect journey.point_at(1.0) == sheet.center(spring() + 100)
   expect atlas.lake_area() == 34 and atlas.highest() == 900
 }
@@ -38,8 +39,8 @@ fn river_at(atlas: Atlas, mouth: Cell) -> Text {
 }
 
 test "a drop that lands in a lake starts at its surface" {
-  journey = Journey.from(dammed_channel(), spring() + 50) else panic("the lake isn't sea")
-  expect journey.altitudes[0] == 400 and journey.crossings.size == 1
+  journey = journey_on(dammed_channel(), spring() + 50) else panic("the lake isn't sea")
+  expect journey.altitudes[0] == 400 and journey.crossings().size == 1
 }
 
 test "the outline goes round just the land whose rain passes the spot" {
@@ -52,48 +53,75 @@ test "the outline goes round just the land whose rain passes the spot" {
     lake.outlet,
     lake.cells[0],
   ] {
-    journey = Journey.from(atlas, spot) else panic("the spot is on land")
+    journey = journey_on(atlas, spot) else panic("the spot is on land")
     passing = cells_where(start => atlas.water.trip(start).has(spot))
     expect cells_inside(journey.catchment) == passing
     expect journey.gathered == passing.size
   }
 }
 
-test "each lake on the way is told once, in order, and a small one is a pool" {
+test "each lake on the way is told once, in order, but not a pool under 5 km²" {
+  (dam, pool) = each((Height(30_000), 4), (Height(30_200), 5))
   var terrain = dammed_channel().water.terrain
-  terrain.heights[spring() + 80] = 30_000
+  terrain.heights[spring() + 80] = dam
   atlas = Atlas.of_terrain(terrain, 0)
-  journey = Journey.from(atlas, spring()) else panic("the spring is on land")
-  expect journey.crossings.map(crossing => sheet.cell_at(crossing.outlet))
-    == [spring() + 60, spring() + 80]
-  expect journey.story()[1..3] == [
-    "It crosses {atlas.places.lakes[0].name}, which spills at 400 m.",
-    "It crosses a pool, which spills at 300 m.",
+  expect atlas.lake_area() == 34 + pool
+  journey = journey_on(atlas, spring()) else panic("the spring is on land")
+  told = if pool == 5 { 2 } else { 1 }
+  expect journey.crossings().map(crossing => sheet.cell_at(crossing.outlet))
+    == [spring() + 60, spring() + 80][..told]
+  expect journey.story().filter(line => line.starts_with("It crosses"))
+    == [
+      "It crosses {atlas.places.lakes[0].name}, which spills at 400 m.",
+      "It crosses a lake, which spills at 302 m.",
+    ][..told]
+}
+
+// The channel is at y = 322.2, and 5 km is 13.96 units.
+test "towns within 5 km are told in the order that they're passed, unless they're under water" {
+  names = [
+    name(:town, "Last", 570, 336),
+    name(:town, "Too Far", 540, 337),
+    name(:town, "Drowned", 420, 322),
+    name(:town, "Lakeside", 420, 310),
+    name(:region, "The Vale", 340, 322),
+    name(:town, "First", 330, 322),
+    name(:lake, "Mere", 420, 322),
+    name(:river, "The Long Water", 540, 322),
+  ]
+  expect (journey_on(dammed_channel(), spring(), names)?.story() else [])[1..] == [
+    "It follows The Long Water.",
+    "It passes First.",
+    "It crosses Mere, which spills at 400 m.",
+    "It passes Lakeside.",
+    "It passes Last.",
+    "It reaches the sea after 107 km.",
   ]
 }
 
 test "a journey names the lake that it starts in, and the river that it leaves by" {
   atlas = Atlas.of(lake_district())
   for named in atlas.places.lakes {
-    journey = Journey.from(atlas, named.lake.cells[5]) else panic("a lake isn't sea")
-    expect journey.crossings[0].name == named.name
+    journey = journey_on(atlas, named.lake.cells[5]) else panic("a lake isn't sea")
+    expect journey.crossings()[0].name == named.name
   }
 
   for river in atlas.places.rivers {
-    expect Journey.from(atlas, river.course[river.course.size - 1])?.river == river.name
+    journey = journey_on(atlas, river.course[river.course.size - 1]) else panic("a spring is land")
+    expect journey.sights.filter(sight => sight is :river(_)) == [:river(river.name)]
   }
 }
 
 test "a drop that runs straight off the shore names no river" {
   atlas = Atlas.of(samples.example())
   shore = cells_where(at => atlas.water.counts[at] == 1 and atlas.water.trip(at).size == 2)[0]
-  journey = Journey.from(atlas, shore) else panic("the shore is land")
+  journey = journey_on(atlas, shore) else panic("the shore is land")
   expect journey.story()[1..] == ["It reaches the sea after 1 km."]
 }
 
 test "the drop is drawn through each cell of the channel in turn" {
-  journey = Journey.from(dammed_channel(), spring() + 5) else panic("the channel is on land")
+  journey = journey_on(dammed_channel(), spring() + 5) else panic("the channel is on land")
   expect journey.points.map(sheet.cell_at) == List.filled_by(96, step => spring() + 5 + Cell(step))
 }
 
-expect Journey.from(dammed_channel(), cell(50.0, 50.0)) is none
+expect journey_on(dammed_channel(), cell(50.0, 50.0)) is none

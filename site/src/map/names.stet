@@ -42,6 +42,11 @@ pub fn lengthened(name: Str) -> Text {
 
 expect not beginnings.any(beginning => beginning.starts_with("Ny"))
 
+// A river's name as it goes in a sentence.
+pub fn with_article(river: Str) -> Text {
+  if river.lower_ascii().starts_with("the ") { river } else { "the {river}" }
+}
+
 pub fn island(seed: u32) -> Text {
   var namer = Namer { seed }
   namer.name(:island, 0)

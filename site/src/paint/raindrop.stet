@@ -22,7 +22,7 @@ pub fn paint(brush: Brush, journey: Journey, progress: F64) {
   stroke(brush, trail, 2.2)
 
   paint_ring(brush, journey.points[0])
-  for crossing in journey.crossings { paint_ring(brush, crossing.outlet) }
+  for crossing in journey.crossings() { paint_ring(brush, crossing.outlet) }
   paint_drop(brush, here)
 }
 

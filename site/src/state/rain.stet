@@ -3,6 +3,7 @@ import page { Window }
 import ../map/journey { Journey }
 import ../sheet { Point }
 import ../water/terrain { Cell }
+import ./letters
 import ./studio
 
 var landing: Cell? = none
@@ -12,8 +13,10 @@ pub var progress = 0.0
 
 pub live has_fallen = @landing is not none
 
-pub live journey: Journey? = if @landing is some(cell) and studio.atlas is some(atlas) {
-  Journey.from(atlas.value, cell)
+pub live journey: Journey? = if @landing is some(cell)
+    and studio.atlas is some(atlas)
+    and letters.gazetteer is some(gazetteer) {
+  Journey.from(atlas.value, gazetteer, cell)
 } else {
   none
 }

@@ -1,7 +1,6 @@
 import test_tabs { css }
-import ../doodles { cell, island, stroke }
+import ../doodles { cell, island, journey_on, stroke }
 import ../map/atlas { Atlas }
-import ../map/journey { Journey }
 import ../mapmaker { begin_drawing, board, draw, open_with, point_at, saved, scale }
 
 with test_tabs
@@ -114,7 +113,7 @@ test "a pointer can take the pen from the keys, so a stray Space doesn't lock it
 }
 
 test "with Shift, the keys can drop rain on the cell beside the pen" {
-  journey = Journey.from(Atlas.of(island([])), cell(483.0, 320.0)) else panic("it's on the island")
+  journey = journey_on(Atlas.of(island([])), cell(483.0, 320.0)) else panic("it's on the island")
   tab = open_with(island([]))
   tab.focus(board())
   for key in ["d", "shift+right", "shift+right", "shift+right", "space"] { tab.press(key) }

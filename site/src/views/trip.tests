@@ -1,6 +1,6 @@
 import test_tabs { BrowserTab, css, wait }
 import vectors { vec2 }
-import ../doodles { box, cell, island }
+import ../doodles { box, cell, island, journey_on }
 import ../map/atlas { Atlas }
 import ../map/gazetteer { Gazetteer }
 import ../map/labels
@@ -14,7 +14,7 @@ fn story(tab: BrowserTab) -> List<Text> { tab.texts(css("#story p")) }
 
 test "a drop runs through the lake to the sea, and leaves the sketch alone" {
   sketch = island([box(:ridge, 240, 240, 400, 400)])
-  journey = Journey.from(Atlas.of(sketch), cell(381.0, 322.0)) else panic("it lands on the ring")
+  journey = journey_on(Atlas.of(sketch), cell(381.0, 322.0)) else panic("it lands on the ring")
   tab = open_with(sketch)
   tab.set_frame_rate(4)
   tab.click("Rain")
@@ -28,7 +28,7 @@ test "a drop runs through the lake to the sea, and leaves the sketch alone" {
   expect color_at(tab, end.x, end.y, canvas: "#trail").b == 0xe0
   profile = tab.attribute(css(".trip polyline"), "points") else ""
   expect profile.starts_with("0.0,0.0 ") and profile.ends_with(" 290.0,48.0")
-  lake_surface = 48.0 - 48.0 * F64(journey.crossings[0].meters) / F64(journey.altitudes[0])
+  lake_surface = 48.0 - 48.0 * F64(journey.crossings()[0].meters) / F64(journey.altitudes[0])
   expect profile.words().list().count(point => point.ends_with(",{lake_surface.to_fixed(1)}")) > 20
   expect saved(tab) == sketch
 
@@ -86,7 +86,7 @@ test "the drop's line passes under a name" {
   label = labels.place(atlas, Gazetteer.of(atlas, [])).first_where(it => it.text == "Lake Wenara")
     else panic("no label")
   journey =
-    Journey.from(atlas, sheet.cell_at(label.middle - vec2(10.0, 8.0))) else panic("it's no sea")
+    journey_on(atlas, sheet.cell_at(label.middle - vec2(10.0, 8.0))) else panic("it's no sea")
   tab = open_with(samples.example())
   tab.set_reduced_motion(true)
   tab.click("Rain")
