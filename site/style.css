@@ -42,6 +42,22 @@ h1 { font-size: 1.85rem; letter-spacing: 0 }
 .question { width: 32rem; background: #fbf7ea; color: var(--ink) }
 .question h2 { overflow-wrap: anywhere }
 
+/* The box goes over the panel, and leaves the map in full view. */
+.naming {
+  inset: 9.5rem auto auto max(1rem, 50vw - (20.75rem + max(40rem, (100dvh - 8.5rem) * 1.5)) / 2);
+  width: 19.5rem;
+  margin: 0;
+  padding: 0.75rem;
+  border: 2px solid #d6217f;
+  background: #fbf7ea;
+  color: var(--ink);
+}
+
+.naming::backdrop { background: none; backdrop-filter: none }
+.naming form { gap: 0.5rem }
+.naming .segmented { flex-wrap: wrap; height: auto }
+.naming .segmented button { padding-inline: 0.4rem }
+
 main {
   grid-area: main;
   display: flex;
@@ -123,4 +139,5 @@ aside :is(th, td) { height: auto; padding: 0.2rem 0.35rem; border-color: #e6dbbd
   .tools { flex: 1; gap: 0 }
   .tools button { flex: 1; flex-direction: column; gap: 0.15rem; height: auto; padding: 0.4rem 0.2rem; font-size: 0.72rem }
   .history { gap: 0 }
+  .naming { inset: 0.25rem 0 auto; margin-inline: auto }
 }

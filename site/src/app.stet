@@ -5,6 +5,7 @@ import ./state/hand
 import ./views/board { Board }
 import ./views/file_menus { FileMenus }
 import ./views/keys
+import ./views/name_box { NameBox }
 import ./views/notices { Notices }
 import ./views/panel { Panel }
 import ./views/question { Question }
@@ -27,6 +28,7 @@ view Page() {
       <p class="key-hint">{keys.map_hint}</p>
     </main>
     <Panel/>
+    <NameBox/>
     <Question/>
     <toasts.ToastList/>
     <tooltips.Tooltips/>

@@ -112,3 +112,17 @@ pub fn open_file(tab: BrowserTab, contents: Sketch) {
 }
 
 pub fn is_asking(tab: BrowserTab) -> Bool { tab.is_visible(css("dialog")) }
+
+pub fn spelling() -> Text { css("#spelling") }
+
+pub fn press_with_name(tab: BrowserTab, x: F64, y: F64) {
+  tab.click("Name")
+  draw(tab, [(x, y)])
+}
+
+pub fn give_name(tab: BrowserTab, kind: Str, text: Str, x: F64, y: F64) {
+  press_with_name(tab, x, y)
+  tab.click(css(".naming button", text: kind))
+  tab.type(spelling(), text)
+  tab.press("enter")
+}

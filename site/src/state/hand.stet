@@ -4,6 +4,7 @@ import widgets/toasts
 import ../land/advice
 import ../sheet { Point }
 import ../sketch { Pen, Sketch, Stroke }
+import ./naming
 import ./rain
 import ./studio
 
@@ -13,6 +14,7 @@ pub table Tool | label: Str | keys: Str | pen: Pen? {
   ridge        | "Ridge"    | "r"       | :ridge
   valley       | "Valley"   | "v"       | :valley
   erase        | "Erase"    | "e"       | none
+  name         | "Name"     | "n"       | none
   rain         | "Rain"     | "d"       | none
 }
 
@@ -22,6 +24,7 @@ pub table hint(tool: Tool) -> Str {
   :ridge  => "Drag across the land to raise mountains. Go over them again to make them higher."
   :valley => "Drag to wear the ground down. Cut through a ridge to let a lake out."
   :erase  => "These are the strokes that make the map. Press one to rub it out."
+  :name   => "Press a river, a lake or a peak to name it, or anywhere for a town or a region."
   :rain   => "Press anywhere to drop rain, and watch it find the sea. Try both sides of a ridge."
 }
 
@@ -63,6 +66,9 @@ pub fn press(device: Device, point: Point) {
   @position = point
   if @tool.pen is some(pen) { studio.begin_stroke(pen, point) }
   if @tool == :rain { rain.fall_on(point) }
+
+  // The keys have no click to finish before the box can take the focus.
+  if @tool == :name and device == :keys { lift(device) }
 }
 
 pub fn move_to(device: Device, point: Point) {
@@ -80,6 +86,7 @@ pub fn lift(device: Device) {
   if @holder != device { return }
   @pressed_by = none
   if @doomed is some(index) { studio.apply(:erase(studio.sketch.strokes[index])) }
+  if @tool == :name and @position is some(point) { naming.offer_at(point) }
   if studio.draft is some(stroke) { finish(stroke) }
 }
 
@@ -108,5 +115,6 @@ pub fn cancel(device: Device) {
 
 pub fn interrupt() {
   @pressed_by = none
+  naming.offer_at.stop()
   studio.drop_stroke()
 }

@@ -3,12 +3,14 @@ import browser
 import vectors { vec2 }
 import ../paint/brush
 import ../paint/chart
+import ../paint/highlight
 import ../paint/pencil
 import ../paint/raindrop
 import ../sheet { Point }
 import ../state/easel
 import ../state/hand
 import ../state/letters
+import ../state/naming
 import ../state/rain
 import ../state/studio
 import ./keys
@@ -26,11 +28,14 @@ pub view Board() {
   }
 
   task paint_trail {
-    restart on rain.journey, rain.progress
+    restart on rain.journey, rain.progress, naming.chosen, studio.atlas
 
     await next_draw()
     trail = brush.on_blank(document.element("canvas#trail"))
     if rain.journey is some(journey) { raindrop.paint(trail, journey, rain.progress) }
+    if naming.chosen is some(offer) and studio.atlas is some(atlas) {
+      highlight.paint(trail, atlas.value, offer)
+    }
   }
 
   task paint_lettering {

@@ -50,6 +50,7 @@ view ToolIcon(tool: Tool) {
     :ridge => <Icon name={icons.mountain}/>
     :valley => <Icon name={icons.shovel}/>
     :erase => <Icon name={icons.eraser}/>
+    :name => <Icon name={icons.tag}/>
     :rain => <Icon name={icons.droplet}/>
   }
 }

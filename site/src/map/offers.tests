@@ -1,0 +1,38 @@
+import random
+import ../doodles { name, scribbles }
+import ../samples
+
+fn offered(atlas: Atlas, names: [Name], x: u16, y: u16) -> List<Text> {
+  at(atlas, Gazetteer.of(atlas, names), Dot { x, y })
+    .map(offer => "{offer.kind.name} {offer.present}")
+}
+
+test "a spot offers what's there, with its present name" {
+  atlas = Atlas.of(samples.example())
+  expect offered(atlas, [], 592, 434) == ["river Selund", "town ", "region "]
+  expect offered(atlas, [name(:river, "Harn", 592, 434)], 660, 343)[0] == "river Harn"
+  expect offered(atlas, [], 620, 255) == ["lake Lake Wenara", "region "]
+  expect offered(atlas, [], 478, 378) == ["lake Lake Seliel", "river ", "region "]
+  expect offered(atlas, [], 130, 117) == ["peak ", "town ", "region "]
+  expect offered(atlas, [], 400, 600) == ["region "]
+}
+
+test "on any map, a name goes to the very thing that was pressed, and can be taken off it again" {
+  set_time_limit(120s)
+  seed = each(0..3)
+  var sketch = scribbles(seed), dice = random.new(seed), named = 0
+  atlas = Atlas.of(sketch)
+  for step in 0..300 {
+    pressed = Dot { x: u16(dice.below(961)), y: u16(dice.below(641)) }
+    offer = at(atlas, Gazetteer.of(atlas, sketch.names), pressed)[0]
+    thing = atlas.nearest(offer.kind, pressed.point())?.thing else continue
+    typed: Spelling? = if step % 4 == 0 { none } else { "Place {step}" }
+    if offer.answered(typed) is some(naming) { sketch = sketch.after(:name(naming)) }
+    gazetteer = Gazetteer.of(atlas, sketch.names)
+    expect gazetteer.given_to(thing)?.text == typed
+    expect gazetteer.entries.all(entry => entry.standing is :on(_))
+    named += 1
+  }
+
+  expect named > 20
+}
