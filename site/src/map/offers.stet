@@ -1,8 +1,9 @@
 // What the Name tool finds at a spot, and what typing a name there does.
-import ../sheet
+import ../sheet { Point }
 import ../sketch { Dot, Kind, Name, Naming, Spelling }
 import ./atlas { Atlas }
 import ./gazetteer { Gazetteer }
+import ./labels { Label }
 
 // `present` is what it's called now, which may be made up, or nothing.
 pub data Offer { kind: Kind, pin: Dot, present: Text = "", mine: Name? = none }
@@ -37,4 +38,29 @@ pub fn Offer.answered(self, typed: Spelling?) -> Naming? {
     (none, some(text)) => :add(Name { kind: @kind, text, pin: @pin })
     (none, none) => none
   }
+}
+
+// The town or region that's pressed, if any. That's by its name, or within `reach` of its pin if
+// it has a mark there or its name has no room.
+pub fn movable_at(gazetteer: Gazetteer, placed: [Label], point: Point, reach: F64) -> Name? {
+  var gaps = List<(F64, Name)>()
+  for age, entry in gazetteer.entries {
+    if entry.standing != :at_its_pin { continue }
+    label = placed.first_where(it => it.age == age)
+    if label is some(written) and written.distance_to(point) <= reach / 4.0 {
+      gaps.push((written.distance_to(point), entry.name))
+    }
+
+    to_pin = sheet.distance(entry.name.pin.point(), point)
+    if (entry.name.kind == :town or label is none) and to_pin <= reach {
+      gaps.push((to_pin, entry.name))
+    }
+  }
+
+  gaps.min_by(((gap, _)) => gap)?.1
+}
+
+// A town goes just where it's dropped. A region's name is long, so it moves as far as the hand did.
+pub fn pin_after_drag(name: Name, from: Point, to: Point) -> Dot {
+  Dot.near(if name.kind == :town { to } else { name.pin.point() + to - from })
 }

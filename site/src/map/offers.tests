@@ -1,4 +1,5 @@
 import random
+import vectors { vec2 }
 import ../doodles { name, scribbles }
 import ../samples
 
@@ -35,4 +36,30 @@ test "on any map, a name goes to the very thing that was pressed, and can be tak
   }
 
   expect named > 20
+}
+
+test "a town is pressed by its mark or its name, and a region by its name, but no other is" {
+  atlas = Atlas.of(samples.example())
+  gazetteer = Gazetteer.of(atlas, [
+    name(:town, "Ford", 560, 410),
+    name(:town, "Underford", 556, 412),
+    name(:region, "The Great Western Sea", 400, 600),
+    name(:region, "Ice", 894, 75),
+    name(:town, "Drowned", 40, 300),
+    name(:lake, "The Deep", 620, 255),
+  ])
+  placed = labels.place(atlas, gazetteer)
+  for (x, y, found) in [
+    (560.0, 409.0, "Ford"),
+    (585.0, 410.0, "Ford"),
+    (556.0, 412.0, "Underford"),
+    (560.0, 398.0, ""),
+    (490.0, 604.0, "The Great Western Sea"),
+    (400.0, 612.0, ""),
+    (894.0, 75.0, "Ice"),
+    (40.0, 300.0, ""),
+    (placed[3].middle.x, placed[3].middle.y, ""),
+  ] {
+    expect (movable_at(gazetteer, placed, vec2(x, y), 8.0)?.text else "") == found
+  }
 }

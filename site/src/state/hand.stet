@@ -24,11 +24,13 @@ pub table hint(tool: Tool) -> Str {
   :ridge  => "Drag across the land to raise mountains. Go over them again to make them higher."
   :valley => "Drag to wear the ground down. Cut through a ridge to let a lake out."
   :erase  => "These are the strokes that make the map. Press one to rub it out."
-  :name   => "Press a river, a lake or a peak to name it, or anywhere for a town or a region."
+  :name   => "Press a spot to name what’s there, or to mark a town. Drag a town or a region to move it."
   :rain   => "Press anywhere to drop rain, and watch it find the sea. Try both sides of a ridge."
 }
 
 pub var tool = Tool.ridge
+
+pub const usual_reach = 8.0
 
 pub type Device = keys | pointer(id: Int)
 
@@ -60,22 +62,29 @@ pub fn pick_up(next: Tool) {
 }
 
 // A pointer can take over from the keys, or a stray Space would shut it out.
-pub fn press(device: Device, point: Point) {
+// `reach` is how far the press may miss a town by.
+pub fn press(device: Device, point: Point, reach: F64 = usual_reach) {
   if is_ignored(device) and @holder != :keys { return }
   @pressed_by = device
   @position = point
   if @tool.pen is some(pen) { studio.begin_stroke(pen, point) }
   if @tool == :rain { rain.fall_on(point) }
+  if @tool != :name { return }
+  naming.press(point, reach, if device == :keys { 0.0 } else { reach / 2.0 })
 
-  // The keys have no click to finish before the box can take the focus.
-  if @tool == :name and device == :keys { lift(device) }
+  // With nothing to drag, one press of a key opens the box.
+  if device == :keys and naming.grip?.name is none { lift(device) }
 }
 
 pub fn move_to(device: Device, point: Point) {
   if is_ignored(device) { return }
   @position = point
   if @holder is none { return }
-  if @tool == :rain { rain.fall_on(point) } else { studio.extend_stroke(point) }
+  match @tool {
+    :rain => rain.fall_on(point)
+    :name => naming.drag_to(point)
+    else => studio.extend_stroke(point)
+  }
 }
 
 pub fn move_away(device: Device) {
@@ -86,7 +95,7 @@ pub fn lift(device: Device) {
   if @holder != device { return }
   @pressed_by = none
   if @doomed is some(index) { studio.apply(:erase(studio.sketch.strokes[index])) }
-  if @tool == :name and @position is some(point) { naming.offer_at(point) }
+  naming.lift()
   if studio.draft is some(stroke) { finish(stroke) }
 }
 
@@ -115,6 +124,6 @@ pub fn cancel(device: Device) {
 
 pub fn interrupt() {
   @pressed_by = none
-  naming.offer_at.stop()
+  naming.let_go()
   studio.drop_stroke()
 }

@@ -1,7 +1,9 @@
-// The box that a name is typed in.
+// The Name tool: the box that a name is typed in, and the dragging of towns and regions.
+import widgets/toasts
 import ../map/offers { Offer }
 import ../sheet { Point }
-import ../sketch { Dot, longest_name, spelling_of }
+import ../sketch { Dot, Name, longest_name, spelling_of }
+import ./easel
 import ./letters
 import ./studio
 
@@ -12,14 +14,65 @@ pub var typed = ""
 
 pub live chosen: Offer? = @offers.get(@choice)
 
+// A press that hasn't been lifted. It becomes a drag, with a `to`, once it's past its `slack`.
+pub data Grip { name: Name?, from: Point, slack: F64, to: Point? = none }
+
+pub var grip: Grip? = none
+
+pub fn press(point: Point, reach: F64, slack: F64) {
+  name = if easel.look.has_names and letters.gazetteer is some(gazetteer) {
+    offers.movable_at(gazetteer, letters.placed, point, reach)
+  } else {
+    none
+  }
+
+  @grip = Grip { name, from: point, slack }
+}
+
+pub fn drag_to(point: Point) {
+  if edit @grip is some(held)
+      and (held.to is not none or sheet.distance(held.from, point) > held.slack) {
+    held.to = point
+  }
+}
+
+pub fn lift() {
+  held = @grip.take() else return
+  if held.name is some(name) and held.to is some(to) {
+    move(name, offers.pin_after_drag(name, held.from, to))
+  } else {
+    offer_at(held.from, held.name)
+  }
+}
+
+pub fn let_go() {
+  @grip = none
+  offer_at.stop()
+}
+
+// Where the water is depends on the latest stroke, and an edit would drop one that's under way.
+action move(name: Name, pin: Dot) {
+  queue if running
+
+  await until not studio.is_behind and studio.draft is none
+  atlas = studio.atlas else return
+  if name.kind == :town and not atlas.is_dry(pin.point()) {
+    toasts.show("A town can’t go in the water, so {name.text} stays where it was.")
+  } else {
+    studio.apply(:name(:move(name, pin)))
+  }
+}
+
 // What's there depends on the latest stroke, so this waits for the map.
-pub action offer_at(point: Point) {
+action offer_at(point: Point, held: Name?) {
   restart if running
 
   await until not studio.is_behind
   atlas = studio.atlas else return
   gazetteer = letters.gazetteer else return
-  open(offers.at(atlas.value, gazetteer, Dot.near(point)))
+  var found = offers.at(atlas.value, gazetteer, Dot.near(point))
+  if held is some(name) { found.insert(0, Offer.of(name)) }
+  open(found)
 }
 
 pub fn open(found: List<Offer>) {

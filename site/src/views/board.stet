@@ -1,6 +1,7 @@
 // The map, and over it clear sheets for the raindrop, the lettering and the pencil.
 import browser
 import vectors { vec2 }
+import ../map/offers
 import ../paint/brush
 import ../paint/chart
 import ../paint/highlight
@@ -16,6 +17,11 @@ import ../state/studio
 import ./keys
 
 fn point_of(event: PointerEvent) -> Point { vec2(event.x, event.y) * (sheet.width / event.width) }
+
+// A finger is as wide on a phone, where the map is small.
+fn reach_of(event: PointerEvent) -> F64 {
+  if event.touch { 14.0 * sheet.width / event.width } else { hand.usual_reach }
+}
 
 pub view Board() {
   task paint_map {
@@ -47,7 +53,7 @@ pub view Board() {
   }
 
   task paint_overlay {
-    restart on studio.draft, studio.sketch, hand.tool, hand.doomed
+    restart on studio.draft, studio.sketch, hand.tool, hand.doomed, naming.grip
 
     await next_draw()
     overlay = brush.on_blank(document.element("canvas#overlay"))
@@ -56,6 +62,10 @@ pub view Board() {
     }
 
     if studio.draft is some(stroke) { pencil.paint_draft(overlay, stroke) }
+    if naming.grip is some(grip) and grip.name is some(name) {
+      pin = if grip.to is some(to) { offers.pin_after_drag(name, grip.from, to) } else { name.pin }
+      highlight.paint_ring(overlay, pin.point())
+    }
   }
 
   <div
@@ -66,9 +76,15 @@ pub view Board() {
     on.keydown={keys.press_on_map(event)}
     on.blur={hand.interrupt()}
     aria-busy={studio.is_behind}
-    on.pointerdown={if event.button == 0 { hand.press(:pointer(event.id), point_of(event)) }}
+    on.pointerdown={
+      if event.button == 0 {
+        hand.press(:pointer(event.id), point_of(event), reach_of(event))
+      }
+    }
     on.pointermove={hand.move_to(:pointer(event.id), point_of(event))}
     on.pointerup={hand.lift(:pointer(event.id))}
+    // A tap ends in a click, which would land on the box that the tap has just opened.
+    on.touchend={if hand.tool == :name { event.prevent_default() }}
     on.pointerleave={hand.move_away(:pointer(event.id))}
     on.pointercancel={hand.cancel(:pointer(event.id))}
   >

@@ -17,7 +17,8 @@ pub view NameBox() {
                 Window.focus("spelling")
               }
             >
-              {offer.kind.label}
+              is_another = at > 0 and offer.kind == naming.offers[0].kind
+              if is_another { "New {offer.kind.name}" } else { {offer.kind.label} }
             </button>
           }
         </div>

@@ -1,0 +1,107 @@
+import json
+import test_tabs { BrowserTab, css }
+import ../doodles { name }
+import ../mapmaker {
+  begin_drawing, board, color_at, draw, open_with, press_with_name, saved, scale, settle, spelling,
+}
+import ../samples
+import ../sketch { Sketch }
+
+with test_tabs
+
+const ford = name(:town, "Ford", 480, 320)
+const sea = name(:region, "Western Sea", 400, 600)
+
+fn open_named() -> BrowserTab {
+  tab = open_with(Sketch { ..samples.example(), names: [ford, sea] })
+  tab.click("Name")
+  tab
+}
+
+test "pressing a town or a region's name edits it, even if the pointer slips" {
+  set_time_limit(120s)
+  tab = open_named()
+  for (x, y, was, now) in [(481.0, 321.0, "Ford", "Fell"), (440.0, 600.0, "Western Sea", "Main")] {
+    draw(tab, [(x, y), (x + 2.0, y)])
+    expect tab.value(spelling()) == was
+    tab.type(spelling(), now)
+    tab.press("enter")
+  }
+
+  expect saved(tab).names == [name(:town, "Fell", 480, 320), name(:region, "Main", 400, 600)]
+  press_with_name(tab, 478.0, 324.0)
+  tab.click("New town")
+  for key in ["Y", "enter"] { tab.press(key) }
+  expect saved(tab).names[2..] == [name(:town, "Y", 478, 324)]
+}
+
+test "a drag moves a name in one step, unless it's interrupted, or the name is hidden" {
+  set_time_limit(120s)
+  tab = open_named()
+  begin_drawing(tab, [(480.0, 320.0), (600.0, 350.0)])
+  expect color_at(tab, 609.0, 350.0, canvas: "#overlay").r == 0xd6
+  tab.press("escape")
+  tab.pointer_up()
+  draw(tab, [(480.0, 320.0), (620.0, 255.0)])
+  expect tab.has_text(css(".toast"), "Ford stays") and tab.is_disabled("Undo")
+  draw(tab, [(440.0, 600.0), (500.0, 400.0), (660.0, 255.0)])
+  expect saved(tab).names == [ford, name(:region, "Western Sea", 620, 255)]
+  tab.click("Undo")
+  expect saved(tab).names == [ford, sea] and tab.is_disabled("Undo")
+  tab.click("None")
+  draw(tab, [(480.0, 320.0), (600.0, 350.0)])
+  expect saved(tab).names == [ford, sea]
+}
+
+test "the keys pick a town up and put it down, or edit it where it is" {
+  set_time_limit(120s)
+  tab = open_named()
+  tab.focus(board())
+  for key in ["space", "right", "shift+up", "space", "space", "space"] { tab.press(key) }
+  expect saved(tab).names == [name(:town, "Ford", 492, 319), sea]
+  for key in ["backspace", "enter"] { tab.press(key) }
+  expect saved(tab).names == [sea] and tab.is_focused(board())
+}
+
+test "on a phone a finger can drag a town that it only comes near" {
+  set_time_limit(120s)
+  tab = open_named()
+  tab.resize(360, 740)
+  unit = scale(tab)
+  tab.finger_down(board(), 480.0 * unit - 8.0, 320.0 * unit + 5.0)
+  tab.finger_move(board(), 600.0 * unit, 360.0 * unit)
+  tab.finger_up()
+  expect saved(tab).names == [name(:town, "Ford", 600, 360), sea]
+}
+
+test "a tap doesn't also press the box that opens under the finger" {
+  set_time_limit(120s)
+  tab = open_named()
+  tab.resize(360, 400)
+  tab.scroll_by(board(), 0.0, 210.0)
+  (map, unit) = (tab.bounding_box(board()), scale(tab))
+  tab.finger_down(board(), 592.0 * unit, 434.0 * unit)
+  tab.finger_up()
+  button = tab.bounding_box("Cancel")
+  expect button.x < map.x + 592.0 * unit < button.x + button.width
+  expect button.y < map.y + 434.0 * unit < button.y + button.height
+  expect tab.value(spelling()) == "Selund" and tab.is_focused(spelling())
+}
+
+test "a name that's kept doesn't erase one that another tab gave while the box was open" {
+  set_time_limit(120s)
+  (theirs, is_heard) = (name(:river, "Harn", 660, 343), each(false, true))
+  tab = open_named()
+  press_with_name(tab, 592.0, 434.0)
+  tab.type(spelling(), "Avon")
+  tab.store(
+    :unsent,
+    "sketch",
+    json.encode(Sketch { ..samples.example(), names: [theirs] }),
+    is_heard: is_heard,
+  )
+  tab.press("enter")
+  settle(tab)
+  expect saved(tab).names.map(it => it.text) == ["Harn", "Avon"]
+  expect tab.texts(css("tbody tr"))[0] == "Harn 203 11,831"
+}
