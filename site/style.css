@@ -113,12 +113,19 @@ aside section { padding: 0.75rem 2px; border-top: 1px solid var(--rule) }
 .segmented button { flex: 1; color: var(--ink) }
 
 .trip header { display: flex; align-items: center; justify-content: space-between; height: 1.5rem; margin-bottom: 0.25rem }
-.trip h2 { font: 600 1.2rem var(--font-heading); letter-spacing: 0 }
+.trip h2, .my-names h2 { font: 600 1.2rem var(--font-heading); letter-spacing: 0 }
 .trip > svg { width: 100%; max-width: 26rem }
 .trip polygon { fill: #dfd0a8 }
 .trip polyline { fill: none; stroke: #c8321e; stroke-width: 2; stroke-linejoin: round }
 .trip circle { fill: #1c7fe0; stroke: white; stroke-width: 1.5 }
 .trip p { display: inline; margin-right: 0.3em; line-height: 1.4 }
+
+.my-names ul { max-height: 15rem; margin: 0; padding: 0; overflow-y: auto; scrollbar-width: thin; list-style: none }
+.my-names li { display: flex; align-items: center; margin: 0; padding: 0.2rem 2px 0.2rem 0 }
+.my-names li > div { flex: 1; min-width: 0; overflow-wrap: anywhere }
+.my-names b { white-space: pre-wrap }
+.my-names small { display: block; color: var(--faded-ink) }
+.my-names .no-room { color: #a3401e; font-weight: 600 }
 
 .figures { display: flex; justify-content: space-between; margin: 0 0 0.5rem }
 .figures dt { color: var(--faded-ink); font-size: 0.75rem }

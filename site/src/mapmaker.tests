@@ -126,3 +126,5 @@ pub fn give_name(tab: BrowserTab, kind: Str, text: Str, x: F64, y: F64) {
   tab.type(spelling(), text)
   tab.press("enter")
 }
+
+pub fn listed(tab: BrowserTab) -> List<Text> { tab.texts(css(".my-names li")) }

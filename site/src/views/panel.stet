@@ -11,12 +11,14 @@ import ../sheet
 import ../state/easel
 import ../state/letters
 import ../state/studio
+import ./name_list { NameList }
 import ./trip { Trip }
 
 pub view Panel() {
   <aside>
     <Settings/>
     <Trip/>
+    <NameList/>
     if studio.atlas is some(atlas) and letters.gazetteer is some(gazetteer) {
       <section>
         <Figures atlas={atlas}/>
