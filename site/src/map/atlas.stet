@@ -30,6 +30,7 @@ pub type Atlas {
   pub readonly basin_wash: List<u8>,
   pub readonly coasts: List<Outline>,
   pub readonly shores: List<Outline>,
+  pub readonly divides: List<Outline>,
   pub readonly ripples: List<List<Outline>>,
   pub readonly contours: List<Outline>,
 }
@@ -60,6 +61,7 @@ pub fn Atlas.of_terrain(take terrain: Terrain, seed: u32) -> Atlas {
     basin_wash: wash.pixels(water, cell => colors.at(mouths[cell])),
     coasts: outlines.around(cell => not water.is_sea(cell)),
     shores: outlines.around(cell => water.is_lake(cell)),
+    divides: outlines.around_each(mouths, mouth => colors.colors.has(mouth)),
     ripples: ripples(water),
     contours: contours(water),
     water,

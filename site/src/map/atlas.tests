@@ -45,3 +45,16 @@ test "each contour follows one height of the surface, and they're 250 m apart" {
     expect rings == max(Int(atlas.water.level(Cell(cell))) - 1, 0) / 25_000
   }
 }
+
+test "a divide goes round each tinted basin, and round nothing else" {
+  set_time_limit(120s)
+  atlas = Atlas.of(scribbles(each(0..2)))
+  (water, mouths) = (atlas.water, basins.mouths(atlas.water))
+  tinted = cells_where(cell => not water.is_sea(cell) and water.counts[mouths[cell]] >= 30)
+  expect cells_inside(atlas.divides) == tinted
+  expect atlas.divides.size == tinted.count(cell => mouths[cell] == cell)
+  for at in 0..atlas.divides.size by 10 {
+    inside = cells_inside(atlas.divides[at..at + 1])
+    expect inside == cells_where(cell => mouths[cell] == mouths[inside[0]])
+  }
+}

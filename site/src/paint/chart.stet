@@ -54,6 +54,11 @@ fn paint_land(brush: Brush, atlas: Atlas, look: Look, named: [Cell]) {
 
   trace_outlines(brush, atlas.contours)
   stroke(brush, "rgb(92 62 30 / 0.25)", 0.45)
+  if look.tint == :basin {
+    trace_outlines(brush, atlas.divides)
+    stroke(brush, "rgb(74 56 40 / 0.6)", 0.55)
+  }
+
   paint_rivers(brush, atlas, look, named)
   brush.restore()
 }

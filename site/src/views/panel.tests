@@ -166,3 +166,14 @@ test "a browser that had names off shows None" {
   tab.visit("/")
   expect tab.texts(css(".settings [aria-pressed=true]")) == ["Basins", "None"]
 }
+
+test "Basins draws a dark line along a divide, and Height doesn't" {
+  set_time_limit(120s)
+  line = Atlas.of(samples.example()).divides.max_by(it => it.size) else panic("no divide")
+  points = line.filter(point => point.x < 450.0 and 330.0 < point.y < 440.0)[..12]
+  tab = open_with(samples.example())
+  for (tint, is_drawn) in [("Height", false), ("Basins", true)] {
+    tab.click(tint)
+    expect (points.sum(point => color_at(tab, point.x, point.y).r) / 12 < 185) == is_drawn
+  }
+}
