@@ -88,12 +88,13 @@ pub fn looks_wet(tab: BrowserTab, x: F64, y: F64) -> Bool {
 }
 
 pub fn save_picture(tab: BrowserTab) -> TestFile {
+  earlier = tab.downloads().size
   tab.click("Save")
   tab.click("A picture (PNG)")
 
   // The browser encodes it in real time, which a wait on the test's clock doesn't cover.
-  while tab.downloads().is_empty() { wait(20ms) }
-  tab.downloads()[0]
+  while tab.downloads().size == earlier { wait(20ms) }
+  tab.downloads()[earlier]
 }
 
 pub fn save_sketch(tab: BrowserTab) {

@@ -1,4 +1,4 @@
-import ../doodles { box, island, lake_district, many_names, name, scribbles }
+import ../doodles { box, island, lake_district, many_names, name, scribbles, stroke }
 import ../samples
 import ../sketch { Dot, Name, Sketch }
 
@@ -142,5 +142,15 @@ test "among 200 names, no letters overlap, or lie on an ornament or an older mar
         expect older.all(mark => sheet.distance(mark.point, point) > 3.0)
       }
     }
+  }
+}
+
+test "a peak that I've named gets no made-up name when it grows" {
+  atlas = Atlas.of(samples.example().plus(stroke(:ridge, [(120, 122), (150, 108)])))
+  for count, text in ["Mount Faliel 1,498 m", "Gull Rock 1,498 m"] {
+    names = List.filled(count, name(:peak, "Gull Rock", 131, 117))
+    near = place_on(atlas, names).filter(label => label.distance_to(vec2(130.0, 117.0)) < 40.0)
+    expect near.map(label => label.text) == [text]
+    expect marks(atlas, Gazetteer.of(atlas, names)).count(mark => mark.point.x < 200.0) == 1
   }
 }

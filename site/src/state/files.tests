@@ -2,8 +2,10 @@ import test_tabs { BrowserTab, css }
 import vectors { Vec3, vec2, vec3 }
 import ../map/atlas { Atlas }
 import ../map/gazetteer { Gazetteer }
-import ../map/labels
-import ../mapmaker { blend, board, open_with, save_picture, scale, settle }
+import ../map/labels { Label }
+import ../mapmaker {
+  blend, board, give_name, open_with, press_with_name, save_picture, scale, settle,
+}
 import ../pictures/picture { Picture }
 import ../samples
 import ../sheet { Point }
@@ -119,4 +121,47 @@ test "a picture that's asked for before the map has caught up is of the new map"
   saved = download_picture(tab)
   settle(tab)
   expect parts_that_differ(tab, saved, Probes.of(Atlas.of(samples.example()))) == []
+}
+
+// Points along the middle of a name.
+fn across(label: Label) -> List<Point> {
+  List.filled_by(12, at => label.middle + label.along * (label.width * (F64(at) - 5.5) / 16.0))
+}
+
+fn differ_at(first: Picture, second: Picture, label: Label) -> Bool {
+  across(label).any(point => {
+    at = 4 * ((3.0 * point.y).to_int_clamped() * first.width + (3.0 * point.x).to_int_clamped())
+    first.bytes[at..at + 3] != second.bytes[at..at + 3]
+  })
+}
+
+fn is_on_screen(tab: BrowserTab, label: Label) -> Bool {
+  unit = scale(tab)
+  across(label).any(point => tab.color_at(css("#lettering"), point.x * unit, point.y * unit).a > 0)
+}
+
+test "with Mine the screen and the picture have just my names, and with None they have none" {
+  set_time_limit(300s)
+  tab = open_with(samples.example())
+  give_name(tab, "River", "Cold Beck", 286.0, 127.0)
+  give_name(tab, "River", "Rill", 814.0, 439.0)
+  press_with_name(tab, 400.0, 600.0)
+  expect tab.texts(css(".naming .segmented button")) == ["Region"]
+  tab.type(mapmaker.spelling(), "Sea of Þórr")
+  tab.press("enter")
+  expect mapmaker.listed(tab)[1..] == ["Rill River, 31 km, drains 111 km²", "Sea of Þórr Region"]
+
+  atlas = Atlas.of(samples.example())
+  placed = labels.place(atlas, Gazetteer.of(atlas, mapmaker.saved(tab).names))
+  expect placed.count(label => label.age is not none) == 3 and placed.size > 12
+  var pictures = List<Picture>()
+  for choice in ["None", "Mine", "All"] {
+    tab.click(choice)
+    pictures.push(download_picture(tab))
+    for label in placed {
+      is_shown = choice == "All" or (choice == "Mine" and label.age is not none)
+      expect is_on_screen(tab, label) == is_shown
+      expect differ_at(pictures[0], pictures[pictures.size - 1], label) == is_shown
+    }
+  }
 }
