@@ -58,29 +58,6 @@ pub fn color_at(tab: BrowserTab, x: F64, y: F64, canvas: Str = "#map") -> TestCo
   tab.color_at(css(canvas), x * scale(tab), y * scale(tab))
 }
 
-// The color of these layers, laid one on another.
-pub fn seen_at(
-  tab: BrowserTab,
-  x: F64,
-  y: F64,
-  layers: [Str] = ["#map", "#lettering"],
-) -> TestColor {
-  unit = scale(tab)
-  blend(layers.map(layer => tab.color_at(css(layer), x * unit, y * unit)))
-}
-
-// The first has to be opaque.
-pub fn blend(colors: [TestColor]) -> TestColor {
-  var seen = colors[0]
-  for over in colors[1..] {
-    seen.r += (over.r - seen.r) * over.a / 255
-    seen.g += (over.g - seen.g) * over.a / 255
-    seen.b += (over.b - seen.b) * over.a / 255
-  }
-
-  seen
-}
-
 // Whether there's sea or a lake here. A river's ink is blue too, but darker.
 pub fn looks_wet(tab: BrowserTab, x: F64, y: F64) -> Bool {
   color = color_at(tab, x, y)

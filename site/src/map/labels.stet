@@ -67,7 +67,7 @@ fn Label.spine(self) -> List<Point> {
 pub fn Label.distance_to(self, point: Point) -> F64 {
   offset = point - @middle
   beyond = max(offset.dot(@along).abs() - @width / 2.0, 0.0)
-  beyond.hypot(max(offset.cross(@along).abs() - letter_height / 2.0, 0.0))
+  vec2(beyond, max(offset.cross(@along).abs() - letter_height / 2.0, 0.0)).length()
 }
 
 fn Label.fits_among(self, placed: [Label], title_width: F64 = layout.widest_title) -> Bool {
@@ -89,8 +89,10 @@ fn Label.crowds(self, other: Label) -> Bool {
     return false
   }
 
-  taken = other.spine()
-  @spine().any(point => taken.any(theirs => sheet.distance(point, theirs) <= gap))
+  @spine().any(
+    point => other.distance_to(point) <= gap
+      and other.spine().any(theirs => sheet.distance(point, theirs) <= gap)
+  )
 }
 
 // The sign for a town or a peak. Its `age` is as for a label.

@@ -45,3 +45,11 @@ pub fn fill(brush: Brush, color: Str) {
   brush.fill_style = color
   brush.fill()
 }
+
+// Lays a canvas over whatever has been painted so far, and leaves the rest clear.
+pub fn print_over_paint(brush: Brush, layer: HTMLCanvasElement) {
+  brush.save()
+  brush.global_composite_operation = :source_atop
+  brush.draw_image(layer, 0, 0, sheet.width, sheet.height)
+  brush.restore()
+}

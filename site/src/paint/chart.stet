@@ -23,7 +23,6 @@ pub fn paint_ground(brush: Brush, atlas: Atlas, look: Look, named: [Cell]) {
   stroke(brush, ink, 1.2)
 }
 
-// On the screen this has a layer of its own, so that a raindrop can pass under it.
 pub fn paint_lettering(brush: Brush, marks: [Mark], labels: [Label], title: Str) {
   lettering.paint(brush, marks, labels)
   ornaments.paint(brush, title)

@@ -1,11 +1,9 @@
-import test_tabs { BrowserTab, css }
+import test_tabs { BrowserTab, TestColor, css }
 import vectors { Vec3, vec2, vec3 }
 import ../map/atlas { Atlas }
 import ../map/gazetteer { Gazetteer }
 import ../map/labels { Label }
-import ../mapmaker {
-  blend, board, give_name, open_with, press_with_name, save_picture, scale, settle,
-}
+import ../mapmaker { board, give_name, open_with, press_with_name, save_picture, scale, settle }
 import ../pictures/picture { Picture }
 import ../samples
 import ../sheet { Point }
@@ -28,8 +26,7 @@ fn difference(tab: BrowserTab, saved: Picture, points: [Point]) -> F64 {
   var worst = 0.0
   for point in points {
     on_screen = average(point, 2, (x, y) => {
-      (left, top) = ((F64(x) + 0.5) * pixel_size, (F64(y) + 0.5) * pixel_size)
-      color = blend(["#map", "#lettering"].map(layer => tab.color_at(css(layer), left, top)))
+      color = tab.color_at(css("#map"), (F64(x) + 0.5) * pixel_size, (F64(y) + 0.5) * pixel_size)
       vec3(F64(color.r), F64(color.g), F64(color.b))
     })
 
@@ -135,9 +132,9 @@ fn differ_at(first: Picture, second: Picture, label: Label) -> Bool {
   })
 }
 
-fn is_on_screen(tab: BrowserTab, label: Label) -> Bool {
+fn colors_across(tab: BrowserTab, label: Label) -> List<TestColor> {
   unit = scale(tab)
-  across(label).any(point => tab.color_at(css("#lettering"), point.x * unit, point.y * unit).a > 0)
+  across(label).map(point => tab.color_at(css("#map"), point.x * unit, point.y * unit))
 }
 
 test "with Mine the screen and the picture have just my names, and with None they have none" {
@@ -154,14 +151,15 @@ test "with Mine the screen and the picture have just my names, and with None the
   atlas = Atlas.of(samples.example())
   placed = labels.place(atlas, Gazetteer.of(atlas, mapmaker.saved(tab).names))
   expect placed.count(label => label.age is not none) == 3 and placed.size > 12
-  var pictures = List<Picture>()
-  for choice in ["None", "Mine", "All"] {
+  tab.click("None")
+  (bare, colors) = (download_picture(tab), placed.map(label => colors_across(tab, label)))
+  for choice in ["Mine", "All"] {
     tab.click(choice)
-    pictures.push(download_picture(tab))
-    for label in placed {
-      is_shown = choice == "All" or (choice == "Mine" and label.age is not none)
-      expect is_on_screen(tab, label) == is_shown
-      expect differ_at(pictures[0], pictures[pictures.size - 1], label) == is_shown
+    saved = download_picture(tab)
+    for at, label in placed {
+      is_shown = choice == "All" or label.age is not none
+      expect (colors_across(tab, label) != colors[at]) == is_shown
+      expect differ_at(bare, saved, label) == is_shown
     }
   }
 }

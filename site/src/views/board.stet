@@ -1,4 +1,4 @@
-// The map, and over it clear sheets for the raindrop, the lettering and the pencil.
+// The map, and over it a clear sheet for whatever moves.
 import browser
 import vectors { vec2 }
 import ../map/offers
@@ -23,40 +23,52 @@ fn reach_of(event: PointerEvent) -> F64 {
   if event.touch { 14.0 * sheet.width / event.width } else { hand.usual_reach }
 }
 
+// Whether the overlay has something that has to pass under the names.
+live has_trail = rain.has_fallen or naming.chosen is not none
+
 pub view Board() {
   task paint_map {
-    restart on studio.atlas, easel.look, letters.inked
+    restart on studio.atlas, easel.look, studio.title, letters.gazetteer, letters.shown_labels
 
     await next_draw()
     atlas = studio.atlas else return
-    layer = brush.on_blank(document.element("canvas#map"))
-    chart.paint_ground(layer, atlas.value, easel.look, letters.inked)
+    map = brush.on_blank(document.element("canvas#map"))
+    chart.paint_ground(map, atlas.value, easel.look, letters.inked)
+    chart.paint_lettering(map, letters.shown_marks, letters.shown_labels, studio.title)
   }
 
-  task paint_trail {
-    restart on rain.journey, rain.progress, naming.chosen, studio.atlas
-
-    await next_draw()
-    trail = brush.on_blank(document.element("canvas#trail"))
-    if rain.journey is some(journey) { raindrop.paint(trail, journey, rain.progress) }
-    if naming.chosen is some(offer) and studio.atlas is some(atlas) {
-      highlight.paint(trail, atlas.value, offer)
-    }
-  }
-
-  task paint_lettering {
+  // This copy is never shown, since each layer on the screen slows every frame of a stroke.
+  task copy_lettering {
+    run while @has_trail
     restart on letters.shown_marks, letters.shown_labels, studio.title
 
-    await next_draw()
-    layer = brush.on_blank(document.element("canvas#lettering"))
-    chart.paint_lettering(layer, letters.shown_marks, letters.shown_labels, studio.title)
+    spare = brush.on_blank(document.element("canvas#lettering"))
+    chart.paint_lettering(spare, letters.shown_marks, letters.shown_labels, studio.title)
   }
 
   task paint_overlay {
-    restart on studio.draft, studio.sketch, hand.tool, hand.doomed, naming.grip
+    restart on studio.draft,
+      studio.sketch,
+      studio.atlas,
+      easel.look,
+      hand.tool,
+      hand.doomed,
+      rain.journey,
+      rain.progress,
+      naming.chosen,
+      naming.grip
 
     await next_draw()
     overlay = brush.on_blank(document.element("canvas#overlay"))
+    if rain.journey is some(journey) { raindrop.paint(overlay, journey, rain.progress) }
+    if naming.chosen is some(offer) and studio.atlas is some(atlas) {
+      highlight.paint(overlay, atlas.value, offer)
+    }
+
+    if @has_trail {
+      brush.print_over_paint(overlay, document.element("canvas#lettering"))
+    }
+
     if hand.tool == :erase {
       pencil.paint_all(overlay, studio.sketch.strokes, hand.doomed)
     }
@@ -89,8 +101,7 @@ pub view Board() {
     on.pointercancel={hand.cancel(:pointer(event.id))}
   >
     <canvas id="map" width="1920" height="1280" role="img" aria-label="The map"></canvas>
-    <canvas id="trail" width="1920" height="1280" aria-hidden="true"></canvas>
-    <canvas id="lettering" width="1920" height="1280" aria-hidden="true"></canvas>
+    <canvas id="lettering" width="1920" height="1280" hidden></canvas>
     <canvas id="overlay" width="1920" height="1280" aria-hidden="true"></canvas>
     <span
       class="nib"

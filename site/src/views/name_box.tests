@@ -23,14 +23,14 @@ test "a river is highlighted and named, and nothing else changes, until Undo tak
   expect course.any(cell => atlas.places.lakes[0].lake.cells.has(cell))
   for step in 0..course.size by 12 {
     point = atlas.bends.at(course[step])
-    expect color_at(tab, point.x, point.y, canvas: "#trail").r == 0xd6
+    expect color_at(tab, point.x, point.y, canvas: "#overlay").r == 0xd6
   }
 
-  expect color_at(tab, 531.0, 405.0, canvas: "#trail").a == 0
+  expect color_at(tab, 531.0, 405.0, canvas: "#overlay").a == 0
   for key in ["H", "a", "r", "n", "enter"] { tab.press(key) }
   expect tab.texts(css("tbody tr")) == ["Harn 203 11,831"] + rows[1..]
   expect tab.texts(css(".figures dd")) == figures and tab.attribute(board(), "aria-busy") != "true"
-  expect color_at(tab, 592.0, 434.0, canvas: "#trail").a == 0
+  expect color_at(tab, 592.0, 434.0, canvas: "#overlay").a == 0
 
   press_with_name(tab, 660.0, 343.0)
   expect tab.value(spelling()) == "Harn"
@@ -61,9 +61,9 @@ test "the box follows my choice, takes 40 characters, and keeps what I typed bef
   tab = open_page()
   press_with_name(tab, 478.0, 378.0)
   expect tab.value(spelling()) == "Lake Seliel"
-    and color_at(tab, 455.0, 365.0, canvas: "#trail").a > 0
+    and color_at(tab, 455.0, 365.0, canvas: "#overlay").a > 0
   tab.click("Region")
-  expect tab.value(spelling()) == "" and color_at(tab, 455.0, 365.0, canvas: "#trail").a == 0
+  expect tab.value(spelling()) == "" and color_at(tab, 455.0, 365.0, canvas: "#overlay").a == 0
   expect tab.is_focused(spelling())
   tab.paste(spelling(), "𐌰".repeat(39))
   for key in ["a", "b"] { tab.press(key) }

@@ -1,7 +1,7 @@
 import test_tabs { BrowserTab, css, open_blank_tab }
 import vectors { vec2 }
 import ../doodles { box, island, name, stroke, wide_island }
-import ../mapmaker { color_at, draw, open_with, saved, seen_at, settle }
+import ../mapmaker { color_at, draw, open_with, saved, settle }
 import ../samples
 import ../sketch { Name, Sketch }
 
@@ -116,15 +116,15 @@ test "a title is typed as one step, even if a stroke begins before the field is 
 test "the highest peak is marked until names are turned off" {
   top = sheet.center(Atlas.of(samples.example()).places.peaks[0].cell)
   tab = open_with(samples.example())
-  expect seen_at(tab, top.x, top.y).r == 0x3d
+  expect color_at(tab, top.x, top.y).r == 0x3d
   tab.click("None")
-  expect seen_at(tab, top.x, top.y).r > 150
+  expect color_at(tab, top.x, top.y).r > 150
 }
 
 // Fifty kilometers are 139.6 units, and the bar begins at 38.
 test "the scale bar is as long as it says" {
   tab = open_with(Sketch { strokes: [] })
-  expect seen_at(tab, 176.0, 594.0).r == 0x3d and seen_at(tab, 180.0, 594.0).r > 120
+  expect color_at(tab, 176.0, 594.0).r == 0x3d and color_at(tab, 180.0, 594.0).r > 120
 }
 
 fn example_with(names: List<Name>) -> Sketch { Sketch { ..samples.example(), names } }
@@ -152,8 +152,8 @@ test "Mine hides the made-up marks, None hides towns too, and the choice is reme
     ("None", false, false), ("All", true, true), ("Mine", false, true),
   ] {
     tab.click(choice)
-    expect (seen_at(tab, top.x, top.y).r == 0x3d) == has_peak
-    expect (seen_at(tab, 560.0, 410.0).r == 0x3d) == has_town
+    expect (color_at(tab, top.x, top.y).r == 0x3d) == has_peak
+    expect (color_at(tab, 560.0, 410.0).r == 0x3d) == has_town
   }
 
   tab.reload()

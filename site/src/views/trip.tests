@@ -4,7 +4,7 @@ import ../doodles { box, cell, island, journey_on }
 import ../map/atlas { Atlas }
 import ../map/gazetteer { Gazetteer }
 import ../map/labels
-import ../mapmaker { color_at, draw, open_with, saved, seen_at }
+import ../mapmaker { color_at, draw, open_with, saved }
 import ../samples
 import ../sheet
 
@@ -22,10 +22,10 @@ test "a drop runs through the lake to the sea, and leaves the sketch alone" {
   expect story(tab) == journey.story() and story(tab)[1].starts_with("It crosses Lake ")
 
   (late, end) = (journey.point_at(0.75), journey.point_at(1.0))
-  expect color_at(tab, late.x, late.y, canvas: "#trail").g == 255
+  expect color_at(tab, late.x, late.y, canvas: "#overlay").g == 255
   wait(6s)
-  expect color_at(tab, late.x, late.y, canvas: "#trail").g == 0x32
-  expect color_at(tab, end.x, end.y, canvas: "#trail").b == 0xe0
+  expect color_at(tab, late.x, late.y, canvas: "#overlay").g == 0x32
+  expect color_at(tab, end.x, end.y, canvas: "#overlay").b == 0xe0
   profile = tab.attribute(css(".trip polyline"), "points") else ""
   expect profile.starts_with("0.0,0.0 ") and profile.ends_with(" 290.0,48.0")
   lake_surface = 48.0 - 48.0 * F64(journey.crossings()[0].meters) / F64(journey.altitudes[0])
@@ -33,7 +33,7 @@ test "a drop runs through the lake to the sea, and leaves the sketch alone" {
   expect saved(tab) == sketch
 
   tab.click("Remove the raindrop")
-  expect color_at(tab, end.x, end.y, canvas: "#trail").a == 0
+  expect color_at(tab, end.x, end.y, canvas: "#overlay").a == 0
 }
 
 test "the land that drains through the drop's spot is shaded, and no other" {
@@ -61,7 +61,7 @@ test "the land that drains through the drop's spot is shaded, and no other" {
         continue
       }
 
-      expect color_at(tab, point.x, point.y, canvas: "#trail").a
+      expect color_at(tab, point.x, point.y, canvas: "#overlay").a
         == if is_upstream { 0x22 } else { 0 }
       shaded += Int(is_upstream)
     }
@@ -94,7 +94,7 @@ test "the drop's line passes under a name" {
 
   // The line is red, and the letters are dark blue.
   line = List.filled_by(60, at => journey.point_at(F64(20 + at) / F64(10 * journey.steps())))
-  expect line.all(point => color_at(tab, point.x, point.y, canvas: "#trail").r == 0xc8)
-  expect line.any(point => seen_at(tab, point.x, point.y, ["#trail", "#lettering"]).r < 0x50)
-  expect tab.count(css("#map + #trail + #lettering")) == 1
+  expect line.any(point => color_at(tab, point.x, point.y, canvas: "#overlay").r < 0x50)
+  tab.click("None")
+  expect line.all(point => color_at(tab, point.x, point.y, canvas: "#overlay").r == 0xc8)
 }
