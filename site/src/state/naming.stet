@@ -75,6 +75,8 @@ action offer_at(point: Point, held: Name?) {
   open(found)
 }
 
+pub live is_opening = offer_at.running
+
 pub fn open(found: List<Offer>) {
   @typed = found[0].present
   @choice = 0

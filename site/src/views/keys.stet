@@ -4,6 +4,7 @@ import widgets/shortcuts { Command }
 import ../sheet { Point }
 import ../sketch { Dot }
 import ../state/hand { Tool }
+import ../state/naming
 import ../state/studio
 
 type Shortcut = pick_up(Tool) | undo | redo | interrupt
@@ -24,7 +25,8 @@ var listener = shortcuts.Listener()
 pub fn press_on_page(event: KeyEvent) {
   shortcut = @listener.press(event, @commands) else return
   match shortcut {
-    :pick_up(tool) => hand.pick_up(tool)
+    // A letter that comes just before the name's box does is meant for the name.
+    :pick_up(tool) => if not naming.is_opening { hand.pick_up(tool) }
     :undo => studio.step_back()
     :redo => studio.step_forward()
     :interrupt => hand.interrupt()

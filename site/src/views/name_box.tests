@@ -82,9 +82,12 @@ test "a press that comes before the map has caught up is offered what's on the n
   tab.press("n")
   begin_drawing(tab, [(592.0, 434.0)])
   tab.pointer_up()
+  tab.press("r")
   expect tab.attribute(board(), "aria-busy") == "true"
   settle(tab)
   expect tab.value(spelling()) == "Selund"
+  tab.press("escape")
+  expect tab.attribute("Name", "aria-pressed") == "true"
 }
 
 test "on a phone a finger names a town, the box leaves the map in view, and the name is unsaved work" {

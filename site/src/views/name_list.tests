@@ -1,6 +1,7 @@
 import json
 import test_tabs { css }
-import ../doodles { name }
+import ../doodles { many_names, name }
+import ../map/atlas { Atlas }
 import ../mapmaker {
   board, draw, give_name, is_asking, listed, new_map, open_page, open_with, save_sketch, saved,
   settle, spelling,
@@ -169,4 +170,19 @@ test "a file with a bad name or pin is refused and the map stays, but one from b
     and listed(tab) == []
   expect tab.texts(css("tbody td:first-child, tbody th"))
     == ["Selund", "Isund", "Rosiel", "Rosora", "Wenwyn", "Roswyn", "Narin", "Kelwyn"]
+}
+
+test "200 names change no figure, and are all as they were after the land is flooded and restored" {
+  set_time_limit(180s)
+  names = many_names(Atlas.of(samples.example()).water, 1)
+  tab = open_with(Sketch { ..samples.example(), names })
+  before = listed(tab)
+  expect before.size == 200
+  expect tab.texts(css(".figures dd")) == ["34,439 km²", "1,515 km²", "3,048 m"]
+  tab.click("Water")
+  draw(tab, [(20.0, 20.0), (940.0, 20.0), (940.0, 620.0), (20.0, 620.0)])
+  expect saved(tab).names == names and listed(tab).count(line => line.contains("Waiting")) == 160
+  tab.click("Undo")
+  settle(tab)
+  expect listed(tab) == before
 }
