@@ -75,9 +75,9 @@ fn standing_alone(atlas: Atlas, name: Name) -> Standing {
 
 fn made_up_names(atlas: Atlas, mine: [Name]) -> Map<Thing, Text> {
   places = atlas.places
-  all = places.rivers.map(river => (Thing.of_river(river), river.name))
+  all = places.peaks.map(peak => (Thing.of_peak(peak), peak.name))
     + places.lakes.map(named => (Thing.of_lake(named.lake), named.name))
-    + places.peaks.map(peak => (Thing.of_peak(peak), peak.name))
+    + places.rivers.map(river => (Thing.of_river(river), river.name))
   taken = Set.of(mine.map(name => unicode.trim(name.text).lower_ascii()))
   Map.of(all, ((thing, text)) => {
     var free = text
@@ -95,6 +95,13 @@ pub fn Gazetteer.name_of(self, thing: Thing) -> Text? {
   }
 
   if @given.get(thing) is some(name) { name.text } else { @made_up.get(thing) }
+}
+
+// The made-up names that haven't been replaced: the peaks', the lakes' and then the rivers'.
+pub fn Gazetteer.still_made_up(self) -> List<(Thing, Text)> {
+  claim every (thing, text) in result { @given_to(thing) is none and @name_of(thing) == text }
+
+  @made_up.keys().filter(thing => not @given.has(thing)).map(thing => (thing, @made_up[thing]))
 }
 
 // The towns that aren't under water.

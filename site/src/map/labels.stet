@@ -120,7 +120,7 @@ fn Label.is_clear_of(self, signs: [Mark]) -> Bool {
   )
 }
 
-// The mapmaker's names go first, oldest first, so the made-up ones never move them.
+// The mapmaker's names go first, oldest first, and made-up ones get the room that's left.
 pub fn place(
   atlas: Atlas,
   gazetteer: Gazetteer,
@@ -143,16 +143,10 @@ pub fn place(
     if best is some(label) { placed.push(label) }
   }
 
-  for thing in atlas.places.peaks.map(Thing.of_peak)
-      + atlas.places.lakes.map(named => Thing.of_lake(named.lake))
-      + atlas.places.rivers.map(Thing.of_river) {
-    if gazetteer.given_to(thing) is not none { continue }
-    name = gazetteer.name_of(thing) else panic("each of these places has a name")
-    if usual_choices(atlas, thing, Label.made_up(thing.kind, caption(atlas, thing, name)))
-          .first_where(label => label.is_clear_of(mine) and label.fits_among(placed, title_width))
-        is some(label) {
-      placed.push(label)
-    }
+  for (thing, name) in gazetteer.still_made_up() {
+    choices = usual_choices(atlas, thing, Label.made_up(thing.kind, caption(atlas, thing, name)))
+    best = choices.first_where(it => it.is_clear_of(mine) and it.fits_among(placed, title_width))
+    if best is some(label) { placed.push(label) }
   }
 
   placed
