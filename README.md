@@ -7,6 +7,11 @@ Sketch mountain ridges on an island, and the map supplies the slopes, lakes and 
     stet test           # runs the tests, some of them in Chromium
     stet release        # writes the site to site/dist
 
+## Open questions
+
+- Should Mine and None also hide made-up names in the rivers table and a drop's story? They change just the map and the picture, as the old switch did.
+- Should a river's name stay on it when a new lake covers everything within 5 km of its pin? It waits, since a river can't be pressed in a lake.
+
 ## Using it
 
 - **Ridge** (R) raises mountains as you drag. Go over them again to make them higher, or close a ring to hold a lake.
@@ -26,7 +31,7 @@ The page explains a loop that moves no shore, and a ridge or a valley that's all
 
 ## Your names
 
-Press a spot with Name, and a box offers the nearest river, lake and peak within 5 km, a town if it's dry land, and a region. The map highlights your choice. Type up to 40 characters. Enter keeps them, Escape changes nothing, and a blank removes your name. Keeping a made-up name makes it yours. Press a town or a region's name to edit it, or drag it to move it, though a town won't go into water. With the keys, Space picks one up, and Space again puts it down, or edits it if it hasn't moved.
+Press a spot with Name, and a box offers the nearest river, lake and peak within 5 km, a town if it's dry land, and a region. The map highlights your choice. Type up to 40 characters. Enter keeps them, Escape changes nothing, and a blank removes your name. Spaces at either end are dropped, and keeping a made-up name makes it yours. Press a town or a region's name to edit it, or drag it to move it, though a town won't go into water. The box also offers what else is there. With the keys, Space picks one up, and Space again puts it down, or edits it if it hasn't moved.
 
 - **A river** runs upstream by the branch that drains more at each fork, through lakes, and downstream until it meets the sea or a greater branch. You can press it wherever it's out of a lake and drains at least 50 km². **A lake** covers at least 5 km². **A peak** is dry ground of 600 m or more, with none higher within 5 km.
 - **Ties** go to the cell that comes first in reading order, which is the more northerly, and then the more westerly. That settles two branches that drain the same, two summits of one height within 5 km, and two cells that are equally near a press or a pin.
@@ -34,7 +39,7 @@ Press a spot with Name, and a box offers the nearest river, lake and peak within
 - **The panel lists** your names, oldest first, to rename or remove. It gives each one's figures, or why it's waiting, and flags any that has no room on the map.
 - **Yours replace made-up names** on the map, in the table, in a drop's story and in the picture. No other made-up name changes, unless it's the same as one of yours, capitals aside. Then it gains a syllable, so Selund becomes Nyselund.
 - **Yours are lettered first,** oldest first, clear of each other and of the title, scale and compass. A river that you've named is inked at every Streams setting, from its spring and on down to the sea.
-- **Names** chooses what's lettered on the map and the picture: All, Mine or None, which hides towns too.
+- **Names** chooses what's lettered on the map and the picture: All, Mine or None, which hides towns too. A hidden town or region can't be pressed, but it's still in the list.
 - **Each naming, move or removal** is one Undo step and counts as unsaved work. Names are kept with the sketch, and Erase leaves them alone.
 
 These must always hold:
@@ -50,6 +55,7 @@ The map is a honeycomb of about 79,000 cells, of one square kilometer each. Thes
 - **Every land cell drains to the sea along a path with no loops.** A drop's trip goes from neighbor to neighbor, never climbs, never visits a cell twice, and always ends in the sea. Across a lake, its height is that of the surface.
 - **A lake spills at the lowest point of its rim.** Its water leaves over a cell of the rim that's level with its surface, and no cell of the rim is lower. All of it leaves by that one cell, even if another gap is just as low.
 - **A river's count of drained cells is its own cell plus the counts of everything flowing into it.** That holds for every cell, and the count is also the number of cells whose rain passes there.
+- **Every land cell lies on exactly one river,** which ends in the sea or in a river that drains more. At each fork a river takes the branch that drains more, or of equal ones the first.
 - The list of lakes has every flooded cell once, with the largest lake first. Each lake in it is one connected stretch of water with dry ground all round, and has its true outlet, level and depth.
 - The land that's found to drain through a spot is just the cells whose trips pass it.
 - All the land on a drop's trip is in one basin, which is that of the mouth that it leaves by.
@@ -59,19 +65,28 @@ These are **proved** for every map that the page can make, in [atlas.stet](site/
 - The edge of the sheet is sea, because the last step in making ground sets it so. A land cell's neighbors are therefore the cells beside it on the sheet, and no trip jumps from one side to the other.
 - All the sea is joined to the edge of the sheet, so no river ends in a hole inland.
 - Each cell that was drawn as water is sea or lies under a lake, and no cell inside the edge that was drawn as land is sea. Which cells a loop takes in is only tested.
-- Each named lake is a whole lake with its true outlet, level and depth. Each named river has a real mouth, and that mouth's count.
+- Each lake that gets a made-up name is a whole lake with its true outlet, level and depth. Each such river has a real mouth, and that mouth's count.
+
+These are **proved** of your names, in [sketch.stet](site/src/sketch.stet) and [gazetteer.stet](site/src/map/gazetteer.stet).
+
+- Adding, renaming, moving or removing a name changes nothing else in the sketch. Drawing, erasing and typing the title change no name.
+- On any map, each of your names is accounted for, unaltered and in order, as showing or as waiting.
+- No two of your names are on one river, lake or peak, and one only gives way to an older one that's there. A thing that has your name is called by it, and not by a made-up one. Finding the thing that's nearest to a pin is only tested.
 
 This is **proved** of the kept map, in [work.stet](site/src/work.stet).
 
-- The step that New map and Open take replaces the sketch just when it's the very one that you gave up, or has the fingerprint that it had when started, opened or last saved. Otherwise it changes nothing. Editing a sketch never counts as saving it. That a change of strokes or title changes the fingerprint is only tested.
+- The step that New map and Open take replaces the sketch just when it's the very one that you gave up, or has the fingerprint that it had when started, opened or last saved. Otherwise it changes nothing. Editing a sketch never counts as saving it. That a change of strokes, names or title changes the fingerprint is only tested.
 
 The proofs say nothing of what's drawn or shown. These are **only tested**.
 
 - Making ground from strokes: loops make land, repeated strokes raise peaks, rain carves valleys and drains puddles, and no coast comes near enough to the edge to be cut off by it.
 - That a valley takes nothing from a later ridge, which is tried at every cell of random scribbles, before the rain wears them. Twelve sketches with no ridge after a valley have their ground pinned to the centimeter.
 - That a map gets made at all, which is tried on random scribbles. The flood, the trips and the search for lakes are proved to finish without a panic. Elsewhere, some indexes and sums are checked at run time.
-- That the outlines go round the right cells: the coasts, shores and contours, and the land that drains through a raindrop's spot.
-- Which lakes, rivers and peaks get names, a river's course and length, and where the names are written.
+- That the outlines go round the right cells: the coasts, shores, contours and divides, and the land that drains through a raindrop's spot.
+- Which lakes, rivers and peaks get made-up names, a river's length, and where the names are written.
+- What can be named and what's nearest, which is compared with a search of the whole sheet. That names change no ground or water: the map is made from the sketch with its names taken out.
+- That the lettering, the table, the list, the box and the story show the same name, and that naming leaves the other made-up names alone.
+- The box, dragging and the list, by pointer, keys and touch. That 200 names slow a redraw by only a tenth to a fifth was timed by hand.
 - Ink widths, tints, figures, and the raindrop's line and story.
 - That the saved picture is the map on the screen. The tests read the PNG, and compare it with the screen at sample points in its title, tint, streams and names.
 - That the page puts the question and does as it's told, and that Undo, a reload and other tabs keep track of what's saved. That's tried on random sessions in two tabs.
@@ -90,6 +105,7 @@ A sketch that's opened or reloaded is **checked at run time**. It's refused if i
 - A tap that slips is a short stroke, which makes a lower hill than a tap does.
 - The saved picture leaves out the raindrop.
 - Names that you haven't given are made up from where things are, so one can change when you move a river's mouth.
+- A made-up mountain is the highest hilltop for 36 km. On a very long, smooth slope it could have higher ground within 5 km, and then it isn't a peak that you can name.
 - A name that has no room, beside the others and the title, scale and compass, is left off the map.
 - A basin under 30 km² has no tint.
 
@@ -97,4 +113,4 @@ A sketch that's opened or reloaded is **checked at run time**. It's refused if i
 
 In site/src, water/ has the proved rules. land/ turns a sketch into ground, and runs as Wasm in a worker. map/ works out what to draw, paint/ draws it, and state/ and views/ are the page. pictures/ reads PNGs for the tests.
 
-The table, menus, dialog, toasts, tooltips, shortcuts, icons, file button and undo history are Stet's own parts. extra/zoomable was left out, because it pans by dragging, and here a drag draws. The notice of a damaged save isn't a toast, because a toast goes when its button is pressed. On a phone, two fingers zoom the page.
+The table, menus, dialog, toasts, tooltips, shortcuts, icons, file button and undo history are Stet's own parts. extra/zoomable was left out, because it pans by dragging, and here a drag draws. The name's box is a dialog over the panel, and not a widgets/floating panel at the press, which would cover the highlight. Your names are a plain list and not a data table, since each kind has its own figures. The notice of a damaged save isn't a toast, because a toast goes when its button is pressed. On a phone, two fingers zoom the page.
