@@ -1,6 +1,5 @@
 // Shares out the land among rivers. A river runs upstream by the branch that drains more at each
 // fork, and downstream until it meets the sea or a greater branch. It's known by its last cell.
-import ./counts { share }
 import ./drainage { Drainage }
 import ./terrain { Cell }
 
@@ -58,6 +57,7 @@ pub fn main_sources(water: Drainage) -> List<Cell> {
       sources[fork] == fork or (sources[fork] < cell and flows_into(water, sources[fork], fork))
     }
 
+    // Each fork has the greatest of the branches that have been seen so far.
     invariant every branch in 0..cell { is_outdone(water, sources, branch) }
 
     next = water.downstream(cell)
@@ -176,12 +176,4 @@ proof fn is_on_its_course(water: Drainage, rivers: Rivers, cell: Cell, course: [
 proof fn water_gathers(water: Drainage, cell: Cell) {
   require cell < water.size() and not water.is_sea(cell)
   claim water.counts[water.downstream(cell)] > water.counts[cell]
-
-  spec next = water.downstream(cell)
-  sum_differs_at(
-    range_list(0, water.size()),
-    cell,
-    source => share(water.routes, water.counts, source, next, 0),
-    source => if source == cell { 0 } else { share(water.routes, water.counts, source, next, 0) },
-  )
 }
