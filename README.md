@@ -7,11 +7,6 @@ Sketch mountain ridges on an island, and the map supplies the slopes, lakes and 
     stet test           # runs the tests, some of them in Chromium
     stet release        # writes the site to site/dist
 
-## Open questions
-
-- Should Mine and None also hide made-up names in the rivers table and a drop's story? They change just the map and the picture, as the old switch did.
-- Should a river's name stay on it when a new lake covers everything within 5 km of its pin? It waits, since a river can't be pressed in a lake.
-
 ## Using it
 
 - **Ridge** (R) raises mountains as you drag. Go over them again to make them higher, or close a ring to hold a lake.
@@ -29,17 +24,27 @@ If the browser's save can't be read, a notice says so, and names what was shown 
 
 The page explains a loop that moves no shore, and a ridge or a valley that's all under the sea or a drawn lake.
 
+## Across a lake
+
+Water makes straight for a lake's outlet, from wherever it lands or flows in. That goes for a lake of any size, drawn or held by the land. It takes as few steps from cell to cell as the shores allow, and those steps are its kilometers. A drop's line and a river's highlight are ruled, and bend only to get round a headland or an island.
+
+These must always hold:
+
+- The way across a lake changes no ground or shore, and no lake's level or outlet.
+- It changes no stream on dry land, or how much that drains.
+- A drop from a river's spring follows that river's highlight. If the river ends in the sea, both give the same kilometers.
+
 ## Your names
 
 Press a spot with Name, and a box offers the nearest river, lake and peak within 5 km, a town if it's dry land, and a region. The map highlights your choice. Type up to 40 characters. Enter keeps them, Escape changes nothing, and a blank removes your name. Spaces at either end are dropped, and keeping a made-up name makes it yours. Press a town or a region's name to edit it, or drag it to move it, though a town won't go into water. The box also offers what else is there. With the keys, Space picks one up, and Space again puts it down, or edits it if it hasn't moved.
 
-- **A river** runs upstream by the branch that drains more at each fork, through lakes, and downstream until it meets the sea or a greater branch. You can press it wherever it's out of a lake and drains at least 50 km². **A lake** covers at least 5 km². **A peak** is dry ground of 600 m or more, with none higher within 5 km.
-- **Ties** go to the cell that comes first in reading order, which is the more northerly, and then the more westerly. That settles two branches that drain the same, two summits of one height within 5 km, and two cells that are equally near a press or a pin.
-- **A name is pinned** to the point of its thing that was nearest your press. After any change it belongs to the nearest thing of its kind within 5 km of the pin, and for a river that's measured to where it can be pressed. If there's none, it waits, off the map. If two names fall on one thing, the older shows and the other waits. A town waits while it's under water. Renaming keeps a name's pin and age, and moving keeps its age.
+- **A river** runs upstream by the branch that drains more at each fork, and downstream until it meets the sea or a greater branch. At its outlet a whole lake counts as one branch, and the river goes on above it by the stream that brings it most water. Where two streams meet on a lake, the greater is the one that brought more to the shore. You can press it wherever it's out of a lake and drains at least 50 km². **A lake** covers at least 5 km². **A peak** is dry ground of 600 m or more, with none higher within 5 km.
+- **Ties** go to the cell that comes first in reading order, which is the more northerly, and then the more westerly. That settles two branches that drain the same, two streams that bring a lake as much, two summits of one height within 5 km, and two cells that are equally near a press or a pin.
+- **A name is pinned** to the point of its thing that was nearest your press. After any change it belongs to the nearest thing of its kind within 5 km of the pin, and for a river that's measured to where it can be pressed. If there's none, it waits, off the map, as a river's name does while a lake covers everything within 5 km of its pin. If two names fall on one thing, the older shows and the other waits. A town waits while it's under water. Renaming keeps a name's pin and age, and moving keeps its age.
 - **The panel lists** your names, oldest first, to rename or remove. It gives each one's figures, or why it's waiting, and flags any that has no room on the map.
 - **Yours replace made-up names** on the map, in the table, in a drop's story and in the picture. No other made-up name changes, unless it's the same as one of yours, capitals aside. Then it gains a syllable, so Selund becomes Nyselund.
 - **Yours are lettered first,** oldest first, clear of each other and of the title, scale and compass. A river that you've named is inked at every Streams setting, from its spring and on down to the sea.
-- **Names** chooses what's lettered on the map and the picture: All, Mine or None, which hides towns too. A hidden town or region can't be pressed, but it's still in the list.
+- **Names** chooses what's lettered on the map and the picture: All, Mine or None, which hides towns too. The table and a drop's story keep their names. A hidden town or region can't be pressed, but it's still in the list.
 - **Each naming, move or removal** is one Undo step and counts as unsaved work. Names are kept with the sketch, and Erase leaves them alone.
 
 These must always hold:
