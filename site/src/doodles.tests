@@ -4,6 +4,7 @@ import vectors { vec2 }
 import ./map/atlas { Atlas }
 import ./map/gazetteer { Gazetteer }
 import ./map/journey { Journey }
+import ./samples
 import ./sheet
 import ./sketch { Dot, Kind, Name, Pen, Sketch, Stroke }
 import ./water/drainage { Drainage }
@@ -39,6 +40,11 @@ pub fn lake_district() -> Sketch {
     (left, top) = (u16(250 + 100 * (at % 5)), u16(180 + 120 * (at / 5)))
     box(:water, left, top, left + 40, top + 40)
   }))
+}
+
+// The example, with Lake Elian drawn across the Isund.
+pub fn example_with_lake() -> Sketch {
+  samples.example().plus(stroke(:water, [(310, 270), (390, 270), (390, 320), (310, 320)]))
 }
 
 // Wild strokes of every pen, which reach the edges of the sheet.

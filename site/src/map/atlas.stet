@@ -50,12 +50,13 @@ pub fn Atlas.of_terrain(take terrain: Terrain, seed: u32) -> Atlas {
   claim result.water.terrain == terrain
 
   water = Drainage(terrain)
-  named = Places.of(water, seed)
+  nameable = Things.of(water)
+  named = Places.of(water, nameable.rivers, seed)
   mouths = basins.mouths(water)
   colors = Tints.of(water, mouths, named.rivers)
   Atlas {
     places: named,
-    things: Things.of(water),
+    things: nameable,
     bends: Bends.of(water),
     height_wash: wash.by_height(water),
     basin_wash: wash.pixels(water, cell => colors.at(mouths[cell])),

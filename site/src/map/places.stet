@@ -3,7 +3,7 @@ import ../land/erosion { meters }
 import ../sheet
 import ../water/drainage { Drainage }
 import ../water/lakes { Lake }
-import ../water/rivers { course_above, main_sources }
+import ../water/rivers { Rivers, course_above }
 import ../water/terrain { Cell }
 import ./names { Namer }
 
@@ -17,7 +17,7 @@ const least_peak_meters = 600.0
 // A peak is the highest ground for this far around.
 const peak_distance = 100.0
 
-// `course` goes upstream from the mouth, taking the larger branch at each fork.
+// `course` goes upstream from the mouth, taking the greater branch at each fork.
 pub data River { name: Text, mouth: Cell, course: List<Cell>, count: u32 }
 pub data NamedLake { name: Text, lake: Lake }
 pub data Peak { name: Text, cell: Cell, meters: Int }
@@ -32,16 +32,16 @@ pub spec fn Places.are_true_of(self, water: Drainage) -> Bool {
   }
 }
 
-pub fn Places.of(water: Drainage, seed: u32) -> Places {
+pub fn Places.of(water: Drainage, network: Rivers, seed: u32) -> Places {
+  proved require network.are_true_of(water)
   claim result.are_true_of(water)
 
   var namer = Namer { seed, taken: Set.of([names.island(seed)]) }
-  sources = main_sources(water)
   Places {
     rivers: great_mouths(water).map(mouth => River {
       name: namer.name(:river, mouth),
       mouth,
-      course: course_above(water, sources, mouth),
+      course: course_above(water, network.sources, mouth),
       count: water.counts[mouth],
     }),
     lakes: great_lakes(water)

@@ -5,8 +5,10 @@ import ../samples
 import ../sketch { Sketch }
 
 fn places_of(sketch: Sketch) -> Places {
-  Places.of(Drainage(shape.terrain_for(sketch)), sketch.seed)
+  places_on(Drainage(shape.terrain_for(sketch)), sketch.seed)
 }
+
+fn places_on(water: Drainage, seed: u32) -> Places { Places.of(water, Rivers.of(water), seed) }
 
 expect places_of(Sketch { strokes: [] }) is Places { rivers: [], lakes: [], peaks: [], .. }
 
@@ -17,7 +19,7 @@ test "the named rivers are those that the most raindrops leave by" {
     if water.trip(start) is [.., mouth, _] { drops.get_or_insert(mouth, 0) += 1 }
   }
 
-  rivers = Places.of(water, 0).rivers
+  rivers = places_on(water, 0).rivers
   expect rivers.map(river => river.count) == drops.values().sorted().reversed()[..8]
   for river in rivers {
     expect drops.get(river.mouth) == river.count
@@ -34,7 +36,7 @@ test "each mountain has one peak, and the one that was tapped more is higher" {
 
 test "a peak's height is that of its own ground, and the first is the highest on the map" {
   terrain = shape.terrain_for(samples.example())
-  peaks = Places.of(Drainage(terrain), 0).peaks
+  peaks = places_on(Drainage(terrain), 0).peaks
   expect terrain.heights[peaks[0].cell] == terrain.heights.max()
   for peak in peaks {
     expect peak.meters == (terrain.heights[peak.cell] + 50) / 100
@@ -45,7 +47,7 @@ test "the twelve largest lakes are named" {
   water = Drainage(shape.terrain_for(lake_district()))
   found = lakes.find(water)
   expect found[12].cells.size >= 30
-  expect Places.of(water, 0).lakes.map(named => named.lake) == found[..12]
+  expect places_on(water, 0).lakes.map(named => named.lake) == found[..12]
 }
 
 test "a lake keeps its name when something is drawn far away" {

@@ -3,7 +3,6 @@ import vectors { vec2 }
 import ../land/field
 import ../sheet { Point }
 import ../water/drainage { Drainage }
-import ../water/rivers
 import ../water/terrain { Cell }
 
 // Where water is drawn as passing through each cell. That's near its middle, but pulled into line
@@ -14,7 +13,7 @@ pub data Bends { xs: List<F64>, ys: List<F64> }
 pub fn Bends.at(self, cell: Cell) -> Point { vec2(@xs[cell], @ys[cell]) }
 
 pub fn Bends.of(water: Drainage) -> Bends {
-  sources = rivers.main_sources(water)
+  sources = fullest_branches(water)
   var bends = Bends {
     xs: field.of(cell => sheet.center(cell).x),
     ys: field.of(cell => sheet.center(cell).y),
@@ -30,6 +29,19 @@ pub fn Bends.of(water: Drainage) -> Bends {
   }
 
   bends
+}
+
+// For each cell, the first of the neighbors that send it the most water. A spring has itself.
+fn fullest_branches(water: Drainage) -> List<Cell> {
+  var sources = List.filled_by(water.size(), cell => Cell(cell))
+  for cell in 0..water.size() {
+    next = water.downstream(cell)
+    if sources[next] == next or water.counts[cell] > water.counts[sources[next]] {
+      sources[next] = cell
+    }
+  }
+
+  sources
 }
 
 // How thickly a river is inked where it has drained this many cells.

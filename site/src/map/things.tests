@@ -1,6 +1,6 @@
 import random
 import vectors { vec2 }
-import ../doodles { cell, scribbles }
+import ../doodles { cell, example_with_lake, scribbles }
 import ../samples
 import ../water/terrain { Height, Terrain }
 import ./atlas { Atlas }
@@ -59,6 +59,14 @@ test "a tributary is a river of its own, and the main one runs on up through its
   expect sheet.kilometers(atlas.course(tributary).size) == 149
   expect atlas.water.counts[tributary.cell] == 5202
   expect atlas.things.river_through(atlas.water.downstream(tributary.cell)) == main
+}
+
+test "a river goes on above a lake by the stream that brings it most, and not by a trickle" {
+  atlas = Atlas.of(example_with_lake())
+  isund = atlas.places.rivers[1]
+  expect isund.name == "Isund" and isund.count == 2304
+  expect sheet.kilometers(isund.course.size) == 133 and isund.course.last() == cell(334.0, 190.0)
+  expect atlas.nearest(:river, vec2(366.0, 250.0))?.thing == Thing.of_river(isund)
 }
 
 fn kilometers_between(at: Cell, point: Point) -> F64 {

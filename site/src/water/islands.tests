@@ -1,4 +1,5 @@
 // Small islands for the tests of the water's rules.
+import random
 import ./terrain { Height, Terrain }
 
 // A ring of hills round a hollow at cell 18. The ring's lowest gap is cell 19, at a height of 5.
@@ -37,4 +38,20 @@ pub fn rough_island(width: u8, ground: [u8]) -> Terrain {
   }
 
   Terrain { stride: 2 + width % 5, heights }
+}
+
+// About half of this is under lakes, which have bays, islands, and now and then the same outlet.
+pub fn lakeland(seed: Int) -> Terrain {
+  var dice = random.new(seed)
+  heights = List.filled_by(200, cell => {
+    if cell < 13 {
+      Height(0)
+    } else if cell < 26 or dice.below(20) < 8 + seed % 5 {
+      Height(5 + dice.below(3))
+    } else {
+      Height(1 + dice.below(4))
+    }
+  })
+
+  Terrain { stride: 12, heights }
 }

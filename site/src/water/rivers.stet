@@ -1,10 +1,11 @@
-// Shares out the land among rivers. A river runs upstream by the branch that drains more at each
-// fork, and downstream until it meets the sea or a greater branch. It's known by its last cell.
+// Shares out the land among rivers. A river runs upstream by the greater branch at each fork, and
+// downstream until it meets the sea or a greater branch. It's known by its last cell.
+import ./branches { Branches }
 import ./drainage { Drainage }
 import ./terrain { Cell }
 
-// `sources` has the neighbor that sends each cell the most water, and `ends` has the last cell of
-// the river that each is on.
+// `sources` has the greatest branch that flows into each cell, and `ends` has the last cell of the
+// river that each is on.
 pub data Rivers { sources: List<Cell>, ends: List<Cell> }
 
 pub spec fn Rivers.are_true_of(self, water: Drainage) -> Bool {
@@ -17,10 +18,8 @@ spec fn flows_into(water: Drainage, from: Cell, to: Cell) -> Bool {
   from < water.size() and from != to and water.downstream(from) == to
 }
 
-// Of two branches that drain the same, the one that comes first on the sheet is the greater.
 spec fn is_at_least(water: Drainage, branch: Cell, other: Cell) -> Bool {
-  water.counts[branch] > water.counts[other]
-    or (water.counts[branch] == water.counts[other] and branch <= other)
+  Branches.of(water).weight(water, branch) >= Branches.of(water).weight(water, other)
 }
 
 pub spec fn are_main_sources(water: Drainage, sources: [Cell]) -> Bool {
@@ -47,10 +46,11 @@ spec fn is_settled(water: Drainage, sources: [Cell], ends: [Cell], cell: Cell) -
   ends[cell] == if runs_on(water, sources, cell) { ends[water.downstream(cell)] } else { cell }
 }
 
-// For each cell, the neighbor that sends it the most water. A spring has itself.
+// For each cell, the greatest branch that flows into it. A spring has itself.
 pub fn main_sources(water: Drainage) -> List<Cell> {
   claim are_main_sources(water, result)
 
+  scales = Branches.of(water)
   var sources = List.filled_by(water.size(), cell => Cell(cell))
   for cell in 0..water.size() {
     invariant every fork in 0..water.size() {
@@ -62,7 +62,7 @@ pub fn main_sources(water: Drainage) -> List<Cell> {
 
     next = water.downstream(cell)
     if next == cell { continue }
-    if sources[next] == next or water.counts[cell] > water.counts[sources[next]] {
+    if sources[next] == next or scales.weight(water, cell) > scales.weight(water, sources[next]) {
       sources[next] = cell
     }
   }
