@@ -6,6 +6,7 @@ import ../land/shape
 import ../sheet { Point }
 import ../sketch { Kind, Sketch }
 import ../water/basins
+import ../water/currents
 import ../water/drainage { Drainage }
 import ../water/rivers
 import ../water/terrain { Cell, Terrain }
@@ -49,7 +50,8 @@ pub fn Atlas.of_terrain(take terrain: Terrain, seed: u32) -> Atlas {
   proved require sheet.frames(terrain)
   claim result.water.terrain == terrain
 
-  water = Drainage(terrain)
+  flooded = Drainage(terrain)
+  water = currents.straightened(flooded)
   nameable = Things.of(water)
   named = Places.of(water, nameable.rivers, seed)
   mouths = basins.mouths(water)
@@ -57,7 +59,8 @@ pub fn Atlas.of_terrain(take terrain: Terrain, seed: u32) -> Atlas {
   Atlas {
     places: named,
     things: nameable,
-    bends: Bends.of(water),
+    // The way across a lake mustn't tug at the streams on its shores.
+    bends: Bends.of(flooded),
     height_wash: wash.by_height(water),
     basin_wash: wash.pixels(water, cell => colors.at(mouths[cell])),
     coasts: outlines.around(cell => not water.is_sea(cell)),

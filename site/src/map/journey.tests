@@ -112,6 +112,26 @@ test "a journey names the lake that it starts in, and the river that it leaves b
   }
 }
 
+fn story_at(atlas: Atlas, x: F64, y: F64) -> List<Text> {
+  journey_on(atlas, cell(x, y))?.story() else panic("it's no sea")
+}
+
+test "a drop takes the short way across Lake Wenara, whether it lands on it or flows in" {
+  atlas = Atlas.of(samples.example())
+  expect story_at(atlas, 678.0, 286.0)[1..] == [
+    "It crosses Lake Wenara, which spills at 376 m.",
+    "It follows the Selund.",
+    "It reaches the sea after 101 km.",
+  ]
+  expect story_at(atlas, 650.0, 226.0).last() == "It reaches the sea after 125 km."
+  expect story_at(atlas, 631.0, 195.0) == [
+    "It lands at 455 m, on a spot that drains 2 km².",
+    "It crosses Lake Wenara, which spills at 376 m.",
+    "It follows the Selund.",
+    "It reaches the sea after 138 km.",
+  ]
+}
+
 test "a drop that runs straight off the shore names no river" {
   atlas = Atlas.of(samples.example())
   shore = cells_where(at => atlas.water.counts[at] == 1 and atlas.water.trip(at).size == 2)[0]

@@ -56,7 +56,7 @@ test "a tributary is a river of its own, and the main one runs on up through its
     else panic("three points")
   expect main == above_the_outlet and atlas.course(main) == atlas.places.rivers[0].course
   expect atlas.course(main).any(at => atlas.places.lakes[0].lake.cells.has(at))
-  expect sheet.kilometers(atlas.course(tributary).size) == 149
+  expect sheet.kilometers(atlas.course(tributary).size) == 142
   expect atlas.water.counts[tributary.cell] == 5202
   expect atlas.things.river_through(atlas.water.downstream(tributary.cell)) == main
 }

@@ -103,5 +103,5 @@ test "a name that's kept doesn't erase one that another tab gave while the box w
   tab.press("enter")
   settle(tab)
   expect saved(tab).names.map(it => it.text) == ["Harn", "Avon"]
-  expect tab.texts(css("tbody tr"))[0] == "Harn 203 11,831"
+  expect tab.texts(css("tbody tr"))[0] == "Harn 178 11,831"
 }

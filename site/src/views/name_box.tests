@@ -28,7 +28,7 @@ test "a river is highlighted and named, and nothing else changes, until Undo tak
 
   expect color_at(tab, 531.0, 405.0, canvas: "#overlay").a == 0
   for key in ["H", "a", "r", "n", "enter"] { tab.press(key) }
-  expect tab.texts(css("tbody tr")) == ["Harn 203 11,831"] + rows[1..]
+  expect tab.texts(css("tbody tr")) == ["Harn 178 11,831"] + rows[1..]
   expect tab.texts(css(".figures dd")) == figures and tab.attribute(board(), "aria-busy") != "true"
   expect color_at(tab, 592.0, 434.0, canvas: "#overlay").a == 0
 
@@ -51,7 +51,7 @@ test "renaming keeps a name's pin and age, a blank removes it, and each is one s
   renamed = [name(:river, "Avon", 592, 434), ford]
   expect saved(tab).names == renamed
   give_name(tab, "River", " ", 660.0, 343.0)
-  expect saved(tab).names == [ford] and tab.texts(css("tbody tr"))[0] == "Selund 203 11,831"
+  expect saved(tab).names == [ford] and tab.texts(css("tbody tr"))[0] == "Selund 178 11,831"
   tab.click("Undo")
   expect saved(tab).names == renamed
 }

@@ -12,8 +12,8 @@ import ../sketch { Sketch }
 with test_tabs
 
 const harn_and_wend: List<Text> = [
-  "Harn River, 203 km, drains 11,831 km²",
-  "Wend River, 149 km, drains 5,202 km², joins the Harn",
+  "Harn River, 178 km, drains 11,831 km²",
+  "Wend River, 142 km, drains 5,202 km², joins the Harn",
 ]
 
 test "rivers and towns are listed with their figures, and a drop tells of those on its way" {
@@ -32,7 +32,7 @@ test "rivers and towns are listed with their figures, and a drop tells of those 
     "It crosses Lake Seliel, which spills at 174 m.",
     "It passes Ford.",
     "It follows the Harn.",
-    "It reaches the sea after 144 km.",
+    "It reaches the sea after 136 km.",
   ]
 }
 
@@ -44,10 +44,10 @@ test "when a ridge puts two names on one river, the newer waits until the older 
   tab.click("Ridge")
   draw(tab, [(300.0, 400.0), (380.0, 420.0)])
   expect listed(tab)
-    == ["Harn River, 208 km, drains 14,153 km²", "Wend Waiting, because that river is the Harn"]
+    == ["Harn River, 198 km, drains 14,153 km²", "Wend Waiting, because that river is the Harn"]
   tab.click("Remove Harn")
-  expect listed(tab) == ["Wend River, 208 km, drains 14,153 km²"]
-  expect tab.texts(css("tbody tr"))[0] == "Wend 208 14,153"
+  expect listed(tab) == ["Wend River, 198 km, drains 14,153 km²"]
+  expect tab.texts(css("tbody tr"))[0] == "Wend 198 14,153"
   for _ in 0..2 { tab.click("Undo") }
   settle(tab)
   expect listed(tab) == harn_and_wend

@@ -131,7 +131,7 @@ fn example_with(names: List<Name>) -> Sketch { Sketch { ..samples.example(), nam
 
 test "two rivers of the table may have the same name of mine" {
   tab = open_with(example_with([name(:river, "Avon", 592, 434), name(:river, "Avon", 286, 127)]))
-  expect tab.texts(css("tbody tr", showing: "Avon")) == ["Avon 203 11,831", "Avon 41 493"]
+  expect tab.texts(css("tbody tr", showing: "Avon")) == ["Avon 178 11,831", "Avon 41 493"]
 }
 
 test "a river that I've named is inked with the fewest streams" {

@@ -86,11 +86,11 @@ test "the drop's line passes under a name" {
   label = labels.place(atlas, Gazetteer.of(atlas, [])).first_where(it => it.text == "Lake Wenara")
     else panic("no label")
   journey =
-    journey_on(atlas, sheet.cell_at(label.middle - vec2(10.0, 8.0))) else panic("it's no sea")
+    journey_on(atlas, sheet.cell_at(label.middle + vec2(13.0, -8.0))) else panic("it's no sea")
   tab = open_with(samples.example())
   tab.set_reduced_motion(true)
   tab.click("Rain")
-  draw(tab, [(label.middle.x - 10.0, label.middle.y - 8.0)])
+  draw(tab, [(label.middle.x + 13.0, label.middle.y - 8.0)])
 
   // The line is red, and the letters are dark blue.
   line = List.filled_by(60, at => journey.point_at(F64(20 + at) / F64(10 * journey.steps())))

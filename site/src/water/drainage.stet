@@ -24,6 +24,10 @@ pub fn Drainage.new(take terrain: Terrain) -> Drainage {
   claim result.terrain == terrain
 
   routes = flood(terrain)
+  Drainage.along(terrain, routes)
+}
+
+pub fn Drainage.along(take terrain: Terrain, take routes: Routes) -> Drainage {
   Drainage { counts: count_drained(terrain, routes), terrain, routes }
 }
 

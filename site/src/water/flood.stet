@@ -14,7 +14,7 @@ pub data Routes {
   outlets: ProofOnly<List<Cell>>,
 }
 
-const unreached = u32.max_value()
+pub const unreached = u32.max_value()
 
 // A cell that the flood has reached, and has yet to spread from.
 data Edge { level: Height, ground: Height, turn: u32, cell: Cell }

@@ -1,0 +1,57 @@
+// Sends the water on each lake to its outlet in as few steps as the shores allow. The flood leads
+// it along the bed, which suits a stream that's wearing the ground down, but wanders on flat water.
+import ./drainage { Drainage }
+import ./flood { Routes, unreached }
+import ./terrain { Cell }
+
+// `steps` has how far each cell is from its lake's outlet, and 0 for one that isn't under a lake.
+pub data Currents { routes: Routes, steps: List<u32> }
+
+// Goes through the land in the flood's order, and spreads over each lake from its outlet.
+pub fn Currents.of(water: Drainage) -> Currents {
+  outlets = outlets_of(water)
+  routes = Routes { ..water.routes, order: [], ranks: List.filled(water.size(), unreached) }
+  var currents = Currents { routes, steps: List.filled(water.size(), u32(0)) }
+  for cell in water.routes.order {
+    if not water.is_lake(cell) { currents.spread_from(water, outlets, cell) }
+  }
+
+  currents
+}
+
+fn outlets_of(water: Drainage) -> List<Cell> {
+  var outlets = List.filled(water.size(), Cell(0))
+  for cell in water.routes.order {
+    outlets[cell] = if water.is_lake(cell) { outlets[water.downstream(cell)] } else { cell }
+  }
+
+  outlets
+}
+
+// Reaches a cell that isn't under a lake, and then all the water that spills over it, nearest
+// first.
+fn Currents.spread_from(edit self, water: Drainage, outlets: [Cell], outlet: Cell) {
+  var rank = @routes.order.size
+  @reach(outlet, water.downstream(outlet), 0)
+  while rank < @routes.order.size {
+    here = @routes.order[rank]
+    for cell in water.terrain.neighbors(here) {
+      if outlets[cell] == outlet and not @routes.has_reached(cell) {
+        @reach(cell, here, @steps[here] + 1)
+      }
+    }
+
+    rank += 1
+  }
+}
+
+fn Currents.reach(edit self, cell: Cell, from: Cell, steps: u32) {
+  @routes.downstream[cell] = from
+  @routes.ranks[cell] = u32(@routes.order.size)
+  @routes.order.push(cell)
+  @steps[cell] = steps
+}
+
+pub fn straightened(water: Drainage) -> Drainage {
+  Drainage.along(water.terrain, Currents.of(water).routes)
+}
