@@ -6,10 +6,11 @@ import ../land/shape
 import ../sheet { Point }
 import ../sketch { Kind, Sketch }
 import ../water/basins
-import ../water/currents
+import ../water/currents { Currents }
 import ../water/drainage { Drainage }
 import ../water/rivers
 import ../water/terrain { Cell, Terrain }
+import ./bearings
 import ./outlines { Outline }
 import ./places { Places }
 import ./streams { Bends }
@@ -51,7 +52,8 @@ pub fn Atlas.of_terrain(take terrain: Terrain, seed: u32) -> Atlas {
   claim result.water.terrain == terrain
 
   flooded = Drainage(terrain)
-  water = currents.straightened(flooded)
+  currents = Currents.of(flooded)
+  water = currents.steered(flooded, bearings.steer(flooded, currents))
   nameable = Things.of(water)
   named = Places.of(water, nameable.rivers, seed)
   mouths = basins.mouths(water)

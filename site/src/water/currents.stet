@@ -52,6 +52,24 @@ fn Currents.reach(edit self, cell: Cell, from: Cell, steps: u32) {
   @steps[cell] = steps
 }
 
-pub fn straightened(water: Drainage) -> Drainage {
-  Drainage.along(water.terrain, Currents.of(water).routes)
+// Whether water on a lake could go this way, and lose no step by it.
+pub fn Currents.can_step(self, water: Drainage, cell: Cell, next: Cell) -> Bool {
+  next == @routes.downstream[cell]
+    or (water.is_lake(next)
+      and @steps[next] + 1 == @steps[cell]
+      and @routes.ranks[next] < @routes.ranks[cell])
+}
+
+// Each cell of a lake flows to the neighbor that's wished for it, if that way is as short as any.
+pub fn Currents.steered(self, water: Drainage, wishes: [Cell]) -> Drainage {
+  var routes = copy @routes
+  for cell in 0..water.size() {
+    if not water.is_lake(cell) { continue }
+    wish = wishes[cell]
+    if water.terrain.neighbors(cell).has(wish) and @can_step(water, cell, wish) {
+      routes.downstream[cell] = wish
+    }
+  }
+
+  Drainage.along(water.terrain, routes)
 }

@@ -19,7 +19,9 @@ fn fewest_steps(water: Drainage, lake: lakes.Lake) -> Map<Cell, Int> {
 }
 
 fn expect_only_shorter_ways(before: Drainage) {
-  after = straightened(before)
+  // Whatever is wished, no way gets longer.
+  wishes = List.filled_by(before.size(), cell => before.terrain.neighbors(Cell(cell))[cell * 7 % 6])
+  after = Currents.of(before).steered(before, wishes)
   expect after.terrain == before.terrain and after.routes.levels == before.routes.levels
   expect lakes.find(after) == lakes.find(before)
   for cell in 0..before.size() {
