@@ -10,7 +10,7 @@ import ../water/currents { Currents }
 import ../water/drainage { Drainage }
 import ../water/rivers
 import ../water/terrain { Cell, Terrain }
-import ./bearings
+import ./bearings { Bearings }
 import ./outlines { Outline }
 import ./places { Places }
 import ./streams { Bends }
@@ -26,6 +26,7 @@ const ripple_distances = [1.8, 3.8, 6.6, 10.5]
 pub type Atlas {
   pub readonly water: Drainage,
   pub readonly bends: Bends,
+  aims: List<Cell>,
   pub readonly places: Places,
   pub readonly things: Things,
   pub readonly height_wash: List<u8>,
@@ -53,7 +54,8 @@ pub fn Atlas.of_terrain(take terrain: Terrain, seed: u32) -> Atlas {
 
   flooded = Drainage(terrain)
   currents = Currents.of(flooded)
-  water = currents.steered(flooded, bearings.steer(flooded, currents))
+  bearings = Bearings.of(flooded, currents)
+  water = currents.steered(flooded, bearings.wishes)
   nameable = Things.of(water)
   named = Places.of(water, nameable.rivers, seed)
   mouths = basins.mouths(water)
@@ -63,6 +65,7 @@ pub fn Atlas.of_terrain(take terrain: Terrain, seed: u32) -> Atlas {
     things: nameable,
     // The way across a lake mustn't tug at the streams on its shores.
     bends: Bends.of(flooded),
+    aims: bearings.aims,
     height_wash: wash.by_height(water),
     basin_wash: wash.pixels(water, cell => colors.at(mouths[cell])),
     coasts: outlines.around(cell => not water.is_sea(cell)),
@@ -92,6 +95,30 @@ pub fn Atlas.nearest(self, kind: Kind, point: Point) -> Found? {
 // A river's cells, from its last one up to its spring.
 pub fn Atlas.course(self, river: Thing) -> List<Cell> {
   rivers.course_above(@water, @things.rivers.sources, river.cell)
+}
+
+// Where a drop is drawn at each cell of its trip. Across a lake the line is ruled, so it passes
+// near the cells, and not through each.
+pub fn Atlas.line(self, trip: [Cell]) -> List<Point> {
+  var points =
+    trip.map(cell => if @water.is_lake(cell) { sheet.center(cell) } else { @bends.at(cell) })
+  var from = 0
+  while from < trip.size - 1 {
+    steps = trip[from..].find(@aims[trip[from]]) else panic("water reaches what it makes for")
+    for step in 1..steps {
+      points[from + step] = points[from].mix(points[from + steps], F64(step) / F64(steps))
+    }
+
+    from += max(steps, 1)
+  }
+
+  points
+}
+
+// The line of a drop from the river's spring, as far as the sea or the river that this one joins.
+pub fn Atlas.river_line(self, river: Thing) -> List<Point> {
+  course = @course(river)
+  @line(@water.trip(course[course.size - 1]))[..=course.size]
 }
 
 pub fn Atlas.is_dry(self, point: Point) -> Bool { things.is_dry(@water, sheet.cell_at(point)) }

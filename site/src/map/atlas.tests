@@ -1,5 +1,6 @@
 import ../doodles { box, island, scribbles }
 import ../land/coast { Coast }
+import ../water/lakes
 import ./enclosures { cells_inside, cells_where, windings }
 
 test "any scribble makes a map, on which water only moves to the cell beside it" {
@@ -20,6 +21,19 @@ test "all that's drawn as water is sea or lake, and no land is sea" {
     cell => dryness[cell] <= 0.0 and not water.is_sea(cell) and not water.is_lake(cell)
   ).size == 0
   expect cells_where(cell => dryness[cell] > 0.0 and water.is_sea(cell)).size == 0
+}
+
+test "crossing the lakes straight changes no lake, and no stream or its ink on dry land" {
+  set_time_limit(120s)
+  atlas = Atlas.of(scribbles(each(0..4)))
+  (water, flooded) = (atlas.water, Drainage(atlas.water.terrain))
+  expect water.routes.levels == flooded.routes.levels and lakes.find(water) == lakes.find(flooded)
+  changed = cells_where(
+    cell => water.downstream(cell) != flooded.downstream(cell)
+      or water.counts[cell] != flooded.counts[cell]
+  )
+  expect not changed.is_empty() and changed.all(cell => water.is_lake(cell))
+  expect atlas.bends == Bends.of(flooded)
 }
 
 test "the rivers' mouths together drain all the land" {

@@ -6,11 +6,17 @@ import ../water/currents { Currents }
 import ../water/drainage { Drainage }
 import ../water/terrain { Cell }
 
-// For each cell, the neighbor that its water should flow to. A lake's cell aims at the outlet if it
-// can see it, and otherwise at the next headland. `lengths` has how far it is that way.
-pub fn steer(water: Drainage, currents: Currents) -> List<Cell> {
+// `aims` has what each cell of a lake makes straight for: the outlet if that's in sight, and
+// otherwise the next headland. `wishes` has the neighbor that it should flow to, which has the same
+// aim or is it.
+pub data Bearings { aims: List<Cell>, wishes: List<Cell> }
+
+pub fn Bearings.of(water: Drainage, currents: Currents) -> Bearings {
   var wishes = copy currents.routes.downstream
-  var aims = List.filled_by(water.size(), cell => Cell(cell)), lengths = field.flat(0.0)
+  var aims = List.filled_by(water.size(), cell => Cell(cell))
+
+  // How far each cell is from its outlet, by way of its aim.
+  var lengths = field.flat(0.0)
   for cell in currents.routes.order {
     if not water.is_lake(cell) { continue }
     choices = water.terrain.neighbors(cell).filter(next => currents.can_step(water, cell, next))
@@ -34,7 +40,7 @@ pub fn steer(water: Drainage, currents: Currents) -> List<Cell> {
     wishes[cell] = step_toward(cell, aim, ways, currents.steps[cell])
   }
 
-  wishes
+  Bearings { aims, wishes }
 }
 
 // Always taking the step that's nearest to the bearing would make a dog's leg. So the steps on
@@ -53,11 +59,8 @@ fn turn(steps_left: u32) -> F64 {
 }
 
 // Whether a straight line of this many steps is on a lake all the way between the two cells.
-pub fn is_open_water(water: Drainage, from: Cell, to: Cell, steps: Int) -> Bool {
+fn is_open_water(water: Drainage, from: Cell, to: Cell, steps: Int) -> Bool {
   (start, end) = (center(from), center(to))
-
-  // Each step of a straight way gains at least a row's height.
-  if distance(start, end) < 0.999 * F64(steps) * sheet.row_height { return false }
   for step in 1..steps {
     if not water.is_lake(sheet.cell_at(start.mix(end, F64(step) / F64(steps)))) { return false }
   }

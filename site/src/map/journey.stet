@@ -29,10 +29,11 @@ pub fn Journey.from(atlas: Atlas, gazetteer: Gazetteer, start: Cell) -> Journey?
   water = atlas.water
   trip = water.trip(start)
   if water.is_sea(start) { return none }
+  points = atlas.line(trip)
   Journey {
-    points: trip.map(cell => atlas.bends.at(cell)),
     altitudes: trip.map(cell => altitude(water, cell)),
-    sights: sights(atlas, gazetteer, trip),
+    sights: sights(atlas, gazetteer, trip, points),
+    points,
     gathered: water.counts[start],
     catchment: catchment(water, start),
   }
@@ -55,7 +56,7 @@ pub fn Journey.crossings(self) -> List<Crossing> {
 }
 
 // A lake or a river is told where the drop enters it, and a town where the drop comes closest.
-fn sights(atlas: Atlas, gazetteer: Gazetteer, trip: [Cell]) -> List<Sight> {
+fn sights(atlas: Atlas, gazetteer: Gazetteer, trip: [Cell], line: [Point]) -> List<Sight> {
   var found = List<(Int, Sight)>()
   for step, cell in trip[..trip.size - 1] {
     if atlas.things.lake_over(cell) is some(lake)
@@ -78,7 +79,13 @@ fn sights(atlas: Atlas, gazetteer: Gazetteer, trip: [Cell]) -> List<Sight> {
     if gazetteer.name_of(river) is some(name) { found.push((step, :river(name))) }
   }
 
-  points = trip.map(sheet.center)
+  // On a lake, the ruled line is a truer way than the middles of the cells.
+  points = List.filled_by(trip.size, step => if atlas.water.is_lake(trip[step]) {
+    line[step]
+  } else {
+    sheet.center(trip[step])
+  })
+
   for town in gazetteer.towns() {
     gaps = points.map(point => sheet.distance(point, town.pin.point()))
     least = gaps.min() else panic("a trip has a cell")

@@ -1,4 +1,7 @@
-import ../doodles { cell, journey_on, lake_district, name }
+import vectors { vec2 }
+import ../doodles {
+  basin, cell, example_with_lake, journey_on, kilometers_off, lake_district, name, scribbles,
+}
 import ../samples
 import ../water/terrain { Height, Terrain }
 import ./enclosures { cells_inside, cells_where }
@@ -130,6 +133,55 @@ test "a drop takes the short way across Lake Wenara, whether it lands on it or f
     "It follows the Selund.",
     "It reaches the sea after 138 km.",
   ]
+}
+
+fn passes(line: [Point], x: F64, y: F64) -> Bool {
+  List
+    .filled_by(line.size - 1, at => kilometers_off(vec2(x, y), line[at], line[at + 1]))
+    .any(it => it < 1.0)
+}
+
+test "a drop's line is ruled across Lake Wenara, to the ring at its outlet" {
+  atlas = Atlas.of(samples.example())
+  (x, y, midway) = each((650.0, 226.0, (656.0, 268.0)), (631.0, 195.0, (645.0, 255.0)))
+  journey = journey_on(atlas, cell(x, y)) else panic("it's no sea")
+  ring = journey.crossings()[0].outlet
+  expect sheet.distance(ring, vec2(662.0, 309.0)) < 1.5
+  entry = if atlas.is_dry(vec2(x, y)) { vec2(628.0, 200.0) } else { vec2(x, y) }
+  afloat = journey.points.filter(point => entry.y <= point.y <= ring.y)
+  expect afloat.size > 30 and afloat.all(point => kilometers_off(point, entry, ring) < 1.0)
+  expect passes(journey.points, entry.x, entry.y) and passes(journey.points, midway.0, midway.1)
+}
+
+test "a drop from any river's spring follows its highlight, and as far if it ends in the sea" {
+  set_time_limit(120s)
+  atlas = Atlas.of(each(example_with_lake(), scribbles(2), scribbles(6)))
+  (water, ends) = (atlas.water, atlas.things.rivers.ends)
+  for end in cells_where(
+    at => ends[at] == at and not water.is_sea(at) and water.counts[at] >= 200
+  ) {
+    river = atlas.things.river_through(end)
+    (course, highlight) = (atlas.course(river), atlas.river_line(river))
+    journey = journey_on(atlas, course[course.size - 1]) else panic("a spring is land")
+    expect journey.points[..=course.size] == highlight
+    expect (journey.steps() == course.size) == water.is_sea(water.downstream(end))
+  }
+}
+
+test "a town on a lake's island is passed just if it's within 5 km of the ruled line" {
+  (outlet, town) = (cell(600.0, 322.0), vec2(480.0, 260.0))
+  atlas = basin(outlet, point => {
+    300.0 < point.x < 599.0 and 100.0 < point.y < 400.0 and sheet.distance(point, town) > 3.0
+  })
+
+  for y in 150..230 by 3 {
+    journey = journey_on(atlas, cell(360.0, F64(y)), [name(:town, "Holm", 480, 260)])
+      else panic("it's no sea")
+    gap = kilometers_off(town, journey.points[0], journey.crossings()[0].outlet)
+
+    // It's measured at each step, which can add a few meters.
+    if (gap - 5.0).abs() > 0.05 { expect journey.story().has("It passes Holm.") == (gap < 5.0) }
+  }
 }
 
 test "a drop that runs straight off the shore names no river" {

@@ -15,8 +15,7 @@ pub fn paint(brush: Brush, atlas: Atlas, offer: Offer) {
   match thing.kind {
     :river => {
       brush.begin_path()
-      cells = [atlas.water.downstream(thing.cell)] + atlas.course(thing)
-      add_line(brush, cells.map(cell => atlas.bends.at(cell)))
+      add_line(brush, atlas.river_line(thing))
     }
     :lake => {
       trace_outlines(brush, outlines.around(cell => atlas.things.firsts[cell] == thing.cell))

@@ -21,8 +21,9 @@ test "a river is highlighted and named, and nothing else changes, until Undo tak
   expect offered(tab) == ["River", "Town", "Region"] and tab.value(spelling()) == "Selund"
   course = atlas.places.rivers[0].course
   expect course.any(cell => atlas.places.lakes[0].lake.cells.has(cell))
+  line = atlas.river_line(atlas.things.river_through(course[0])).reversed()[1..]
   for step in 0..course.size by 12 {
-    point = atlas.bends.at(course[step])
+    point = line[step]
     expect color_at(tab, point.x, point.y, canvas: "#overlay").r == 0xd6
   }
 
