@@ -3,8 +3,8 @@ import test_tabs { css }
 import ../doodles { many_names, name }
 import ../map/atlas { Atlas }
 import ../mapmaker {
-  board, draw, give_name, is_asking, listed, new_map, open_page, open_with, save_sketch, saved,
-  settle, spelling,
+  board, color_at, press_with_name, draw, give_name, is_asking, listed, new_map, open_page,
+  open_with, save_sketch, saved, settle, spelling,
 }
 import ../samples
 import ../sketch { Sketch }
@@ -33,6 +33,36 @@ test "rivers and towns are listed with their figures, and a drop tells of those 
     "It passes Ford.",
     "It follows the Harn.",
     "It reaches the sea after 136 km.",
+  ]
+}
+
+test "a river runs straight through a drawn lake, in its highlight, the table, the list and a story" {
+  set_time_limit(180s)
+  tab = open_page()
+  tab.set_reduced_motion(true)
+
+  // The lake's name would be printed over the highlight.
+  tab.click("None")
+  tab.click("Water")
+  draw(tab, [(310.0, 270.0), (390.0, 270.0), (390.0, 320.0), (310.0, 320.0)])
+  expect tab.texts(css("tbody tr"))[1] == "Isund 133 2,304"
+  press_with_name(tab, 366.0, 250.0)
+  expect tab.value(spelling()) == "Isund"
+  for (x, y) in [(368.0, 268.0), (371.5, 281.0), (375.0, 294.0), (378.5, 307.0), (382.0, 320.0)] {
+    expect color_at(tab, x, y, canvas: "#overlay").r == 0xd6
+  }
+
+  tab.type(spelling(), "Harn")
+  tab.press("enter")
+  give_name(tab, "Lake", "Lake Elian", 340.0, 295.0)
+  expect listed(tab)
+    == ["Harn River, 133 km, drains 2,304 km²", "Lake Elian Lake, 514 km², at 208 m"]
+  tab.click("Rain")
+  draw(tab, [(334.0, 190.0)])
+  expect tab.texts(css("#story p"))[1..] == [
+    "It follows the Harn.",
+    "It crosses Lake Elian, which spills at 208 m.",
+    "It reaches the sea after 133 km.",
   ]
 }
 

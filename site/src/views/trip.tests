@@ -98,3 +98,45 @@ test "the drop's line passes under a name" {
   tab.click("None")
   expect line.all(point => color_at(tab, point.x, point.y, canvas: "#overlay").r == 0xc8)
 }
+
+test "the page rules a drop's line across Lake Wenara, and tells and draws the shorter way" {
+  set_time_limit(120s)
+  tab = open_with(samples.example())
+  tab.set_reduced_motion(true)
+  tab.click("None")
+  tab.click("Rain")
+  draw(tab, [(678.0, 286.0)])
+  expect story(tab)[1..] == [
+    "It crosses Lake Wenara, which spills at 376 m.",
+    "It follows the Selund.",
+    "It reaches the sea after 101 km.",
+  ]
+
+  // The side view has the start, and then a point for each step of 1.07 km.
+  expect (tab.attribute(css(".trip polyline"), "points") else "").words().list().size == 95
+  for (x, y, entry, kilometers) in [
+    (650.0, 226.0, vec2(649.5, 226.0), 125), (631.0, 195.0, vec2(628.5, 200.0), 138),
+  ] {
+    draw(tab, [(x, y)])
+    expect story(tab).last() == "It reaches the sea after {kilometers} km."
+    for tenths in 1..10 {
+      point = entry.mix(vec2(662.0, 309.0), F64(tenths) / 10.0)
+      expect color_at(tab, point.x, point.y, canvas: "#overlay").g < 0x60
+      expect color_at(tab, point.x, point.y, canvas: "#overlay").a == 255
+    }
+  }
+}
+
+test "Mine and None leave the made-up names in the table and the story" {
+  set_time_limit(120s)
+  tab = open_with(samples.example())
+  tab.set_reduced_motion(true)
+  tab.click("Rain")
+  draw(tab, [(286.0, 127.0)])
+  for choice in ["Mine", "None"] {
+    tab.click(choice)
+    expect tab.texts(css(".figures dd"))[..2] == ["34,439 km²", "1,515 km²"]
+    expect tab.texts(css("tbody tr"))[..2] == ["Selund 178 11,831", "Isund 139 2,270"]
+    expect story(tab)[1..] == ["It follows the Roswyn.", "It reaches the sea after 12 km."]
+  }
+}
