@@ -19,25 +19,25 @@ pub fn Bearings.of(water: Drainage, currents: Currents) -> Bearings {
   var lengths = field.flat(0.0)
   for cell in currents.routes.order {
     if not water.is_lake(cell) { continue }
-    choices = water.terrain.neighbors(cell).filter(next => currents.can_step(water, cell, next))
+    var choices = water.terrain.neighbors(cell).filter(next => currents.can_step(water, cell, next))
 
     // A cell sees what the cells on both sides of its way see, which saves most of the looking.
-    is_between = choices is [one, other] and aims[one] == aims[other]
-    aim = choices
-        .map(next => {
-          steps = currents.steps[cell] - currents.steps[aims[next]]
-          if is_between or is_open_water(water, cell, aims[next], steps) {
-            aims[next]
-          } else {
-            next
-          }
-        })
-        .min_by(it => lengths[it] + distance(center(cell), center(it)))
-      else panic("a lake's cell has a way out")
+    aim = if choices is [one, other] and aims[one] == aims[other] {
+      aims[one]
+    } else {
+      in_sight = choices.map(next => {
+        steps = currents.steps[cell] - currents.steps[aims[next]]
+        if is_open_water(water, cell, aims[next], steps) { aims[next] } else { next }
+      })
+
+      in_sight.min_by(it => lengths[it] + distance(center(cell), center(it)))
+        else panic("a lake's cell has a way out")
+    }
+
     aims[cell] = aim
     lengths[cell] = lengths[aim] + distance(center(cell), center(aim))
-    ways = choices.filter(next => next == aim or aims[next] == aim)
-    wishes[cell] = step_toward(cell, aim, ways, currents.steps[cell])
+    choices.retain(next => next == aim or aims[next] == aim)
+    wishes[cell] = step_toward(cell, aim, choices, currents.steps[cell])
   }
 
   Bearings { aims, wishes }
@@ -46,10 +46,11 @@ pub fn Bearings.of(water: Drainage, currents: Currents) -> Bearings {
 // Always taking the step that's nearest to the bearing would make a dog's leg. So the steps on
 // either side of it are each taken their share of the time.
 fn step_toward(cell: Cell, aim: Cell, ways: [Cell], steps_left: u32) -> Cell {
-  bearing = center(aim) - center(cell)
-  sides = ways.map(next => (bearing.cross(center(next) - center(cell)), next)).sorted()
-  ((to_left, left), (to_right, right)) = (sides[0], sides[sides.size - 1])
-  if to_left + turn(steps_left) * (to_right - to_left) > 0.0 { left } else { right }
+  (here, one, other) = (center(cell), ways[0], ways[ways.size - 1])
+  bearing = center(aim) - here
+  (to_one, to_other) = (bearing.cross(center(one) - here), bearing.cross(center(other) - here))
+  nudge = min(to_one, to_other) + turn(steps_left) * (to_one - to_other).abs()
+  if (nudge > 0.0) == (to_one < to_other) { one } else { other }
 }
 
 // From 0 to 1. Multiples of the golden ratio are spread evenly over any run of steps.

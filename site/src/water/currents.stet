@@ -13,7 +13,11 @@ pub fn Currents.of(water: Drainage) -> Currents {
   routes = Routes { ..water.routes, order: [], ranks: List.filled(water.size(), unreached) }
   var currents = Currents { routes, steps: List.filled(water.size(), u32(0)) }
   for cell in water.routes.order {
-    if not water.is_lake(cell) { currents.spread_from(water, outlets, cell) }
+    if not water.is_lake(cell) {
+      currents.reach(cell, water.downstream(cell), 0)
+    } else if not currents.routes.has_reached(cell) {
+      currents.fill(water, outlets, outlets[cell])
+    }
   }
 
   currents
@@ -28,20 +32,21 @@ fn outlets_of(water: Drainage) -> List<Cell> {
   outlets
 }
 
-// Reaches a cell that isn't under a lake, and then all the water that spills over it, nearest
-// first.
-fn Currents.spread_from(edit self, water: Drainage, outlets: [Cell], outlet: Cell) {
+// Reaches all the water that spills over this outlet, nearest first.
+fn Currents.fill(edit self, water: Drainage, outlets: [Cell], outlet: Cell) {
   var rank = @routes.order.size
-  @reach(outlet, water.downstream(outlet), 0)
+  @spread(water, outlets, outlet)
   while rank < @routes.order.size {
-    here = @routes.order[rank]
-    for cell in water.terrain.neighbors(here) {
-      if outlets[cell] == outlet and not @routes.has_reached(cell) {
-        @reach(cell, here, @steps[here] + 1)
-      }
-    }
-
+    @spread(water, outlets, @routes.order[rank])
     rank += 1
+  }
+}
+
+fn Currents.spread(edit self, water: Drainage, outlets: [Cell], from: Cell) {
+  for cell in water.terrain.neighbors(from) {
+    if outlets[cell] == outlets[from] and not @routes.has_reached(cell) {
+      @reach(cell, from, @steps[from] + 1)
+    }
   }
 }
 
