@@ -9,6 +9,7 @@ import ../water/basins
 import ../water/currents { Currents }
 import ../water/drainage { Drainage }
 import ../water/rivers
+import ../water/shortcuts
 import ../water/terrain { Cell, Terrain }
 import ./bearings { Bearings }
 import ./outlines { Outline }
@@ -39,6 +40,7 @@ pub type Atlas {
 }
   // Whatever was drawn, the edge of the sheet is sea.
   claim sheet.frames(@water.terrain)
+  claim shortcuts.are_taken(@water)
   claim @places.are_true_of(@water)
   claim @things.rivers.are_true_of(@water)
 
@@ -51,6 +53,7 @@ pub fn Atlas.of(sketch: Sketch) -> Atlas {
 pub fn Atlas.of_terrain(take terrain: Terrain, seed: u32) -> Atlas {
   proved require sheet.frames(terrain)
   claim result.water.terrain == terrain
+  claim shortcuts.differ_only_on_lakes(Drainage(terrain), result.water)
 
   flooded = Drainage(terrain)
   currents = Currents.of(flooded)

@@ -7,7 +7,7 @@ import ./terrain { Cell }
 pub fn mark(water: Drainage, spot: Cell) -> List<Bool> {
   require spot < water.size()
   claim never panics
-  claim result.size == water.size()
+  claim is_catchment(water, spot, result)
   claim every cell in 0..water.size() { result[cell] == water.trip(cell).has(spot) }
 
   // So no cell's rain is missing from a river's count, and none is counted twice.
@@ -39,7 +39,7 @@ spec fn is_settled(water: Drainage, spot: Cell, is_upstream: [Bool], cell: Cell)
     == (cell == spot or (not water.is_sea(cell) and is_upstream[water.downstream(cell)]))
 }
 
-spec fn is_catchment(water: Drainage, spot: Cell, is_upstream: [Bool]) -> Bool {
+pub spec fn is_catchment(water: Drainage, spot: Cell, is_upstream: [Bool]) -> Bool {
   spot < water.size()
     and is_upstream.size == water.size()
     and every cell in 0..water.size() { is_settled(water, spot, is_upstream, cell) }
@@ -57,7 +57,7 @@ proof fn follows_the_trip(water: Drainage, spot: Cell, is_upstream: [Bool], star
 
 // Every cell of the catchment but the spot hands its count on to another. So when the rule for
 // counts is added up over them all, what's left is the spot's count, and one for each cell.
-proof fn adds_up(water: Drainage, spot: Cell, is_upstream: [Bool]) {
+pub proof fn adds_up(water: Drainage, spot: Cell, is_upstream: [Bool]) {
   require is_catchment(water, spot, is_upstream)
   claim is_upstream.count(is_marked => is_marked) == water.counts[spot]
 

@@ -9,7 +9,7 @@ pub type Drainage {
   pub readonly counts: List<u32>,
 }
   claim @routes.fit(@terrain) and @counts.size == @terrain.size()
-  // Each land cell drains to its lowest neighbor, which the flood from the sea reached earlier.
+  // Each land cell drains to its lowest neighbor, which comes before it in the order.
   claim every cell in 0..@terrain.size() {
     @routes.has_reached(cell)
       and @routes.lead_on(@terrain, cell)
@@ -28,6 +28,15 @@ pub fn Drainage.new(take terrain: Terrain) -> Drainage {
 }
 
 pub fn Drainage.along(take terrain: Terrain, take routes: Routes) -> Drainage {
+  proved require routes.fit(terrain) and every cell in 0..terrain.size() {
+    routes.has_reached(cell)
+      and routes.lead_on(terrain, cell)
+      and routes.lead_lowest(terrain, cell)
+      and routes.lead_out(terrain, cell)
+  }
+
+  claim result.terrain == terrain and result.routes == routes
+
   Drainage { counts: count_drained(terrain, routes), terrain, routes }
 }
 
