@@ -5,11 +5,13 @@ import ./drainage { Drainage }
 import ./terrain { Cell }
 
 // `sources` has the greatest branch that flows into each cell, and `ends` has the last cell of the
-// river that each is on.
-pub data Rivers { sources: List<Cell>, ends: List<Cell> }
+// river that each is on. `scales` is what the branches were weighed with.
+pub data Rivers { sources: List<Cell>, ends: List<Cell>, scales: ProofOnly<Branches> }
 
 pub spec fn Rivers.are_true_of(self, water: Drainage) -> Bool {
   are_main_sources(water, @sources)
+    and @scales.are_true_of(water)
+    and (every branch in 0..water.size() { is_outweighed(water, @scales, @sources, branch) })
     and @ends.size == water.size()
     and every cell in 0..water.size() { is_settled(water, @sources, @ends, cell) }
 }
@@ -18,8 +20,10 @@ spec fn flows_into(water: Drainage, from: Cell, to: Cell) -> Bool {
   from < water.size() and from != to and water.downstream(from) == to
 }
 
-spec fn is_at_least(water: Drainage, branch: Cell, other: Cell) -> Bool {
-  Branches.of(water).weight(water, branch) >= Branches.of(water).weight(water, other)
+// Of two branches that drain the same, the one that comes first on the sheet is the greater.
+pub spec fn is_at_least(water: Drainage, branch: Cell, other: Cell) -> Bool {
+  water.counts[branch] > water.counts[other]
+    or (water.counts[branch] == water.counts[other] and branch <= other)
 }
 
 pub spec fn are_main_sources(water: Drainage, sources: [Cell]) -> Bool {
@@ -30,10 +34,21 @@ pub spec fn are_main_sources(water: Drainage, sources: [Cell]) -> Bool {
     and every branch in 0..water.size() { is_outdone(water, sources, branch) }
 }
 
-// Whether the main source of the cell below this one is a branch that's at least as great.
+// Whether the cell below this one has a main source, which is at least as great if both are dry.
 spec fn is_outdone(water: Drainage, sources: [Cell], branch: Cell) -> Bool {
   fork = water.downstream(branch)
-  fork == branch or (sources[fork] != fork and is_at_least(water, sources[fork], branch))
+  fork == branch
+    or (sources[fork] != fork
+      and (water.is_lake(branch)
+        or water.is_lake(sources[fork])
+        or is_at_least(water, sources[fork], branch)))
+}
+
+spec fn is_outweighed(water: Drainage, scales: Branches, sources: [Cell], branch: Cell) -> Bool {
+  fork = water.downstream(branch)
+  fork == branch
+    or (sources[fork] != fork
+      and scales.weight(water, sources[fork]) >= scales.weight(water, branch))
 }
 
 // Whether a river goes on past this cell.
@@ -47,10 +62,11 @@ spec fn is_settled(water: Drainage, sources: [Cell], ends: [Cell], cell: Cell) -
 }
 
 // For each cell, the greatest branch that flows into it. A spring has itself.
-pub fn main_sources(water: Drainage) -> List<Cell> {
+fn main_sources(water: Drainage, scales: Branches) -> List<Cell> {
+  proved require scales.are_true_of(water)
   claim are_main_sources(water, result)
+  claim every branch in 0..water.size() { is_outweighed(water, scales, result, branch) }
 
-  scales = Branches.of(water)
   var sources = List.filled_by(water.size(), cell => Cell(cell))
   for cell in 0..water.size() {
     invariant every fork in 0..water.size() {
@@ -58,7 +74,7 @@ pub fn main_sources(water: Drainage) -> List<Cell> {
     }
 
     // Each fork has the greatest of the branches that have been seen so far.
-    invariant every branch in 0..cell { is_outdone(water, sources, branch) }
+    invariant every branch in 0..cell { is_outweighed(water, scales, sources, branch) }
 
     next = water.downstream(cell)
     if next == cell { continue }
@@ -73,13 +89,14 @@ pub fn main_sources(water: Drainage) -> List<Cell> {
 pub fn Rivers.of(water: Drainage) -> Rivers {
   claim result.are_true_of(water)
 
-  sources = main_sources(water)
+  scales = Branches.of(water)
+  sources = main_sources(water, scales)
   var ends = List.filled(water.size(), Cell(0))
   for cell in water.routes.order {
     ends[cell] = if runs_on(water, sources, cell) { ends[water.downstream(cell)] } else { cell }
   }
 
-  Rivers { sources, ends }
+  Rivers { sources, ends, scales: proof_only(scales) }
 }
 
 spec fn is_course(end: Cell, sources: [Cell], course: [Cell]) -> Bool {

@@ -73,7 +73,7 @@ test "each land cell is on the one river that a walk downstream finds" (width: u
 test "a river goes up the right branch at each fork of a land of lakes" {
   set_time_limit(120s)
   water = Drainage(lakeland(each(0..40)))
-  (sources, taken) = (main_sources(water), branches_taken(water))
+  (sources, taken) = (Rivers.of(water).sources, branches_taken(water))
   for fork in 0..water.size() {
     if not water.is_sea(fork) { expect sources[fork] == taken[fork] }
   }
