@@ -1,3 +1,4 @@
+import ./currents { Currents }
 import ./islands { lakeland, rough_island }
 import ./lakes { Lake }
 
@@ -72,7 +73,8 @@ test "each land cell is on the one river that a walk downstream finds" (width: u
 // Small lakes seldom have several streams, so these islands are mostly hollow.
 test "a river goes up the right branch at each fork of a land of lakes" {
   set_time_limit(120s)
-  water = Drainage(lakeland(each(0..40)))
+  flooded = Drainage(lakeland(each(0..40)))
+  water = each(flooded, Currents.of(flooded).steered(flooded, flooded.routes.downstream))
   (sources, taken) = (Rivers.of(water).sources, branches_taken(water))
   for fork in 0..water.size() {
     if not water.is_sea(fork) { expect sources[fork] == taken[fork] }
