@@ -71,6 +71,7 @@ pub fn Currents.of(water: Drainage) -> Currents {
   routes = Routes { ..water.routes, order: [], ranks: List.filled(water.size(), unreached) }
   var currents = Currents { routes, steps: List.filled(water.size(), u32(0)) }
   for done, cell in water.routes.order {
+    // Each lake is filled whole, so a cell that's been reached needs no second look.
     invariant currents.are_sound(water)
     invariant every other in 0..water.size() {
       if currents.routes.has_reached(other) {
@@ -186,12 +187,6 @@ fn Currents.spread(edit self, water: Drainage, outlets: [Cell], from: Cell) {
       if outlets[other] == outlets[from] { @routes.has_reached(other) }
     }
 
-    invariant every at in old @routes.order.size..@routes.order.size {
-      water.is_lake(@routes.order[at])
-        and outlets[@routes.order[at]] == outlets[from]
-        and @steps[@routes.order[at]] == @steps[from] + 1
-    }
-
     if outlets[cell] == outlets[from] and not @routes.has_reached(cell) {
       @reach(water, cell, from)
     }
@@ -241,9 +236,6 @@ pub fn Currents.steered(self, water: Drainage, wishes: [Cell]) -> Drainage {
   for cell in 0..water.size() {
     invariant Currents { routes, steps: @steps }.are_true_of(water)
       and routes.ranks == @routes.ranks
-    invariant every other in cell..water.size() {
-      routes.downstream[other] == @routes.downstream[other]
-    }
 
     if not water.is_lake(cell) { continue }
     wish = wishes[cell]

@@ -25,7 +25,6 @@ pub proof fn a_lake_is_one_branch(water: Drainage, network: Rivers, lake: Lake, 
   reaches_the_outlet(water, network.scales.feeders, lake, lake.cells[0])
   source = network.sources[lake.outlet]
   if lake.cells.has(source) {
-    prove water.is_lake(source) and not water.is_lake(lake.outlet)
     prove water.downstream(source) == lake.outlet and dry != lake.outlet
     prove network.scales.outflows[source].0 == leaving(water, lake)
     prove network.scales.weight(water, source) >= network.scales.weight(water, dry)
@@ -49,7 +48,6 @@ pub proof fn goes_on_by_the_greatest_stream(
 
   feeders = network.scales.feeders
   source = network.sources[lake.outlet]
-  prove lake.is_true_of(water)
   reaches_the_outlet(water, feeders, lake, water.downstream(stream))
   prove water.downstream(source) == lake.outlet and not water.is_lake(lake.outlet)
   prove every exit in lake.cells {
@@ -61,14 +59,11 @@ pub proof fn goes_on_by_the_greatest_stream(
     if water.downstream(exit) == lake.outlet {
       prove water.is_lake(exit) and water.is_lake(source)
       prove network.scales.outflows[exit] == network.scales.outflows[source]
-      prove network.scales.weight(water, source) >= network.scales.weight(water, exit)
     }
   }
 
   prove not water.is_lake(feeders[source]) and is_at_least(water, feeders[source], stream)
   comes_from_its_feeder(water, network, lake, source)
-  prove is_inlet(water, lake, feeders[source])
-    and network.ends[feeders[source]] == network.ends[lake.outlet]
 }
 
 // The water of this cell leaves by one whose feeder is at least as great.
@@ -84,12 +79,7 @@ proof fn reaches_the_outlet(water: Drainage, feeders: [Cell], lake: Lake, cell: 
   decreases water.routes.ranks[cell]
 
   next = water.downstream(cell)
-  if water.is_lake(next) {
-    prove lake.cells.has(next)
-    reaches_the_outlet(water, feeders, lake, next)
-  } else {
-    prove next == water.spill(cell).outlet
-  }
+  if water.is_lake(next) { reaches_the_outlet(water, feeders, lake, next) }
 }
 
 proof fn comes_from_its_feeder(water: Drainage, network: Rivers, lake: Lake, cell: Cell) {

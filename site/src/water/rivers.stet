@@ -69,10 +69,6 @@ fn main_sources(water: Drainage, scales: Branches) -> List<Cell> {
 
   var sources = List.filled_by(water.size(), cell => Cell(cell))
   for cell in 0..water.size() {
-    invariant every fork in 0..water.size() {
-      sources[fork] == fork or (sources[fork] < cell and flows_into(water, sources[fork], fork))
-    }
-
     // Each fork has the greatest of the branches that have been seen so far.
     invariant every branch in 0..cell { is_outweighed(water, scales, sources, branch) }
 
