@@ -26,7 +26,7 @@ The page explains a loop that moves no shore, and a ridge or a valley that's all
 
 ## Across a lake
 
-Water makes straight for a lake's outlet, from wherever it lands or flows in. That goes for a lake of any size, drawn or held by the land. It takes as few steps from cell to cell as the shores allow, and those steps are its kilometers. A drop's line and a river's highlight are ruled, and bend only to get round a headland or an island.
+Water makes straight for a lake's outlet, from wherever it lands or flows in. That goes for a lake of any size, drawn or held by the land. It takes as few steps from cell to cell as the shores allow, and those steps are its kilometers. A drop's line and a river's highlight are ruled, and bend only to get round a headland or an island. A town is measured to that line. A lesser river ends where it meets a greater one, which may be out on the lake.
 
 These must always hold:
 
@@ -60,7 +60,8 @@ The map is a honeycomb of about 79,000 cells, of one square kilometer each. Thes
 - **Every land cell drains to the sea along a path with no loops.** A drop's trip goes from neighbor to neighbor, never climbs, never visits a cell twice, and always ends in the sea. Across a lake, its height is that of the surface.
 - **A lake spills at the lowest point of its rim.** Its water leaves over a cell of the rim that's level with its surface, and no cell of the rim is lower. All of it leaves by that one cell, even if another gap is just as low.
 - **A river's count of drained cells is its own cell plus the counts of everything flowing into it.** That holds for every cell, and the count is also the number of cells whose rain passes there.
-- **Every land cell lies on exactly one river,** which ends in the sea or in a river that drains more. At each fork a river takes the branch that drains more, or of equal ones the first.
+- **Every land cell lies on exactly one river,** which ends in the sea or in a river that drains more. Of two dry branches a river takes the one that drains more, or of equal ones the first. At an outlet, it chooses between the lake and a dry branch by all the water that leaves the lake.
+- **A river that runs up into a lake goes on above it by the stream that brings the lake most water,** or of equal ones the first.
 - The list of lakes has every flooded cell once, with the largest lake first. Each lake in it is one connected stretch of water with dry ground all round, and has its true outlet, level and depth.
 - The land that's found to drain through a spot is just the cells whose trips pass it.
 - All the land on a drop's trip is in one basin, which is that of the mouth that it leaves by.
@@ -70,6 +71,8 @@ These are **proved** for every map that the page can make, in [atlas.stet](site/
 - The edge of the sheet is sea, because the last step in making ground sets it so. A land cell's neighbors are therefore the cells beside it on the sheet, and no trip jumps from one side to the other.
 - All the sea is joined to the edge of the sheet, so no river ends in a hole inland.
 - Each cell that was drawn as water is sea or lies under a lake, and no cell inside the edge that was drawn as land is sea. Which cells a loop takes in is only tested.
+- **Water crosses a lake in the fewest steps.** From no cell of a lake could a boat reach the outlet in fewer. That the steps lie along a straight line is only tested.
+- Sending it that way changes no cell's ground or surface, and no lake's outlet. Every dry cell flows where it would have, and drains as much.
 - Each lake that gets a made-up name is a whole lake with its true outlet, level and depth. Each such river has a real mouth, and that mouth's count.
 
 These are **proved** of your names, in [sketch.stet](site/src/sketch.stet) and [gazetteer.stet](site/src/map/gazetteer.stet).
@@ -93,6 +96,8 @@ The proofs say nothing of what's drawn or shown. These are **only tested**.
 - That the lettering, the table, the list, the box and the story show the same name, and that naming leaves the other made-up names alone.
 - The box, dragging and the list, by pointer, keys and touch. That 200 names slow a redraw by only a tenth to a fifth was timed by hand.
 - Ink widths, tints, figures, and the raindrop's line and story.
+- That a line across a lake is ruled, at any angle and among islands, and stays on the water but for grazing a shore. The cells that it's counted by keep within 3 km of it on open water. That a drop from a spring follows the river's highlight, for as many kilometers.
+- Which way a river goes where two lakes share an outlet, where a lake ties with a dry branch, or on a lake that no stream feeds. Every fork of many small islands is compared with a slow model.
 - That the saved picture is the map on the screen. The tests read the PNG, and compare it with the screen at sample points in its title, tint, streams and names.
 - That the page puts the question and does as it's told, and that Undo, a reload and other tabs keep track of what's saved. That's tried on random sessions in two tabs.
 - The notice of a save that can't be read, and its download.
@@ -102,7 +107,7 @@ A sketch that's opened or reloaded is **checked at run time**. It's refused if i
 
 ## What the brief left open
 
-- Between your strokes the ground gets small random hills, and three rounds of erosion, which is what makes rivers branch. Erosion cuts a channel out of a small or shallow hollow, unless you drew it with Water. The rules apply to the ground that's left.
+- Between your strokes the ground gets small random hills, and three rounds of erosion, which is what makes rivers branch. Erosion cuts a channel out of a small or shallow hollow, unless you drew it with Water. The rules apply to the ground that's left. While it's being worn, water follows a hollow's bed, and only the finished map sends it straight across.
 - Water that's cut off from the sea is a lake, so it has a river out. Its bed is flat and below all land, so no valley drains it, and a ridge only rises from it inside a coast.
 - A coast is roughened a little, and is held back from the edge of the sheet.
 - Coast only undoes sea and drawn water, so it raises no island in a lake that ridges hold. Ridge does, and Coast's advice there says so.
