@@ -47,8 +47,16 @@ fn fullest_branches(water: Drainage) -> List<Cell> {
 // How thickly a river is inked where it has drained this many cells.
 pub fn ink_width(count: u32) -> F64 { 0.13 * F64(count).pow(0.4) }
 
-// One cell's stretch of a river.
-pub data Reach { from: Point, to: Point, width: F64 }
+// One cell's stretch of a river. One that's `on_open_water` is best left uninked: the lake would
+// cover it, except where a great river rounds a headland and blots the shore.
+pub data Reach { from: Point, to: Point, width: F64, on_open_water: Bool }
+
+// A pool or a narrow neck doesn't count, since the river's ink may be wider than that.
+fn is_on_open_water(water: Drainage, cell: Cell) -> Bool {
+  water.is_lake(cell)
+    and water.is_lake(water.downstream(cell))
+    and water.terrain.neighbors(cell).count(other => water.is_lake(other)) >= 3
+}
 
 // Every stretch that drains at least `least_count` cells, and then the lesser ones among `named`.
 pub fn reaches(water: Drainage, bends: Bends, least_count: u32, named: [Cell] = []) -> List<Reach> {
@@ -62,5 +70,6 @@ pub fn reaches(water: Drainage, bends: Bends, least_count: u32, named: [Cell] = 
     from: bends.at(cell),
     to: bends.at(water.downstream(cell)),
     width: ink_width(water.counts[cell]),
+    on_open_water: is_on_open_water(water, cell),
   })
 }

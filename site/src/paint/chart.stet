@@ -66,6 +66,7 @@ fn paint_land(brush: Brush, atlas: Atlas, look: Look, named: [Cell]) {
 fn paint_rivers(brush: Brush, atlas: Atlas, look: Look, named: [Cell]) {
   var by_tenths = Map<Int, List<streams.Reach>>()
   for reach in streams.reaches(atlas.water, atlas.bends, look.least_count(), named) {
+    if reach.on_open_water { continue }
     by_tenths.get_or_insert((reach.width * 10.0).round().to_int_clamped(), []).push(reach)
   }
 

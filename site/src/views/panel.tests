@@ -89,6 +89,20 @@ test "a river's ink is wider near its mouth than near its spring" {
   }
 }
 
+test "a great river leaves no blot on a headland that it rounds in a lake" {
+  set_time_limit(120s)
+  sketch = wide_island([box(:water, 130, 100, 830, 540), box(:coast, 250, 80, 270, 470)])
+  water = Atlas.of(sketch).water
+  beside = water.trip(doodles.cell(700.0, 300.0))
+    .filter(
+      cell => water.is_lake(cell) and water.counts[cell] > 20_000 and sheet.center(cell).y > 440.0
+    )
+    .flat_map(cell => water.terrain.neighbors(cell).filter(other => not water.is_lake(other)))
+  expect beside.size >= 3
+  tab = open_with(sketch)
+  for point in beside.map(sheet.center) { expect color_at(tab, point.x, point.y).r > 0x60 }
+}
+
 test "the slider inks smaller streams, or leaves them out" {
   atlas = Atlas.of(samples.example())
   brook = atlas.places.rivers[2].course.first_where(cell => atlas.water.counts[cell] < 120)
