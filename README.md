@@ -61,9 +61,9 @@ The map is a honeycomb of about 79,000 cells, of one square kilometer each. Thes
 - **A lake spills at the lowest point of its rim.** Its water leaves over a cell of the rim that's level with its surface, and no cell of the rim is lower. All of it leaves by that one cell, even if another gap is just as low.
 - **A river's count of drained cells is its own cell plus the counts of everything flowing into it.** That holds for every cell, and the count is also the number of cells whose rain passes there.
 - **Every land cell lies on exactly one river,** which ends in the sea or in a river that drains more. Of two dry branches a river takes the one that drains more, or of equal ones the first. At an outlet, it chooses between the lake and a dry branch by all the water that leaves the lake.
-- **A river that runs up into a lake goes on above it by the stream that brings the lake most water,** or of equal ones the first.
-- The list of lakes has every flooded cell once, with the largest lake first. Each lake in it is one connected stretch of water with dry ground all round, and has its true outlet, level and depth.
-- The land that's found to drain through a spot is just the cells whose trips pass it.
+- **A river that runs up into a lake goes on above it by the stream that brings the lake most water,** or of equal ones the first. That's proved of the river that comes up through the outlet. Which way a lesser river goes on a lake is only tested.
+- Every flooded cell is in exactly one lake. Each lake is one connected stretch of water with dry ground all round, and has its true outlet, level and depth. Lakes are ranked largest first.
+- The land that drains through a spot is exactly the land whose rain passes it.
 - All the land on a drop's trip is in one basin, which is that of the mouth that it leaves by.
 
 These are **proved** for every map that the page can make, in [atlas.stet](site/src/map/atlas.stet), [plan.stet](site/src/land/plan.stet) and [sheet.stet](site/src/sheet.stet).
@@ -73,17 +73,20 @@ These are **proved** for every map that the page can make, in [atlas.stet](site/
 - Each cell that was drawn as water is sea or lies under a lake, and no cell inside the edge that was drawn as land is sea. Which cells a loop takes in is only tested.
 - **Water crosses a lake in the fewest steps.** From no cell of a lake could a boat reach the outlet in fewer. That the steps lie along a straight line is only tested.
 - Sending it that way changes no cell's ground or surface, and no lake's outlet. Every dry cell flows where it would have, and drains as much.
-- Each lake that gets a made-up name is a whole lake with its true outlet, level and depth. Each such river has a real mouth, and that mouth's count.
+- Each lake that gets a made-up name is a whole lake with its true outlet, level and depth. Each river that gets one ends in the sea, and drains as much as its mouth does.
 
 These are **proved** of your names, in [sketch.stet](site/src/sketch.stet) and [gazetteer.stet](site/src/map/gazetteer.stet).
 
-- Adding, renaming, moving or removing a name changes nothing else in the sketch. Drawing, erasing and typing the title change no name.
-- On any map, each of your names is accounted for, unaltered and in order, as showing or as waiting.
-- No two of your names are on one river, lake or peak, and one only gives way to an older one that's there. A thing that has your name is called by it, and not by a made-up one. Finding the thing that's nearest to a pin is only tested.
+- Adding, renaming, moving or removing a name changes no stroke, and not the title. That it does what you asked, and leaves your other names alone, is only tested.
+- Drawing, erasing and typing the title change no name.
+- However you redraw, each of your names is kept, unaltered and in order, and either has its place or is waiting. Which place it finds, and whether a town is under water, is only tested.
+- No two of your names are on one river, lake or peak, and one only gives way to an older one that's there. A thing that has your name is called by it, and not by a made-up one.
 
 This is **proved** of the kept map, in [work.stet](site/src/work.stet).
 
-- The step that New map and Open take replaces the sketch just when it's the very one that you gave up, or has the fingerprint that it had when started, opened or last saved. Otherwise it changes nothing. Editing a sketch never counts as saving it. That a change of strokes, names or title changes the fingerprint is only tested.
+- New map and Open replace your map just when it counts as saved, or is the very one that you agreed to lose. Otherwise they change nothing. Editing never counts as saving.
+
+A map counts as saved while its fingerprint is the one that it had when started, opened or last saved. That any change of strokes, names or title changes the fingerprint is only tested. Saving counts as soon as you choose it, even if the download is then blocked or canceled.
 
 The proofs say nothing of what's drawn or shown. These are **only tested**.
 
