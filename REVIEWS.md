@@ -1,5 +1,50 @@
 # Reviews
 
+## 2027-01-08, a second review, at d271689
+
+This one looked where the review below didn't: at how strokes become ground, at the tools' advice, and at doing things twice. Four small bugs turned up, and each was seen in Chromium on the built page. The code is the same as at 5c05f1f, so the two bugs below still stand.
+
+Points are on the 960 × 640 sheet. "The island" has seed 0 and one Coast through (100, 70), (860, 70), (860, 570) and (100, 570).
+
+### Bugs
+
+**1. Double-clicking an answer to "Replace …?" draws on the map.**
+
+- Input: in a 1400 × 900 window, on the example with Ridge in hand, type the title "Harn". Choose New map, A blank island, and double-click Cancel. Then ask for a blank island again, double-click Replace it, and press Undo once.
+- Right answer: Cancel leaves the map as it was, and the new island is blank. README.md says that one Undo brings the old map back.
+- What it did: Cancel added a Ridge tap at (513, 395) to the old map, and Under lakes went from 1,515 to 1,628 km². Replace it gave an island with a mountain on it, and Undo took away only that. "Save the sketch and go on" does the same. Nothing says that a stroke was added, and it's kept with the sketch.
+
+**2. In a lake that ridges hold, a loop can move no shore and get no explanation.**
+
+- Input: on the example, widen Lake Wenara with Water through (561, 204), (641, 204), (641, 274) and (561, 274). Then draw an island with Coast through (586, 224), (616, 224), (616, 254) and (586, 254).
+- Right answer: an island, or advice on why there's none. README.md says that Coast undoes drawn water, that the page "explains a loop that moves no shore", and that Coast's advice in such a lake points to Ridge.
+- What it did: there's no island and no advice, and Under lakes stays at 1,788 km².
+- Water is silent too. On the island, draw a Ridge ring of radius 100 round (480, 320), and then Water through (430, 270), (530, 270), (530, 370) and (430, 370). Not a pixel changes, and nothing is said. Yet a Ridge tap at (480, 320), which would have raised an island, now doesn't, and says "Draw a coast round it to bring it up".
+
+**3. Dragging a region's name near the side of the sheet doesn't move it.**
+
+- Input: on the example, name a region "The Great Western Ocean" at (40, 450). With Name, drag its lettering from (150, 450) to (250, 450).
+- Right answer: the name moves east with the hand, where there's room. README.md says "drag it to move it".
+- What it did: the map is the same to the pixel, with no message, though the sketch counts it as a move.
+
+**4. Typing into a full name deletes its last letter.**
+
+- Input: name a region "The Great and Terrible Sea of Lost Souls", which is 40 characters. Rename it, and press Home, x, Backspace and Enter.
+- Right answer: the name keeps its ending. The Title field, with the same text, refuses the x.
+- What it did: the name is now "The Great and Terrible Sea of Lost Soul", with no warning.
+
+### For the owner to decide
+
+- **Should a small pond bring a large lake with it?** On the island, draw Water through (552, 232), (568, 232), (568, 248) and (552, 248), which is about 33 km². Under lakes goes from 456 to 990 km², mostly in a separate Lake Galara that wasn't drawn. Of 135 such ponds across the island, 21 added over 150 km². On the example, none did.
+- **Double-clicking Remove takes two names.** With the towns Ford and Highgate, double-click Remove Ford, and both go. Each takes an Undo, and in a long list you might not notice the second.
+- **Clearing the site's data wipes an open map.** With unsaved strokes and names on the screen, the tab turns to the example at once. There's no notice, and Undo is empty.
+
+### What was tried
+
+- **In Chromium:** shortcuts behind dialogs and menus, in the title, with capitals and on a Russian layout. Composed Japanese input, also at the 40-character limit. Opening one file twice, the largest seed, and saving under odd titles. Lifting the pen off the map, and a right click during a stroke. Going Back after another tab drew, and blocked storage, which is reported. Land, and then water, over the whole sheet. Five window sizes: at 900 × 700 the Rain button sticks out, and the page scrolls sideways.
+- **Making ground, by tests that weren't kept:** going over a ridge or a tap seven times never lowered it, in 60 places. Two Valley strokes let out over 90% of a ring's lake, in each of 12 directions. Of 199 islands drawn in drawn lakes, five were all or nearly all under water, which is bug 2. Up to 400 ridges or valleys on one line, or over the whole island, gave no panic and no ground over 9,000 m.
+- The water's proved rules weren't tried again.
+
 ## 2027-01-08, at 5c05f1f
 
 Points are on the 960 × 640 sheet. Two small bugs turned up, both in names. None was found in the water's rules.
