@@ -143,6 +143,18 @@ test "a name that has no room is flagged, and one that's waiting can be renamed"
   expect saved(tab).names == [names[0], name(:lake, "Tarn", 20, 20), names[2]]
 }
 
+test "double-clicking Remove takes one name, and a separate click takes the next" {
+  set_time_limit(120s)
+  names = [
+    name(:town, "Ford", 560, 410), name(:town, "Highgate", 625, 440), name(:town, "Fell", 550, 305),
+  ]
+  tab = open_with(Sketch { ..samples.example(), names })
+  tab.double_click("Remove Ford")
+  expect saved(tab).names == names[1..]
+  tab.click("Remove Highgate")
+  expect saved(tab).names == names[2..]
+}
+
 test "a town that's marked by the keys is shared between tabs, moved, saved and opened again" {
   set_time_limit(240s)
   (tab, other) = (open_page(), open_page())

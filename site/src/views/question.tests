@@ -106,6 +106,29 @@ test "the question is answered by the keys, and starts on the answer that loses 
   expect tab.attribute("Coast", "aria-pressed") == "true"
 }
 
+test "double-clicking an answer draws nothing, but a double-click on the map is two taps" {
+  set_time_limit(180s)
+  harn = Sketch { ..samples.example(), title: "Harn" }
+  tab = open_page()
+  tab.resize(1400, 900)
+  tab.type("Title", "Harn")
+  for answer in ["Cancel", "Replace it", "Save the sketch and go on"] {
+    new_map(tab, "A blank island")
+    tab.double_click(answer)
+    if answer != "Cancel" {
+      expect saved(tab).strokes.map(it => it.pen) == [:coast]
+      tab.click("Undo")
+    }
+
+    settle(tab)
+    expect saved(tab) == harn and tab.texts(css("#lakes")) == ["1,515 km²"]
+  }
+
+  expect tab.downloads().map(file => file.name) == ["Harn.json"]
+  tab.double_click(board())
+  expect saved(tab) == harn.plus(hill).plus(hill)
+}
+
 test "an answer doesn't give up what another tab drew after the question" {
   set_time_limit(120s)
   (answer, is_heard) = (each("Replace it", "Save the sketch and go on"), each(false, true))
