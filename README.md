@@ -22,6 +22,8 @@ Sketch mountain ridges on an island, and the map supplies the slopes, lakes and 
 
 If the browser's save can't be read, a notice says so, and names what was shown instead: the example, or an older map. It offers the damaged text as a download. It stays in every tab, through drawing and reloading, until you dismiss it, which gives up the text. The browser has no room to note a damaged text of over about 2 MB, and the page then says that it couldn't save, so download that one before you reload.
 
+When a button goes away, the second press of a double-click or a double tap does nothing to whatever takes its place. For a finger or a pen, that's a press within half a second and 40 pixels. Quick taps on the map itself each count.
+
 The page explains a loop that moves no shore, and a ridge or a valley that's all under the sea or a drawn lake.
 
 ## Across a lake
@@ -104,6 +106,7 @@ The proofs say nothing of what's drawn or shown. These are **only tested**.
 - That the saved picture is the map on the screen. The tests read the PNG, and compare it with the screen at sample points in its title, tint, streams and names.
 - That the page puts the question and does as it's told, and that Undo, a reload and other tabs keep track of what's saved. That's tried on random sessions in two tabs.
 - The notice of a save that can't be read, and its download.
+- That a button that goes away does the same pressed twice as once, by mouse and by finger.
 - The tools and their advice, the keys, Undo, saving from several tabs, and interrupted gestures. That a save outlasts a crash of the browser was tried by hand, and the tests only check where it's kept.
 
 A sketch that's opened or reloaded is **checked at run time**. It's refused if it has an empty stroke, a point or a pin off the sheet, or a name that's blank, has a control character or is over 40 characters.

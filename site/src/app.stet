@@ -3,6 +3,7 @@ import widgets/toasts
 import widgets/tooltips
 import ./state/hand
 import ./views/board { Board }
+import ./views/double_presses
 import ./views/file_menus { FileMenus }
 import ./views/keys
 import ./views/name_box { NameBox }
@@ -14,7 +15,7 @@ import ./views/toolbar { Toolbar }
 const config = site.Config { base: "./", wasm: ["site/src/land/shape"] }
 
 view Page() {
-  <div class="desk light" on.keydown={keys.press_on_page(event)}>
+  <div class="desk light" on.mount={double_presses.listen()} on.keydown={keys.press_on_page(event)}>
     <header>
       <h1>"Ridges Make Rivers"</h1>
       <p>"You draw the mountains. The water finds its own way."</p>

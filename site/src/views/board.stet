@@ -23,6 +23,16 @@ fn reach_of(event: PointerEvent) -> F64 {
   if event.touch { 14.0 * sheet.width / event.width } else { hand.usual_reach }
 }
 
+fn press(event: PointerEvent) {
+  if event.button == 0 {
+    hand.press(:pointer(event.id), point_of(event), reach_of(event))
+  }
+}
+
+// A mouse's pointerdown waits for its mousedown, since only that can be told from the rest of a
+// double-click.
+var mouse_press: PointerEvent? = none
+
 // Whether the overlay has something that has to pass under the names.
 live has_trail = rain.has_fallen or naming.chosen is not none
 
@@ -89,10 +99,10 @@ pub view Board() {
     on.blur={hand.interrupt()}
     aria-busy={studio.is_behind}
     on.pointerdown={
-      if event.button == 0 {
-        hand.press(:pointer(event.id), point_of(event), reach_of(event))
-      }
+      @mouse_press = none
+      if event.touch or event.pen { press(event) } else { @mouse_press = event }
     }
+    on.mousedown={if @mouse_press.take() is some(down) { press(down) }}
     on.pointermove={hand.move_to(:pointer(event.id), point_of(event))}
     on.pointerup={hand.lift(:pointer(event.id))}
     // A tap ends in a click, which would land on the box that the tap has just opened.

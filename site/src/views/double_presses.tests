@@ -1,7 +1,7 @@
 import json
 import test_tabs { BrowserTab, css, open_blank_tab, wait }
 import ../doodles { island, name }
-import ../mapmaker { board, saved, settle }
+import ../mapmaker { board, new_map, saved, settle }
 import ../sketch { Sketch }
 
 with test_tabs
@@ -18,8 +18,9 @@ fn press(tab: BrowserTab, target: Str, way: Way, is_double: Bool) {
       tab.hover(target)
       (button, page) = (tab.bounding_box(target), tab.bounding_box(css("html")))
       (x, y) = (button.x + button.width / 2.0 - page.x, button.y + button.height / 2.0 - page.y)
-      for slip in 0..=Int(is_double) {
-        tab.finger_down(css("html"), x + 5.0 * F64(slip), y)
+      tab.tap(target)
+      if is_double {
+        tab.finger_down(css("html"), x + 5.0, y)
         tab.finger_up()
       }
     }
@@ -85,5 +86,24 @@ test "pressing a button that goes away does the same twice as once, whatever tak
     }
 
     expect (target, state(twice)) == (target, state(once))
+  }
+}
+
+test "a finger draws where a button was after a pause, elsewhere at once, and with each quick tap" {
+  set_time_limit(120s)
+  tab = open_in("tablet", 1400, 900)
+  for (pause, aside) in [(600ms, 0.0), (0ms, 60.0)] {
+    before = saved(tab).strokes.size
+    new_map(tab, "A surprise")
+    (button, map) = (tab.bounding_box("Cancel"), tab.bounding_box(board()))
+    tab.tap("Cancel")
+    wait(pause)
+    for _ in 0..2 {
+      (x, y) = (button.x + button.width / 2.0 - map.x, button.y + button.height / 2.0 - map.y)
+      tab.finger_down(board(), x + aside, y)
+      tab.finger_up()
+    }
+
+    expect saved(tab).strokes.size == before + 2
   }
 }

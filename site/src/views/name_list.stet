@@ -1,5 +1,6 @@
 // The mapmaker's names, oldest first.
 import icons { Icon }
+import page { Window }
 import ../map/listing
 import ../map/offers { Offer }
 import ../sketch { Name }
@@ -42,10 +43,16 @@ pub view NameList() {
           >
             <Icon name={icons.pencil}/>
           </button>
+          // The key takes this button away with its name, or a double-click would remove two.
           <button
+            id="remove-{age}"
+            key={@rows.size}
             class="ghost icon small"
             aria-label="Remove {row.name.text}"
-            on.click={studio.apply(:name(:remove(row.name)))}
+            on.click={
+              studio.apply(:name(:remove(row.name)))
+              Window.focus("remove-{age}")
+            }
           >
             <Icon name={icons.x}/>
           </button>

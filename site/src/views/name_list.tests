@@ -153,6 +153,7 @@ test "double-clicking Remove takes one name, and a separate click takes the next
   expect saved(tab).names == names[1..]
   tab.click("Remove Highgate")
   expect saved(tab).names == names[2..]
+  expect tab.is_focused("Remove Fell")
 }
 
 test "a town that's marked by the keys is shared between tabs, moved, saved and opened again" {

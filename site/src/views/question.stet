@@ -16,7 +16,8 @@ pub view Question() {
       if question.is_repeated {
         <p role="alert">"It was changed in another tab meanwhile, so please choose again."</p>
       }
-      <footer class="row">
+      // A question that's put again has new buttons, or a double-click would answer it unseen.
+      <footer class="row" key={question.about}>
         <button class="primary" autofocus on.click={files.answer(:save)}>
           "Save the sketch and go on"
         </button>

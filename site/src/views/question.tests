@@ -147,6 +147,18 @@ test "an answer doesn't give up what another tab drew after the question" {
   expect tab.downloads().any(file => file.text() == json.encode(theirs)) == (answer != "Replace it")
 }
 
+test "a double-click doesn't also answer the question when it's put again" {
+  set_time_limit(120s)
+  theirs = island([hill])
+  tab = open_with(island([]))
+  new_map(tab, "The example")
+  for title in ["Skye", "Mull"] {
+    tab.store(:unsent, "sketch", json.encode(Sketch { ..theirs, title }))
+    tab.double_click("Replace it")
+    expect saved(tab) == Sketch { ..theirs, title } and tab.has_text(css("dialog"), "another tab")
+  }
+}
+
 test "a sketch that's saved in another tab counts as saved, and leaves Undo alone" {
   set_time_limit(120s)
   (tab, other) = (open_page(), open_page())
