@@ -66,6 +66,19 @@ test "a river runs straight through a drawn lake, in its highlight, the table, t
   ]
 }
 
+test "a stream that ends in a lake is listed as of the shore, but not one that runs on below it" {
+  set_time_limit(180s)
+  tab = open_page()
+  give_name(tab, "River", "Beck", 708.0, 270.0)
+  give_name(tab, "River", "Wend", 531.0, 405.0)
+  expect listed(tab) == [
+    "Beck River, 27 km, drains 268 km², flows into Lake Wenara",
+    "Wend River, 142 km, drains 5,202 km², joins the Selund",
+  ]
+  give_name(tab, "Lake", "The Deep", 620.0, 255.0)
+  expect listed(tab)[0] == "Beck River, 27 km, drains 268 km², flows into The Deep"
+}
+
 test "when a ridge puts two names on one river, the newer waits until the older goes" {
   set_time_limit(180s)
   tab = open_page()
