@@ -1,5 +1,6 @@
-import ../doodles { name, stroke, wide_island }
-import ../sketch { Name }
+import ../doodles { lake_district, name, scribbles, stroke, wide_island }
+import ../samples
+import ../sketch { Dot, Name }
 
 fn described(atlas: Atlas, names: [Name]) -> List<Text> {
   gazetteer = Gazetteer.of(atlas, names)
@@ -10,4 +11,56 @@ test "a brook that ends in a wide lake isn't credited with the lake" {
   atlas = Atlas.of(wide_island([stroke(:water, [(250, 180), (700, 180), (700, 460), (250, 460)])]))
   expect described(atlas, [name(:river, "Brook", 387, 187)])
     == ["River, 12 km, drains 54 km², flows into Lake Isdra"]
+}
+
+// What the list should say, by following a drop from the river's spring for as long as it's on it.
+fn by_a_drop(atlas: Atlas, gazetteer: Gazetteer, river: Thing) -> Text {
+  trip = atlas.water.trip(atlas.course(river).last() else panic("a river has a spring"))
+  var steps = 0, dry_steps = 0
+  while not atlas.water.is_sea(trip[steps]) and atlas.things.river_through(trip[steps]) == river {
+    steps += 1
+    if not atlas.water.is_lake(trip[steps - 1]) { dry_steps = steps }
+  }
+
+  var ending = ""
+  if atlas.things.lake_over(trip[dry_steps]) is some(lake) {
+    (steps, ending) = (dry_steps, ", flows into {gazetteer.name_of(lake) else "a lake"}")
+  } else if not atlas.water.is_sea(trip[steps])
+      and gazetteer.name_of(atlas.things.river_through(trip[steps])) is some(greater) {
+    ending = ", joins the {greater}"
+  }
+
+  drained = Int(atlas.water.counts[trip[steps - 1]])
+  "River, {sheet.kilometers(steps).with_commas()} km, drains {drained.with_commas()} km²{ending}"
+}
+
+test "every river that can be named is listed as a drop from its spring finds it" {
+  set_time_limit(120s)
+  var lines = List<Text>()
+  for sketch in [
+    samples.example(), lake_district(), samples.surprise(1), scribbles(1), scribbles(2),
+  ] {
+    atlas = Atlas.of(sketch)
+    var names = Map<Thing, Name>()
+    for cell in atlas.water.routes.order {
+      if not things.is_dry(atlas.water, cell) or atlas.water.counts[cell] < 50 { continue }
+      river = atlas.things.river_through(cell)
+      names[river] = Name {
+        kind: :river,
+        text: "Ea {river.cell}",
+        pin: Dot.near(sheet.center(cell)),
+      }
+    }
+
+    gazetteer = Gazetteer.of(atlas, names.values())
+    for age, river in names.keys() {
+      line = describe(atlas, gazetteer, gazetteer.entries[age])
+      expect line == by_a_drop(atlas, gazetteer, river)
+      lines.push(line)
+    }
+  }
+
+  for ending in ["flows into Lake", "flows into a lake", "joins the"] {
+    expect lines.count(line => line.contains(ending)) >= 3
+  }
 }
