@@ -43,7 +43,7 @@ Press a spot with Name, and a box offers the nearest river, lake and peak within
 - **A river** runs upstream by the branch that drains more at each fork, and downstream until it meets the sea or a greater branch. At its outlet a whole lake counts as one branch, and the river goes on above it by the stream that brings it most water. Where two streams meet on a lake, the greater is the one that brought more to the shore. You can press it wherever it's out of a lake and drains at least 50 km². **A lake** covers at least 5 km². **A peak** is dry ground of 600 m or more, with none higher within 5 km.
 - **Ties** go to the cell that comes first in reading order, which is the more northerly, and then the more westerly. That settles two branches that drain the same, two streams that bring a lake as much, two summits of one height within 5 km, and two cells that are equally near a press or a pin.
 - **A name is pinned** to the point of its thing that was nearest your press. After any change it belongs to the nearest thing of its kind within 5 km of the pin, and for a river that's measured to where it can be pressed. If there's none, it waits, off the map, as a river's name does while a lake covers everything within 5 km of its pin. If two names fall on one thing, the older shows and the other waits. A town waits while it's under water. Renaming keeps a name's pin and age, and moving keeps its age.
-- **The panel lists** your names, oldest first, to rename or remove. It gives each one's figures, or why it's waiting, and flags any that has no room on the map.
+- **The panel lists** your names, oldest first, to rename or remove. It gives each one's figures, or why it's waiting, and flags any that has no room on the map. A river that ends on a lake, or just as it enters one, is measured at its last dry cell, and "flows into" that lake. One that runs on below a lake takes the lake in.
 - **Yours replace made-up names** on the map, in the table, in a drop's story and in the picture. No other made-up name changes, unless it's the same as one of yours, capitals aside. Then it gains a syllable, so Selund becomes Nyselund.
 - **Yours are lettered first,** oldest first, clear of each other and of the title, scale and compass. A river that you've named is inked at every Streams setting, from its spring and on down to the sea.
 - **Names** chooses what's lettered on the map and the picture: All, Mine or None, which hides towns too. The table and a drop's story keep their names. A hidden town or region can't be pressed, but it's still in the list.
@@ -99,6 +99,7 @@ The proofs say nothing of what's drawn or shown. These are **only tested**.
 - Which lakes, rivers and peaks get made-up names, a river's length, and where the names are written.
 - What can be named and what's nearest, which is compared with a search of the whole sheet. That names change no ground or water: the map is made from the sketch with its names taken out.
 - That the lettering, the table, the list, the box and the story show the same name, and that naming leaves the other made-up names alone.
+- A river's figures in the list, which are compared with a drop from its spring for every river of five maps.
 - The box, dragging and the list, by pointer, keys and touch. That 200 names slow a redraw by only a tenth to a fifth was timed by hand.
 - Ink widths, tints, figures, and the raindrop's line and story.
 - That a line across a lake is ruled, at any angle and among islands, and stays on the water but for grazing a shore. The cells that it's counted by keep within 3 km of it on open water. That a drop from a spring follows the river's highlight, for as many kilometers.

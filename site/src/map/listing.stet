@@ -26,20 +26,35 @@ fn height(atlas: Atlas, cell: Cell) -> Text { "{altitude(atlas.water, cell).with
 
 fn figures(atlas: Atlas, gazetteer: Gazetteer, thing: Thing) -> Text {
   match thing.kind {
-    :river => {
-      length = sheet.kilometers(atlas.course(thing).size)
-      drained = Int(atlas.water.counts[thing.cell])
-      next = atlas.water.downstream(thing.cell)
-      joined = if atlas.water.is_sea(next) {
-        none
-      } else {
-        gazetteer.name_of(atlas.things.river_through(next))
-      }
-
-      ending = if joined is some(name) { ", joins {with_article(name)}" } else { "" }
-      "{length.with_commas()} km, drains {drained.with_commas()} km²{ending}"
-    }
+    :river => river_figures(atlas, gazetteer, thing)
     :lake => "{atlas.things.lakes[thing.cell].cells.size.with_commas()} km², at {height(atlas, thing.cell)}"
     else => height(atlas, thing.cell)
   }
+}
+
+fn river_figures(atlas: Atlas, gazetteer: Gazetteer, river: Thing) -> Text {
+  course = atlas.course(river)
+  next = atlas.water.downstream(river.cell)
+
+  // What a river gathers on the lake that it ends in is the lake's, and not its own.
+  if (atlas.things.lake_over(river.cell) else atlas.things.lake_over(next)) is some(lake) {
+    shore = course.find_where(cell => not atlas.water.is_lake(cell))
+      else panic("a river is named where it's dry")
+    return "{measures(atlas, course[shore..])}, flows into {gazetteer.name_of(lake) else "a lake"}"
+  }
+
+  joined = if atlas.water.is_sea(next) {
+    none
+  } else {
+    gazetteer.name_of(atlas.things.river_through(next))
+  }
+
+  ending = if joined is some(name) { ", joins {with_article(name)}" } else { "" }
+  measures(atlas, course) + ending
+}
+
+// The course runs upstream.
+fn measures(atlas: Atlas, course: [Cell]) -> Text {
+  drained = Int(atlas.water.counts[course[0]])
+  "{sheet.kilometers(course.size).with_commas()} km, drains {drained.with_commas()} km²"
 }
