@@ -1,7 +1,9 @@
 import json
 import test_tabs { TestFile, css, open_blank_tab, open_tab }
 import ./doodles { box, island, stroke }
-import ./mapmaker { begin_drawing, board, color_at, draw, looks_wet, open_with, saved, settle }
+import ./mapmaker {
+  begin_drawing, board, color_at, draw, looks_wet, open_page, open_with, saved, settle,
+}
 import ./sketch { Sketch }
 
 with test_tabs
@@ -101,6 +103,31 @@ test "a stroke that won't show is explained" {
   tab.click("Coast")
   draw(tab, [(300.0, 200.0), (600.0, 200.0)])
   expect tab.has_text(css(".toast"), "lasso") and saved(tab).strokes.size == 1
+}
+
+test "a Coast in a widened lake makes no island and points to Ridge, which does" {
+  set_time_limit(120s)
+  tab = open_page()
+  tab.click("Water")
+  draw(tab, [(561.0, 204.0), (641.0, 204.0), (641.0, 274.0), (561.0, 274.0)])
+  expect tab.texts(css("#lakes")) == ["1,788 km²"] and tab.texts(css(".toast")) == []
+  tab.click("Coast")
+  draw(tab, [(586.0, 224.0), (616.0, 224.0), (616.0, 254.0), (586.0, 254.0)])
+  expect tab.texts(css("#lakes")) == ["1,788 km²"] and saved(tab).strokes.size == 15
+  expect tab.has_text(css(".toast"), "made no new land")
+    and tab.has_text(css(".toast"), "Ridge raises an island")
+  tab.click("Ridge")
+  draw(tab, [(601.0, 239.0)])
+  expect tab.texts(css("#lakes")) == ["1,656 km²"] and tab.count(css(".toast")) == 1
+}
+
+test "Water inside a lake that ridges hold is kept, and explained" {
+  set_time_limit(120s)
+  tab = open_page()
+  tab.click("Water")
+  draw(tab, [(620.0, 235.0), (660.0, 235.0), (660.0, 270.0), (620.0, 270.0)])
+  expect tab.texts(css("#lakes")) == ["1,515 km²"] and saved(tab).strokes.size == 14
+  expect tab.has_text(css(".toast"), "made no new water")
 }
 
 test "a ridge on land that was just drawn isn't said to be under the sea" {
