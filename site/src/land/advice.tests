@@ -2,9 +2,11 @@ import math { tau }
 import random
 import vectors { vec2 }
 import ../doodles { box, cell, island, stroke, wide_island }
+import ../map/atlas { Atlas }
+import ../map/things
+import ../samples
 import ../sketch { Dot, Pen }
 import ../water/drainage { Drainage }
-import ../water/terrain { Height, lake_bed }
 import ./shape
 
 test "a ridge or a valley is explained if it's all under water that was drawn" {
@@ -42,24 +44,45 @@ test "in a lake that ridges hold, Coast raises no island, and sends you to Ridge
 }
 
 // The strokes are small and near the left of the sheet, where there's margin, sea, land and a lake.
-test "a loop is explained just when it moves no shore" {
+test "a loop by the coast is explained just when it doesn't do its job" {
   set_time_limit(120s)
   sketch = Sketch { strokes: [box(:coast, 90, 120, 400, 520), box(:water, 150, 200, 300, 400)] }
-  before = shores(sketch)
-  var dice = random.new(1), explained = 0
-  for _ in 0..40 {
-    left = dice.below(200)
-    dots = List.filled_by(4, _ => (u16(left + dice.below(30)), u16(300 + dice.below(30))))
-    drawn = stroke(if dice.chance(0.5) { :coast } else { :water }, dots)
-    is_explained = on_drawing(sketch, drawn) is not none
-    expect is_explained == (shores(sketch.plus(drawn)) == before)
-    explained += Int(is_explained)
-  }
-
-  expect 5 <= explained <= 35
+  expect 5 <= try_loops(sketch, 0, 200, 300) <= 35
 }
 
-// The finished ground, with all land cut down to one height.
-fn shores(sketch: Sketch) -> List<Height> {
-  shape.terrain_for(sketch).heights.map(height => min(height, lake_bed + 1))
+// These cross dry land, a lake that ridges hold, and water that was drawn in that lake.
+test "so is a loop in a lake that ridges hold, where Coast points to Ridge" {
+  set_time_limit(120s)
+  expect 5
+    <= try_loops(samples.example().plus(box(:water, 561, 204, 641, 274)), 520, 200, 225)
+    <= 35
+}
+
+// Checks the advice on each of 40 loops against the finished maps, and counts those that got any.
+fn try_loops(sketch: Sketch, least_left: Int, span: Int, top: Int) -> Int {
+  before = Atlas.of(sketch)
+  var dice = random.new(1), explained = 0
+  for _ in 0..40 {
+    left = least_left + dice.below(span)
+    dots = List.filled_by(4, _ => (u16(left + dice.below(30)), u16(top + dice.below(30))))
+    drawn = stroke(if dice.chance(0.5) { :coast } else { :water }, dots)
+    (advice, after) = (on_drawing(sketch, drawn), Atlas.of(sketch.plus(drawn)))
+    (wetter, drier) = if drawn.pen == :coast { (before, after) } else { (after, before) }
+    works = drier.water.routes.order.any(
+      at => things.is_dry(drier.water, at) and not things.is_dry(wetter.water, at)
+    )
+    expect (advice is none) == works
+
+    // Whatever the rule, a loop that leaves the lines on the map as they were isn't met by silence.
+    expect advice is not none or (after.coasts, after.shores) != (before.coasts, before.shores)
+    text = advice else continue
+    expect text.contains(if drawn.pen == :coast { "no new land" } else { "no new water" })
+    if drawn.pen == :coast and before.water.is_lake(sheet.cell_at(drawn.dots[0].point())) {
+      expect text.contains("Ridge raises an island")
+    }
+
+    explained += 1
+  }
+
+  explained
 }
