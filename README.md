@@ -24,7 +24,7 @@ If the browser's save can't be read, a notice says so, and names what was shown 
 
 When a button goes away, the second press of a double-click or a double tap does nothing to whatever takes its place. For a finger or a pen, that's a press within half a second and 40 pixels. Quick taps on the map itself each count.
 
-The page explains a loop that moves no shore, and a ridge or a valley that's all under the sea or a drawn lake.
+The page explains a Coast loop that brings up no dry land and a Water loop that wets none, going by the finished map, and keeps either stroke. It also explains a ridge or a valley that's all under the sea or a drawn lake.
 
 ## Across a lake
 
@@ -117,7 +117,7 @@ A sketch that's opened or reloaded is **checked at run time**. It's refused if i
 - Between your strokes the ground gets small random hills, and three rounds of erosion, which is what makes rivers branch. Erosion cuts a channel out of a small or shallow hollow, unless you drew it with Water. The rules apply to the ground that's left. While it's being worn, water follows a hollow's bed, and only the finished map sends it straight across.
 - Water that's cut off from the sea is a lake, so it has a river out. Its bed is flat and below all land, so no valley drains it, and a ridge only rises from it inside a coast.
 - A coast is roughened a little, and is held back from the edge of the sheet.
-- Coast only undoes sea and drawn water, so it raises no island in a lake that ridges hold. Ridge does, and Coast's advice there says so.
+- Coast only undoes sea and drawn water, so it raises no island in a lake that ridges hold, even where you've widened that with Water. Ridge does, and Coast's advice there says so.
 - Mountains level off toward 9,000 m.
 - A tap that slips is a short stroke, which makes a lower hill than a tap does.
 - The saved picture leaves out the raindrop.

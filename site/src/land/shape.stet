@@ -1,7 +1,8 @@
 // The heavy work of turning a sketch into ground. The page runs this module as Wasm.
 import ../sheet
 import ../sketch { Sketch }
-import ../water/terrain { Terrain }
+import ../water/drainage { Drainage }
+import ../water/terrain { Cell, Terrain }
 import ./coast { Coast }
 import ./erosion
 import ./relief
@@ -11,4 +12,10 @@ export fn terrain_for(sketch: Sketch) -> Terrain {
 
   coast = Coast.of(sketch)
   erosion.weathered(relief.fit(sketch, coast), coast)
+}
+
+// Whether each cell of the finished map is out of the sea and the lakes.
+export fn dry_land(sketch: Sketch) -> List<Bool> {
+  water = Drainage(terrain_for(sketch))
+  List.filled_by(water.size(), at => not water.is_sea(Cell(at)) and not water.is_lake(Cell(at)))
 }
