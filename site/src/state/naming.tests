@@ -2,8 +2,10 @@ import json
 import test_tabs { BrowserTab, css }
 import ../doodles { name }
 import ../mapmaker {
-  begin_drawing, board, color_at, draw, open_with, press_with_name, saved, scale, settle, spelling,
+  begin_drawing, board, color_at, draw, give_name, open_page, open_with, save_picture,
+  press_with_name, saved, scale, settle, spelling,
 }
+import ../pictures/picture { Picture }
 import ../samples
 import ../sketch { Sketch }
 
@@ -51,6 +53,31 @@ test "a drag moves a name in one step, unless it's interrupted, or the name is h
   tab.click("None")
   draw(tab, [(480.0, 320.0), (600.0, 350.0)])
   expect saved(tab).names == [ford, sea]
+}
+
+// How far east the middle of a region's lettering is in the picture, at this height on the sheet.
+fn lettering_middle(tab: BrowserTab, y: Int) -> Int {
+  picture = Picture.from_png(save_picture(tab).body)
+  pixels =
+    picture.bytes.chunk(3 * y, 4 * picture.width).chunks(4).map(it => it[..3] == [0x6e, 0x2f, 0x1c])
+  (first, last) = (pixels.find(true) else panic("no lettering"), pixels.find_last(true) else 0)
+  (first + last) / 6
+}
+
+test "a region's name that has slid in from the side moves as far as the hand does" {
+  set_time_limit(120s)
+  tab = open_page()
+  give_name(tab, "Region", "The Great Western Ocean", 40.0, 450.0)
+  before = saved(tab)
+  expect (lettering_middle(tab, 450) - 159).abs() <= 4
+  draw(tab, [(150.0, 450.0), (250.0, 450.0)])
+  expect (lettering_middle(tab, 450) - 259).abs() <= 4
+  tab.click("Undo")
+  expect saved(tab) == before
+  tab.click("Redo")
+  tab.reload()
+  settle(tab)
+  expect (lettering_middle(tab, 450) - 259).abs() <= 4
 }
 
 test "the keys pick a town up and put it down, or edit it where it is" {
