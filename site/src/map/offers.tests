@@ -2,6 +2,7 @@ import random
 import vectors { vec2 }
 import ../doodles { name, scribbles }
 import ../samples
+import ../sketch { Sketch }
 
 fn offered(atlas: Atlas, names: [Name], x: u16, y: u16) -> List<Text> {
   at(atlas, Gazetteer.of(atlas, names), Dot { x, y })
@@ -62,4 +63,41 @@ test "a town is pressed by its mark or its name, and a region by its name, but n
   ] {
     expect (movable_at(gazetteer, placed, vec2(x, y), 8.0)?.text else "") == found
   }
+}
+
+fn lettered(atlas: Atlas, sketch: Sketch) -> List<Label> {
+  labels.place(atlas, Gazetteer.of(atlas, sketch.names))
+}
+
+fn dragged(atlas: Atlas, sketch: Sketch, from: Point, to: Point) -> Sketch {
+  held = movable_at(Gazetteer.of(atlas, sketch.names), lettered(atlas, sketch), from, 8.0)
+    else panic("its lettering is there")
+  sketch.after(:name(:move(held, pin_after_drag(held, from, to))))
+}
+
+// The names slide in from each side of the sheet, and step aside from an older one on the same pin.
+test "a region's name goes as far as the hand, from wherever it's lettered, or stays if the hand does" {
+  set_time_limit(120s)
+  atlas = Atlas.of(Sketch { strokes: [] })
+  var dice = random.new(1), moved = 0
+  for _ in 0..300 {
+    (x, y) = (u16(80 * dice.below(13)), u16(80 * dice.below(9)))
+    older = List.filled(dice.below(2), name(:region, "Old", x, y))
+    sketch = Sketch {
+      strokes: [],
+      names: older + [name(:region, "Main".repeat(dice.between(1, 10)), x, y)],
+    }
+
+    label = lettered(atlas, sketch).first_where(it => it.age == older.size) else continue
+    from = label.middle + vec2(label.width * (dice.float() - 0.5), 0.0)
+    expect dragged(atlas, sketch, from, from) == sketch
+
+    // There's room for any of them here, since the older name is on another line.
+    goal = vec2(400.0 + 160.0 * dice.float(), 80.0 * F64(dice.between(1, 5)) + 40.0)
+    after = lettered(atlas, dragged(atlas, sketch, from, from + goal - label.middle))
+    expect after.any(it => it.age == label.age and sheet.distance(it.middle, goal) < 1.0)
+    moved += 1
+  }
+
+  expect moved > 250
 }
