@@ -40,20 +40,25 @@ pub fn Offer.answered(self, typed: Spelling?) -> Naming? {
   }
 }
 
+// `place` is where it's seen. A region's lettering may have slid away from its pin to find room.
+pub data Movable { name: Name, place: Point }
+
 // The town or region that's pressed, if any. That's by its name, or within `reach` of its pin if
 // it has a mark there or its name has no room.
-pub fn movable_at(gazetteer: Gazetteer, placed: [Label], point: Point, reach: F64) -> Name? {
-  var gaps = List<(F64, Name)>()
+pub fn movable_at(gazetteer: Gazetteer, placed: [Label], point: Point, reach: F64) -> Movable? {
+  var gaps = List<(F64, Movable)>()
   for age, entry in gazetteer.entries {
     if entry.standing != :at_its_pin { continue }
+    (name, pin) = (entry.name, entry.name.pin.point())
     label = placed.first_where(it => it.age == age)
     if label is some(written) and written.distance_to(point) <= reach / 4.0 {
-      gaps.push((written.distance_to(point), entry.name))
+      place = if name.kind == :town { pin } else { written.middle }
+      gaps.push((written.distance_to(point), Movable { name, place }))
     }
 
-    to_pin = sheet.distance(entry.name.pin.point(), point)
-    if (entry.name.kind == :town or label is none) and to_pin <= reach {
-      gaps.push((to_pin, entry.name))
+    to_pin = sheet.distance(pin, point)
+    if (name.kind == :town or label is none) and to_pin <= reach {
+      gaps.push((to_pin, Movable { name, place: pin }))
     }
   }
 
@@ -61,6 +66,9 @@ pub fn movable_at(gazetteer: Gazetteer, placed: [Label], point: Point, reach: F6
 }
 
 // A town goes just where it's dropped. A region's name is long, so it moves as far as the hand did.
-pub fn pin_after_drag(name: Name, from: Point, to: Point) -> Dot {
-  Dot.near(if name.kind == :town { to } else { name.pin.point() + to - from })
+pub fn Movable.pin_after_drag(self, from: Point, to: Point) -> Dot {
+  pin = Dot.near(if @name.kind == :town { to } else { @place + (to - from) })
+
+  // A name that's put back where it was seen hasn't been moved.
+  if pin == Dot.near(@place) { @name.pin } else { pin }
 }

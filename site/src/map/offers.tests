@@ -61,7 +61,7 @@ test "a town is pressed by its mark or its name, and a region by its name, but n
     (40.0, 300.0, ""),
     (placed[3].middle.x, placed[3].middle.y, ""),
   ] {
-    expect (movable_at(gazetteer, placed, vec2(x, y), 8.0)?.text else "") == found
+    expect (movable_at(gazetteer, placed, vec2(x, y), 8.0)?.name.text else "") == found
   }
 }
 
@@ -72,7 +72,7 @@ fn lettered(atlas: Atlas, sketch: Sketch) -> List<Label> {
 fn dragged(atlas: Atlas, sketch: Sketch, from: Point, to: Point) -> Sketch {
   held = movable_at(Gazetteer.of(atlas, sketch.names), lettered(atlas, sketch), from, 8.0)
     else panic("its lettering is there")
-  sketch.after(:name(:move(held, pin_after_drag(held, from, to))))
+  sketch.after(:name(:move(held.name, held.pin_after_drag(from, to))))
 }
 
 // The names slide in from each side of the sheet, and step aside from an older one on the same pin.

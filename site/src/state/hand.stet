@@ -73,7 +73,7 @@ pub fn press(device: Device, point: Point, reach: F64 = usual_reach) {
   naming.press(point, reach, if device == :keys { 0.0 } else { reach / 2.0 })
 
   // With nothing to drag, one press of a key opens the box.
-  if device == :keys and naming.grip?.name is none { lift(device) }
+  if device == :keys and naming.grip?.movable is none { lift(device) }
 }
 
 pub fn move_to(device: Device, point: Point) {

@@ -1,6 +1,6 @@
 // The Name tool: the box that a name is typed in, and the dragging of towns and regions.
 import widgets/toasts
-import ../map/offers { Offer }
+import ../map/offers { Movable, Offer }
 import ../sheet { Point }
 import ../sketch { Dot, Name, longest_name, spelling_of }
 import ./easel
@@ -15,18 +15,18 @@ pub var typed = ""
 pub live chosen: Offer? = @offers.get(@choice)
 
 // A press that hasn't been lifted. It becomes a drag, with a `to`, once it's past its `slack`.
-pub data Grip { name: Name?, from: Point, slack: F64, to: Point? = none }
+pub data Grip { movable: Movable?, from: Point, slack: F64, to: Point? = none }
 
 pub var grip: Grip? = none
 
 pub fn press(point: Point, reach: F64, slack: F64) {
-  name = if easel.look.has_names and letters.gazetteer is some(gazetteer) {
+  movable = if easel.look.has_names and letters.gazetteer is some(gazetteer) {
     offers.movable_at(gazetteer, letters.placed, point, reach)
   } else {
     none
   }
 
-  @grip = Grip { name, from: point, slack }
+  @grip = Grip { movable, from: point, slack }
 }
 
 pub fn drag_to(point: Point) {
@@ -38,10 +38,10 @@ pub fn drag_to(point: Point) {
 
 pub fn lift() {
   held = @grip.take() else return
-  if held.name is some(name) and held.to is some(to) {
-    move(name, offers.pin_after_drag(name, held.from, to))
+  if held.movable is some(movable) and held.to is some(to) {
+    move(movable.name, movable.pin_after_drag(held.from, to))
   } else {
-    offer_at(held.from, held.name)
+    offer_at(held.from, held.movable?.name)
   }
 }
 

@@ -1,7 +1,6 @@
 // The map, and over it a clear sheet for whatever moves.
 import browser
 import vectors { vec2 }
-import ../map/offers
 import ../paint/brush
 import ../paint/chart
 import ../paint/highlight
@@ -84,9 +83,9 @@ pub view Board() {
     }
 
     if studio.draft is some(stroke) { pencil.paint_draft(overlay, stroke) }
-    if naming.grip is some(grip) and grip.name is some(name) {
-      pin = if grip.to is some(to) { offers.pin_after_drag(name, grip.from, to) } else { name.pin }
-      highlight.paint_ring(overlay, pin.point())
+    if naming.grip is some(grip) and grip.movable is some(movable) {
+      pin = grip.to.map(to => movable.pin_after_drag(grip.from, to).point())
+      highlight.paint_ring(overlay, pin else movable.place)
     }
   }
 
