@@ -106,3 +106,25 @@ test "on a phone a finger names a town, the box leaves the map in view, and the 
   new_map(tab, "A blank island")
   expect is_asking(tab)
 }
+
+const lost_souls = "The Great and Terrible Sea of Lost Souls"
+
+fn open_to_rename() -> BrowserTab {
+  tab = open_with(Sketch { strokes: [], names: [name(:region, lost_souls, 480, 320)] })
+  tab.click("Rename {lost_souls}")
+  tab
+}
+
+test "a full name refuses a letter, and takes what fits of a paste, without losing its ending" {
+  set_time_limit(120s)
+  tab = open_to_rename()
+  for key in ["home", "x", "enter"] { tab.press(key) }
+  expect saved(tab).names[0].text == lost_souls
+  tab.click("Rename {lost_souls}")
+  for key in ["home", "x", "backspace"] { tab.press(key) }
+  expect tab.value(spelling()) == lost_souls
+  for _ in 0..4 { tab.press("delete") }
+  tab.paste(spelling(), "Old Grey ")
+  tab.press("enter")
+  expect saved(tab).names[0].text == "Old Great and Terrible Sea of Lost Souls"
+}
