@@ -1,3 +1,4 @@
+import random
 import test_tabs { BrowserTab, css }
 import ../doodles { island, name }
 import ../map/atlas { Atlas }
@@ -127,4 +128,30 @@ test "a full name refuses a letter, and takes what fits of a paste, without losi
   tab.paste(spelling(), "Old Grey ")
   tab.press("enter")
   expect saved(tab).names[0].text == "Old Great and Terrible Sea of Lost Souls"
+}
+
+// The letters repeat, so the text alone can't tell where an edit was made.
+test "wherever I type or paste, the box takes what fits, drops only my selection, and keeps my place" {
+  set_time_limit(180s)
+  (tab, letters) = (open_to_rename(), "ab𐌰".char_list())
+  var dice = random.new(1), expected = List.filled_by(38, _ => letters[dice.below(3)])
+  tab.paste(spelling(), Text.from_chars(expected))
+  var caret = expected.size
+  for _ in 0..30 {
+    // Each edit is made from where the last one left the caret.
+    for _ in 0..dice.below(5) {
+      tab.press("left")
+      caret = max(caret - 1, 0)
+    }
+
+    selected = min(dice.below(3), expected.size - caret)
+    for _ in 0..selected { tab.press("shift+right") }
+    added = List.filled_by(dice.between(1, 5), _ => letters[dice.below(3)])
+    text = Text.from_chars(added)
+    if text is "a" | "b" { tab.press(text) } else { tab.paste(spelling(), text) }
+    taken = added.first_items(40 - expected.size + selected)
+    expected = expected[..caret] + taken + expected[caret + selected..]
+    caret += taken.size
+    expect tab.value(spelling()).char_list() == expected
+  }
 }
