@@ -38,7 +38,7 @@ These must always hold:
 
 ## Your names
 
-Press a spot with Name, and a box offers the nearest river, lake and peak within 5 km, a town if it's dry land, and a region. The map highlights your choice. Type up to 40 characters. Enter keeps them, Escape changes nothing, and a blank removes your name. Spaces at either end are dropped, and keeping a made-up name makes it yours. Press a town or a region's name to edit it, or drag it to move it, though a town won't go into water. Wherever there's room, a region's name moves as far as your hand did, from where it was lettered. The box also offers what else is there. With the keys, Space picks one up, and Space again puts it down, or edits it if it hasn't moved.
+Press a spot with Name, and a box offers the nearest river, lake and peak within 5 km, a town if it's dry land, and a region. The map highlights your choice. Type up to 40 characters. A full name refuses more, and takes what fits of a paste. Enter keeps them, Escape changes nothing, and a blank removes your name. Spaces at either end are dropped, and keeping a made-up name makes it yours. Press a town or a region's name to edit it, or drag it to move it, though a town won't go into water. Wherever there's room, a region's name moves as far as your hand did, from where it was lettered. The box also offers what else is there. With the keys, Space picks one up, and Space again puts it down, or edits it if it hasn't moved.
 
 - **A river** runs upstream by the branch that drains more at each fork, and downstream until it meets the sea or a greater branch. At its outlet a whole lake counts as one branch, and the river goes on above it by the stream that brings it most water. Where two streams meet on a lake, the greater is the one that brought more to the shore. You can press it wherever it's out of a lake and drains at least 50 km². **A lake** covers at least 5 km². **A peak** is dry ground of 600 m or more, with none higher within 5 km.
 - **Ties** go to the cell that comes first in reading order, which is the more northerly, and then the more westerly. That settles two branches that drain the same, two streams that bring a lake as much, two summits of one height within 5 km, and two cells that are equally near a press or a pin.
@@ -83,6 +83,10 @@ These are **proved** of your names, in [sketch.stet](site/src/sketch.stet) and [
 - Drawing, erasing and typing the title change no name.
 - However you redraw, each of your names is kept, unaltered and in order, and either has its place or is waiting. Which place it finds, and whether a town is under water, is only tested.
 - No two of your names are on one river, lake or peak, and one only gives way to an older one that's there. A thing that has your name is called by it, and not by a made-up one.
+
+This is **proved** of the name's box, in [typing.stet](site/src/typing.stet).
+
+- It takes as many characters as there's room for, and what follows the caret stays whole. That the caret is read rightly, and stays in its place, is only tested.
 
 This is **proved** of the kept map, in [work.stet](site/src/work.stet).
 

@@ -2,7 +2,8 @@
 import widgets/toasts
 import ../map/offers { Movable, Offer }
 import ../sheet { Point }
-import ../sketch { Dot, Name, longest_name, spelling_of }
+import ../sketch { Dot, Name, spelling_of }
+import ../typing { Typing }
 import ./easel
 import ./letters
 import ./studio
@@ -89,15 +90,11 @@ pub fn choose(next: Size) {
   @choice = next
 }
 
-// A field's own limit would count some letters twice.
-pub fn set_typed(text: Str) {
-  var kept = ""
-  for letter in text.chars {
-    if kept.char_count() == longest_name { break }
-    kept.push_char(letter)
-  }
-
-  @typed = kept
+// Returns what's kept of it.
+pub fn set_typed(typing: Typing) -> Typing {
+  kept = typing.fitted(@typed.char_list())
+  @typed = Text.from_chars(kept.head + kept.tail)
+  kept
 }
 
 pub fn keep() {

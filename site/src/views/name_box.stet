@@ -2,6 +2,17 @@
 import browser
 import widgets/dialog
 import ../state/naming
+import ../typing { Typing }
+
+fn take_typing(text: Str) {
+  caret = document.element("input#spelling").selection_end else panic("a text field has a caret")
+  head = String.slice(text, 0, caret)
+  typing = Typing { head: head.char_list(), tail: text[head.size..].char_list() }
+  kept = naming.set_typed(typing)
+
+  // Left alone, the caret would jump to the end as the excess is taken out.
+  if kept != typing { Window.place_caret("spelling", Text.from_chars(kept.head)) }
+}
 
 pub view NameBox() {
   if naming.chosen is some(chosen) {
@@ -31,7 +42,7 @@ pub view NameBox() {
             autocomplete="off"
             spellcheck="false"
             value={naming.typed}
-            on.input={naming.set_typed(value)}
+            on.input={take_typing(value)}
             on.keydown.enter={
               // The Enter that opened the box may still be held down.
               if event.repeat { event.prevent_default() }
