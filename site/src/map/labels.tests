@@ -1,4 +1,4 @@
-import ../doodles { box, island, lake_district, many_names, name, scribbles, stroke }
+import ../doodles { box, island, lake_district, many_names, name, scribbles, stroke, wide_island }
 import ../samples
 import ../sketch { Dot, Name, Sketch }
 
@@ -61,6 +61,39 @@ test "a moat's name isn't written on the island inside it" {
   moat = atlas.places.lakes[0]
   label = place_on(atlas).first_where(it => it.text == moat.name) else panic("there's room for it")
   expect moat.lake.cells.any(cell => sheet.distance(sheet.center(cell), label.middle) < 20.0)
+}
+
+// Whether the lake is under every part of a level name, and this much beyond it.
+fn is_afloat(atlas: Atlas, lake: Thing, label: Label, spare: F64 = 0.0) -> Bool {
+  size = vec2(label.width, letter_height) + vec2(spare, spare) * 2.0
+  (across, down) = (size.x.ceil().to_int_clamped(), size.y.ceil().to_int_clamped())
+  for column in 0..=across {
+    for row in 0..=down {
+      share = vec2(F64(column) / F64(across) - 0.5, F64(row) / F64(down) - 0.5)
+      if atlas.things.firsts[sheet.cell_at(label.middle + size.times(share))] != lake.cell {
+        return false
+      }
+    }
+  }
+
+  label.along == vec2(1.0, 0.0)
+}
+
+test "a ring-shaped lake's name is all on its water, whether it's mine or made up" {
+  ring = Atlas.of(wide_island([
+    stroke(:water, [(280, 160), (680, 160), (680, 480), (280, 480)]),
+    stroke(:coast, [(370, 240), (590, 240), (590, 400), (370, 400)]),
+  ]))
+  expect ring.places.lakes[0].lake.cells.size == 11_981
+  for (atlas, count, text) in [
+    (ring, 0, "Lake Isdra"),
+    (ring, 1, "Mirrormere"),
+    (Atlas.of(samples.example()), 0, "Lake Wenara"),
+  ] {
+    labels = place_on(atlas, List.filled(count, name(:lake, text, 480, 200)))
+    label = labels.first_where(it => it.text == text) else panic("there's room for it")
+    expect is_afloat(atlas, Thing.of_lake(atlas.places.lakes[0].lake), label)
+  }
 }
 
 test "on any map, a name is clear of the ornaments, and a lake's is by its water" {
