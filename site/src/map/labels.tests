@@ -1,3 +1,4 @@
+import random
 import ../doodles { box, island, lake_district, many_names, name, scribbles, stroke, wide_island }
 import ../samples
 import ../sketch { Dot, Name, Sketch }
@@ -94,6 +95,74 @@ test "a ring-shaped lake's name is all on its water, whether it's mine or made u
     label = labels.first_where(it => it.text == text) else panic("there's room for it")
     expect is_afloat(atlas, Thing.of_lake(atlas.places.lakes[0].lake), label)
   }
+}
+
+// Lakes of every width, bent round islands and spits, among regions' names that take up some room.
+fn winding_lakes(seed: Int) -> Sketch {
+  var dice = random.new(seed), sketch = wide_island([])
+  for at in 0..6 {
+    (left, top) = (u16(150 + 230 * (at % 3)), u16(110 + 220 * (at / 3)))
+    (right, bottom) = (left + u16(dice.between(50, 190)), top + u16(dice.between(60, 180)))
+    (x, y) = (left + u16(dice.below(45)), top + u16(dice.below(45)))
+    sketch.strokes.push(box(:water, left, top, right, bottom))
+    sketch.strokes.push(
+      box(:coast, x, y, right - u16(dice.below(45)), bottom - u16(dice.below(45)))
+    )
+    sketch.names.push(name(:region, "The March", x, top + u16(dice.below(30))))
+    if dice.chance(0.5) {
+      sketch.names.push(name(:lake, "Mere".repeat(dice.between(1, 6)), left + 8, top + 8))
+    }
+  }
+
+  sketch
+}
+
+test "a lake of over 350 km² has its name on its water, if a search of the lake finds room" {
+  set_time_limit(120s)
+  var afloat = 0, ashore = 0
+  for seed in 0..12 {
+    sketch = winding_lakes(seed)
+    atlas = Atlas.of(sketch)
+    gazetteer = Gazetteer.of(atlas, sketch.names)
+    labels = place(atlas, gazetteer)
+    for _, lake in atlas.things.lakes {
+      thing = Thing.of_lake(lake)
+      text = gazetteer.name_of(thing) else continue
+      if lake.cells.size <= 350 { continue }
+      age = gazetteer.entries.find_where(entry => entry.standing == :on(thing))
+      (own, others) = (
+        labels.filter(it => it.text == text and it.age == age),
+        labels.filter(it => it.text != text or it.age != age),
+      )
+      if own is [label] and is_afloat(atlas, thing, label) {
+        expect label.fits_among(others)
+        afloat += 1
+        continue
+      }
+
+      // The search samples the water, so it wants a little to spare.
+      wanted = if age is some(mine) {
+        Label.mine(:lake, text, mine)
+      } else {
+        Label.made_up(:lake, text)
+      }
+
+      for cell in lake.cells {
+        for step in 0..9 {
+          label = Label {
+            ..wanted,
+            middle: sheet.center(cell) + vec2(F64(step % 3), F64(step / 3)),
+          }
+
+          expect not (is_afloat(atlas, thing, label, spare: 0.5) and label.fits_among(others))
+        }
+      }
+
+      ashore += 1
+    }
+  }
+
+  expect afloat >= 20 and ashore >= 5
 }
 
 test "on any map, a name is clear of the ornaments, and a lake's is by its water" {
