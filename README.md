@@ -46,6 +46,7 @@ Press a spot with Name, and a box offers the nearest river, lake and peak within
 - **The panel lists** your names, oldest first, to rename or remove. It gives each one's figures, or why it's waiting, and flags any that has no room on the map. A river that ends on a lake, or just as it enters one, is measured at its last dry cell, and "flows into" that lake. One that runs on below a lake takes the lake in.
 - **Yours replace made-up names** on the map, in the table, in a drop's story and in the picture. No other made-up name changes, unless it's the same as one of yours, capitals aside. Then it gains a syllable, so Selund becomes Nyselund.
 - **Yours are lettered first,** oldest first, clear of each other and of the title, scale and compass. A river that you've named is inked at every Streams setting, from its spring and on down to the sea.
+- **A lake of over 350 km²** has its name, yours or made up, wholly on its water whenever it fits there, level and clear of the other names.
 - **Names** chooses what's lettered on the map and the picture: All, Mine or None, which hides towns too. The table and a drop's story keep their names. A hidden town or region can't be pressed, but it's still in the list.
 - **Each naming, move or removal** is one Undo step and counts as unsaved work. Names are kept with the sketch, and Erase leaves them alone.
 
@@ -100,7 +101,7 @@ The proofs say nothing of what's drawn or shown. These are **only tested**.
 - That a valley takes nothing from a later ridge, which is tried at every cell of random scribbles, before the rain wears them. Twelve sketches with no ridge after a valley have their ground pinned to the centimeter.
 - That a map gets made at all, which is tried on random scribbles. The flood, the trips and the search for lakes are proved to finish without a panic. Elsewhere, some indexes and sums are checked at run time.
 - That the outlines go round the right cells: the coasts, shores, contours and divides, and the land that drains through a raindrop's spot.
-- Which lakes, rivers and peaks get made-up names, a river's length, and where the names are written.
+- Which lakes, rivers and peaks get made-up names, a river's length, and where the names are written. A large lake's name is compared with a search of its water.
 - What can be named and what's nearest, which is compared with a search of the whole sheet. That names change no ground or water: the map is made from the sketch with its names taken out.
 - That the lettering, the table, the list, the box and the story show the same name, and that naming leaves the other made-up names alone.
 - A river's figures in the list, which are compared with a drop from its spring for every river of five maps.

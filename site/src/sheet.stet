@@ -59,6 +59,21 @@ pub fn cells_within(point: Point, radius: F64) -> List<Cell> {
   cells
 }
 
+// Whether this is true of every cell that a box overlaps.
+pub fn all_under(top_left: Point, bottom_right: Point, is_true: fn(Cell) -> Bool) -> Bool {
+  // A cell's top and bottom corners reach in among the next rows.
+  corner = 2.0 / 3.0
+  top = u16((top_left.y / row_height - corner).ceil().to_int_clamped(0, rows - 1))
+  bottom = u16((bottom_right.y / row_height + corner).floor().to_int_clamped(0, rows - 1))
+  for row in top..=bottom {
+    for cell in nearest_in_row(row, top_left.x)..=nearest_in_row(row, bottom_right.x) {
+      if not is_true(cell) { return false }
+    }
+  }
+
+  true
+}
+
 // A step of length 1, at this angle clockwise from the east.
 pub fn toward(angle: F64) -> Point { vec2(angle.cos(), angle.sin()) }
 

@@ -7,6 +7,7 @@ import ../water/lakes { Lake }
 import ./atlas { Atlas }
 import ./gazetteer { Entry, Gazetteer }
 import ./layout
+import ./open_water
 import ./places
 import ./things { Thing }
 
@@ -15,6 +16,9 @@ pub const capital_spacing = 3.5
 
 // No name comes this near to the edge of the sheet.
 const margin = 20.0
+
+// Nor do the spines of two names come this near to each other.
+const least_gap = 1.1 * letter_height
 
 // `along` is the direction that the text runs in, and has a length of 1. The text is squeezed to
 // `width` if a font would make it wider. One of the mapmaker's has its `age`, which is its place in
@@ -79,19 +83,17 @@ fn Label.fits_among(self, placed: [Label], title_width: F64 = layout.widest_titl
 }
 
 fn Label.crowds(self, other: Label) -> Bool {
-  gap = 1.1 * letter_height
-
   // Most pairs are far apart, and this tells so quickly.
   across = (@width * @along.x.abs() + other.width * other.along.x.abs()) / 2.0
   down = (@width * @along.y.abs() + other.width * other.along.y.abs()) / 2.0
-  if (@middle.x - other.middle.x).abs() > across + gap
-      or (@middle.y - other.middle.y).abs() > down + gap {
+  if (@middle.x - other.middle.x).abs() > across + least_gap
+      or (@middle.y - other.middle.y).abs() > down + least_gap {
     return false
   }
 
   @spine().any(
-    point => other.distance_to(point) <= gap
-      and other.spine().any(theirs => sheet.distance(point, theirs) <= gap)
+    point => other.distance_to(point) <= least_gap
+      and other.spine().any(theirs => sheet.distance(point, theirs) <= least_gap)
   )
 }
 
@@ -120,6 +122,10 @@ fn Label.is_clear_of(self, signs: [Mark]) -> Bool {
   )
 }
 
+fn Label.is_free(self, signs: [Mark], placed: [Label], title_width: F64) -> Bool {
+  @is_clear_of(signs) and @fits_among(placed, title_width)
+}
+
 // The mapmaker's names go first, oldest first, and made-up ones get the room that's left.
 pub fn place(
   atlas: Atlas,
@@ -133,20 +139,27 @@ pub fn place(
     // A name keeps off every mark if it can, but doesn't give up its only room to a newer one.
     older = mine.filter(mark => mark.age is some(theirs) and theirs <= age)
     var best: Label? = none
-    for label in my_choices(atlas, entry, age) {
-      if not label.is_clear_of(older) or not label.fits_among(placed, title_width) { continue }
-      is_clear = label.is_clear_of(signs)
-      if is_clear or best is none { best = label }
-      if is_clear { break }
+    if entry.standing is :on(thing) {
+      label = Label.mine(thing.kind, entry.name.text, age)
+      best = label.afloat(atlas, thing, signs, placed, title_width)
+        else label.afloat(atlas, thing, older, placed, title_width)
+    }
+
+    if best is none {
+      choices = my_choices(atlas, entry, age)
+      best = choices.first_where(it => it.is_free(signs, placed, title_width))
+        else choices.first_where(it => it.is_free(older, placed, title_width))
     }
 
     if best is some(label) { placed.push(label) }
   }
 
   for (thing, name) in gazetteer.still_made_up() {
-    choices = usual_choices(atlas, thing, Label.made_up(thing.kind, caption(atlas, thing, name)))
-    best = choices.first_where(it => it.is_clear_of(mine) and it.fits_among(placed, title_width))
-    if best is some(label) { placed.push(label) }
+    label = Label.made_up(thing.kind, caption(atlas, thing, name))
+    best = label.afloat(atlas, thing, mine, placed, title_width)
+      else usual_choices(atlas, thing, label)
+        .first_where(it => it.is_free(mine, placed, title_width))
+    if best is some(found) { placed.push(found) }
   }
 
   placed
@@ -213,7 +226,7 @@ fn lake_choices(lake: Lake, label: Label) -> List<Label> {
   // The average of a ring or a crescent is on land.
   middle = nearest(water, average)
   clearance = 0.6 * size.sqrt() * sheet.spacing + 0.6 * letter_height
-  offsets: List<F64> = if size > 350.0 { [0.0, 16.0, -16.0] } else { [clearance, -clearance] }
+  offsets: List<F64> = if is_large(lake) { [0.0, 16.0, -16.0] } else { [clearance, -clearance] }
   offsets.map(down => {
     // The clearance suits a round lake, so a narrow one's name is drawn back to the shore.
     wanted = middle + vec2(0.0, down)
@@ -222,6 +235,40 @@ fn lake_choices(lake: Lake, label: Label) -> List<Label> {
     Label { ..label, middle: shore + (wanted - shore).normalize_or_zero() * away }
   })
 }
+
+// A free place that's wholly on the water, if the thing is a large lake and has one.
+fn Label.afloat(
+  self,
+  atlas: Atlas,
+  thing: Thing,
+  signs: [Mark],
+  placed: [Label],
+  title_width: F64,
+) -> Label? {
+  if thing.kind != :lake or not is_large(atlas.things.lakes[thing.cell]) { return none }
+  usual = lake_choices(atlas.things.lakes[thing.cell], self)
+  size = vec2(@width, letter_height)
+  for label in usual {
+    if open_water.is_under(atlas.things, thing, label.middle, size)
+        and label.is_free(signs, placed, title_width) {
+      return label
+    }
+  }
+
+  // It goes as near to its usual place as it can, and only hugs the shore if it has to.
+  taken = placed.flat_map(other => other.spine())
+  for spare in [16.0, 6.0, 0.0] {
+    middles = open_water.middles(atlas.things, thing, size + vec2(spare, spare), taken, least_gap)
+    for middle in middles.sorted_by(it => (it - usual[0].middle).length_squared()) {
+      label = Label { ..self, middle }
+      if label.is_free(signs, placed, title_width) { return label }
+    }
+  }
+
+  none
+}
+
+fn is_large(lake: Lake) -> Bool { lake.cells.size > 350 }
 
 fn nearest(points: [Point], to: Point) -> Point {
   points.min_by(point => sheet.distance(point, to)) else panic("a lake has a cell")

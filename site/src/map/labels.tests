@@ -120,7 +120,9 @@ fn winding_lakes(seed: Int) -> Sketch {
 test "a lake of over 350 km² has its name on its water, if a search of the lake finds room" {
   set_time_limit(120s)
   var afloat = 0, ashore = 0
-  for seed in 0..12 {
+
+  // On the last four, a name's only room is a tight one between another name and the shore.
+  for seed in [0, 1, 2, 3, 4, 5, 6, 7, 8, 9, 10, 11, 27, 38, 41, 175] {
     sketch = winding_lakes(seed)
     atlas = Atlas.of(sketch)
     gazetteer = Gazetteer.of(atlas, sketch.names)

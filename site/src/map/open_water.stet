@@ -1,0 +1,70 @@
+// Finds the places on a lake where a level name could go.
+import vectors { vec2 }
+import ../sheet { Point }
+import ./things { Thing, Things }
+
+// The sheet is cut into upright strips, half a cell wide, so that no cell's side is inside one.
+const strip_width = sheet.spacing / 2.0
+const strip_count = 2 * sheet.stride
+
+fn strip_at(x: F64) -> Int { (x / strip_width).floor().to_int_clamped(0, strip_count - 1) }
+
+// Whether the lake is under all of a box of this size.
+pub fn is_under(things: Things, lake: Thing, middle: Point, size: Point) -> Bool {
+  half = size / 2.0
+  sheet.all_under(middle - half, middle + half, cell => things.firsts[cell] == lake.cell)
+}
+
+// The middles of boxes that are all on the lake, and whose midlines are over `gap` from each
+// obstacle. Trying each box in turn would take seconds on a wide lake, so this sweeps along lines.
+pub fn middles(
+  things: Things,
+  lake: Thing,
+  size: Point,
+  obstacles: [Point],
+  gap: F64,
+) -> List<Point> {
+  var low = vec2(sheet.width, sheet.height), high = vec2(0.0, 0.0)
+  for cell in things.lakes[lake.cell].cells {
+    (low, high) = (low.min(sheet.center(cell)), high.max(sheet.center(cell)))
+  }
+
+  near = obstacles.filter(point => sheet.distance(point, point.max(low).min(high)) <= 2.0 * gap)
+
+  // A box that just fills its strips would end on the shore.
+  needed = (size.x / strip_width).floor().to_int_clamped() + 1
+  var found = List<Point>()
+  for y in lines(near, gap).filter(y => low.y < y < high.y) {
+    is_blocked = blocked_strips(y, near, gap)
+    var open = 0
+    for strip in strip_at(low.x) - 1..=strip_at(high.x) {
+      middle = vec2((F64(strip) + 0.5) * strip_width, y)
+      is_open = not is_blocked[strip] and is_under(things, lake, middle, vec2(0.0, size.y))
+      open = if is_open { open + 1 } else { 0 }
+      if open >= needed { found.push(middle - vec2(F64(needed - 1) * strip_width / 2.0, 0.0)) }
+    }
+  }
+
+  found
+}
+
+// A name covers the fewest rows when it's midway between two, but its only room may be just above
+// or below an obstacle.
+fn lines(obstacles: [Point], gap: F64) -> List<F64> {
+  clear = gap + 0.01
+  List.filled_by(sheet.rows, row => (F64(row) + 0.5) * sheet.row_height)
+    + obstacles.chunks_by(point => point.y).flat_map(run => [run[0].y - clear, run[0].y + clear])
+}
+
+// Whether each strip of the level line at `y` comes within `gap` of an obstacle.
+fn blocked_strips(y: F64, obstacles: [Point], gap: F64) -> List<Bool> {
+  var is_blocked = List.filled(strip_count, false)
+  for point in obstacles {
+    down = point.y - y
+    if down.abs() > gap { continue }
+    across = (gap * gap - down * down).sqrt()
+    is_blocked[strip_at(point.x - across)..strip_at(point.x + across) + 1].fill(true)
+  }
+
+  is_blocked
+}
