@@ -16,7 +16,7 @@ Sketch mountain ridges on an island, and the map supplies the slopes, lakes and 
 - **Name** (N) names a river, a lake, a peak or a region, or marks a town. See [Your names](#your-names).
 - **Rain** (D) follows a drop to the sea, and outlines the land that drains through the spot where it fell. Its route changes as you go on drawing, and passes under the names. Its story tells, in order, each named river that it follows, each lake of 5 km² or more that it crosses, and each town that it passes within 5 km, where it comes closest.
 
-**Basins** tints the map by where each place drains to, with a thin line along the divides of the tinted basins. **New map** starts from a blank island, open sea or a random range. **Save** gives a 2880 × 1920 picture, or a sketch to open later. The browser keeps the current map, and Ctrl+Z undoes changes to it until the page is reloaded. Without a pointer, focus the map, move with the arrows (finely with Shift), and press or lift the pen with Space.
+**Basins** tints the map by where each place drains to, with a thin line along the divides of the tinted basins. **New map** starts from a blank island, open sea or a random range. **Save** gives a 2880 × 1920 picture, or a sketch to open later. The browser keeps the current map, and Ctrl+Z undoes changes to it until the page is reloaded, within the [limits](#limits) below. Without a pointer, focus the map, move with the arrows (finely with Shift), and press or lift the pen with Space.
 
 **New map** and **Open** ask first if the map's strokes, names or title differ from when it was started, opened or last saved as a sketch, whichever came last. A picture doesn't count. That holds across reloads and tabs, and a map that an earlier version kept is always asked about. You can save the sketch and go on, replace it, or cancel, as Escape does. If another tab changes the map before you choose to replace it, you're asked again. One Undo brings the old map back, saved or unsaved as it was left.
 
@@ -41,7 +41,7 @@ These must always hold:
 Press a spot with Name, and a box offers the nearest river, lake and peak within 5 km, a town if it's dry land, and a region. The map highlights your choice. Type up to 40 characters. A full name refuses more, and takes what fits of a paste. Enter keeps them, Escape changes nothing, and a blank removes your name. Spaces at either end are dropped, and keeping a made-up name makes it yours. Press a town or a region's name to edit it, or drag it to move it, though a town won't go into water. Wherever there's room, a region's name moves as far as your hand did, from where it was lettered. The box also offers what else is there. With the keys, Space picks one up, and Space again puts it down, or edits it if it hasn't moved.
 
 - **A river** runs upstream by the branch that drains more at each fork, and downstream until it meets the sea or a greater branch. At its outlet a whole lake counts as one branch, and the river goes on above it by the stream that brings it most water. Where two streams meet on a lake, the greater is the one that brought more to the shore. You can press it wherever it's out of a lake and drains at least 50 km². **A lake** covers at least 5 km². **A peak** is dry ground of 600 m or more, with none higher within 5 km.
-- **Ties** go to the cell that comes first in reading order, which is the more northerly, and then the more westerly. That settles two branches that drain the same, two streams that bring a lake as much, two summits of one height within 5 km, and two cells that are equally near a press or a pin.
+- **Ties** go to the cell that comes first in reading order, which is the more northerly, and then the more westerly. That settles two branches that drain the same, two streams that bring a lake as much, two summits of one height within 5 km, and two cells of rivers, lakes or peaks that are equally near a press or a pin.
 - **A name is pinned** to the point of its thing that was nearest your press. After any change it belongs to the nearest thing of its kind within 5 km of the pin, and for a river that's measured to where it can be pressed. If there's none, it waits, off the map, as a river's name does while a lake covers everything within 5 km of its pin. If two names fall on one thing, the older shows and the other waits. A town waits while it's under water. Renaming keeps a name's pin and age, and moving keeps its age.
 - **The panel lists** your names, oldest first, to rename or remove. It gives each one's figures, or why it's waiting, and flags any that has no room on the map. A river that ends on a lake, or just as it enters one, is measured at its last dry cell, and "flows into" that lake. One that runs on below a lake takes the lake in.
 - **Yours replace made-up names** on the map, in the table, in a drop's story and in the picture. No other made-up name changes, unless it's the same as one of yours, capitals aside. Then it gains a syllable, so Selund becomes Nyselund.
@@ -87,7 +87,7 @@ These are **proved** of your names, in [sketch.stet](site/src/sketch.stet) and [
 
 This is **proved** of the name's box, in [typing.stet](site/src/typing.stet).
 
-- It takes as many characters as there's room for, and what follows the caret stays whole. That the caret is read rightly, and stays in its place, is only tested.
+- It keeps as many characters as there's room for. If you add text just before the caret, any excess comes off the end of what's before it, and what follows stays whole. That the caret is read rightly, and stays in its place, is only tested.
 
 This is **proved** of the kept map, in [work.stet](site/src/work.stet).
 
@@ -105,7 +105,7 @@ The proofs say nothing of what's drawn or shown. These are **only tested**.
 - What can be named and what's nearest, which is compared with a search of the whole sheet. That names change no ground or water: the map is made from the sketch with its names taken out.
 - That the lettering, the table, the list, the box and the story show the same name, and that naming leaves the other made-up names alone.
 - A river's figures in the list, which are compared with a drop from its spring for every river of five maps.
-- The box, dragging and the list, by pointer, keys and touch. That 200 names slow a redraw by only a tenth to a fifth was timed by hand.
+- The box, dragging and the list, by pointer, keys and touch. That 200 names slow a redraw by only a tenth to a fifth was timed by hand. Looking for room on a lake that fills the sheet can add half a second.
 - Ink widths, tints, figures, and the raindrop's line and story.
 - That a line across a lake is ruled, at any angle and among islands, and stays on the water but for grazing a shore. The cells that it's counted by keep within 3 km of it on open water. That a drop from a spring follows the river's highlight, for as many kilometers.
 - Which way a river goes where two lakes share an outlet, where a lake ties with a dry branch, or on a lake that no stream feeds. Every fork of many small islands is compared with a slow model.
@@ -113,7 +113,8 @@ The proofs say nothing of what's drawn or shown. These are **only tested**.
 - That the page puts the question and does as it's told, and that Undo, a reload and other tabs keep track of what's saved. That's tried on random sessions in two tabs.
 - The notice of a save that can't be read, and its download.
 - That a button that goes away does the same pressed twice as once, by mouse and by finger.
-- The tools and their advice, the keys, Undo, saving from several tabs, and interrupted gestures. That a save outlasts a crash of the browser was tried by hand, and the tests only check where it's kept.
+- That a loop is explained just when it brings up or wets no dry land, which is tried on random loops by a coast and in a lake that ridges hold.
+- The tools and their other advice, the keys, Undo, saving from several tabs, and interrupted gestures. That a save outlasts a crash of the browser was tried by hand, and the tests only check where it's kept.
 
 A sketch that's opened or reloaded is **checked at run time**. It's refused if it has an empty stroke, a point or a pin off the sheet, or a name that's blank, has a control character or is over 40 characters.
 
@@ -130,6 +131,14 @@ A sketch that's opened or reloaded is **checked at run time**. It's refused if i
 - A made-up mountain is the highest hilltop for 36 km. On a very long, smooth slope it could have higher ground within 5 km, and then it isn't a peak that you can name.
 - A name that has no room, beside the others and the title, scale and compass, is left off the map.
 - A basin under 30 km² has no tint.
+
+## Limits
+
+- A drawn pond can fill the hollow round it, or leave another lake nearby.
+- Undo goes back 200 steps, and another tab's change empties it.
+- Clearing the site's data also clears an open map.
+- A name that's being typed while another tab moves it, or replaces the map, is added as a new name.
+- A town midway between two cells of a row takes the eastern one.
 
 ## The code
 
