@@ -41,7 +41,9 @@ pub fn middles(
       middle = vec2((F64(strip) + 0.5) * strip_width, y)
       is_open = not is_blocked[strip] and is_under(things, lake, middle, vec2(0.0, size.y))
       open = if is_open { open + 1 } else { 0 }
-      if open >= needed { found.push(middle - vec2(F64(needed - 1) * strip_width / 2.0, 0.0)) }
+      if open >= needed {
+        found.push(middle - vec2(F64(needed - 1) * strip_width / 2.0, 0.0))
+      }
     }
   }
 
