@@ -26,6 +26,12 @@ When a button goes away, the second press of a double-click or a double tap does
 
 The page explains a Coast loop that brings up no dry land and a Water loop that wets none, going by the finished map, and keeps either stroke. It also explains a ridge or a valley that's all under the sea or a drawn lake.
 
+These must always hold:
+
+- Your strokes and names change only when you mean to change them.
+- Every sketch keeps its ground, its shores and its rivers.
+- A loop that moves no shore is always explained.
+
 ## Across a lake
 
 Water makes straight for a lake's outlet, from wherever it lands or flows in. That goes for a lake of any size, drawn or held by the land. It takes as few steps from cell to cell as the shores allow, and those steps are its kilometers. A drop's line and a river's highlight are ruled, and bend only to get round a headland or an island. A town is measured to that line. A lesser river ends where it meets a greater one, which may be out on the lake.
