@@ -145,6 +145,8 @@ A sketch that's opened or reloaded is **checked at run time**. It's refused if i
 - Clearing the site's data also clears an open map.
 - A name that's being typed while another tab moves it, or replaces the map, is added as a new name.
 - A town midway between two cells of a row takes the eastern one.
+- In a window about 900 pixels wide, the page scrolls sideways.
+- A loop's advice can take seconds on a map of 1,000 ridges and valleys by turns.
 
 ## The code
 
