@@ -43,6 +43,21 @@ test "in a lake that ridges hold, Coast raises no island, and sends you to Ridge
   }
 }
 
+test "a Coast in a lake gets advice that suits why it made no land" {
+  set_time_limit(120s)
+  held = samples.example()
+  expect on_drawing(held, stroke(:coast, [(620, 235), (660, 235), (660, 270), (620, 270)]))
+    == "That made no new land. Coast fills only sea or drawn water. In a lake that ridges hold, Ridge raises an island."
+
+  widened = held.plus(stroke(:water, [(561, 204), (641, 204), (641, 274), (561, 274)]))
+  expect on_drawing(widened, stroke(:coast, [(586, 224), (616, 224), (616, 254), (586, 254)]))
+    == "That made no new land, as the lake is too deep there. Ridge raises an island inside your loop."
+
+  drawn = wide_island([stroke(:water, [(250, 180), (700, 180), (700, 460), (250, 460)])])
+  expect on_drawing(drawn, stroke(:coast, [(500, 300), (508, 300), (508, 308), (500, 308)]))
+    == "That made no new land. Draw a wider loop. In a lake that ridges hold, Ridge raises an island inside it."
+}
+
 // The strokes are small and near the left of the sheet, where there's margin, sea, land and a lake.
 test "a loop by the coast is explained just when it doesn't do its job" {
   set_time_limit(120s)

@@ -1,4 +1,4 @@
-import ../doodles { box, island, scribbles }
+import ../doodles { box, island, scribbles, stroke, wide_island }
 import ../land/coast { Coast }
 import ../water/lakes
 import ./enclosures { cells_inside, cells_where, windings }
@@ -71,4 +71,10 @@ test "a divide goes round each tinted basin, and round nothing else" {
     inside = cells_inside(atlas.divides[at..at + 1])
     expect inside == cells_where(cell => mouths[cell] == mouths[inside[0]])
   }
+}
+
+test "a small pond that's drawn can bring a large lake with it" {
+  pond = stroke(:water, [(552, 232), (568, 232), (568, 248), (552, 248)])
+  expect Atlas.of(wide_island([])).lake_area() == 456
+  expect Atlas.of(wide_island([pond])).lake_area() == 990
 }

@@ -80,11 +80,29 @@ fn is_afloat(atlas: Atlas, lake: Thing, label: Label, spare: F64 = 0.0) -> Bool 
   label.along == vec2(1.0, 0.0)
 }
 
-test "a ring-shaped lake's name is all on its water, whether it's mine or made up" {
-  ring = Atlas.of(wide_island([
+fn ring_lake() -> Atlas {
+  Atlas.of(wide_island([
     stroke(:water, [(280, 160), (680, 160), (680, 480), (280, 480)]),
     stroke(:coast, [(370, 240), (590, 240), (590, 400), (370, 400)]),
   ]))
+}
+
+fn lettered_at(atlas: Atlas, names: [Name], text: Str) -> Dot? {
+  place_on(atlas, names).first_where(it => it.text == text).map(it => Dot.near(it.middle))
+}
+
+test "the names of lakes and of a town are centered where they always have been" {
+  (example, ring) = (Atlas.of(samples.example()), ring_lake())
+  expect lettered_at(example, [], "Lake Wenara") == Dot { x: 639, y: 244 }
+  expect lettered_at(example, [], "Lake Seliel") == Dot { x: 456, y: 402 }
+  expect lettered_at(example, [name(:town, "Ford", 560, 410)], "Ford") == Dot { x: 579, y: 410 }
+  expect lettered_at(ring, [], "Lake Isdra") == Dot { x: 451, y: 422 }
+  expect lettered_at(ring, [name(:lake, "Mirrormere", 480, 200)], "Mirrormere")
+    == Dot { x: 453, y: 422 }
+}
+
+test "a ring-shaped lake's name is all on its water, whether it's mine or made up" {
+  ring = ring_lake()
   expect ring.places.lakes[0].lake.cells.size == 11_981
   for (atlas, count, text) in [
     (ring, 0, "Lake Isdra"),

@@ -13,6 +13,25 @@ test "a brook that ends in a wide lake isn't credited with the lake" {
     == ["River, 12 km, drains 54 km², flows into Lake Isdra"]
 }
 
+test "a river that joins one whose name begins with The doesn't add another" {
+  names = [name(:river, "The Long Water", 592, 434), name(:river, "Wend", 531, 405)]
+  expect described(Atlas.of(samples.example()), names)[1]
+    == "River, 142 km, drains 5,202 km², joins The Long Water"
+}
+
+test "the newer of two names on a peak waits until the older is removed" {
+  atlas = Atlas.of(samples.example())
+  (gull, tern) = (name(:peak, "Gull Rock", 130, 117), name(:peak, "Tern Rock", 132, 118))
+  expect described(atlas, [gull, tern])
+    == ["Peak, 823 m", "Waiting, because that peak is Gull Rock"]
+  expect described(atlas, [tern]) == ["Peak, 823 m"]
+}
+
+test "a town that's midway between two cells has the height of the eastern one" {
+  towns = [name(:town, "West", 404, 194), name(:town, "Midway", 405, 194)]
+  expect described(Atlas.of(samples.example()), towns) == ["Town, 2,451 m", "Town, 2,056 m"]
+}
+
 // What the list should say, by following a drop from the river's spring for as long as it's on it.
 fn by_a_drop(atlas: Atlas, gazetteer: Gazetteer, river: Thing) -> Text {
   trip = atlas.water.trip(atlas.course(river).last() else panic("a river has a spring"))

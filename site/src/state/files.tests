@@ -3,7 +3,9 @@ import vectors { Vec3, vec2, vec3 }
 import ../map/atlas { Atlas }
 import ../map/gazetteer { Gazetteer }
 import ../map/labels { Label }
-import ../mapmaker { board, give_name, open_with, press_with_name, save_picture, scale, settle }
+import ../mapmaker {
+  board, draw, give_name, open_with, press_with_name, save_picture, scale, settle,
+}
 import ../pictures/picture { Picture }
 import ../samples
 import ../sheet { Point }
@@ -118,6 +120,17 @@ test "a picture that's asked for before the map has caught up is of the new map"
   saved = download_picture(tab)
   settle(tab)
   expect parts_that_differ(tab, saved, Probes.of(Atlas.of(samples.example()))) == []
+}
+
+test "the picture leaves out the raindrop" {
+  set_time_limit(180s)
+  tab = open_with(samples.example())
+  tab.set_reduced_motion(true)
+  before = save_picture(tab)
+  tab.click("Rain")
+  draw(tab, [(420.0, 260.0)])
+  expect tab.texts(css("#story p")).last() == "It reaches the sea after 136 km."
+  expect save_picture(tab) == before
 }
 
 // Points along the middle of a name.

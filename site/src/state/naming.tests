@@ -132,3 +132,16 @@ test "a name that's kept doesn't erase one that another tab gave while the box w
   expect saved(tab).names.map(it => it.text) == ["Harn", "Avon"]
   expect tab.texts(css("tbody tr"))[0] == "Harn 178 11,831"
 }
+
+test "a town that another tab moves while it's being renamed stays, and the new name is added" {
+  set_time_limit(120s)
+  tab = open_page()
+  give_name(tab, "Town", "Ford", 560.0, 410.0)
+  tab.click("Rename Ford")
+  tab.type(spelling(), "Oxford")
+  other = open_page()
+  other.click("Name")
+  draw(other, [(560.0, 410.0), (625.0, 440.0)])
+  tab.press("enter")
+  expect saved(tab).names == [name(:town, "Ford", 625, 440), name(:town, "Oxford", 560, 410)]
+}

@@ -1,7 +1,7 @@
 import json
 import test_tabs { BrowserTab, css, open_blank_tab }
 import ../doodles { island, stroke }
-import ../mapmaker { draw, open_file, open_with, settle }
+import ../mapmaker { board, draw, open_file, open_page, open_with, settle }
 
 with test_tabs
 
@@ -135,4 +135,31 @@ test "typing is a new step after anything else, even what leaves the sketch as i
   tab.type("Title", "Skye")
   tab.click("Undo")
   expect mapmaker.saved(tab) == mull
+}
+
+test "Undo goes back 200 steps, and Redo brings them all back" {
+  set_time_limit(300s)
+  tab = open_with(Sketch { strokes: [] })
+  tab.focus(board())
+  for _ in 0..2 * 201 { tab.press("space") }
+  for _ in 0..199 { tab.press("ctrl+z") }
+  expect mapmaker.saved(tab).strokes.size == 2 and tab.is_enabled("Undo")
+  tab.press("ctrl+z")
+  expect mapmaker.saved(tab).strokes.size == 1 and tab.is_disabled("Undo")
+  for _ in 0..200 { tab.press("ctrl+shift+z") }
+  expect mapmaker.saved(tab).strokes == List.filled(201, stroke(:ridge, [(480, 320)]))
+  expect tab.is_disabled("Redo")
+}
+
+test "clearing the saved sketch from outside the tab shows the example, and empties Undo" {
+  set_time_limit(120s)
+  tab = open_page()
+  example = tab.texts(css(".figures dd"))
+  draw(tab, [(480.0, 320.0)])
+  tab.type("Title", "Harn")
+  expect tab.texts(css(".figures dd")) != example and tab.is_enabled("Undo")
+  tab.store(:unsent, "sketch", none)
+  settle(tab)
+  expect tab.texts(css(".figures dd")) == example
+  expect tab.value("Title") == "" and tab.is_disabled("Undo")
 }
