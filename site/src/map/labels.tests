@@ -1,11 +1,17 @@
 import random
+import vectors { vec2 }
 import ../doodles { box, island, lake_district, many_names, name, scribbles, stroke, wide_island }
 import ../samples
+import ../sheet
 import ../sketch { Dot, Name, Sketch }
+import ./labels/label { letter_height }
+import ./things { Thing }
 
 fn place_on(atlas: Atlas, names: [Name] = []) -> List<Label> {
   place(atlas, Gazetteer.of(atlas, names))
 }
+
+fn fits_among(label: Label, placed: [Label]) -> Bool { Room { marks: [], placed }.fits(label) }
 
 test "a river's name is beside that river, and is never upside down" {
   atlas = Atlas.of(samples.example())
@@ -40,14 +46,7 @@ test "a lake's name is on that lake or beside it" {
 
 test "no name is written across another" {
   labels = place_on(Atlas.of(each(lake_district(), samples.example(), samples.surprise(1))))
-  for at, label in labels { expect label.fits_among(labels[..at]) }
-}
-
-test "a name doesn't fit across another, or over the frame" {
-  lake = Label { ..Label.made_up(:lake, "Lake Merwen"), middle: vec2(400.0, 300.0) }
-  expect not Label { ..lake, middle: vec2(430.0, 330.0), along: vec2(0.0, 1.0) }.fits_among([lake])
-  expect not Label { ..lake, middle: vec2(40.0, 300.0) }.fits_among([])
-  expect Label { ..lake, middle: vec2(400.0, 320.0) }.fits_among([lake])
+  for at, label in labels { expect fits_among(label, labels[..at]) }
 }
 
 test "a river's name isn't written under the title" {
@@ -155,7 +154,7 @@ test "a lake of over 350 km² has its name on its water, if a search of the lake
         labels.filter(it => it.text != text or it.age != age),
       )
       if own is [label] and is_afloat(atlas, thing, label) {
-        expect label.fits_among(others)
+        expect fits_among(label, others)
         afloat += 1
         continue
       }
@@ -174,7 +173,7 @@ test "a lake of over 350 km² has its name on its water, if a search of the lake
             middle: sheet.center(cell) + vec2(F64(step % 3), F64(step / 3)),
           }
 
-          expect not (is_afloat(atlas, thing, label, spare: 0.5) and label.fits_among(others))
+          expect not (is_afloat(atlas, thing, label, spare: 0.5) and fits_among(label, others))
         }
       }
 
@@ -204,11 +203,6 @@ test "on any map, a name is clear of the ornaments, and a lake's is by its water
   }
 }
 
-test "a name may go where a short title doesn't reach" {
-  lake = Label { ..Label.made_up(:lake, "Lake Merwen"), middle: vec2(400.0, 570.0) }
-  expect lake.fits_among([], title_width: 200.0) and not lake.fits_among([], title_width: 380.0)
-}
-
 test "each kind of my names is lettered by its thing, in place of the made-up one" {
   atlas = Atlas.of(samples.example())
   names = [
@@ -228,7 +222,7 @@ test "each kind of my names is lettered by its thing, in place of the made-up on
   }
 
   expect labels[6..].all(label => label.age is none and label.text != "Lake Wenara")
-  expect marks(atlas, Gazetteer.of(atlas, names)).filter_map(mark => mark.age) == [3, 4]
+  expect marks.all(atlas, Gazetteer.of(atlas, names)).filter_map(mark => mark.age) == [3, 4]
 }
 
 test "of names that want the same room, the oldest get it" {
@@ -249,7 +243,7 @@ test "among 200 names, no letters overlap, or lie on an ornament or an older mar
   seed = each(0..3)
   atlas = Atlas.of(samples.surprise(u32(seed)).plus(box(:coast, 0, 0, 960, 640)))
   gazetteer = Gazetteer.of(atlas, many_names(atlas.water, seed))
-  (labels, signs) = (place(atlas, gazetteer), marks(atlas, gazetteer))
+  (labels, signs) = (place(atlas, gazetteer), marks.all(atlas, gazetteer))
   expect labels.count(label => label.age is not none) > 80
   for at, label in labels {
     older = signs.filter(mark => mark.age is some(age) and age <= (label.age else 200))
@@ -273,6 +267,6 @@ test "a peak that I've named gets no made-up name when it grows" {
     names = List.filled(count, name(:peak, "Gull Rock", 131, 117))
     near = place_on(atlas, names).filter(label => label.distance_to(vec2(130.0, 117.0)) < 40.0)
     expect near.map(label => label.text) == [text]
-    expect marks(atlas, Gazetteer.of(atlas, names)).count(mark => mark.point.x < 200.0) == 1
+    expect marks.all(atlas, Gazetteer.of(atlas, names)).count(mark => mark.point.x < 200.0) == 1
   }
 }

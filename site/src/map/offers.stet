@@ -3,7 +3,7 @@ import ../sheet { Point }
 import ../sketch { Dot, Kind, Name, Naming, Spelling }
 import ./atlas { Atlas }
 import ./gazetteer { Gazetteer }
-import ./labels { Label }
+import ./labels/label { Label }
 
 // `present` is what it's called now, which may be made up, or nothing.
 pub data Offer { kind: Kind, pin: Dot, present: Text = "", mine: Name? = none }

@@ -3,6 +3,7 @@ import vectors { vec2 }
 import ../doodles { name, scribbles }
 import ../samples
 import ../sketch { Sketch }
+import ./labels
 
 fn offered(atlas: Atlas, names: [Name], x: u16, y: u16) -> List<Text> {
   at(atlas, Gazetteer.of(atlas, names), Dot { x, y })

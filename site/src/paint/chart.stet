@@ -2,7 +2,8 @@
 import browser
 import ../land/erosion { meters }
 import ../map/atlas { Atlas }
-import ../map/labels { Label, Mark }
+import ../map/labels/label { Label }
+import ../map/labels/marks { Mark }
 import ../map/streams
 import ../map/wash
 import ../sheet

@@ -1,7 +1,8 @@
 // Writes the names on the map.
 import browser
 import math { tau }
-import ../map/labels { Label, Mark, capital_spacing, letter_height }
+import ../map/labels/label { Label, capital_spacing, letter_height }
+import ../map/labels/marks { Mark }
 import ../sheet { Point }
 import ../sketch { Kind }
 import ./brush { Brush, fill, ink, paper, stroke }

@@ -2,7 +2,8 @@ import test_tabs { BrowserTab, TestColor, css }
 import vectors { Vec3, vec2, vec3 }
 import ../map/atlas { Atlas }
 import ../map/gazetteer { Gazetteer }
-import ../map/labels { Label }
+import ../map/labels
+import ../map/labels/label { Label }
 import ../mapmaker {
   board, draw, give_name, open_with, press_with_name, save_picture, scale, settle,
 }

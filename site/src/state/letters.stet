@@ -1,7 +1,9 @@
 // What the places on the map are called, and where that's written.
 import browser
 import ../map/gazetteer { Gazetteer }
-import ../map/labels { Label, Mark }
+import ../map/labels
+import ../map/labels/label { Label }
+import ../map/labels/marks { Mark }
 import ../map/layout
 import ../paint/brush
 import ../paint/ornaments
@@ -32,7 +34,7 @@ pub live shown_labels = @placed.filter(label => easel.look.shows(label.age is no
 
 pub live shown_marks: List<Mark> = if studio.atlas is some(atlas)
     and @gazetteer is some(gazetteer) {
-  labels.marks(atlas.value, gazetteer).filter(mark => easel.look.shows(mark.age is not none))
+  marks.all(atlas.value, gazetteer).filter(mark => easel.look.shows(mark.age is not none))
 } else {
   []
 }

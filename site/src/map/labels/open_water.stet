@@ -1,29 +1,49 @@
-// Finds the places on a lake where a level name could go.
+// Finds a place for a large lake's name that's level, and wholly on its water.
 import vectors { vec2 }
-import ../sheet { Point }
-import ./things { Thing, Things }
+import ../../sheet { Point }
+import ../things { Thing, Things }
+import ./label { Label, least_gap, letter_height }
+import ./room { Room }
+
+// How much wider and taller than the name a stretch of water has to be. The search asks for less
+// each time, so a name only hugs the shore if it has to.
+const spare_water = [16.0, 6.0, 0.0]
 
 // The sheet is cut into upright strips, half a cell wide, so that no cell's side is inside one.
 const strip_width = sheet.spacing / 2.0
 const strip_count = 2 * sheet.stride
 
+// The first of the name's `usual` places that will do, or else the nearest to the first of them.
+pub fn place(things: Things, lake: Thing, usual: [Label], room: Room) -> Label? {
+  wanted = usual[0]
+  size = vec2(wanted.width, letter_height)
+  for label in usual {
+    if is_under(things, lake, label.middle, size) and room.fits(label) { return label }
+  }
+
+  taken = room.placed.flat_map(other => other.spine())
+  for spare in spare_water {
+    found = middles(things, lake, size + vec2(spare, spare), taken, least_gap)
+    for middle in found.sorted_by(it => (it - wanted.middle).length_squared()) {
+      label = Label { ..wanted, middle }
+      if room.fits(label) { return label }
+    }
+  }
+
+  none
+}
+
 fn strip_at(x: F64) -> Int { (x / strip_width).floor().to_int_clamped(0, strip_count - 1) }
 
 // Whether the lake is under all of a box of this size.
-pub fn is_under(things: Things, lake: Thing, middle: Point, size: Point) -> Bool {
+fn is_under(things: Things, lake: Thing, middle: Point, size: Point) -> Bool {
   half = size / 2.0
   sheet.all_under(middle - half, middle + half, cell => things.firsts[cell] == lake.cell)
 }
 
 // The middles of boxes that are all on the lake, and whose midlines are over `gap` from each
 // obstacle. Trying each box in turn would take seconds on a wide lake, so this sweeps along lines.
-pub fn middles(
-  things: Things,
-  lake: Thing,
-  size: Point,
-  obstacles: [Point],
-  gap: F64,
-) -> List<Point> {
+fn middles(things: Things, lake: Thing, size: Point, obstacles: [Point], gap: F64) -> List<Point> {
   var low = vec2(sheet.width, sheet.height), high = vec2(0.0, 0.0)
   for cell in things.lakes[lake.cell].cells {
     (low, high) = (low.min(sheet.center(cell)), high.max(sheet.center(cell)))
