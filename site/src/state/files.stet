@@ -11,6 +11,7 @@ import ./hand { Tool }
 import ./letters
 import ./rain
 import ./studio
+import ./survey
 
 // A map that's waiting to replace the sketch that was asked `about`.
 pub data Question { about: Sketch, next: Sketch, tool: Tool?, is_repeated: Bool }
@@ -46,8 +47,8 @@ pub fn answer(given: Answer) {
 pub action save_picture() {
   skip if running
 
-  await until not studio.is_behind
-  atlas = studio.atlas else return
+  await until not survey.is_behind
+  atlas = survey.atlas else return
   canvas = document.create_element("canvas")
   canvas.width = 2880
   canvas.height = 1920

@@ -4,6 +4,7 @@ import widgets/toasts
 import ../land/advice
 import ../sheet { Point }
 import ../sketch { Pen, Sketch, Stroke }
+import ./draft
 import ./naming
 import ./rain
 import ./studio
@@ -37,7 +38,7 @@ pub type Device = keys | pointer(id: Int)
 var pressed_by: Device? = none
 
 // What's holding the tool down. A pen comes up whenever its stroke is dropped.
-pub live holder: Device? = if @tool.pen is not none and studio.draft is none {
+pub live holder: Device? = if @tool.pen is not none and draft.stroke is none {
   none
 } else {
   @pressed_by
@@ -67,7 +68,7 @@ pub fn press(device: Device, point: Point, reach: F64 = usual_reach) {
   if is_ignored(device) and @holder != :keys { return }
   @pressed_by = device
   @position = point
-  if @tool.pen is some(pen) { studio.begin_stroke(pen, point) }
+  if @tool.pen is some(pen) { draft.begin(pen, point) }
   if @tool == :rain { rain.fall_on(point) }
   if @tool != :name { return }
   naming.press(point, reach, if device == :keys { 0.0 } else { reach / 2.0 })
@@ -83,7 +84,7 @@ pub fn move_to(device: Device, point: Point) {
   match @tool {
     :rain => rain.fall_on(point)
     :name => naming.drag_to(point)
-    else => studio.extend_stroke(point)
+    else => draft.extend_to(point)
   }
 }
 
@@ -96,12 +97,12 @@ pub fn lift(device: Device) {
   @pressed_by = none
   if @doomed is some(index) { studio.apply(:erase(studio.sketch.strokes[index])) }
   naming.lift()
-  if studio.draft is some(stroke) { finish(stroke) }
+  if draft.stroke is some(stroke) { finish(stroke) }
 }
 
 fn finish(stroke: Stroke) {
   if stroke.pen.is_loop and not stroke.encloses_anything() {
-    studio.drop_stroke()
+    draft.drop()
     toasts.show("Hold and drag all the way round an area, as if with a lasso.")
     return
   }
@@ -125,5 +126,5 @@ pub fn cancel(device: Device) {
 pub fn interrupt() {
   @pressed_by = none
   naming.let_go()
-  studio.drop_stroke()
+  draft.drop()
 }

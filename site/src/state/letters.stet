@@ -10,9 +10,10 @@ import ../paint/ornaments
 import ../water/terrain { Cell }
 import ./easel
 import ./studio
+import ./survey
 
 pub live gazetteer: Gazetteer? =
-  studio.atlas.map(atlas => Gazetteer.of(atlas.value, studio.sketch.names))
+  survey.atlas.map(atlas => Gazetteer.of(atlas.value, studio.sketch.names))
 
 var title_width = layout.widest_title
 
@@ -24,7 +25,7 @@ task measure_title {
 }
 
 // Every name that has room, whether or not it's shown.
-pub live placed: List<Label> = if studio.atlas is some(atlas) and @gazetteer is some(gazetteer) {
+pub live placed: List<Label> = if survey.atlas is some(atlas) and @gazetteer is some(gazetteer) {
   labels.place(atlas.value, gazetteer, @title_width)
 } else {
   []
@@ -32,14 +33,14 @@ pub live placed: List<Label> = if studio.atlas is some(atlas) and @gazetteer is 
 
 pub live shown_labels = @placed.filter(label => easel.look.shows(label.age is not none))
 
-pub live shown_marks: List<Mark> = if studio.atlas is some(atlas)
+pub live shown_marks: List<Mark> = if survey.atlas is some(atlas)
     and @gazetteer is some(gazetteer) {
   marks.all(atlas.value, gazetteer).filter(mark => easel.look.shows(mark.age is not none))
 } else {
   []
 }
 
-pub live inked: List<Cell> = if studio.atlas is some(atlas) and @gazetteer is some(gazetteer) {
+pub live inked: List<Cell> = if survey.atlas is some(atlas) and @gazetteer is some(gazetteer) {
   gazetteer.named_streams(atlas.value)
 } else {
   []

@@ -4,9 +4,11 @@ import ../map/offers { Movable, Offer }
 import ../sheet { Point }
 import ../sketch { Dot, Name, spelling_of }
 import ../typing { Typing }
+import ./draft
 import ./easel
 import ./letters
 import ./studio
+import ./survey
 
 // The box is open while there are any.
 pub var offers = List<Offer>()
@@ -55,8 +57,8 @@ pub fn let_go() {
 action move(name: Name, pin: Dot) {
   queue if running
 
-  await until not studio.is_behind and studio.draft is none
-  atlas = studio.atlas else return
+  await until not survey.is_behind and draft.stroke is none
+  atlas = survey.atlas else return
   if name.kind == :town and not atlas.is_dry(pin.point()) {
     toasts.show("A town can’t go in the water, so {name.text} stays where it was.")
   } else {
@@ -68,8 +70,8 @@ action move(name: Name, pin: Dot) {
 action offer_at(point: Point, held: Name?) {
   restart if running
 
-  await until not studio.is_behind
-  atlas = studio.atlas else return
+  await until not survey.is_behind
+  atlas = survey.atlas else return
   gazetteer = letters.gazetteer else return
   var found = offers.at(atlas.value, gazetteer, Dot.near(point))
   if held is some(name) { found.insert(0, Offer.of(name)) }

@@ -4,7 +4,7 @@ import ../map/journey { Journey }
 import ../sheet { Point }
 import ../water/terrain { Cell }
 import ./letters
-import ./studio
+import ./survey
 
 var landing: Cell? = none
 
@@ -14,7 +14,7 @@ pub var progress = 0.0
 pub live has_fallen = @landing is not none
 
 pub live journey: Journey? = if @landing is some(cell)
-    and studio.atlas is some(atlas)
+    and survey.atlas is some(atlas)
     and letters.gazetteer is some(gazetteer) {
   Journey.from(atlas.value, gazetteer, cell)
 } else {

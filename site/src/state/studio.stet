@@ -1,15 +1,13 @@
-// The sketch that's being worked on, its history, and the map that follows from it.
+// The sketch that's being worked on, and its history.
 import json
 import storage
-import worker
 import extra/undo
-import ../map/atlas { Atlas }
 import ../map/names
 import ../samples
-import ../sheet { Point }
-import ../sketch { Dot, Edit, Pen, Sketch, Stroke }
+import ../sketch { Edit, Sketch }
 import ../work { Work }
 import ./damage { Damage }
+import ./draft
 
 // Each map that this tab starts or opens has the next number.
 data Step { work: Work, map_number: Int }
@@ -34,35 +32,6 @@ pub live sketch = @saved.value.sketch()
 pub live can_undo = @history.can_undo()
 pub live can_redo = @history.can_redo()
 
-// The stroke that's under the pen.
-pub var draft: Stroke? = none
-
-// A change of names needs no new survey.
-live drawn = @sketch.unnamed()
-
-// Mountains rise as they're drawn, but a loop means nothing until it's closed.
-live wanted = if @draft is some(stroke) and not stroke.pen.is_loop {
-  @drawn.plus(stroke)
-} else {
-  @drawn
-}
-
-// The latest map, which may be a moment behind the pen.
-pub var atlas: Frozen<Atlas>? = none
-var surveyed: Sketch? = none
-pub live is_behind = @surveyed != @wanted
-
-// A survey is never cut short, or a moving pen would keep any from finishing.
-task survey {
-  loop {
-    await until @is_behind
-    next = @wanted
-    found = await worker.run(() => Atlas.of(next))
-    @atlas = Frozen.of(found else Atlas.of(next))
-    @surveyed = next
-  }
-}
-
 pub live title = if @sketch.title.is_blank() {
   "The Isle of {names.island(@sketch.seed)}"
 } else {
@@ -72,7 +41,7 @@ pub live title = if @sketch.title.is_blank() {
 // Makes one step that can be undone, or goes on with a run of typing. It edits the newest save,
 // which a tab that has slept may not have heard of.
 pub fn apply(made: Edit) {
-  drop_stroke()
+  draft.drop()
   before = change_saved(it => {
     found = copy it
     it.revise(found.sketch().after(made))
@@ -96,7 +65,7 @@ pub fn start_with(next: Sketch, given_up: Sketch?) {
     found
   })
 
-  drop_stroke()
+  draft.drop()
   if before.sketch() == @sketch { return }
   @history.record(Step { work: before, map_number: @map_number })
   @map_number += 1
@@ -110,23 +79,15 @@ pub fn note_saved() {
   change_saved(it => it.note_saved(shown))
 }
 
-pub fn begin_stroke(pen: Pen, point: Point) { @draft = Stroke { pen, dots: [Dot.near(point)] } }
-
-pub fn extend_stroke(point: Point) {
-  if edit @draft is some(stroke) { stroke.extend_to(point) }
-}
-
-pub fn drop_stroke() { @draft = none }
-
 // In the middle of a stroke, this takes back just that stroke.
 pub fn step_back() {
-  if @draft.take() is not none { return }
+  if draft.stroke is not none { return draft.drop() }
   var step = Step { work: @saved.value, map_number: @map_number }
   if @history.undo(edit step) { restore(step) }
 }
 
 pub fn step_forward() {
-  drop_stroke()
+  draft.drop()
   var step = Step { work: @saved.value, map_number: @map_number }
   if @history.redo(edit step) { restore(step) }
 }

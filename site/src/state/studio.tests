@@ -2,6 +2,7 @@ import json
 import test_tabs { BrowserTab, css, open_blank_tab }
 import ../doodles { island, stroke }
 import ../mapmaker { board, draw, open_file, open_page, open_with, settle }
+import ../samples
 
 with test_tabs
 

@@ -7,12 +7,14 @@ import ../paint/highlight
 import ../paint/pencil
 import ../paint/raindrop
 import ../sheet { Point }
+import ../state/draft
 import ../state/easel
 import ../state/hand
 import ../state/letters
 import ../state/naming
 import ../state/rain
 import ../state/studio
+import ../state/survey
 import ./keys
 
 fn point_of(event: PointerEvent) -> Point { vec2(event.x, event.y) * (sheet.width / event.width) }
@@ -37,10 +39,10 @@ live has_trail = rain.has_fallen or naming.chosen is not none
 
 pub view Board() {
   task paint_map {
-    restart on studio.atlas, easel.look, studio.title, letters.gazetteer, letters.shown_labels
+    restart on survey.atlas, easel.look, studio.title, letters.gazetteer, letters.shown_labels
 
     await next_draw()
-    atlas = studio.atlas else return
+    atlas = survey.atlas else return
     map = brush.on_blank(document.element("canvas#map"))
     chart.paint_ground(map, atlas.value, easel.look, letters.inked)
     chart.paint_lettering(map, letters.shown_marks, letters.shown_labels, studio.title)
@@ -56,9 +58,9 @@ pub view Board() {
   }
 
   task paint_overlay {
-    restart on studio.draft,
+    restart on draft.stroke,
       studio.sketch,
-      studio.atlas,
+      survey.atlas,
       easel.look,
       hand.tool,
       hand.doomed,
@@ -70,7 +72,7 @@ pub view Board() {
     await next_draw()
     overlay = brush.on_blank(document.element("canvas#overlay"))
     if rain.journey is some(journey) { raindrop.paint(overlay, journey, rain.progress) }
-    if naming.chosen is some(offer) and studio.atlas is some(atlas) {
+    if naming.chosen is some(offer) and survey.atlas is some(atlas) {
       highlight.paint(overlay, atlas.value, offer)
     }
 
@@ -82,7 +84,7 @@ pub view Board() {
       pencil.paint_all(overlay, studio.sketch.strokes, hand.doomed)
     }
 
-    if studio.draft is some(stroke) { pencil.paint_draft(overlay, stroke) }
+    if draft.stroke is some(stroke) { pencil.paint_draft(overlay, stroke) }
     if naming.grip is some(grip) and grip.movable is some(movable) {
       pin = grip.to.map(to => movable.pin_after_drag(grip.from, to).point())
       highlight.paint_ring(overlay, pin else movable.place)
@@ -96,7 +98,7 @@ pub view Board() {
     aria-label="Drawing board. {keys.map_hint}"
     on.keydown={keys.press_on_map(event)}
     on.blur={hand.interrupt()}
-    aria-busy={studio.is_behind}
+    aria-busy={survey.is_behind}
     on.pointerdown={
       @mouse_press = none
       if event.touch or event.pen { press(event) } else { @mouse_press = event }

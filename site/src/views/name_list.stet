@@ -7,10 +7,11 @@ import ../sketch { Name }
 import ../state/letters
 import ../state/naming
 import ../state/studio
+import ../state/survey
 
 data Row { name: Name, facts: Text, lacks_room: Bool }
 
-live rows: List<Row> = if studio.atlas is some(atlas) and letters.gazetteer is some(gazetteer) {
+live rows: List<Row> = if survey.atlas is some(atlas) and letters.gazetteer is some(gazetteer) {
   lettered = Set.of(letters.placed.filter_map(label => label.age))
   List.filled_by(gazetteer.entries.size, age => {
     entry = gazetteer.entries[age]

@@ -11,6 +11,7 @@ import ../sheet
 import ../state/easel
 import ../state/letters
 import ../state/studio
+import ../state/survey
 import ./name_list { NameList }
 import ./trip { Trip }
 
@@ -19,7 +20,7 @@ pub view Panel() {
     <Settings/>
     <Trip/>
     <NameList/>
-    if studio.atlas is some(atlas) and letters.gazetteer is some(gazetteer) {
+    if survey.atlas is some(atlas) and letters.gazetteer is some(gazetteer) {
       <section>
         <Figures atlas={atlas}/>
         <Rivers rivers={atlas.places.rivers} gazetteer={gazetteer}/>
