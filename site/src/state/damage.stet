@@ -1,6 +1,8 @@
-// The saves that couldn't be read. Each is kept for every tab to report, until it's dismissed.
+// Finds the saves that can't be read. Each is kept for every tab to report, until it's dismissed.
 import json { Json }
 import storage
+import ./store
+import ./studio
 
 // What the page showed instead.
 pub type StandIn = example | older_map(title: Text)
@@ -13,10 +15,13 @@ live saved = storage.slot("damage", List<Damage>(), area: :unsent)
 
 pub live is_kept = not @saved.has_failed
 pub live to_report = @saved.value.filter(damage => not damage.is_dismissed)
-pub live is_any_dismissed = @saved.value.any(damage => damage.is_dismissed)
 
-pub fn note(damage: Damage) {
-  @saved.change(it => if it.all(other => other.text != damage.text) { it.push(damage) })
+task look_at_first_save { look_for_any() }
+
+pub fn look_for_any() {
+  text = store.unreadable_text() else return
+  stand_in: StandIn = if store.is_standing_in { :example } else { :older_map(studio.title) }
+  @saved.change(it => if it.all(other => other.text != text) { it.push(Damage { text, stand_in }) })
 }
 
 pub fn dismiss(text: Str) {
@@ -27,6 +32,9 @@ pub fn dismiss(text: Str) {
   })
 }
 
-pub fn forget_dismissed() {
+// Until the damage has been saved over, each visit finds it, and has to know that it was dismissed.
+task forget_dismissed {
+  run while @saved.value.any(damage => damage.is_dismissed) and not store.is_unreadable
+
   @saved.change(it => it.retain(damage => not damage.is_dismissed))
 }
