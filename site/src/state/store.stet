@@ -2,6 +2,7 @@
 import json
 import storage
 import ../samples
+import ../sketch { Sketch }
 import ../work { Work }
 import ./damage
 import ./studio
@@ -12,8 +13,7 @@ const key = "sketch"
 live earlier = storage.slot(key, Work(samples.example()))
 
 // A `change` that finds another tab's work runs the handler too.
-live newest =
-  storage.slot(key, @earlier.value, area: :unsent, on.outside_change: studio.hear_other_tab())
+live newest = storage.slot(key, @earlier.value, area: :unsent, on.outside_change: hear_other_tab())
 
 // A slot doesn't tell of another tab's save that it can't read, and keeps the value that it had.
 live other_tabs = storage.watch(key, on.outside_change: damage.look_for_any())
@@ -25,6 +25,14 @@ pub live is_standing_in = @newest.found is none and @earlier.found is none
 
 // An earlier version's save only matters while there's no newer one.
 pub live is_unreadable = @newest.is_unreadable or (@newest.found is none and @earlier.is_unreadable)
+
+// The sketch as this tab last left it.
+var last_written: Sketch? = none
+
+// A tab that has only saved a file leaves the history good.
+fn hear_other_tab() {
+  if @work.sketch() != @last_written { studio.forget_history() }
+}
 
 // Reads the save afresh, and returns its text if that isn't a sketch.
 pub fn unreadable_text() -> Text? {
@@ -43,5 +51,7 @@ pub fn change<R: Owned, E>(make_change: pure fn(edit Work) -> R fails E) -> R fa
     _ = Storage.set(:unsent, key, json.encode(@newest.value))
   }
 
-  @newest.change(make_change)
+  answer = @newest.change(make_change)
+  @last_written = @work.sketch()
+  answer
 }
