@@ -3,7 +3,6 @@ import random
 import vectors { vec2 }
 import ../doodles { box, cell, island, stroke, wide_island }
 import ../map/atlas { Atlas }
-import ../map/things
 import ../samples
 import ../sketch { Dot, Pen }
 import ../water/drainage { Drainage }
@@ -83,9 +82,8 @@ fn try_loops(sketch: Sketch, least_left: Int, span: Int, top: Int) -> Int {
     drawn = stroke(if dice.chance(0.5) { :coast } else { :water }, dots)
     (advice, after) = (on_drawing(sketch, drawn), Atlas.of(sketch.plus(drawn)))
     (wetter, drier) = if drawn.pen == :coast { (before, after) } else { (after, before) }
-    works = drier.water.routes.order.any(
-      at => things.is_dry(drier.water, at) and not things.is_dry(wetter.water, at)
-    )
+    works =
+      drier.water.routes.order.any(at => drier.water.is_dry(at) and not wetter.water.is_dry(at))
     expect (advice is none) == works
 
     // Whatever the rule, a loop that leaves the lines on the map as they were isn't met by silence.

@@ -14,8 +14,8 @@ const ages = 3
 const bite = 0.14
 
 // A hollow with fewer meters of water than this, or fewer cells, is drained by its own stream.
-const least_lake_depth = 50.0
-const least_lake_size = 30
+const least_lasting_depth = 50.0
+const least_lasting_size = 30
 
 pub fn weathered(take ground: Field, coast: Coast) -> Terrain {
   claim coast.plan.is_kept_by(result)
@@ -47,7 +47,7 @@ fn terrain_of(ground: Field, plan: Plan) -> Terrain {
 fn cuts(ground: Field, water: Drainage) -> Field {
   var shares = field.flat(0.0)
   for cell in water.routes.order {
-    if water.is_sea(cell) or water.is_lake(cell) { continue }
+    if not water.is_dry(cell) { continue }
     next = water.downstream(cell)
     floor = if water.is_lake(next) {
       meters(water.level(next))
@@ -82,7 +82,7 @@ fn drain_puddles(edit ground: Field, water: Drainage, is_kept: [Bool]) {
 fn lasting_lakes(water: Drainage, coast: Coast) -> List<Bool> {
   var is_kept = List.filled(water.size(), false)
   for lake in lakes.find(water) {
-    is_puddle = meters(lake.depth) < least_lake_depth or lake.cells.size < least_lake_size
+    is_puddle = meters(lake.depth) < least_lasting_depth or lake.cells.size < least_lasting_size
     if is_puddle and lake.cells.all(cell => coast.dryness[cell] > 0.0) { continue }
     for cell in lake.cells { is_kept[cell] = true }
   }

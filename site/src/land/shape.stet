@@ -14,8 +14,8 @@ export fn terrain_for(sketch: Sketch) -> Terrain {
   erosion.weathered(relief.fit(sketch, coast), coast)
 }
 
-// Whether each cell of the finished map is out of the sea and the lakes.
+// Whether each cell of the finished map is dry.
 export fn dry_land(sketch: Sketch) -> List<Bool> {
   water = Drainage(terrain_for(sketch))
-  List.filled_by(water.size(), at => not water.is_sea(Cell(at)) and not water.is_lake(Cell(at)))
+  List.filled_by(water.size(), at => water.is_dry(Cell(at)))
 }

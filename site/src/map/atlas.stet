@@ -124,7 +124,7 @@ pub fn Atlas.river_line(self, river: Thing) -> List<Point> {
   @line(@water.trip(course[course.size - 1]))[..=course.size]
 }
 
-pub fn Atlas.is_dry(self, point: Point) -> Bool { things.is_dry(@water, sheet.cell_at(point)) }
+pub fn Atlas.is_dry(self, point: Point) -> Bool { @water.is_dry(sheet.cell_at(point)) }
 
 // A cell is a square kilometer, so an area is a count. This one takes in the lakes.
 pub fn Atlas.land_area(self) -> Int { @water.terrain.heights.count(height => height > 0) }

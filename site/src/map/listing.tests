@@ -62,7 +62,7 @@ test "every river that can be named is listed as a drop from its spring finds it
     atlas = Atlas.of(sketch)
     var names = Map<Thing, Name>()
     for cell in atlas.water.routes.order {
-      if not things.is_dry(atlas.water, cell) or atlas.water.counts[cell] < 50 { continue }
+      if not atlas.water.is_dry(cell) or atlas.water.counts[cell] < 50 { continue }
       river = atlas.things.river_through(cell)
       names[river] = Name {
         kind: :river,

@@ -16,15 +16,19 @@ const endings: List<Text> = [
 
 const district_size = 110.0
 
-pub type Kind = river | lake | peak | island
+// Don't reorder these or add to them. A subject's position and their number pick the dice for its
+// names, so every saved map would get new ones. The same goes for the syllables above.
+pub type Subject = river | lake | peak | island
+
+expect Subject.all.map(subject => subject.name) == ["river", "lake", "peak", "island"]
 
 pub data Namer { seed: u32, taken: Set<Text> = Set() }
 
 // No name is given twice.
-pub fn Namer.name(edit self, kind: Kind, cell: Cell) -> Text {
+pub fn Namer.name(edit self, subject: Subject, cell: Cell) -> Text {
   place = sheet.center(cell) / district_size
   district = 100 * place.y.floor().to_int_clamped() + place.x.floor().to_int_clamped()
-  var dice = random.stream(@seed, Kind.all.size * district + Int(kind))
+  var dice = random.stream(@seed, Subject.all.size * district + Int(subject))
   loop {
     name = beginnings[dice.below(beginnings.size)] + endings[dice.below(endings.size)]
     if @taken.add(name) { return name }

@@ -45,15 +45,10 @@ pub fn Things.river_through(self, land: Cell) -> Thing {
 
 pub fn Things.lake_over(self, cell: Cell) -> Thing? { Thing.of_lake(try @lakes.get(@firsts[cell])) }
 
-pub fn is_dry(water: Drainage, cell: Cell) -> Bool {
-  not water.is_sea(cell) and not water.is_lake(cell)
-}
-
 // The thing of this kind that can be pressed on this very cell.
 fn Things.at(self, water: Drainage, kind: Kind, cell: Cell) -> Thing? {
   match kind {
-    :river if is_dry(water, cell) and water.counts[cell] >= least_river_count =>
-      @river_through(cell)
+    :river if water.is_dry(cell) and water.counts[cell] >= least_river_count => @river_through(cell)
     :lake => @lake_over(cell)
     :peak if is_peak(water, cell) => Thing { kind, cell }
     else => none

@@ -51,6 +51,8 @@ pub fn Drainage.level(self, cell: Cell) -> Height { @routes.levels[cell] }
 
 pub fn Drainage.is_lake(self, cell: Cell) -> Bool { @level(cell) > @ground(cell) }
 
+pub fn Drainage.is_dry(self, cell: Cell) -> Bool { not @is_sea(cell) and not @is_lake(cell) }
+
 // The sea drains to itself.
 pub fn Drainage.downstream(self, cell: Cell) -> Cell { @routes.downstream[cell] }
 
