@@ -1,4 +1,4 @@
-// Steps that the page tests share. Places are in the sheet's units.
+// Steps that the page tests share. AutoNamed are in the sheet's units.
 import json
 import test_tabs {
   BrowserTab, TestColor, TestFile, becomes_true, css, open_blank_tab, open_tab, wait,

@@ -13,9 +13,9 @@ import ../water/shortcuts
 import ../water/terrain { Cell, Terrain }
 import ./bearings { Bearings }
 import ./outlines { Outline }
-import ./places { Places }
+import ./auto_named { AutoNamed }
 import ./streams { Bends }
-import ./things { Found, Thing, Things }
+import ./nameable { Found, Nameable, Thing }
 import ./tints { Tints }
 import ./wash
 
@@ -28,8 +28,8 @@ pub type Atlas {
   pub readonly water: Drainage,
   pub readonly bends: Bends,
   aims: List<Cell>,
-  pub readonly places: Places,
-  pub readonly things: Things,
+  pub readonly auto_named: AutoNamed,
+  pub readonly nameable: Nameable,
   pub readonly height_wash: List<u8>,
   pub readonly basin_wash: List<u8>,
   pub readonly coasts: List<Outline>,
@@ -41,8 +41,8 @@ pub type Atlas {
   // Whatever was drawn, the edge of the sheet is sea.
   claim sheet.frames(@water.terrain)
   claim shortcuts.are_taken(@water)
-  claim @places.are_true_of(@water)
-  claim @things.rivers.are_true_of(@water)
+  claim @auto_named.are_true_of(@water)
+  claim @nameable.rivers.are_true_of(@water)
 
 pub fn Atlas.of(sketch: Sketch) -> Atlas {
   claim Coast.of(sketch).plan.is_kept_by(result.water.terrain)
@@ -59,13 +59,13 @@ pub fn Atlas.of_terrain(take terrain: Terrain, seed: u32) -> Atlas {
   currents = Currents.of(flooded)
   bearings = Bearings.of(flooded, currents)
   water = currents.steered(flooded, bearings.wishes)
-  nameable = Things.of(water)
-  named = Places.of(water, nameable.rivers, seed)
+  nameable = Nameable.of(water)
+  named = AutoNamed.of(water, nameable.rivers, seed)
   mouths = basins.mouths(water)
   colors = Tints.of(water, mouths, named.rivers)
   Atlas {
-    places: named,
-    things: nameable,
+    auto_named: named,
+    nameable,
     // The way across a lake mustn't tug at the streams on its shores.
     bends: Bends.of(flooded),
     aims: bearings.aims,
@@ -92,12 +92,12 @@ pub proof fn rain_never_jumps(atlas: Atlas, start: Cell, step: Size) {
 }
 
 pub fn Atlas.nearest(self, kind: Kind, point: Point) -> Found? {
-  @things.nearest(@water, kind, point)
+  @nameable.nearest(@water, kind, point)
 }
 
 // A river's cells, from its last one up to its spring.
 pub fn Atlas.course(self, river: Thing) -> List<Cell> {
-  rivers.course_above(@water, @things.rivers.sources, river.cell)
+  rivers.course_above(@water, @nameable.rivers.sources, river.cell)
 }
 
 // Where a drop is drawn at each cell of its trip. Across a lake the line is ruled, so it passes

@@ -84,5 +84,5 @@ test "a named river's ink runs from its spring to the sea" {
   }
 
   expect gazetteer.named_streams(atlas).sorted() == wanted.keys().sorted()
-  expect Gazetteer.of(atlas, [wend]).named_streams(atlas).has(atlas.places.rivers[0].mouth)
+  expect Gazetteer.of(atlas, [wend]).named_streams(atlas).has(atlas.auto_named.rivers[0].mouth)
 }

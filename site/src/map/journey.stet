@@ -7,8 +7,8 @@ import ./atlas { Atlas }
 import ./gazetteer { Gazetteer }
 import ./names
 import ./outlines { Outline }
-import ./places { altitude }
-import ./things
+import ./auto_named { altitude }
+import ./nameable
 
 // A lake on the way, and where it spills.
 pub data Crossing { name: Text?, outlet: Point, meters: Int }
@@ -59,8 +59,8 @@ pub fn Journey.crossings(self) -> List<Crossing> {
 fn sights(atlas: Atlas, gazetteer: Gazetteer, trip: [Cell], line: [Point]) -> List<Sight> {
   var found = List<(Int, Sight)>()
   for step, cell in trip[..trip.size - 1] {
-    if atlas.things.lake_over(cell) is some(lake)
-        and (step == 0 or atlas.things.lake_over(trip[step - 1]) != lake) {
+    if atlas.nameable.lake_over(cell) is some(lake)
+        and (step == 0 or atlas.nameable.lake_over(trip[step - 1]) != lake) {
       outlet = atlas.water.spill(cell).outlet
       found.push(
         (
@@ -74,8 +74,8 @@ fn sights(atlas: Atlas, gazetteer: Gazetteer, trip: [Cell], line: [Point]) -> Li
       )
     }
 
-    river = atlas.things.river_through(cell)
-    if step > 0 and atlas.things.river_through(trip[step - 1]) == river { continue }
+    river = atlas.nameable.river_through(cell)
+    if step > 0 and atlas.nameable.river_through(trip[step - 1]) == river { continue }
     if gazetteer.name_of(river) is some(name) { found.push((step, :river(name))) }
   }
 
@@ -89,7 +89,7 @@ fn sights(atlas: Atlas, gazetteer: Gazetteer, trip: [Cell], line: [Point]) -> Li
   for town in gazetteer.towns() {
     gaps = points.map(point => sheet.distance(point, town.pin.point()))
     least = gaps.min() else panic("a trip has a cell")
-    if least <= things.reach and gaps.find(least) is some(step) {
+    if least <= nameable.reach and gaps.find(least) is some(step) {
       found.push((step, :town(town.text)))
     }
   }

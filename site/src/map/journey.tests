@@ -29,7 +29,7 @@ test "a journey tells where the drop lands, where the lake spills, and how far i
   expect journey.story() == [
     "It lands at 450 m, on a spot that drains {passing.with_commas()} km².",
     "It follows the {river_at(atlas, spring() + 99)}.",
-    "It crosses {atlas.places.lakes[0].name}, which spills at 400 m.",
+    "It crosses {atlas.auto_named.lakes[0].name}, which spills at 400 m.",
     "It reaches the sea after 107 km.",
   ]
   expect sheet.distance(journey.crossings()[0].outlet, sheet.center(spring() + 60)) < 1.0
@@ -38,7 +38,7 @@ test "a journey tells where the drop lands, where the lake spills, and how far i
 }
 
 fn river_at(atlas: Atlas, mouth: Cell) -> Text {
-  atlas.places.rivers.first_where(river => river.course.has(mouth))?.name else panic("no river")
+  atlas.auto_named.rivers.first_where(river => river.course.has(mouth))?.name else panic("no river")
 }
 
 test "a drop that lands in a lake starts at its surface" {
@@ -48,7 +48,7 @@ test "a drop that lands in a lake starts at its surface" {
 
 test "the outline goes round just the land whose rain passes the spot" {
   atlas = Atlas.of(samples.example())
-  (course, lake) = (atlas.places.rivers[0].course, atlas.places.lakes[0].lake)
+  (course, lake) = (atlas.auto_named.rivers[0].course, atlas.auto_named.lakes[0].lake)
   for spot in [
     course[0],
     course[course.size / 2],
@@ -75,7 +75,7 @@ test "each lake on the way is told once, in order, but not a pool under 5 km²" 
     == [spring() + 60, spring() + 80][..told]
   expect journey.story().filter(line => line.starts_with("It crosses"))
     == [
-      "It crosses {atlas.places.lakes[0].name}, which spills at 400 m.",
+      "It crosses {atlas.auto_named.lakes[0].name}, which spills at 400 m.",
       "It crosses a lake, which spills at 302 m.",
     ][..told]
 }
@@ -104,12 +104,12 @@ test "towns within 5 km are told in the order that they're passed, unless they'r
 
 test "a journey names the lake that it starts in, and the river that it leaves by" {
   atlas = Atlas.of(lake_district())
-  for named in atlas.places.lakes {
+  for named in atlas.auto_named.lakes {
     journey = journey_on(atlas, named.lake.cells[5]) else panic("a lake isn't sea")
     expect journey.crossings()[0].name == named.name
   }
 
-  for river in atlas.places.rivers {
+  for river in atlas.auto_named.rivers {
     journey = journey_on(atlas, river.course[river.course.size - 1]) else panic("a spring is land")
     expect journey.sights.filter(sight => sight is :river(_)) == [:river(river.name)]
   }
@@ -156,11 +156,11 @@ test "a drop's line is ruled across Lake Wenara, to the ring at its outlet" {
 test "a drop from any river's spring follows its highlight, and as far if it ends in the sea" {
   set_time_limit(120s)
   atlas = Atlas.of(each(example_with_lake(), scribbles(2), scribbles(6)))
-  (water, ends) = (atlas.water, atlas.things.rivers.ends)
+  (water, ends) = (atlas.water, atlas.nameable.rivers.ends)
   for end in cells_where(
     at => ends[at] == at and not water.is_sea(at) and water.counts[at] >= 200
   ) {
-    river = atlas.things.river_through(end)
+    river = atlas.nameable.river_through(end)
     (course, highlight) = (atlas.course(river), atlas.river_line(river))
     journey = journey_on(atlas, course[course.size - 1]) else panic("a spring is land")
     expect journey.points[..=course.size] == highlight

@@ -53,7 +53,7 @@ fn marks_to_avoid(signs: [Mark], age: Size?) -> List<List<Mark>> {
 fn best(atlas: Atlas, choices: Choices, rooms: [Room]) -> Label? {
   if choices.large_lake is some(lake) {
     for room in rooms {
-      if open_water.place(atlas.things, lake, choices.usual, room) is some(label) { return label }
+      if open_water.place(atlas.nameable, lake, choices.usual, room) is some(label) { return label }
     }
   }
 

@@ -5,7 +5,7 @@ import ../samples
 import ../sheet
 import ../sketch { Dot, Name, Sketch }
 import ./labels/label { letter_height }
-import ./things { Thing }
+import ./nameable { Thing }
 
 fn place_on(atlas: Atlas, names: [Name] = []) -> List<Label> {
   place(atlas, Gazetteer.of(atlas, names))
@@ -18,7 +18,8 @@ test "a river's name is beside that river, and is never upside down" {
   labels = place_on(atlas).filter(label => label.kind == :river)
   expect labels.size >= 3
   for label in labels {
-    river = atlas.places.rivers.first_where(it => it.name == label.text) else panic("no such river")
+    river =
+      atlas.auto_named.rivers.first_where(it => it.name == label.text) else panic("no such river")
     expect river.course.any(cell => sheet.distance(sheet.center(cell), label.middle) < 20.0)
     expect label.along.x >= 0.0
   }
@@ -27,7 +28,7 @@ test "a river's name is beside that river, and is never upside down" {
 test "a peak's name and height are beside that peak" {
   atlas = Atlas.of(samples.example())
   labels = place_on(atlas)
-  for peak in atlas.places.peaks {
+  for peak in atlas.auto_named.peaks {
     expect labels.any(
       label => label.text == "{peak.name} {peak.meters.with_commas()} m"
         and sheet.distance(sheet.center(peak.cell), label.middle) < 20.0
@@ -38,7 +39,7 @@ test "a peak's name and height are beside that peak" {
 test "a lake's name is on that lake or beside it" {
   atlas = Atlas.of(lake_district())
   labels = place_on(atlas)
-  for named in atlas.places.lakes {
+  for named in atlas.auto_named.lakes {
     label = labels.first_where(it => it.text == named.name) else panic("there's room for each")
     expect named.lake.cells.any(cell => sheet.distance(sheet.center(cell), label.middle) < 20.0)
   }
@@ -58,7 +59,7 @@ test "a river's name isn't written under the title" {
 
 test "a moat's name isn't written on the island inside it" {
   atlas = Atlas.of(island([box(:water, 300, 170, 660, 470), box(:coast, 350, 220, 610, 420)]))
-  moat = atlas.places.lakes[0]
+  moat = atlas.auto_named.lakes[0]
   label = place_on(atlas).first_where(it => it.text == moat.name) else panic("there's room for it")
   expect moat.lake.cells.any(cell => sheet.distance(sheet.center(cell), label.middle) < 20.0)
 }
@@ -70,7 +71,7 @@ fn is_afloat(atlas: Atlas, lake: Thing, label: Label, spare: F64 = 0.0) -> Bool 
   for column in 0..=across {
     for row in 0..=down {
       share = vec2(F64(column) / F64(across) - 0.5, F64(row) / F64(down) - 0.5)
-      if atlas.things.firsts[sheet.cell_at(label.middle + size.times(share))] != lake.cell {
+      if atlas.nameable.firsts[sheet.cell_at(label.middle + size.times(share))] != lake.cell {
         return false
       }
     }
@@ -102,7 +103,7 @@ test "the names of lakes and of a town are centered where they always have been"
 
 test "a ring-shaped lake's name is all on its water, whether it's mine or made up" {
   ring = ring_lake()
-  expect ring.places.lakes[0].lake.cells.size == 11_981
+  expect ring.auto_named.lakes[0].lake.cells.size == 11_981
   for (atlas, count, text) in [
     (ring, 0, "Lake Isdra"),
     (ring, 1, "Mirrormere"),
@@ -110,7 +111,7 @@ test "a ring-shaped lake's name is all on its water, whether it's mine or made u
   ] {
     labels = place_on(atlas, List.filled(count, name(:lake, text, 480, 200)))
     label = labels.first_where(it => it.text == text) else panic("there's room for it")
-    expect is_afloat(atlas, Thing.of_lake(atlas.places.lakes[0].lake), label)
+    expect is_afloat(atlas, Thing.of_lake(atlas.auto_named.lakes[0].lake), label)
   }
 }
 
@@ -144,7 +145,7 @@ test "a lake of over 350 km² has its name on its water, if a search of the lake
     atlas = Atlas.of(sketch)
     gazetteer = Gazetteer.of(atlas, sketch.names)
     labels = place(atlas, gazetteer)
-    for _, lake in atlas.things.lakes {
+    for _, lake in atlas.nameable.lakes {
       thing = Thing.of_lake(lake)
       text = gazetteer.name_of(thing) else continue
       if lake.cells.size <= 350 { continue }
@@ -198,7 +199,7 @@ test "on any map, a name is clear of the ornaments, and a lake's is by its water
       expect not (30.0 < point.x < 196.0 and 588.0 < point.y < 613.0)
     }
 
-    named = atlas.places.lakes.first_where(it => it.name == label.text) else continue
+    named = atlas.auto_named.lakes.first_where(it => it.name == label.text) else continue
     expect named.lake.cells.any(cell => sheet.distance(sheet.center(cell), label.middle) < 20.0)
   }
 }

@@ -4,8 +4,8 @@ import ../water/terrain { Cell }
 import ./atlas { Atlas }
 import ./gazetteer { Entry, Gazetteer }
 import ./names { with_article }
-import ./places { altitude }
-import ./things { Thing }
+import ./auto_named { altitude }
+import ./nameable { Thing }
 
 pub fn describe(atlas: Atlas, gazetteer: Gazetteer, entry: Entry) -> Text {
   kind = entry.name.kind
@@ -27,7 +27,7 @@ fn height(atlas: Atlas, cell: Cell) -> Text { "{altitude(atlas.water, cell).with
 fn figures(atlas: Atlas, gazetteer: Gazetteer, thing: Thing) -> Text {
   match thing.kind {
     :river => river_figures(atlas, gazetteer, thing)
-    :lake => "{atlas.things.lakes[thing.cell].cells.size.with_commas()} km², at {height(atlas, thing.cell)}"
+    :lake => "{atlas.nameable.lakes[thing.cell].cells.size.with_commas()} km², at {height(atlas, thing.cell)}"
     else => height(atlas, thing.cell)
   }
 }
@@ -37,7 +37,7 @@ fn river_figures(atlas: Atlas, gazetteer: Gazetteer, river: Thing) -> Text {
   next = atlas.water.downstream(river.cell)
 
   // What a river gathers on the lake that it ends in is the lake's, and not its own.
-  if (atlas.things.lake_over(river.cell) else atlas.things.lake_over(next)) is some(lake) {
+  if (atlas.nameable.lake_over(river.cell) else atlas.nameable.lake_over(next)) is some(lake) {
     shore = course.find_where(cell => not atlas.water.is_lake(cell))
       else panic("a river is named where it's dry")
     return "{measures(atlas, course[shore..])}, flows into {gazetteer.name_of(lake) else "a lake"}"
@@ -46,7 +46,7 @@ fn river_figures(atlas: Atlas, gazetteer: Gazetteer, river: Thing) -> Text {
   joined = if atlas.water.is_sea(next) {
     none
   } else {
-    gazetteer.name_of(atlas.things.river_through(next))
+    gazetteer.name_of(atlas.nameable.river_through(next))
   }
 
   ending = if joined is some(name) { ", joins {with_article(name)}" } else { "" }

@@ -36,16 +36,16 @@ test "a town that's midway between two cells has the height of the eastern one" 
 fn by_a_drop(atlas: Atlas, gazetteer: Gazetteer, river: Thing) -> Text {
   trip = atlas.water.trip(atlas.course(river).last() else panic("a river has a spring"))
   var steps = 0, dry_steps = 0
-  while not atlas.water.is_sea(trip[steps]) and atlas.things.river_through(trip[steps]) == river {
+  while not atlas.water.is_sea(trip[steps]) and atlas.nameable.river_through(trip[steps]) == river {
     steps += 1
     if not atlas.water.is_lake(trip[steps - 1]) { dry_steps = steps }
   }
 
   var ending = ""
-  if atlas.things.lake_over(trip[dry_steps]) is some(lake) {
+  if atlas.nameable.lake_over(trip[dry_steps]) is some(lake) {
     (steps, ending) = (dry_steps, ", flows into {gazetteer.name_of(lake) else "a lake"}")
   } else if not atlas.water.is_sea(trip[steps])
-      and gazetteer.name_of(atlas.things.river_through(trip[steps])) is some(greater) {
+      and gazetteer.name_of(atlas.nameable.river_through(trip[steps])) is some(greater) {
     ending = ", joins the {greater}"
   }
 
@@ -63,7 +63,7 @@ test "every river that can be named is listed as a drop from its spring finds it
     var names = Map<Thing, Name>()
     for cell in atlas.water.routes.order {
       if not atlas.water.is_dry(cell) or atlas.water.counts[cell] < 50 { continue }
-      river = atlas.things.river_through(cell)
+      river = atlas.nameable.river_through(cell)
       names[river] = Name {
         kind: :river,
         text: "Ea {river.cell}",

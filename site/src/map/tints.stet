@@ -2,11 +2,11 @@
 import vectors { vec3 }
 import ../water/drainage { Drainage }
 import ../water/terrain { Cell }
-import ./places { River }
+import ./auto_named { River }
 import ./wash { Color }
 
 // A named river's basin has the color at its place in the list of rivers.
-pub const river_colors: [Color; places.most_rivers] = [
+pub const river_colors: [Color; auto_named.most_rivers] = [
   vec3(240.0, 196.0, 104.0),
   vec3(226.0, 146.0, 132.0),
   vec3(150.0, 196.0, 130.0),

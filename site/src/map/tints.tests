@@ -9,7 +9,7 @@ import ./atlas { Atlas }
 test "two tinted basins that touch have different colors" {
   atlas = Atlas.of(samples.surprise(u32(each(0..4))))
   mouths = basins.mouths(atlas.water)
-  chosen = Tints.of(atlas.water, mouths, atlas.places.rivers)
+  chosen = Tints.of(atlas.water, mouths, atlas.auto_named.rivers)
   expect chosen.colors.size > 20
   for cell, mouth in mouths {
     if chosen.at(mouth) == bare { continue }
@@ -22,7 +22,7 @@ test "two tinted basins that touch have different colors" {
 test "a large basin isn't left bare because its neighbors took every color" {
   atlas = Atlas.of(samples.surprise(59).plus(box(:coast, 0, 0, 960, 640)))
   mouths = basins.mouths(atlas.water)
-  chosen = Tints.of(atlas.water, mouths, atlas.places.rivers)
+  chosen = Tints.of(atlas.water, mouths, atlas.auto_named.rivers)
   for mouth in mouths {
     if chosen.at(mouth) == bare and not atlas.water.is_sea(mouth) {
       expect atlas.water.counts[mouth] < 30

@@ -24,13 +24,13 @@ test "all the land that a named river drains has that river's color" {
   var tinted = 0
   for start in 0..atlas.water.size() {
     [.., mouth, _] = atlas.water.trip(start) else continue
-    rank = atlas.places.rivers.find_where(river => river.mouth == mouth) else continue
+    rank = atlas.auto_named.rivers.find_where(river => river.mouth == mouth) else continue
     expected = lit(tints.river_colors[rank], slope(atlas.water, start))
     expect (color_of(atlas.basin_wash, start) - expected).length() < 2.0
     tinted += 1
   }
 
-  expect tinted == atlas.places.rivers.sum(river => Int(river.count)) and tinted > 10_000
+  expect tinted == atlas.auto_named.rivers.sum(river => Int(river.count)) and tinted > 10_000
 }
 
 test "flat ground has the color of its height" {

@@ -20,9 +20,9 @@ test "a river is highlighted and named, and nothing else changes, until Undo tak
   (rows, figures) = (tab.texts(css("tbody tr")), tab.texts(css(".figures dd")))
   press_with_name(tab, 592.0, 434.0)
   expect offered(tab) == ["River", "Town", "Region"] and tab.value(spelling()) == "Selund"
-  course = atlas.places.rivers[0].course
-  expect course.any(cell => atlas.places.lakes[0].lake.cells.has(cell))
-  line = atlas.river_line(atlas.things.river_through(course[0])).reversed()[1..]
+  course = atlas.auto_named.rivers[0].course
+  expect course.any(cell => atlas.auto_named.lakes[0].lake.cells.has(cell))
+  line = atlas.river_line(atlas.nameable.river_through(course[0])).reversed()[1..]
   for step in 0..course.size by 12 {
     point = line[step]
     expect color_at(tab, point.x, point.y, canvas: "#overlay").r == 0xd6

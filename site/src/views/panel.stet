@@ -3,8 +3,8 @@ import fields
 import extra/data_table
 import ../map/atlas { Atlas }
 import ../map/gazetteer { Gazetteer }
-import ../map/places { River }
-import ../map/things { Thing }
+import ../map/auto_named { River }
+import ../map/nameable { Thing }
 import ../map/tints
 import ../paint/look { Look, Names, Tint }
 import ../sheet
@@ -23,7 +23,7 @@ pub view Panel() {
     if survey.atlas is some(atlas) and letters.gazetteer is some(gazetteer) {
       <section>
         <Figures atlas={atlas}/>
-        <Rivers rivers={atlas.places.rivers} gazetteer={gazetteer}/>
+        <Rivers rivers={atlas.auto_named.rivers} gazetteer={gazetteer}/>
       </section>
     }
   </aside>

@@ -55,7 +55,7 @@ test "a ridge rises over old valleys, and Erase, Undo and a reload agree on how 
 
 test "the table has each river's name, length and basin" {
   tab = open_with(samples.example())
-  expected = Atlas.of(samples.example()).places.rivers.map(
+  expected = Atlas.of(samples.example()).auto_named.rivers.map(
     river => "{river.name} {(F64(river.course.size) * 1.07457).to_fixed(0)} {Int(river.count).with_commas()}"
   )
   expect expected.size == 8 and tab.texts(css("tbody tr")) == expected
@@ -77,7 +77,7 @@ test "a basin is tinted like its swatch, and the choice is remembered" {
 
 test "a river's ink is wider near its mouth than near its spring" {
   atlas = Atlas.of(samples.example())
-  course = atlas.places.rivers[0].course
+  course = atlas.auto_named.rivers[0].course
   upstream = course.find_where(cell => atlas.water.counts[cell] < 300) else panic("no brook")
   tab = open_with(samples.example())
   tab.click("None")
@@ -105,7 +105,7 @@ test "a great river leaves no blot on a headland that it rounds in a lake" {
 
 test "the slider inks smaller streams, or leaves them out" {
   atlas = Atlas.of(samples.example())
-  brook = atlas.places.rivers[2].course.first_where(cell => atlas.water.counts[cell] < 120)
+  brook = atlas.auto_named.rivers[2].course.first_where(cell => atlas.water.counts[cell] < 120)
     else panic("no brook")
   point = atlas.bends.at(brook)
   tab = open_with(samples.example())
@@ -128,7 +128,7 @@ test "a title is typed as one step, even if a stroke begins before the field is 
 }
 
 test "the highest peak is marked until names are turned off" {
-  top = sheet.center(Atlas.of(samples.example()).places.peaks[0].cell)
+  top = sheet.center(Atlas.of(samples.example()).auto_named.peaks[0].cell)
   tab = open_with(samples.example())
   expect color_at(tab, top.x, top.y).r == 0x3d
   tab.click("None")
@@ -160,7 +160,7 @@ test "a river that I've named is inked with the fewest streams" {
 
 test "Mine hides the made-up marks, None hides towns too, and the choice is remembered" {
   set_time_limit(120s)
-  top = sheet.center(Atlas.of(samples.example()).places.peaks[0].cell)
+  top = sheet.center(Atlas.of(samples.example()).auto_named.peaks[0].cell)
   tab = open_with(example_with([name(:town, "Ford", 560, 410)]))
   for (choice, has_peak, has_town) in [
     ("None", false, false), ("All", true, true), ("Mine", false, true),

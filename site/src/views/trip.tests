@@ -39,7 +39,7 @@ test "a drop runs through the lake to the sea, and leaves the sketch alone" {
 test "the land that drains through the drop's spot is shaded, and no other" {
   set_time_limit(120s)
   atlas = Atlas.of(samples.example())
-  (water, spot) = (atlas.water, atlas.places.rivers[0].course[12])
+  (water, spot) = (atlas.water, atlas.auto_named.rivers[0].course[12])
   tab = open_with(samples.example())
   tab.set_reduced_motion(true)
   tab.click("Rain")

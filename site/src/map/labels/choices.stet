@@ -4,8 +4,8 @@ import ../../sheet { Point }
 import ../../water/lakes { Lake }
 import ../atlas { Atlas }
 import ../gazetteer { Entry, Gazetteer }
-import ../places
-import ../things { Thing }
+import ../auto_named
+import ../nameable { Thing }
 import ./label { Label, letter_height }
 import ./room { margin }
 
@@ -48,15 +48,18 @@ pub fn Choices.for_made_up(atlas: Atlas, thing: Thing, name: Str) -> Choices {
 
 fn caption(atlas: Atlas, thing: Thing, name: Str) -> Text {
   if thing.kind != :peak { return name }
-  "{name} {places.altitude(atlas.water, thing.cell).with_commas()} m"
+  "{name} {auto_named.altitude(atlas.water, thing.cell).with_commas()} m"
 }
 
 fn for_thing(atlas: Atlas, thing: Thing, label: Label) -> Choices {
   age = label.age
   match thing.kind {
-    :river => Choices { age, usual: beside_river(atlas, thing, label, places.least_river_count) }
+    :river => Choices {
+      age,
+      usual: beside_river(atlas, thing, label, auto_named.least_auto_named_river),
+    }
     :lake => {
-      lake = atlas.things.lakes[thing.cell]
+      lake = atlas.nameable.lakes[thing.cell]
       large_lake = if is_large(lake) { some(thing) } else { none }
       Choices { age, usual: by_lake(lake, label), large_lake }
     }

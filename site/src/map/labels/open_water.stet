@@ -1,7 +1,7 @@
 // Finds a place for a large lake's name that's level, and wholly on its water.
 import vectors { vec2 }
 import ../../sheet { Point }
-import ../things { Thing, Things }
+import ../nameable { Nameable, Thing }
 import ./label { Label, least_gap, letter_height }
 import ./room { Room }
 
@@ -14,16 +14,16 @@ const strip_width = sheet.spacing / 2.0
 const strip_count = 2 * sheet.stride
 
 // The first of the name's `usual` places that will do, or else the nearest to the first of them.
-pub fn place(things: Things, lake: Thing, usual: [Label], room: Room) -> Label? {
+pub fn place(nameable: Nameable, lake: Thing, usual: [Label], room: Room) -> Label? {
   wanted = usual[0]
   size = vec2(wanted.width, letter_height)
   for label in usual {
-    if is_under(things, lake, label.middle, size) and room.fits(label) { return label }
+    if is_under(nameable, lake, label.middle, size) and room.fits(label) { return label }
   }
 
   taken = room.placed.flat_map(other => other.spine())
   for spare in spare_water {
-    found = middles(things, lake, size + vec2(spare, spare), taken, least_gap)
+    found = middles(nameable, lake, size + vec2(spare, spare), taken, least_gap)
     for middle in found.sorted_by(it => (it - wanted.middle).length_squared()) {
       label = Label { ..wanted, middle }
       if room.fits(label) { return label }
@@ -36,16 +36,22 @@ pub fn place(things: Things, lake: Thing, usual: [Label], room: Room) -> Label? 
 fn strip_at(x: F64) -> Int { (x / strip_width).floor().to_int_clamped(0, strip_count - 1) }
 
 // Whether the lake is under all of a box of this size.
-fn is_under(things: Things, lake: Thing, middle: Point, size: Point) -> Bool {
+fn is_under(nameable: Nameable, lake: Thing, middle: Point, size: Point) -> Bool {
   half = size / 2.0
-  sheet.all_under(middle - half, middle + half, cell => things.firsts[cell] == lake.cell)
+  sheet.all_under(middle - half, middle + half, cell => nameable.firsts[cell] == lake.cell)
 }
 
 // The middles of boxes that are all on the lake, and whose midlines are over `gap` from each
 // obstacle. Trying each box in turn would take seconds on a wide lake, so this sweeps along lines.
-fn middles(things: Things, lake: Thing, size: Point, obstacles: [Point], gap: F64) -> List<Point> {
+fn middles(
+  nameable: Nameable,
+  lake: Thing,
+  size: Point,
+  obstacles: [Point],
+  gap: F64,
+) -> List<Point> {
   var low = vec2(sheet.width, sheet.height), high = vec2(0.0, 0.0)
-  for cell in things.lakes[lake.cell].cells {
+  for cell in nameable.lakes[lake.cell].cells {
     (low, high) = (low.min(sheet.center(cell)), high.max(sheet.center(cell)))
   }
 
@@ -59,7 +65,7 @@ fn middles(things: Things, lake: Thing, size: Point, obstacles: [Point], gap: F6
     var open = 0
     for strip in strip_at(low.x) - 1..=strip_at(high.x) {
       middle = vec2((F64(strip) + 0.5) * strip_width, y)
-      is_open = not is_blocked[strip] and is_under(things, lake, middle, vec2(0.0, size.y))
+      is_open = not is_blocked[strip] and is_under(nameable, lake, middle, vec2(0.0, size.y))
       open = if is_open { open + 1 } else { 0 }
       if open >= needed {
         found.push(middle - vec2(F64(needed - 1) * strip_width / 2.0, 0.0))

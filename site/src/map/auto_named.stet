@@ -1,4 +1,5 @@
-// Picks out the rivers, lakes and peaks that deserve a name.
+// Picks out the few great rivers, lakes and peaks that get a made-up name. The mapmaker can name
+// many more, which nameable.stet finds.
 import ../land/erosion { meters }
 import ../sheet
 import ../water/drainage { Drainage }
@@ -8,10 +9,13 @@ import ../water/terrain { Cell }
 import ./names { Namer }
 
 pub const most_rivers = 8
-pub const least_river_count = 150
 const most_lakes = 12
-const least_lake_size = 30
 const most_peaks = 4
+
+// In km², what a river has to drain and a lake has to cover.
+pub const least_auto_named_river = 150
+const least_auto_named_lake = 30
+
 const least_peak_meters = 600.0
 
 // A peak is the highest ground for this far around.
@@ -23,21 +27,21 @@ pub data NamedLake { name: Text, lake: Lake }
 pub data Peak { name: Text, cell: Cell, meters: Int }
 
 // The greatest of each kind comes first.
-pub data Places { rivers: List<River>, lakes: List<NamedLake>, peaks: List<Peak> }
+pub data AutoNamed { rivers: List<River>, lakes: List<NamedLake>, peaks: List<Peak> }
 
 // Whether each named lake is a whole lake of this water, and each river has a real mouth's count.
-pub spec fn Places.are_true_of(self, water: Drainage) -> Bool {
+pub spec fn AutoNamed.are_true_of(self, water: Drainage) -> Bool {
   (every named in @lakes { named.lake.is_true_of(water) }) and every river in @rivers {
     is_mouth(water, river.mouth) and river.count == water.counts[river.mouth]
   }
 }
 
-pub fn Places.of(water: Drainage, network: Rivers, seed: u32) -> Places {
+pub fn AutoNamed.of(water: Drainage, network: Rivers, seed: u32) -> AutoNamed {
   proved require network.are_true_of(water)
   claim result.are_true_of(water)
 
   var namer = Namer { seed, taken: Set.of([names.island(seed)]) }
-  Places {
+  AutoNamed {
     rivers: great_mouths(water).map(mouth => River {
       name: namer.name(:river, mouth),
       mouth,
@@ -72,7 +76,7 @@ fn great_mouths(water: Drainage) -> List<Cell> {
 
   var mouths =
     cells_where(water, cell => not water.is_sea(cell) and water.is_sea(water.downstream(cell)))
-  mouths.retain(cell => water.counts[cell] >= least_river_count)
+  mouths.retain(cell => water.counts[cell] >= least_auto_named_river)
   mouths.sort_by(cell => -Int(water.counts[cell]))
   mouths.truncate(most_rivers)
   mouths
@@ -81,7 +85,7 @@ fn great_mouths(water: Drainage) -> List<Cell> {
 fn great_lakes(water: Drainage) -> List<Lake> {
   claim every lake in result { lake.is_true_of(water) }
 
-  var found = lakes.find(water).filter(lake => lake.cells.size >= least_lake_size)
+  var found = lakes.find(water).filter(lake => lake.cells.size >= least_auto_named_lake)
   found.truncate(most_lakes)
   found
 }

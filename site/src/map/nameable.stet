@@ -1,17 +1,19 @@
 // The rivers, lakes and peaks that the mapmaker can name, and which of them is nearest to a point.
+// Only the greatest have a made-up name until then, and auto_named.stet picks those.
 import ../sheet { Point }
 import ../sketch { Kind }
 import ../water/drainage { Drainage }
 import ../water/lakes { Lake }
 import ../water/rivers { Rivers }
 import ../water/terrain { Cell }
-import ./places { Peak, River }
+import ./auto_named { Peak, River }
 
 // Five kilometers, which is how far a press or a pin reaches.
 pub const reach = 5.0 / sheet.km_per_step * sheet.spacing
 
-const least_river_count = 50
-const least_lake_size = 5
+// In km², what a river has to drain and a lake has to cover.
+const least_nameable_river = 50
+const least_nameable_lake = 5
 
 // A river is known by its last cell, a lake by its first, and a peak by its summit.
 pub data Thing { kind: Kind, cell: Cell }
@@ -24,31 +26,34 @@ pub fn Thing.of_peak(peak: Peak) -> Thing { Thing { kind: :peak, cell: peak.cell
 
 // `lakes` has each by its first cell, and `firsts` has that for each cell. Off a lake it has 0,
 // which is sea.
-pub data Things { rivers: Rivers, lakes: Map<Cell, Lake>, firsts: List<Cell> }
+pub data Nameable { rivers: Rivers, lakes: Map<Cell, Lake>, firsts: List<Cell> }
 
-pub fn Things.of(water: Drainage) -> Things {
+pub fn Nameable.of(water: Drainage) -> Nameable {
   claim result.rivers.are_true_of(water)
 
   var by_first = Map<Cell, Lake>(), firsts = List.filled(water.size(), Cell(0))
   for lake in lakes.find(water) {
-    if lake.cells.size < least_lake_size { continue }
+    if lake.cells.size < least_nameable_lake { continue }
     for cell in lake.cells { firsts[cell] = lake.cells[0] }
     by_first[lake.cells[0]] = lake
   }
 
-  Things { rivers: Rivers.of(water), lakes: by_first, firsts }
+  Nameable { rivers: Rivers.of(water), lakes: by_first, firsts }
 }
 
-pub fn Things.river_through(self, land: Cell) -> Thing {
+pub fn Nameable.river_through(self, land: Cell) -> Thing {
   Thing { kind: :river, cell: @rivers.ends[land] }
 }
 
-pub fn Things.lake_over(self, cell: Cell) -> Thing? { Thing.of_lake(try @lakes.get(@firsts[cell])) }
+pub fn Nameable.lake_over(self, cell: Cell) -> Thing? {
+  Thing.of_lake(try @lakes.get(@firsts[cell]))
+}
 
 // The thing of this kind that can be pressed on this very cell.
-fn Things.at(self, water: Drainage, kind: Kind, cell: Cell) -> Thing? {
+fn Nameable.at(self, water: Drainage, kind: Kind, cell: Cell) -> Thing? {
   match kind {
-    :river if water.is_dry(cell) and water.counts[cell] >= least_river_count => @river_through(cell)
+    :river if water.is_dry(cell) and water.counts[cell] >= least_nameable_river =>
+      @river_through(cell)
     :lake => @lake_over(cell)
     :peak if is_peak(water, cell) => Thing { kind, cell }
     else => none
@@ -57,7 +62,7 @@ fn Things.at(self, water: Drainage, kind: Kind, cell: Cell) -> Thing? {
 
 // Of summits that are just as high, the one that comes first on the sheet is the peak.
 fn is_peak(water: Drainage, cell: Cell) -> Bool {
-  places.is_hilltop(water, cell)
+  auto_named.is_hilltop(water, cell)
     and sheet.cells_within(sheet.center(cell), reach).all(
       other => water.ground(other) < water.ground(cell)
         or (water.ground(other) == water.ground(cell) and other >= cell)
@@ -68,7 +73,7 @@ fn is_peak(water: Drainage, cell: Cell) -> Bool {
 pub data Found { thing: Thing, spot: Cell }
 
 // Of cells that are just as near, the one that comes first on the sheet wins.
-pub fn Things.nearest(self, water: Drainage, kind: Kind, point: Point) -> Found? {
+pub fn Nameable.nearest(self, water: Drainage, kind: Kind, point: Point) -> Found? {
   sheet.cells_within(point, reach)
     .filter_map(spot => Found { thing: try @at(water, kind, spot), spot })
     .min_by(found => sheet.distance(sheet.center(found.spot), point))

@@ -54,16 +54,16 @@ test "a tributary is a river of its own, and the main one runs on up through its
     vec2(592.0, 434.0), vec2(660.0, 343.0), vec2(531.0, 405.0),
   ].map(point => atlas.nearest(:river, point)?.thing else panic("no river"))
     else panic("three points")
-  expect main == above_the_outlet and atlas.course(main) == atlas.places.rivers[0].course
-  expect atlas.course(main).any(at => atlas.places.lakes[0].lake.cells.has(at))
+  expect main == above_the_outlet and atlas.course(main) == atlas.auto_named.rivers[0].course
+  expect atlas.course(main).any(at => atlas.auto_named.lakes[0].lake.cells.has(at))
   expect sheet.kilometers(atlas.course(tributary).size) == 142
   expect atlas.water.counts[tributary.cell] == 5202
-  expect atlas.things.river_through(atlas.water.downstream(tributary.cell)) == main
+  expect atlas.nameable.river_through(atlas.water.downstream(tributary.cell)) == main
 }
 
 test "a river goes on above a lake by the stream that brings it most, and not by a trickle" {
   atlas = Atlas.of(example_with_lake())
-  isund = atlas.places.rivers[1]
+  isund = atlas.auto_named.rivers[1]
   expect isund.name == "Isund" and isund.count == 2304
   expect sheet.kilometers(isund.course.size) == 133 and isund.course.last() == cell(334.0, 190.0)
   expect atlas.nearest(:river, vec2(366.0, 250.0))?.thing == Thing.of_river(isund)
