@@ -8,14 +8,15 @@ import ../sketch { Kind, Sketch }
 import ../water/basins
 import ../water/currents { Currents }
 import ../water/drainage { Drainage }
+import ../water/lakes
 import ../water/rivers
 import ../water/shortcuts
 import ../water/terrain { Cell, Terrain }
-import ./bearings { Bearings }
-import ./outlines { Outline }
 import ./auto_named { AutoNamed }
-import ./streams { Bends }
+import ./bearings { Bearings }
 import ./nameable { Found, Nameable, Thing }
+import ./outlines { Outline }
+import ./streams { Bends }
 import ./tints { Tints }
 import ./wash
 
@@ -59,8 +60,9 @@ pub fn Atlas.of_terrain(take terrain: Terrain, seed: u32) -> Atlas {
   currents = Currents.of(flooded)
   bearings = Bearings.of(flooded, currents)
   water = currents.steered(flooded, bearings.wishes)
-  nameable = Nameable.of(water)
-  named = AutoNamed.of(water, nameable.rivers, seed)
+  all_lakes = lakes.find(water)
+  nameable = Nameable.of(water, all_lakes)
+  named = AutoNamed.of(water, nameable.rivers, all_lakes, seed)
   mouths = basins.mouths(water)
   colors = Tints.of(water, mouths, named.rivers)
   Atlas {

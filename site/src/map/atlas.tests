@@ -1,6 +1,5 @@
 import ../doodles { box, island, scribbles, stroke, wide_island }
 import ../land/coast { Coast }
-import ../water/lakes
 import ./enclosures { cells_inside, cells_where, windings }
 
 test "any scribble makes a map, on which water only moves to the cell beside it" {

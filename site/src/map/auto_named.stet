@@ -1,11 +1,12 @@
 // Picks out the few great rivers, lakes and peaks that get a made-up name. The mapmaker can name
 // many more, which nameable.stet finds.
-import ../land/erosion { meters }
 import ../sheet
 import ../water/drainage { Drainage }
 import ../water/lakes { Lake }
 import ../water/rivers { Rivers, course_above }
 import ../water/terrain { Cell }
+import ./heights { altitude, is_hilltop }
+import ./nameable { Thing }
 import ./names { Namer }
 
 pub const most_rivers = 8
@@ -16,8 +17,6 @@ const most_peaks = 4
 pub const least_auto_named_river = 150
 const least_auto_named_lake = 30
 
-const least_peak_meters = 600.0
-
 // A peak is the highest ground for this far around.
 const peak_distance = 100.0
 
@@ -25,6 +24,12 @@ const peak_distance = 100.0
 pub data River { name: Text, mouth: Cell, course: List<Cell>, count: u32 }
 pub data NamedLake { name: Text, lake: Lake }
 pub data Peak { name: Text, cell: Cell, meters: Int }
+
+pub fn River.thing(self) -> Thing { Thing { kind: :river, cell: @mouth } }
+
+pub fn NamedLake.thing(self) -> Thing { Thing.of_lake(@lake) }
+
+pub fn Peak.thing(self) -> Thing { Thing { kind: :peak, cell: @cell } }
 
 // The greatest of each kind comes first.
 pub data AutoNamed { rivers: List<River>, lakes: List<NamedLake>, peaks: List<Peak> }
@@ -36,8 +41,9 @@ pub spec fn AutoNamed.are_true_of(self, water: Drainage) -> Bool {
   }
 }
 
-pub fn AutoNamed.of(water: Drainage, network: Rivers, seed: u32) -> AutoNamed {
-  proved require network.are_true_of(water)
+// `all_lakes` has the largest first.
+pub fn AutoNamed.of(water: Drainage, network: Rivers, all_lakes: [Lake], seed: u32) -> AutoNamed {
+  proved require network.are_true_of(water) and every lake in all_lakes { lake.is_true_of(water) }
   claim result.are_true_of(water)
 
   var namer = Namer { seed, taken: Set.of([names.island(seed)]) }
@@ -48,7 +54,7 @@ pub fn AutoNamed.of(water: Drainage, network: Rivers, seed: u32) -> AutoNamed {
       course: course_above(water, network.sources, mouth),
       count: water.counts[mouth],
     }),
-    lakes: great_lakes(water)
+    lakes: great_lakes(all_lakes)
       .map(lake => NamedLake { name: "Lake {namer.name(:lake, lake.outlet)}", lake }),
     peaks: summits(water).map(cell => Peak {
       name: "Mount {namer.name(:peak, cell)}",
@@ -56,11 +62,6 @@ pub fn AutoNamed.of(water: Drainage, network: Rivers, seed: u32) -> AutoNamed {
       meters: altitude(water, cell),
     }),
   }
-}
-
-// The height of a cell's surface, to the nearest meter.
-pub fn altitude(water: Drainage, cell: Cell) -> Int {
-  meters(water.level(cell)).round().to_int_clamped()
 }
 
 fn cells_where(water: Drainage, is_wanted: fn(Cell) -> Bool) -> List<Cell> {
@@ -82,10 +83,10 @@ fn great_mouths(water: Drainage) -> List<Cell> {
   mouths
 }
 
-fn great_lakes(water: Drainage) -> List<Lake> {
-  claim every lake in result { lake.is_true_of(water) }
+fn great_lakes(all_lakes: [Lake]) -> List<Lake> {
+  claim every lake in result { all_lakes.has(lake) }
 
-  var found = lakes.find(water).filter(lake => lake.cells.size >= least_auto_named_lake)
+  var found = all_lakes.filter(lake => lake.cells.size >= least_auto_named_lake)
   found.truncate(most_lakes)
   found
 }
@@ -104,9 +105,4 @@ fn summits(water: Drainage) -> List<Cell> {
   }
 
   found
-}
-
-pub fn is_hilltop(water: Drainage, cell: Cell) -> Bool {
-  meters(water.ground(cell)) >= least_peak_meters
-    and water.terrain.neighbors(cell).all(other => water.level(other) <= water.ground(cell))
 }

@@ -8,7 +8,9 @@ fn named_in(sketch: Sketch) -> AutoNamed {
   named_on(Drainage(shape.terrain_for(sketch)), sketch.seed)
 }
 
-fn named_on(water: Drainage, seed: u32) -> AutoNamed { AutoNamed.of(water, Rivers.of(water), seed) }
+fn named_on(water: Drainage, seed: u32) -> AutoNamed {
+  AutoNamed.of(water, Rivers.of(water), lakes.find(water), seed)
+}
 
 expect named_in(Sketch { strokes: [] }) is AutoNamed { rivers: [], lakes: [], peaks: [], .. }
 

@@ -4,8 +4,8 @@ import unicode
 import ../sketch { Name }
 import ../water/terrain { Cell }
 import ./atlas { Atlas }
-import ./names { lengthened }
 import ./nameable { Thing }
+import ./names { lengthened }
 
 // Where one of the mapmaker's names is. In the last three cases it's waiting, off the map.
 pub type Standing = on(Thing) | at_its_pin | behind_older(Thing) | nothing_near | under_water
@@ -74,9 +74,9 @@ fn standing_alone(atlas: Atlas, name: Name) -> Standing {
 }
 
 fn made_up_names(atlas: Atlas, mine: [Name]) -> Map<Thing, Text> {
-  all = atlas.auto_named.peaks.map(peak => (Thing.of_peak(peak), peak.name))
-    + atlas.auto_named.lakes.map(named => (Thing.of_lake(named.lake), named.name))
-    + atlas.auto_named.rivers.map(river => (Thing.of_river(river), river.name))
+  all = atlas.auto_named.peaks.map(peak => (peak.thing(), peak.name))
+    + atlas.auto_named.lakes.map(named => (named.thing(), named.name))
+    + atlas.auto_named.rivers.map(river => (river.thing(), river.name))
   taken = Set.of(mine.map(name => unicode.trim(name.text).lower_ascii()))
   Map.of(all, ((thing, text)) => {
     var free = text

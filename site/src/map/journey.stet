@@ -5,10 +5,10 @@ import ../water/drainage { Drainage }
 import ../water/terrain { Cell }
 import ./atlas { Atlas }
 import ./gazetteer { Gazetteer }
+import ./heights { altitude }
+import ./nameable
 import ./names
 import ./outlines { Outline }
-import ./auto_named { altitude }
-import ./nameable
 
 // A lake on the way, and where it spills.
 pub data Crossing { name: Text?, outlet: Point, meters: Int }

@@ -71,7 +71,7 @@ fn is_afloat(atlas: Atlas, lake: Thing, label: Label, spare: F64 = 0.0) -> Bool 
   for column in 0..=across {
     for row in 0..=down {
       share = vec2(F64(column) / F64(across) - 0.5, F64(row) / F64(down) - 0.5)
-      if atlas.nameable.firsts[sheet.cell_at(label.middle + size.times(share))] != lake.cell {
+      if atlas.nameable.lake_over(sheet.cell_at(label.middle + size.times(share))) != lake {
         return false
       }
     }
@@ -111,7 +111,7 @@ test "a ring-shaped lake's name is all on its water, whether it's mine or made u
   ] {
     labels = place_on(atlas, List.filled(count, name(:lake, text, 480, 200)))
     label = labels.first_where(it => it.text == text) else panic("there's room for it")
-    expect is_afloat(atlas, Thing.of_lake(atlas.auto_named.lakes[0].lake), label)
+    expect is_afloat(atlas, atlas.auto_named.lakes[0].thing(), label)
   }
 }
 

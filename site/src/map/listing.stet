@@ -3,9 +3,9 @@ import ../sheet
 import ../water/terrain { Cell }
 import ./atlas { Atlas }
 import ./gazetteer { Entry, Gazetteer }
-import ./names { with_article }
-import ./auto_named { altitude }
+import ./heights { altitude }
 import ./nameable { Thing }
+import ./names { with_article }
 
 pub fn describe(atlas: Atlas, gazetteer: Gazetteer, entry: Entry) -> Text {
   kind = entry.name.kind

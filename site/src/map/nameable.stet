@@ -6,7 +6,7 @@ import ../water/drainage { Drainage }
 import ../water/lakes { Lake }
 import ../water/rivers { Rivers }
 import ../water/terrain { Cell }
-import ./auto_named { Peak, River }
+import ./heights { is_hilltop }
 
 // Five kilometers, which is how far a press or a pin reaches.
 pub const reach = 5.0 / sheet.km_per_step * sheet.spacing
@@ -20,19 +20,22 @@ pub data Thing { kind: Kind, cell: Cell }
 
 pub fn Thing.of_lake(lake: Lake) -> Thing { Thing { kind: :lake, cell: lake.cells[0] } }
 
-pub fn Thing.of_river(river: River) -> Thing { Thing { kind: :river, cell: river.mouth } }
+// No lake has this for its first cell, since it's always sea.
+const no_lake: Cell = 0
 
-pub fn Thing.of_peak(peak: Peak) -> Thing { Thing { kind: :peak, cell: peak.cell } }
+// `lakes` has each by its first cell, and `firsts` has that for each cell, or else `no_lake`. A
+// list of plain numbers is quick to send from a worker.
+pub type Nameable {
+  pub readonly rivers: Rivers,
+  pub readonly lakes: Map<Cell, Lake>,
+  firsts: List<Cell>,
+}
 
-// `lakes` has each by its first cell, and `firsts` has that for each cell. Off a lake it has 0,
-// which is sea.
-pub data Nameable { rivers: Rivers, lakes: Map<Cell, Lake>, firsts: List<Cell> }
-
-pub fn Nameable.of(water: Drainage) -> Nameable {
+pub fn Nameable.of(water: Drainage, all_lakes: [Lake]) -> Nameable {
   claim result.rivers.are_true_of(water)
 
-  var by_first = Map<Cell, Lake>(), firsts = List.filled(water.size(), Cell(0))
-  for lake in lakes.find(water) {
+  var by_first = Map<Cell, Lake>(), firsts = List.filled(water.size(), no_lake)
+  for lake in all_lakes {
     if lake.cells.size < least_nameable_lake { continue }
     for cell in lake.cells { firsts[cell] = lake.cells[0] }
     by_first[lake.cells[0]] = lake
@@ -46,8 +49,10 @@ pub fn Nameable.river_through(self, land: Cell) -> Thing {
 }
 
 pub fn Nameable.lake_over(self, cell: Cell) -> Thing? {
-  Thing.of_lake(try @lakes.get(@firsts[cell]))
+  if @firsts[cell] == no_lake { none } else { Thing { kind: :lake, cell: @firsts[cell] } }
 }
+
+pub fn Nameable.is_in_lake(self, cell: Cell, lake: Thing) -> Bool { @firsts[cell] == lake.cell }
 
 // The thing of this kind that can be pressed on this very cell.
 fn Nameable.at(self, water: Drainage, kind: Kind, cell: Cell) -> Thing? {
@@ -62,7 +67,7 @@ fn Nameable.at(self, water: Drainage, kind: Kind, cell: Cell) -> Thing? {
 
 // Of summits that are just as high, the one that comes first on the sheet is the peak.
 fn is_peak(water: Drainage, cell: Cell) -> Bool {
-  auto_named.is_hilltop(water, cell)
+  is_hilltop(water, cell)
     and sheet.cells_within(sheet.center(cell), reach).all(
       other => water.ground(other) < water.ground(cell)
         or (water.ground(other) == water.ground(cell) and other >= cell)

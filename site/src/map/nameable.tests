@@ -66,7 +66,7 @@ test "a river goes on above a lake by the stream that brings it most, and not by
   isund = atlas.auto_named.rivers[1]
   expect isund.name == "Isund" and isund.count == 2304
   expect sheet.kilometers(isund.course.size) == 133 and isund.course.last() == cell(334.0, 190.0)
-  expect atlas.nearest(:river, vec2(366.0, 250.0))?.thing == Thing.of_river(isund)
+  expect atlas.nearest(:river, vec2(366.0, 250.0))?.thing == isund.thing()
 }
 
 fn kilometers_between(at: Cell, point: Point) -> F64 {

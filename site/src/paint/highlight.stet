@@ -18,7 +18,7 @@ pub fn paint(brush: Brush, atlas: Atlas, offer: Offer) {
       add_line(brush, atlas.river_line(thing))
     }
     :lake => {
-      trace_outlines(brush, outlines.around(cell => atlas.nameable.firsts[cell] == thing.cell))
+      trace_outlines(brush, outlines.around(cell => atlas.nameable.is_in_lake(cell, thing)))
       fill(brush, "{color}44")
     }
     else => return paint_ring(brush, sheet.center(thing.cell))

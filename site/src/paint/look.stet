@@ -1,6 +1,6 @@
 // The choices that change how the map is painted, but not what's on it.
 import json { Json }
-import ../map/auto_named
+import ../map/auto_named { least_auto_named_river }
 
 pub table Tint | label: Str {
   height       | "Height"
@@ -40,7 +40,7 @@ pub fn Look.with_names(self, names: Names) -> Look {
 pub fn Look.shows(self, is_mine: Bool) -> Bool { @has_names and (is_mine or @has_made_up_names) }
 
 // Even with the least detail, every river that has a made-up name is inked.
-const least_counts: [u32; 5] = [auto_named.least_auto_named_river, 90, 55, 28, 12]
+const least_counts: [u32; 5] = [least_auto_named_river, 90, 55, 28, 12]
 
 // How many cells a stream has to drain before it's inked.
 pub fn Look.least_count(self) -> u32 { least_counts[@detail] }

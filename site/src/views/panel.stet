@@ -2,9 +2,8 @@
 import fields
 import extra/data_table
 import ../map/atlas { Atlas }
-import ../map/gazetteer { Gazetteer }
 import ../map/auto_named { River }
-import ../map/nameable { Thing }
+import ../map/gazetteer { Gazetteer }
 import ../map/tints
 import ../paint/look { Look, Names, Tint }
 import ../sheet
@@ -96,7 +95,7 @@ view Rivers(rivers: List<River>, gazetteer: Gazetteer) {
     river = rivers[rank]
     RiverRow {
       rank,
-      name: gazetteer.name_of(Thing.of_river(river)) else panic("each of these rivers has a name"),
+      name: gazetteer.name_of(river.thing()) else panic("each of these rivers has a name"),
       length: sheet.kilometers(river.course.size),
       basin: river.count,
     }

@@ -3,8 +3,9 @@ import vectors { vec2 }
 import ../../sheet { Point }
 import ../../water/lakes { Lake }
 import ../atlas { Atlas }
+import ../auto_named { least_auto_named_river }
 import ../gazetteer { Entry, Gazetteer }
-import ../auto_named
+import ../heights { altitude }
 import ../nameable { Thing }
 import ./label { Label, letter_height }
 import ./room { margin }
@@ -48,16 +49,13 @@ pub fn Choices.for_made_up(atlas: Atlas, thing: Thing, name: Str) -> Choices {
 
 fn caption(atlas: Atlas, thing: Thing, name: Str) -> Text {
   if thing.kind != :peak { return name }
-  "{name} {auto_named.altitude(atlas.water, thing.cell).with_commas()} m"
+  "{name} {altitude(atlas.water, thing.cell).with_commas()} m"
 }
 
 fn for_thing(atlas: Atlas, thing: Thing, label: Label) -> Choices {
   age = label.age
   match thing.kind {
-    :river => Choices {
-      age,
-      usual: beside_river(atlas, thing, label, auto_named.least_auto_named_river),
-    }
+    :river => Choices { age, usual: beside_river(atlas, thing, label, least_auto_named_river) }
     :lake => {
       lake = atlas.nameable.lakes[thing.cell]
       large_lake = if is_large(lake) { some(thing) } else { none }

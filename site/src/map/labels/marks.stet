@@ -3,14 +3,13 @@ import ../../sheet { Point }
 import ../../sketch { Kind }
 import ../atlas { Atlas }
 import ../gazetteer { Gazetteer }
-import ../nameable { Thing }
 
 // One of the mapmaker's has its `age`, which is its name's place in the sketch's names.
 pub data Mark { kind: Kind, point: Point, age: Size? = none }
 
 pub fn all(atlas: Atlas, gazetteer: Gazetteer) -> List<Mark> {
   var found = atlas.auto_named.peaks
-    .filter(peak => gazetteer.given_to(Thing.of_peak(peak)) is none)
+    .filter(peak => gazetteer.given_to(peak.thing()) is none)
     .map(peak => Mark { kind: :peak, point: sheet.center(peak.cell) })
   for age, entry in gazetteer.entries {
     match (entry.name.kind, entry.standing) {

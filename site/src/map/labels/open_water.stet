@@ -38,7 +38,7 @@ fn strip_at(x: F64) -> Int { (x / strip_width).floor().to_int_clamped(0, strip_c
 // Whether the lake is under all of a box of this size.
 fn is_under(nameable: Nameable, lake: Thing, middle: Point, size: Point) -> Bool {
   half = size / 2.0
-  sheet.all_under(middle - half, middle + half, cell => nameable.firsts[cell] == lake.cell)
+  sheet.all_under(middle - half, middle + half, cell => nameable.is_in_lake(cell, lake))
 }
 
 // The middles of boxes that are all on the lake, and whose midlines are over `gap` from each
