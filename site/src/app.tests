@@ -2,7 +2,8 @@ import json
 import test_tabs { TestFile, css, open_blank_tab, open_tab }
 import ./doodles { box, island, stroke }
 import ./mapmaker {
-  begin_drawing, board, color_at, draw, looks_wet, open_page, open_with, saved, settle,
+  begin_drawing, board, color_at, draw, looks_wet, new_map, open_page, open_with, save_sketch,
+  saved, settle,
 }
 import ./sketch { Sketch }
 
@@ -147,8 +148,7 @@ fn session(first: Sketch, is_patient: Bool) -> (Text, List<TestFile>) {
   tab.store(:local, "sketch", json.encode(first))
   tab.visit("/")
   settle(tab)
-  tab.click("New map")
-  tab.click("The example")
+  new_map(tab, "The example")
   tab.click("Replace it")
   for (tool, x, y) in [("r", 400.0, 300.0), ("v", 60.0, 320.0), ("d", 500.0, 300.0)] {
     if is_patient { settle(tab) }
@@ -158,8 +158,7 @@ fn session(first: Sketch, is_patient: Bool) -> (Text, List<TestFile>) {
   }
 
   expect tab.attribute(board(), "aria-busy") == "{not is_patient}"
-  tab.click("Save")
-  tab.click("The sketch, to open later")
+  save_sketch(tab)
   settle(tab)
   (tab.screen(), tab.downloads())
 }

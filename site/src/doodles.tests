@@ -1,14 +1,9 @@
-// Strokes for the tests to build their sketches from.
+// Strokes, names and sketches for the tests.
 import random
-import vectors { vec2 }
-import ./map/atlas { Atlas }
-import ./map/gazetteer { Gazetteer }
-import ./map/journey { Journey }
 import ./samples
 import ./sheet
 import ./sketch { Dot, Kind, Name, Pen, Sketch, Stroke }
 import ./water/drainage { Drainage }
-import ./water/terrain { Cell, Height, Terrain }
 
 pub fn stroke(pen: Pen, dots: [(u16, u16)]) -> Stroke {
   Stroke { pen, dots: dots.map(((x, y)) => Dot { x, y }) }
@@ -32,8 +27,6 @@ pub fn wide_island(strokes: List<Stroke>) -> Sketch {
   Sketch { strokes: [stroke(:coast, [(100, 70), (860, 70), (860, 570), (100, 570)])] + strokes }
 }
 
-pub fn cell(x: F64, y: F64) -> Cell { sheet.cell_at(vec2(x, y)) }
-
 // An island with fifteen drawn lakes, which is more than get a name.
 pub fn lake_district() -> Sketch {
   island(List.filled_by(15, at => {
@@ -42,37 +35,11 @@ pub fn lake_district() -> Sketch {
   }))
 }
 
+pub fn example_with(names: List<Name>) -> Sketch { Sketch { ..samples.example(), names } }
+
 // The example, with Lake Elian drawn across the Isund.
 pub fn example_with_lake() -> Sketch {
   samples.example().plus(stroke(:water, [(310, 270), (390, 270), (390, 320), (310, 320)]))
-}
-
-// A plain at 100 m with a hollow in it, which spills over a gap at `outlet` into a ditch to the
-// east.
-pub fn basin(outlet: Cell, is_hollow: fn(sheet.Point) -> Bool) -> Atlas {
-  var heights = List.filled_by(sheet.cell_count, at => {
-    if sheet.is_on_edge(Cell(at)) {
-      Height(0)
-    } else if is_hollow(sheet.center(Cell(at))) {
-      5_000
-    } else {
-      10_000
-    }
-  })
-
-  var ditch = outlet
-  while not sheet.is_on_edge(ditch) {
-    heights[ditch] = 9_000 - (ditch - outlet)
-    ditch += 1
-  }
-
-  Atlas.of_terrain(Terrain { stride: sheet.stride, heights }, 0)
-}
-
-// How far a point is from the nearest part of a straight line, in kilometers.
-pub fn kilometers_off(point: sheet.Point, from: sheet.Point, to: sheet.Point) -> F64 {
-  share = ((point - from).dot(to - from) / (to - from).length_squared()).clamp(0.0, 1.0)
-  sheet.distance(point, from.mix(to, share)) / 2.79181
 }
 
 // Wild strokes of every pen, which reach the edges of the sheet.
@@ -99,8 +66,4 @@ pub fn many_names(water: Drainage, seed: Int) -> List<Name> {
     text: "{"Long Water ".repeat(if age % 11 == 0 { 3 } else { 0 })}Ea {age}",
     pin: Dot.near(sheet.center(streams[dice.below(streams.size)])),
   })
-}
-
-pub fn journey_on(atlas: Atlas, start: Cell, names: [Name] = []) -> Journey? {
-  Journey.from(atlas, Gazetteer.of(atlas, names), start)
 }

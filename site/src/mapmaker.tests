@@ -85,11 +85,19 @@ pub fn new_map(tab: BrowserTab, choice: Str) {
 }
 
 pub fn open_file(tab: BrowserTab, contents: Sketch) {
-  tab.add_file("isle.json", "application/json", json.encode(contents))
-  tab.type(css("input[type=file]"), "isle.json")
+  open_bytes(tab, "isle.json", json.encode(contents))
 }
 
-pub fn is_asking(tab: BrowserTab) -> Bool { tab.is_visible(css("dialog")) }
+pub fn open_bytes(tab: BrowserTab, file_name: Str, contents: [u8]) {
+  tab.add_file(file_name, "application/json", contents)
+  tab.type(css("input[type=file]"), file_name)
+}
+
+// Whether the page is asking before it replaces the map.
+pub fn is_asking(tab: BrowserTab) -> Bool { tab.is_visible(css("dialog.question")) }
+
+// That question is one dialog, and the name's box is the other.
+pub fn has_dialog(tab: BrowserTab) -> Bool { tab.is_visible(css("dialog")) }
 
 pub fn spelling() -> Text { css("#spelling") }
 

@@ -1,8 +1,9 @@
 import math { tau }
 import random
 import vectors { vec2 }
-import ../doodles { box, cell, island, stroke, wide_island }
+import ../doodles { box, island, stroke, wide_island }
 import ../map/atlas { Atlas }
+import ../rulers { cell }
 import ../samples
 import ../sketch { Dot, Pen }
 import ../water/drainage { Drainage }

@@ -1,4 +1,5 @@
-import ../doodles { box, cell, island, stroke }
+import ../doodles { box, island, stroke }
+import ../rulers { cell }
 import ../sketch { Pen }
 
 fn is_land(sketch: Sketch, x: F64, y: F64) -> Bool { Coast.of(sketch).inland[cell(x, y)] > 0.0 }

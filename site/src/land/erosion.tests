@@ -1,5 +1,6 @@
 import vectors { vec2 }
-import ../doodles { box, cell, island, stroke }
+import ../doodles { box, island, stroke }
+import ../rulers { cell }
 import ../samples
 import ../sketch { Sketch, Stroke }
 import ./relief

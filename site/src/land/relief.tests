@@ -1,4 +1,5 @@
-import ../doodles { box, cell, island, scribbles, stroke }
+import ../doodles { box, island, scribbles, stroke }
+import ../rulers { cell }
 import ../sketch { Pen }
 
 fn height_at(sketch: Sketch, x: F64, y: F64) -> F64 { fit(sketch, Coast.of(sketch))[cell(x, y)] }

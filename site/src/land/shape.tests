@@ -1,6 +1,7 @@
 import codec
 import sha256
-import ../doodles { cell, scribbles, stroke, wide_island }
+import ../doodles { scribbles, stroke, wide_island }
+import ../rulers { cell }
 import ../samples
 import ../sketch { Pen }
 

@@ -1,6 +1,7 @@
 import vectors { vec2 }
-import ../doodles { box, cell, island, lake_district, stroke }
+import ../doodles { box, island, lake_district, stroke }
 import ../land/shape
+import ../rulers { cell }
 import ../samples
 import ../sketch { Sketch }
 

@@ -1,8 +1,9 @@
 import random
 import vectors { vec2 }
-import ../doodles { basin, cell, kilometers_off }
+import ../rulers { cell, kilometers_off }
 import ../sheet { Point }
 import ./atlas { Atlas }
+import ./terrains { basin }
 
 const outlet: Cell = cell(600.0, 322.0)
 

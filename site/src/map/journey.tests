@@ -1,23 +1,19 @@
 import vectors { vec2 }
-import ../doodles {
-  basin, cell, example_with_lake, journey_on, kilometers_off, lake_district, name, scribbles,
-}
+import ../doodles { example_with_lake, lake_district, name, scribbles }
+import ../rulers { cell, journey_on, kilometers_off }
 import ../samples
-import ../water/terrain { Height, Terrain }
+import ../water/terrain { Height }
 import ./enclosures { cells_inside, cells_where }
+import ./terrains { basin, from_heights }
 
 // A plateau at 900 m, with a channel that falls 2 m a cell from (300, 320) east to the sea, which
 // is 100 cells away. A dam 400 m high at the 60th cell floods the channel from the 26th to the
 // 59th.
 fn dammed_channel() -> Atlas {
-  var heights = List.filled_by(sheet.cell_count, at => {
-    point = sheet.center(Cell(at))
-    if 200.0 < point.x < 599.0 and 200.0 < point.y < 440.0 { Height(90_000) } else { 0 }
+  channel = List.filled_by(100, step => (spring() + Cell(step), Height(45_000 - 200 * step)))
+  from_heights(channel + [(spring() + 60, Height(40_000))], point => {
+    if 200.0 < point.x < 599.0 and 200.0 < point.y < 440.0 { 90_000 } else { 0 }
   })
-
-  for step in 0..Cell(100) { heights[spring() + step] = 45_000 - 200 * step }
-  heights[spring() + 60] = 40_000
-  Atlas.of_terrain(Terrain { stride: sheet.stride, heights }, 0)
 }
 
 fn spring() -> Cell { cell(300.0, 322.0) }

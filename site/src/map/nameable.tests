@@ -1,20 +1,12 @@
 import random
 import vectors { vec2 }
-import ../doodles { cell, example_with_lake, scribbles }
+import ../doodles { example_with_lake, scribbles }
+import ../rulers { cell }
 import ../samples
-import ../water/terrain { Height, Terrain }
+import ../water/terrain { Height }
 import ./atlas { Atlas }
 import ./enclosures { cells_where }
-
-// A plain at 100 m, with these cells at other heights in centimeters.
-fn plain_with(changes: [(Cell, Height)]) -> Atlas {
-  var heights = List.filled_by(sheet.cell_count, at => {
-    if sheet.is_on_edge(Cell(at)) { Height(0) } else { 10_000 }
-  })
-
-  for (at, height) in changes { heights[at] = height }
-  Atlas.of_terrain(Terrain { stride: sheet.stride, heights }, 0)
-}
+import ./terrains { plain_with }
 
 const middle: Cell = cell(480.0, 322.0)
 

@@ -1,4 +1,4 @@
-import ../doodles { cell }
+import ../rulers { cell }
 import ../samples
 import ../water/terrain { Height, Terrain }
 import ./atlas { Atlas }

@@ -5,7 +5,7 @@ import ../map/gazetteer { Gazetteer }
 import ../map/labels
 import ../map/labels/label { Label }
 import ../mapmaker {
-  board, draw, give_name, open_with, press_with_name, save_picture, scale, settle,
+  board, draw, give_name, new_map, open_with, press_with_name, save_picture, scale, settle,
 }
 import ../pictures/picture { Picture }
 import ../samples
@@ -114,8 +114,7 @@ test "the picture has the title, tint, streams and names that were chosen" {
 test "a picture that's asked for before the map has caught up is of the new map" {
   set_time_limit(180s)
   tab = open_with(Sketch { strokes: [] })
-  tab.click("New map")
-  tab.click("The example")
+  new_map(tab, "The example")
   tab.click("Replace it")
   expect tab.attribute(board(), "aria-busy") == "true"
   saved = download_picture(tab)

@@ -1,13 +1,11 @@
 import json
 import test_tabs { BrowserTab, css }
-import ../doodles { name }
+import ../doodles { example_with, name }
 import ../mapmaker {
-  begin_drawing, board, color_at, draw, give_name, open_page, open_with, save_picture,
-  press_with_name, saved, scale, settle, spelling,
+  begin_drawing, board, color_at, draw, give_name, open_page, open_with, press_with_name,
+  save_picture, saved, scale, settle, spelling,
 }
 import ../pictures/picture { Picture }
-import ../samples
-import ../sketch { Sketch }
 
 with test_tabs
 
@@ -15,7 +13,7 @@ const ford = name(:town, "Ford", 480, 320)
 const sea = name(:region, "Western Sea", 400, 600)
 
 fn open_named() -> BrowserTab {
-  tab = open_with(Sketch { ..samples.example(), names: [ford, sea] })
+  tab = open_with(example_with([ford, sea]))
   tab.click("Name")
   tab
 }
@@ -121,12 +119,7 @@ test "a name that's kept doesn't erase one that another tab gave while the box w
   tab = open_named()
   press_with_name(tab, 592.0, 434.0)
   tab.type(spelling(), "Avon")
-  tab.store(
-    :unsent,
-    "sketch",
-    json.encode(Sketch { ..samples.example(), names: [theirs] }),
-    is_heard: is_heard,
-  )
+  tab.store(:unsent, "sketch", json.encode(example_with([theirs])), is_heard: is_heard)
   tab.press("enter")
   settle(tab)
   expect saved(tab).names.map(it => it.text) == ["Harn", "Avon"]

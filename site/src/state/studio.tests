@@ -1,7 +1,7 @@
 import json
 import test_tabs { BrowserTab, css, open_blank_tab }
 import ../doodles { island, stroke }
-import ../mapmaker { board, draw, open_file, open_page, open_with, settle }
+import ../mapmaker { board, draw, new_map, open_file, open_page, open_with, settle }
 import ../samples
 
 with test_tabs
@@ -29,10 +29,7 @@ fn make(tab: BrowserTab, change: Change) {
       draw(tab, [(300.0, 300.0)])
     }
     :title => tab.type("Title", "Skye")
-    :new_map => {
-      tab.click("New map")
-      tab.click("The example")
-    }
+    :new_map => new_map(tab, "The example")
     :opening => open_file(tab, island([]))
   }
 

@@ -1,6 +1,8 @@
 import test_tabs { css }
 import ../doodles { island }
-import ../mapmaker { board, open_with, save_picture, saved, settle }
+import ../mapmaker {
+  board, new_map, open_bytes, open_with, save_picture, save_sketch, saved, settle,
+}
 
 with test_tabs
 
@@ -12,8 +14,7 @@ test "a new map can be undone" {
     ("Open sea, to draw a coast", 0, "Coast"),
     ("A surprise", 7, "Ridge"),
   )
-  tab.click("New map")
-  tab.click(choice)
+  new_map(tab, choice)
   tab.click("Replace it")
   expect saved(tab) != island([]) and saved(tab).strokes.size == strokes
   expect tab.attribute(tool, "aria-pressed") == "true"
@@ -24,19 +25,15 @@ test "a new map can be undone" {
 test "a saved sketch opens again, and any other file is refused" {
   skye = Sketch { ..island([]), title: "Skye", seed: 5 }
   tab = open_with(skye)
-  tab.click("Save")
-  tab.click("The sketch, to open later")
+  save_sketch(tab)
   tab.click("Rain")
   tab.click(board())
   expect tab.is_visible("Remove the raindrop")
-  tab.click("New map")
-  tab.click("The example")
+  new_map(tab, "The example")
   expect not tab.is_visible("Remove the raindrop")
-  tab.add_file("other.json", "application/json", `{"title":"Shopping"}`)
-  tab.type(css("input[type=file]"), "other.json")
+  open_bytes(tab, "other.json", `{"title":"Shopping"}`)
   expect tab.has_text(css(".toast"), "isn’t a sketch") and saved(tab) == samples.example()
-  tab.add_file("Skye.json", "application/json", tab.downloads()[0].body)
-  tab.type(css("input[type=file]"), "Skye.json")
+  open_bytes(tab, "Skye.json", tab.downloads()[0].body)
   expect saved(tab) == skye
 }
 
@@ -50,10 +47,9 @@ test "the picture is a large PNG that's named after the map" {
 
 test "a sketch that's saved before its map has appeared has its own name" {
   tab = open_with(island([]))
-  for choice in ["New map", "The example", "Replace it", "Save", "The sketch, to open later"] {
-    tab.click(choice)
-  }
-
+  new_map(tab, "The example")
+  tab.click("Replace it")
+  save_sketch(tab)
   settle(tab)
   expect tab.downloads()[0].name == "The Isle of Uliel.json"
 }

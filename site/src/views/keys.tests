@@ -1,7 +1,8 @@
 import test_tabs { css }
-import ../doodles { cell, island, journey_on, stroke }
+import ../doodles { island, stroke }
 import ../map/atlas { Atlas }
 import ../mapmaker { begin_drawing, board, draw, open_with, point_at, saved, scale }
+import ../rulers { cell, journey_on }
 
 with test_tabs
 

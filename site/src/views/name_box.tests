@@ -1,6 +1,6 @@
 import random
 import test_tabs { BrowserTab, css }
-import ../doodles { island, name }
+import ../doodles { example_with, name }
 import ../map/atlas { Atlas }
 import ../mapmaker {
   begin_drawing, board, color_at, give_name, is_asking, new_map, open_page, open_with,
@@ -45,7 +45,7 @@ test "a river is highlighted and named, and nothing else changes, until Undo tak
 test "renaming keeps a name's pin and age, a blank removes it, and each is one step" {
   set_time_limit(120s)
   (harn, ford) = (name(:river, "Harn", 592, 434), name(:town, "Ford", 560, 410))
-  tab = open_with(Sketch { ..samples.example(), names: [harn, ford] })
+  tab = open_with(example_with([harn, ford]))
   give_name(tab, "Lake", "", 620.0, 255.0)
   give_name(tab, "River", "Harn", 660.0, 343.0)
   expect tab.is_disabled("Undo")

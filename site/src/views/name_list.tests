@@ -1,10 +1,10 @@
 import json
 import test_tabs { css }
-import ../doodles { many_names, name }
+import ../doodles { example_with, many_names, name }
 import ../map/atlas { Atlas }
 import ../mapmaker {
-  board, color_at, press_with_name, draw, give_name, is_asking, listed, new_map, open_page,
-  open_with, save_sketch, saved, settle, spelling,
+  board, color_at, draw, give_name, has_dialog, is_asking, listed, new_map, open_bytes, open_page,
+  open_with, press_with_name, save_sketch, saved, settle, spelling,
 }
 import ../samples
 import ../sketch { Sketch }
@@ -161,7 +161,7 @@ test "double-clicking Remove takes one name, and a separate click takes the next
   names = [
     name(:town, "Ford", 560, 410), name(:town, "Highgate", 625, 440), name(:town, "Fell", 550, 305),
   ]
-  tab = open_with(Sketch { ..samples.example(), names })
+  tab = open_with(example_with(names))
   tab.double_click("Remove Ford")
   expect saved(tab).names == names[1..]
   tab.click("Remove Highgate")
@@ -194,9 +194,8 @@ test "a town that's marked by the keys is shared between tabs, moved, saved and 
   draw(tab, [(560.0, 410.0), (625.0, 440.0)])
   save_sketch(tab)
   new_map(tab, "A blank island")
-  expect not is_asking(tab) and listed(tab) == []
-  tab.add_file("isle.json", "application/json", tab.downloads()[0].body)
-  tab.type(css("input[type=file]"), "isle.json")
+  expect not has_dialog(tab) and listed(tab) == []
+  open_bytes(tab, "isle.json", tab.downloads()[0].body)
   settle(tab)
   expect saved(tab).names == [name(:town, "Ford", 625, 440)] and listed(tab) == ["Ford Town, 126 m"]
 }
@@ -207,19 +206,13 @@ test "a file with a bad name or pin is refused and the map stays, but one from b
   file = json.encode(kept)
   tab = open_with(kept)
   for at, bad in [file.replace("Main", "a".repeat(41)), file.replace("600", "641")] {
-    tab.add_file("bad{at}.json", "application/json", bad)
-    tab.type(css("input[type=file]"), "bad{at}.json")
+    open_bytes(tab, "bad{at}.json", bad)
     expect tab.has_text(css(".toast"), "isn’t a sketch")
-      and not is_asking(tab)
+      and not has_dialog(tab)
       and saved(tab) == kept
   }
 
-  tab.add_file(
-    "old.json",
-    "application/json",
-    json.encode(samples.example()).replace(`,"names":[]`, ""),
-  )
-  tab.type(css("input[type=file]"), "old.json")
+  open_bytes(tab, "old.json", json.encode(samples.example()).replace(`,"names":[]`, ""))
   tab.click("Replace it")
   settle(tab)
   expect tab.texts(css(".figures dd")) == ["34,439 km²", "1,515 km²", "3,048 m"]
@@ -231,7 +224,7 @@ test "a file with a bad name or pin is refused and the map stays, but one from b
 test "200 names change no figure, and are all as they were after the land is flooded and restored" {
   set_time_limit(180s)
   names = many_names(Atlas.of(samples.example()).water, 1)
-  tab = open_with(Sketch { ..samples.example(), names })
+  tab = open_with(example_with(names))
   before = listed(tab)
   expect before.size == 200
   expect tab.texts(css(".figures dd")) == ["34,439 km²", "1,515 km²", "3,048 m"]

@@ -1,7 +1,8 @@
 import test_tabs { BrowserTab, css, open_blank_tab }
 import vectors { vec2 }
-import ../doodles { box, island, name, stroke, wide_island }
+import ../doodles { box, example_with, island, name, stroke, wide_island }
 import ../mapmaker { color_at, draw, open_with, saved, settle }
+import ../rulers { cell }
 import ../samples
 import ../sketch { Name, Sketch }
 
@@ -93,7 +94,7 @@ test "a great river leaves no blot on a headland that it rounds in a lake" {
   set_time_limit(120s)
   sketch = wide_island([box(:water, 130, 100, 830, 540), box(:coast, 250, 80, 270, 470)])
   water = Atlas.of(sketch).water
-  beside = water.trip(doodles.cell(700.0, 300.0))
+  beside = water.trip(cell(700.0, 300.0))
     .filter(
       cell => water.is_lake(cell) and water.counts[cell] > 20_000 and sheet.center(cell).y > 440.0
     )
@@ -140,8 +141,6 @@ test "the scale bar is as long as it says" {
   tab = open_with(Sketch { strokes: [] })
   expect color_at(tab, 176.0, 594.0).r == 0x3d and color_at(tab, 180.0, 594.0).r > 120
 }
-
-fn example_with(names: List<Name>) -> Sketch { Sketch { ..samples.example(), names } }
 
 test "two rivers of the table may have the same name of mine" {
   tab = open_with(example_with([name(:river, "Avon", 592, 434), name(:river, "Avon", 286, 127)]))

@@ -3,8 +3,8 @@ import random
 import test_tabs { css }
 import ../doodles { island, stroke }
 import ../mapmaker {
-  board, draw, is_asking, new_map, open_file, open_page, open_with, save_picture, save_sketch,
-  saved, settle,
+  board, draw, has_dialog, is_asking, new_map, open_bytes, open_file, open_page, open_with,
+  save_picture, save_sketch, saved, settle,
 }
 import ../samples
 import ../sketch { Sketch }
@@ -18,14 +18,14 @@ test "a first visit asks nothing, but a ridge is asked about after a picture and
   tab = open_page()
   new_map(tab, "A blank island")
   blank = saved(tab)
-  expect not is_asking(tab) and blank.strokes.size == 1
+  expect not has_dialog(tab) and blank.strokes.size == 1
   draw(tab, [(480.0, 320.0)])
   _ = save_picture(tab)
   tab.reload()
   new_map(tab, "A surprise")
   expect is_asking(tab)
   tab.press("escape")
-  expect not is_asking(tab) and saved(tab) == blank.plus(hill)
+  expect not has_dialog(tab) and saved(tab) == blank.plus(hill)
   tab.reload()
   expect saved(tab) == blank.plus(hill)
 }
@@ -42,7 +42,7 @@ test "Open asks about a title by its name, and can save the old map first" {
   expect tab.downloads()[0].text() == json.encode(Sketch { ..samples.example(), title: "Harn" })
   expect saved(tab) == skye and tab.value("Title") == "Skye"
   new_map(tab, "The example")
-  expect not is_asking(tab) and saved(tab) == samples.example()
+  expect not has_dialog(tab) and saved(tab) == samples.example()
 }
 
 test "work that's replaced and brought back is asked about again, until it's saved" {
@@ -58,7 +58,7 @@ test "work that's replaced and brought back is asked about again, until it's sav
   expect saved(tab) == samples.example().plus(hill)
   save_sketch(tab)
   new_map(tab, "A blank island")
-  expect not is_asking(tab) and saved(tab).strokes.size == 1
+  expect not has_dialog(tab) and saved(tab).strokes.size == 1
 }
 
 test "another tab's work is asked about, but not for a file that isn't a sketch" {
@@ -67,9 +67,8 @@ test "another tab's work is asked about, but not for a file that isn't a sketch"
   draw(other, [(480.0, 320.0)])
   new_map(tab, "A blank island")
   tab.click("Cancel")
-  tab.add_file("hello.json", "application/json", "hello")
-  tab.type(css("input[type=file]"), "hello.json")
-  expect tab.has_text(css(".toast"), "isn’t a sketch") and not is_asking(tab)
+  open_bytes(tab, "hello.json", "hello")
+  expect tab.has_text(css(".toast"), "isn’t a sketch") and not has_dialog(tab)
   expect saved(tab) == samples.example().plus(hill)
 }
 
@@ -143,7 +142,7 @@ test "an answer doesn't give up what another tab drew after the question" {
     tab.click(answer)
   }
 
-  expect saved(tab) == samples.example() and not is_asking(tab)
+  expect saved(tab) == samples.example() and not has_dialog(tab)
   expect tab.downloads().any(file => file.text() == json.encode(theirs)) == (answer != "Replace it")
 }
 
@@ -165,10 +164,10 @@ test "a sketch that's saved in another tab counts as saved, and leaves Undo alon
   draw(tab, [(480.0, 320.0)])
   save_sketch(other)
   new_map(tab, "A surprise")
-  expect not is_asking(tab)
+  expect not has_dialog(tab)
   tab.click("Undo")
   new_map(tab, "A surprise")
-  expect not is_asking(tab)
+  expect not has_dialog(tab)
   for _ in 0..2 { tab.click("Undo") }
   new_map(tab, "A surprise")
   expect is_asking(tab) and saved(tab) == samples.example()
@@ -183,7 +182,7 @@ test "a stroke that's undone or erased leaves nothing to ask about" {
   tab.click("Erase")
   draw(tab, [(480.0, 320.0)])
   new_map(tab, "A surprise")
-  expect not is_asking(tab) and saved(tab).strokes.size == 7
+  expect not has_dialog(tab) and saved(tab).strokes.size == 7
 }
 
 test "work that the browser had no room for is asked about, and can be saved" {
@@ -194,7 +193,7 @@ test "work that the browser had no room for is asked about, and can be saved" {
   open_file(tab, Sketch { ..island([]), title: "Skye" })
   tab.click("Save the sketch and go on")
   expect tab.downloads()[0].text() == json.encode(samples.example().plus(hill))
-  expect not is_asking(tab) and tab.value("Title") == "Skye"
+  expect not has_dialog(tab) and tab.value("Title") == "Skye"
 }
 
 type Move = draw | title | save | undo | redo | reload | other_tab | new_map | open
@@ -235,7 +234,7 @@ test "whatever two tabs do, the page asks just when work would be lost, and does
       unasked += 1
     }
 
-    expect not is_asking(tab) and (saved(tab) == before) == (answer == "Cancel")
+    expect not has_dialog(tab) and (saved(tab) == before) == (answer == "Cancel")
     given = tab.downloads()[files..].map(file => json.decode<Sketch>(file.body))
     expect given == List.filled(Int(answer.starts_with("Save")), before)
     if not given.is_empty() { safe[before.seed] = before }

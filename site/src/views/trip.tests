@@ -1,10 +1,11 @@
 import test_tabs { BrowserTab, css, wait }
 import vectors { vec2 }
-import ../doodles { box, cell, island, journey_on }
+import ../doodles { box, island }
 import ../map/atlas { Atlas }
 import ../map/gazetteer { Gazetteer }
 import ../map/labels
 import ../mapmaker { color_at, draw, open_with, saved }
+import ../rulers { cell, journey_on }
 import ../samples
 import ../sheet
 
