@@ -1,9 +1,9 @@
 import json
 import test_tabs { TestFile, css, open_blank_tab, open_tab }
-import ./doodles { box, island, stroke }
+import ./doodles { box, island, name, stroke }
 import ./mapmaker {
-  begin_drawing, board, color_at, draw, looks_wet, new_map, open_page, open_with, save_sketch,
-  saved, settle,
+  begin_drawing, board, color_at, draw, give_name, has_dialog, is_asking, listed, looks_wet,
+  new_map, open_bytes, open_page, open_with, press_with_name, save_sketch, saved, settle, spelling,
 }
 import ./sketch { Sketch }
 
@@ -183,4 +183,65 @@ test "on a phone the page fits, a finger draws, and a second finger doesn't" {
 test "nothing that's pressed at random breaks the page" {
   set_time_limit(120s)
   open_with(island([])).run_random_steps(30)
+}
+
+test "a river runs straight through a drawn lake, in its highlight, the table, the list and a story" {
+  set_time_limit(180s)
+  tab = open_page()
+  tab.set_reduced_motion(true)
+
+  // The lake's name would be printed over the highlight.
+  tab.click("None")
+  tab.click("Water")
+  draw(tab, [(310.0, 270.0), (390.0, 270.0), (390.0, 320.0), (310.0, 320.0)])
+  expect tab.texts(css("tbody tr"))[1] == "Isund 133 2,304"
+  press_with_name(tab, 366.0, 250.0)
+  expect tab.value(spelling()) == "Isund"
+  for (x, y) in [(368.0, 268.0), (371.5, 281.0), (375.0, 294.0), (378.5, 307.0), (382.0, 320.0)] {
+    expect color_at(tab, x, y, canvas: "#overlay").r == 0xd6
+  }
+
+  tab.type(spelling(), "Harn")
+  tab.press("enter")
+  give_name(tab, "Lake", "Lake Elian", 340.0, 295.0)
+  expect listed(tab)
+    == ["Harn River, 133 km, drains 2,304 km²", "Lake Elian Lake, 514 km², at 208 m"]
+  tab.click("Rain")
+  draw(tab, [(334.0, 190.0)])
+  expect tab.texts(css("#story p"))[1..] == [
+    "It follows the Harn.",
+    "It crosses Lake Elian, which spills at 208 m.",
+    "It reaches the sea after 133 km.",
+  ]
+}
+
+test "a town that's marked by the keys is shared between tabs, moved, saved and opened again" {
+  set_time_limit(240s)
+  (tab, other) = (open_page(), open_page())
+  tab.press_in(board(), "n")
+  for (key, times) in [
+    ("right", 7), ("shift+left", 4), ("down", 7), ("shift+down", 6), ("space", 1),
+  ] {
+    for _ in 0..times { tab.press(key) }
+  }
+
+  for key in ["shift+tab", "shift+tab", "enter", "F", "o", "r", "d", "enter"] { tab.press(key) }
+  expect tab.attribute("Name", "aria-pressed") == "true"
+  draw(other, [(120.0, 122.0), (150.0, 108.0)])
+  settle(tab)
+  expect listed(tab) == ["Ford Town, 126 m"] and listed(other) == listed(tab)
+  expect saved(tab).strokes.size == 14
+    and tab.texts(css(".figures dd")) == other.texts(css(".figures dd"))
+  new_map(tab, "A blank island")
+  expect is_asking(tab)
+  tab.click("Cancel")
+  draw(tab, [(560.0, 410.0), (400.0, 600.0)])
+  expect saved(tab).names == [name(:town, "Ford", 560, 410)]
+  draw(tab, [(560.0, 410.0), (625.0, 440.0)])
+  save_sketch(tab)
+  new_map(tab, "A blank island")
+  expect not has_dialog(tab) and listed(tab) == []
+  open_bytes(tab, "isle.json", tab.downloads()[0].body)
+  settle(tab)
+  expect saved(tab).names == [name(:town, "Ford", 625, 440)] and listed(tab) == ["Ford Town, 126 m"]
 }

@@ -114,3 +114,8 @@ pub fn give_name(tab: BrowserTab, kind: Str, text: Str, x: F64, y: F64) {
 }
 
 pub fn listed(tab: BrowserTab) -> List<Text> { tab.texts(css(".my-names li")) }
+
+// The number in one of the panel's figures, such as "#highest".
+pub fn figure(tab: BrowserTab, selector: Str) -> Int {
+  tab.texts(css(selector))[0].cut(' ').0.replace(",", "").to_int() else panic("not a number")
+}

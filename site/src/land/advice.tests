@@ -65,8 +65,9 @@ test "a loop by the coast is explained just when it doesn't do its job" {
   expect 5 <= try_loops(sketch, 0, 200, 300) <= 35
 }
 
-// These cross dry land, a lake that ridges hold, and water that was drawn in that lake.
-test "so is a loop in a lake that ridges hold, where Coast points to Ridge" {
+// These cross dry land, a lake that ridges hold, and water that was drawn in that lake. There,
+// Coast's advice has to point to Ridge.
+test "a loop in a lake that ridges hold is explained just when it doesn't do its job" {
   set_time_limit(120s)
   expect 5
     <= try_loops(samples.example().plus(box(:water, 561, 204, 641, 274)), 520, 200, 225)

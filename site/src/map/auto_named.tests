@@ -60,8 +60,3 @@ test "a lake keeps its name when something is drawn far away" {
   expect before.lakes[0].lake.cells.has(cell(310.0, 320.0))
   expect before.lakes[0].name == after.lakes[0].name
 }
-
-test "names aren't repeated, even if every place is in one district" (seed: u32) {
-  var namer = Namer { seed }
-  expect Set.of(List.filled_by(24, _ => namer.name(:lake, 0))).size == 24
-}

@@ -42,7 +42,7 @@ test "a drop that lands in a lake starts at its surface" {
   expect journey.altitudes[0] == 400 and journey.crossings().size == 1
 }
 
-test "the outline goes round just the land whose rain passes the spot" {
+test "a drop's outline goes round just the land whose rain passes the spot" {
   atlas = Atlas.of(samples.example())
   (course, lake) = (atlas.auto_named.rivers[0].course, atlas.auto_named.lakes[0].lake)
   for spot in [

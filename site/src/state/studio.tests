@@ -1,7 +1,7 @@
 import json
 import test_tabs { BrowserTab, css, open_blank_tab }
 import ../doodles { island, stroke }
-import ../mapmaker { board, draw, new_map, open_file, open_page, open_with, settle }
+import ../mapmaker { board, draw, new_map, open_file, open_page, open_with, saved, settle }
 import ../samples
 
 with test_tabs
@@ -159,5 +159,17 @@ test "clearing the saved sketch from outside the tab shows the example, and empt
   tab.store(:unsent, "sketch", none)
   settle(tab)
   expect tab.texts(css(".figures dd")) == example
+  expect tab.value("Title") == "" and tab.is_disabled("Undo")
+}
+
+test "a title is typed as one step, even if a stroke begins before the field is left" {
+  set_time_limit(120s)
+  tab = open_with(island([]))
+  tab.type("Title", "Skye")
+  draw(tab, [(300.0, 320.0), (400.0, 320.0)])
+  expect saved(tab).title == "Skye" and saved(tab).strokes.size == 2
+  tab.click("Undo")
+  expect tab.value("Title") == "Skye"
+  tab.click("Undo")
   expect tab.value("Title") == "" and tab.is_disabled("Undo")
 }

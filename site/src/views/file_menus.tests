@@ -1,7 +1,9 @@
+import json
 import test_tabs { css }
-import ../doodles { island }
+import ../doodles { island, name }
 import ../mapmaker {
-  board, new_map, open_bytes, open_with, save_picture, save_sketch, saved, settle,
+  board, has_dialog, listed, new_map, open_bytes, open_with, save_picture, save_sketch, saved,
+  settle,
 }
 
 with test_tabs
@@ -52,4 +54,25 @@ test "a sketch that's saved before its map has appeared has its own name" {
   save_sketch(tab)
   settle(tab)
   expect tab.downloads()[0].name == "The Isle of Uliel.json"
+}
+
+test "a file with a bad name or pin is refused and the map stays, but one from before names opens" {
+  set_time_limit(120s)
+  kept = Sketch { strokes: [], names: [name(:region, "Main", 400, 600)] }
+  file = json.encode(kept)
+  tab = open_with(kept)
+  for at, bad in [file.replace("Main", "a".repeat(41)), file.replace("600", "641")] {
+    open_bytes(tab, "bad{at}.json", bad)
+    expect tab.has_text(css(".toast"), "isn’t a sketch")
+      and not has_dialog(tab)
+      and saved(tab) == kept
+  }
+
+  open_bytes(tab, "old.json", json.encode(samples.example()).replace(`,"names":[]`, ""))
+  tab.click("Replace it")
+  settle(tab)
+  expect tab.texts(css(".figures dd")) == ["34,439 km²", "1,515 km²", "3,048 m"]
+    and listed(tab) == []
+  expect tab.texts(css("tbody td:first-child, tbody th"))
+    == ["Selund", "Isund", "Rosiel", "Rosora", "Wenwyn", "Roswyn", "Narin", "Kelwyn"]
 }

@@ -58,7 +58,7 @@ test "renaming keeps a name's pin and age, a blank removes it, and each is one s
   expect saved(tab).names == renamed
 }
 
-test "the box follows my choice, takes 40 characters, and keeps what I typed before choosing" {
+test "the name's box follows my choice, takes 40 characters, and keeps what I typed before choosing" {
   set_time_limit(120s)
   tab = open_page()
   press_with_name(tab, 478.0, 378.0)

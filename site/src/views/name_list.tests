@@ -1,11 +1,7 @@
-import json
 import test_tabs { css }
 import ../doodles { example_with, many_names, name }
 import ../map/atlas { Atlas }
-import ../mapmaker {
-  board, color_at, draw, give_name, has_dialog, is_asking, listed, new_map, open_bytes, open_page,
-  open_with, press_with_name, save_sketch, saved, settle, spelling,
-}
+import ../mapmaker { draw, give_name, listed, open_page, open_with, saved, settle, spelling }
 import ../samples
 import ../sketch { Sketch }
 
@@ -33,36 +29,6 @@ test "rivers and towns are listed with their figures, and a drop tells of those 
     "It passes Ford.",
     "It follows the Harn.",
     "It reaches the sea after 136 km.",
-  ]
-}
-
-test "a river runs straight through a drawn lake, in its highlight, the table, the list and a story" {
-  set_time_limit(180s)
-  tab = open_page()
-  tab.set_reduced_motion(true)
-
-  // The lake's name would be printed over the highlight.
-  tab.click("None")
-  tab.click("Water")
-  draw(tab, [(310.0, 270.0), (390.0, 270.0), (390.0, 320.0), (310.0, 320.0)])
-  expect tab.texts(css("tbody tr"))[1] == "Isund 133 2,304"
-  press_with_name(tab, 366.0, 250.0)
-  expect tab.value(spelling()) == "Isund"
-  for (x, y) in [(368.0, 268.0), (371.5, 281.0), (375.0, 294.0), (378.5, 307.0), (382.0, 320.0)] {
-    expect color_at(tab, x, y, canvas: "#overlay").r == 0xd6
-  }
-
-  tab.type(spelling(), "Harn")
-  tab.press("enter")
-  give_name(tab, "Lake", "Lake Elian", 340.0, 295.0)
-  expect listed(tab)
-    == ["Harn River, 133 km, drains 2,304 km²", "Lake Elian Lake, 514 km², at 208 m"]
-  tab.click("Rain")
-  draw(tab, [(334.0, 190.0)])
-  expect tab.texts(css("#story p"))[1..] == [
-    "It follows the Harn.",
-    "It crosses Lake Elian, which spills at 208 m.",
-    "It reaches the sea after 133 km.",
   ]
 }
 
@@ -167,58 +133,6 @@ test "double-clicking Remove takes one name, and a separate click takes the next
   tab.click("Remove Highgate")
   expect saved(tab).names == names[2..]
   expect tab.is_focused("Remove Fell")
-}
-
-test "a town that's marked by the keys is shared between tabs, moved, saved and opened again" {
-  set_time_limit(240s)
-  (tab, other) = (open_page(), open_page())
-  tab.press_in(board(), "n")
-  for (key, times) in [
-    ("right", 7), ("shift+left", 4), ("down", 7), ("shift+down", 6), ("space", 1),
-  ] {
-    for _ in 0..times { tab.press(key) }
-  }
-
-  for key in ["shift+tab", "shift+tab", "enter", "F", "o", "r", "d", "enter"] { tab.press(key) }
-  expect tab.attribute("Name", "aria-pressed") == "true"
-  draw(other, [(120.0, 122.0), (150.0, 108.0)])
-  settle(tab)
-  expect listed(tab) == ["Ford Town, 126 m"] and listed(other) == listed(tab)
-  expect saved(tab).strokes.size == 14
-    and tab.texts(css(".figures dd")) == other.texts(css(".figures dd"))
-  new_map(tab, "A blank island")
-  expect is_asking(tab)
-  tab.click("Cancel")
-  draw(tab, [(560.0, 410.0), (400.0, 600.0)])
-  expect saved(tab).names == [name(:town, "Ford", 560, 410)]
-  draw(tab, [(560.0, 410.0), (625.0, 440.0)])
-  save_sketch(tab)
-  new_map(tab, "A blank island")
-  expect not has_dialog(tab) and listed(tab) == []
-  open_bytes(tab, "isle.json", tab.downloads()[0].body)
-  settle(tab)
-  expect saved(tab).names == [name(:town, "Ford", 625, 440)] and listed(tab) == ["Ford Town, 126 m"]
-}
-
-test "a file with a bad name or pin is refused and the map stays, but one from before names opens" {
-  set_time_limit(120s)
-  kept = Sketch { strokes: [], names: [name(:region, "Main", 400, 600)] }
-  file = json.encode(kept)
-  tab = open_with(kept)
-  for at, bad in [file.replace("Main", "a".repeat(41)), file.replace("600", "641")] {
-    open_bytes(tab, "bad{at}.json", bad)
-    expect tab.has_text(css(".toast"), "isn’t a sketch")
-      and not has_dialog(tab)
-      and saved(tab) == kept
-  }
-
-  open_bytes(tab, "old.json", json.encode(samples.example()).replace(`,"names":[]`, ""))
-  tab.click("Replace it")
-  settle(tab)
-  expect tab.texts(css(".figures dd")) == ["34,439 km²", "1,515 km²", "3,048 m"]
-    and listed(tab) == []
-  expect tab.texts(css("tbody td:first-child, tbody th"))
-    == ["Selund", "Isund", "Rosiel", "Rosora", "Wenwyn", "Roswyn", "Narin", "Kelwyn"]
 }
 
 test "200 names change no figure, and are all as they were after the land is flooded and restored" {

@@ -72,7 +72,7 @@ test "however damage is found, its notice outlasts drawing and reloading, and ha
   expect tab.downloads().last()?.body == text.bytes.list()
 }
 
-test "a notice that's dismissed stays away, until a save is damaged again" {
+test "a notice of damage that's dismissed stays away, until a save is damaged again" {
   set_time_limit(120s)
   area = each(TabStorageArea.local, TabStorageArea.unsent)
   tab = open_page()

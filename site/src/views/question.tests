@@ -72,7 +72,7 @@ test "another tab's work is asked about, but not for a file that isn't a sketch"
   expect saved(tab) == samples.example().plus(hill)
 }
 
-test "cancelling leaves the map, the tool, the raindrop, Undo and Redo, whatever keys are pressed" {
+test "cancelling the question leaves the map, tool, raindrop, Undo and Redo, whatever is pressed" {
   set_time_limit(120s)
   tab = open_page()
   for x in [480.0, 500.0] { draw(tab, [(x, 320.0)]) }

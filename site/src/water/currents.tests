@@ -43,6 +43,6 @@ test "water takes the fewest steps over a lake, and nothing else changes" (
   expect_only_shorter_ways(Drainage(rough_island(width, ground)))
 }
 
-test "so it does among bays and islands" {
+test "water takes the fewest steps among bays and islands, and nothing else changes" {
   expect_only_shorter_ways(Drainage(lakeland(each(0..40))))
 }
