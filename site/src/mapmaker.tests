@@ -119,3 +119,8 @@ pub fn listed(tab: BrowserTab) -> List<Text> { tab.texts(css(".my-names li")) }
 pub fn figure(tab: BrowserTab, selector: Str) -> Int {
   tab.texts(css(selector))[0].cut(' ').0.replace(",", "").to_int() else panic("not a number")
 }
+
+// A tab that's frozen, or in the back/forward cache, isn't told of another's save.
+pub fn save_unheard(tab: BrowserTab, theirs: Sketch) {
+  tab.store(:unsent, "sketch", json.encode(theirs), is_heard: false)
+}

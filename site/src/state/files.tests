@@ -5,7 +5,8 @@ import ../map/gazetteer { Gazetteer }
 import ../map/labels
 import ../map/labels/label { Label }
 import ../mapmaker {
-  board, draw, give_name, new_map, open_with, press_with_name, save_picture, scale, settle,
+  board, draw, give_name, listed, new_map, open_with, press_with_name, save_picture, saved, scale,
+  settle, spelling,
 }
 import ../pictures/picture { Picture }
 import ../samples
@@ -157,12 +158,12 @@ test "with Mine the screen and the picture have just my names, and with None the
   give_name(tab, "River", "Rill", 814.0, 439.0)
   press_with_name(tab, 400.0, 600.0)
   expect tab.texts(css(".naming .segmented button")) == ["Region"]
-  tab.type(mapmaker.spelling(), "Sea of Þórr")
+  tab.type(spelling(), "Sea of Þórr")
   tab.press("enter")
-  expect mapmaker.listed(tab)[1..] == ["Rill River, 31 km, drains 111 km²", "Sea of Þórr Region"]
+  expect listed(tab)[1..] == ["Rill River, 31 km, drains 111 km²", "Sea of Þórr Region"]
 
   atlas = Atlas.of(samples.example())
-  placed = labels.place(atlas, Gazetteer.of(atlas, mapmaker.saved(tab).names))
+  placed = labels.place(atlas, Gazetteer.of(atlas, saved(tab).names))
   expect placed.count(label => label.age is not none) == 3 and placed.size > 12
   tab.click("None")
   (bare, colors) = (download_picture(tab), placed.map(label => colors_across(tab, label)))

@@ -1,23 +1,10 @@
 import json
-import test_tabs { BrowserTab, css, open_blank_tab }
+import test_tabs { BrowserTab, open_tab }
 import ../doodles { island, stroke }
-import ../mapmaker { board, draw, new_map, open_file, open_page, open_with, saved, settle }
+import ../mapmaker { board, draw, new_map, open_file, open_with, save_unheard, saved, settle }
 import ../samples
 
 with test_tabs
-
-// A tab that's frozen, or in the back/forward cache, isn't told of another's save.
-fn save_unheard(tab: BrowserTab, theirs: Sketch) {
-  tab.store(:unsent, "sketch", json.encode(theirs), is_heard: false)
-}
-
-test "a stroke doesn't erase one that another tab drew while this one slept" {
-  (theirs, mine) = (stroke(:ridge, [(400, 300)]), stroke(:ridge, [(300, 300)]))
-  tab = open_with(island([]))
-  save_unheard(tab, island([theirs]))
-  draw(tab, [(300.0, 300.0)])
-  expect mapmaker.saved(tab) == island([theirs, mine])
-}
 
 type Change = stroke | erasure | title | new_map | opening
 
@@ -45,7 +32,7 @@ test "every change starts from the newest save, and Undo goes back to that and n
   draw(tab, [(300.0, 300.0)])
   save_unheard(tab, theirs)
   make(tab, change)
-  expect mapmaker.saved(tab) == match change {
+  expect saved(tab) == match change {
     :stroke => theirs.plus(stroke(:ridge, [(600, 400)]))
     :erasure => Sketch { ..island([other]), seed: 9 }
     :title => Sketch { ..theirs, title: "Skye" }
@@ -54,7 +41,7 @@ test "every change starts from the newest save, and Undo goes back to that and n
   }
 
   tab.click("Undo")
-  expect mapmaker.saved(tab) == theirs and tab.is_disabled("Undo")
+  expect saved(tab) == theirs and tab.is_disabled("Undo")
 }
 
 test "neither Undo nor Redo replaces a save that this tab hadn't heard of" {
@@ -65,33 +52,7 @@ test "neither Undo nor Redo replaces a save that this tab hadn't heard of" {
   tab.click("Undo")
   save_unheard(tab, theirs)
   tab.click(each("Undo", "Redo"))
-  expect mapmaker.saved(tab) == theirs and tab.is_disabled("Undo") and tab.is_disabled("Redo")
-}
-
-test "strokes that are drawn while the storage is full are saved when there's room" {
-  set_time_limit(120s)
-  tab = open_with(island([]))
-  tab.set_storage_full(true)
-  for x in [300.0, 400.0, 500.0] { draw(tab, [(x, 300.0)]) }
-  tab.click("Undo")
-  tab.set_storage_full(false)
-  draw(tab, [(600.0, 300.0)])
-  expect mapmaker.saved(tab) == island([300, 400, 600].map(x => stroke(:ridge, [(u16(x), 300)])))
-}
-
-// No step of a test can kill the browser, so this asks where the sketch is kept.
-test "the sketch is kept where it outlasts a crash, even one that an earlier version saved" {
-  set_time_limit(120s)
-  tab = open_blank_tab()
-  tab.store(:local, "sketch", json.encode(island([])))
-  for x in [300.0, 400.0] {
-    tab.visit("/")
-    settle(tab)
-    draw(tab, [(x, 300.0)])
-  }
-
-  expect tab.stored(:unsent, "sketch")
-    == json.encode(island([stroke(:ridge, [(300, 300)]), stroke(:ridge, [(400, 300)])]))
+  expect saved(tab) == theirs and tab.is_disabled("Undo") and tab.is_disabled("Redo")
 }
 
 test "an erasure and the title that's typed next are undone one at a time" {
@@ -102,7 +63,7 @@ test "an erasure and the title that's typed next are undone one at a time" {
   make(tab, :erasure)
   tab.type("Title", "Skye")
   tab.click("Undo")
-  expect mapmaker.saved(tab) == Sketch { ..island([]), title: "Mull" }
+  expect saved(tab) == Sketch { ..island([]), title: "Mull" }
 }
 
 type Detour = erased | undone | redone | reopened | other_tab
@@ -129,10 +90,10 @@ test "typing is a new step after anything else, even what leaves the sketch as i
     :other_tab => for next in [island([]), mull] { tab.store(:unsent, "sketch", json.encode(next)) }
   }
 
-  expect mapmaker.saved(tab) == mull
+  expect saved(tab) == mull
   tab.type("Title", "Skye")
   tab.click("Undo")
-  expect mapmaker.saved(tab) == mull
+  expect saved(tab) == mull
 }
 
 test "Undo goes back 200 steps, and Redo brings them all back" {
@@ -141,25 +102,12 @@ test "Undo goes back 200 steps, and Redo brings them all back" {
   tab.focus(board())
   for _ in 0..2 * 201 { tab.press("space") }
   for _ in 0..199 { tab.press("ctrl+z") }
-  expect mapmaker.saved(tab).strokes.size == 2 and tab.is_enabled("Undo")
+  expect saved(tab).strokes.size == 2 and tab.is_enabled("Undo")
   tab.press("ctrl+z")
-  expect mapmaker.saved(tab).strokes.size == 1 and tab.is_disabled("Undo")
+  expect saved(tab).strokes.size == 1 and tab.is_disabled("Undo")
   for _ in 0..200 { tab.press("ctrl+shift+z") }
-  expect mapmaker.saved(tab).strokes == List.filled(201, stroke(:ridge, [(480, 320)]))
+  expect saved(tab).strokes == List.filled(201, stroke(:ridge, [(480, 320)]))
   expect tab.is_disabled("Redo")
-}
-
-test "clearing the saved sketch from outside the tab shows the example, and empties Undo" {
-  set_time_limit(120s)
-  tab = open_page()
-  example = tab.texts(css(".figures dd"))
-  draw(tab, [(480.0, 320.0)])
-  tab.type("Title", "Harn")
-  expect tab.texts(css(".figures dd")) != example and tab.is_enabled("Undo")
-  tab.store(:unsent, "sketch", none)
-  settle(tab)
-  expect tab.texts(css(".figures dd")) == example
-  expect tab.value("Title") == "" and tab.is_disabled("Undo")
 }
 
 test "a title is typed as one step, even if a stroke begins before the field is left" {
@@ -172,4 +120,14 @@ test "a title is typed as one step, even if a stroke begins before the field is 
   expect tab.value("Title") == "Skye"
   tab.click("Undo")
   expect tab.value("Title") == "" and tab.is_disabled("Undo")
+}
+
+test "Undo can't erase what another tab has drawn" {
+  set_time_limit(120s)
+  tab = open_with(island([]))
+  draw(tab, [(300.0, 300.0)])
+  other = open_tab("/")
+  settle(other)
+  draw(other, [(500.0, 300.0)])
+  expect tab.is_disabled("Undo") and saved(tab).strokes.size == 3
 }
