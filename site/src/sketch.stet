@@ -118,9 +118,9 @@ pub fn Sketch.plus(self, stroke: Stroke) -> Sketch {
 pub fn Sketch.unnamed(self) -> Sketch { Sketch { ..self, names: [] } }
 
 // What the mapmaker did, in a form that can also be done to a sketch that another tab has changed.
-pub type Edit = draw(Stroke) | erase(Stroke) | rename(Text) | name(Naming)
+pub type Edit = draw(Stroke) | erase(Stroke) | retitle(Text) | name(Naming)
 
-pub type Naming = add(Name) | respell(Name, Spelling) | move(Name, Dot) | remove(Name)
+pub type Naming = add(Name) | rename(Name, Spelling) | move(Name, Dot) | remove(Name)
 
 pub fn Sketch.after(self, made: Edit) -> Sketch {
   // Naming changes nothing but names, and nothing else changes a name.
@@ -129,7 +129,7 @@ pub fn Sketch.after(self, made: Edit) -> Sketch {
   match made {
     :draw(stroke) => @plus(stroke)
     :erase(stroke) => @without(stroke)
-    :rename(title) => Sketch { ..self, title }
+    :retitle(title) => Sketch { ..self, title }
     :name(naming) => Sketch { ..self, names: names_after(@names, naming) }
   }
 }
@@ -137,7 +137,7 @@ pub fn Sketch.after(self, made: Edit) -> Sketch {
 fn names_after(take names: List<Name>, naming: Naming) -> List<Name> {
   match naming {
     :add(name) => names.push(name)
-    :respell(name, text) => if find(names, name) is some(age) {
+    :rename(name, text) => if find(names, name) is some(age) {
       names[age].text = text
     } else {
       // Another tab has taken it away, and what was typed here mustn't be lost.
@@ -150,7 +150,7 @@ fn names_after(take names: List<Name>, naming: Naming) -> List<Name> {
   names
 }
 
-// Another tab may have respelled it.
+// Another tab may have renamed it.
 fn find(names: [Name], name: Name) -> Size? {
   names.find(name) else names.find_where(other => other.kind == name.kind and other.pin == name.pin)
 }

@@ -25,8 +25,8 @@ expect spelling_of(" Sea of  Þórr ") == "Sea of  Þórr"
 expect spelling_of("Cold\tBeck") == "Cold Beck"
 expect spelling_of(" \u{a0}\t") is none
 
-test "respelling keeps a name's pin and age, and moving keeps its age" {
-  expect names_after([ford, harn], :respell(ford, "Fell")) == [name(:town, "Fell", 560, 410), harn]
+test "renaming keeps a name's pin and age, and moving keeps its age" {
+  expect names_after([ford, harn], :rename(ford, "Fell")) == [name(:town, "Fell", 560, 410), harn]
   expect names_after([ford, harn], :move(ford, Dot { x: 1, y: 2 }))
     == [name(:town, "Ford", 1, 2), harn]
   expect names_after([ford, harn], :remove(ford)) == [harn]
@@ -35,13 +35,13 @@ test "respelling keeps a name's pin and age, and moving keeps its age" {
 
 test "of two towns on one spot, just the one that's meant is changed" {
   fell = Name { ..ford, text: "Fell" }
-  expect names_after([ford, fell], :respell(fell, "Fall")) == [ford, Name { ..ford, text: "Fall" }]
+  expect names_after([ford, fell], :rename(fell, "Fall")) == [ford, Name { ..ford, text: "Fall" }]
 }
 
 test "an edit of a name that another tab has changed loses nothing that was typed" {
   (theirs, mine) = (Name { ..ford, text: "Fjord" }, Name { ..ford, text: "Fell" })
-  expect names_after([theirs, harn], :respell(ford, "Fell")) == [mine, harn]
-  expect names_after([harn], :respell(ford, "Fell")) == [harn, mine]
+  expect names_after([theirs, harn], :rename(ford, "Fell")) == [mine, harn]
+  expect names_after([harn], :rename(ford, "Fell")) == [harn, mine]
   expect names_after([theirs], :move(ford, Dot { x: 1, y: 2 })) == [name(:town, "Fjord", 1, 2)]
   expect names_after([harn], :move(ford, Dot { x: 1, y: 2 })) == [harn]
   expect names_after([theirs], :remove(ford)) == [theirs]

@@ -33,7 +33,7 @@ pub fn at(atlas: Atlas, gazetteer: Gazetteer, pressed: Dot) -> List<Offer> {
 // A blank removes the mapmaker's name, if there is one.
 pub fn Offer.answered(self, typed: Spelling?) -> Naming? {
   match (@mine, typed) {
-    (some(name), some(text)) => :respell(name, text)
+    (some(name), some(text)) => :rename(name, text)
     (some(name), none) => :remove(name)
     (none, some(text)) => :add(Name { kind: @kind, text, pin: @pin })
     (none, none) => none

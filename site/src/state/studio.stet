@@ -19,7 +19,7 @@ pub live title = if @sketch.title.is_blank() {
 }
 
 pub fn apply(made: Edit) {
-  kind: StepKind = if made is :rename(_) { :typing } else { :revision }
+  kind: StepKind = if made is :retitle(_) { :typing } else { :revision }
   make_step(kind, it => it.revise(it.sketch().after(made)))
 }
 

@@ -37,7 +37,7 @@ view Settings() {
       autocomplete="off"
       placeholder={studio.title}
       value={studio.sketch.title}
-      on.input={studio.apply(:rename(value))}
+      on.input={studio.apply(:retitle(value))}
     />
     <span id="tint">"Tint by"</span>
     <div class="segmented" role="group" aria-labelledby="tint">
