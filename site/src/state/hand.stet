@@ -9,14 +9,17 @@ import ./naming
 import ./rain
 import ./studio
 
-pub table Tool | label: Str | keys: Str | pen: Pen? {
-  coast        | "Coast"    | "c"       | :coast
-  water        | "Water"    | "w"       | :water
-  ridge        | "Ridge"    | "r"       | :ridge
-  valley       | "Valley"   | "v"       | :valley
-  erase        | "Erase"    | "e"       | none
-  name         | "Name"     | "n"       | none
-  rain         | "Rain"     | "d"       | none
+// Four of the tools do the same job, each with its own pen.
+pub type Job = draw(Pen) | erase | name | rain
+
+pub table Tool | label: Str | keys: Str | job: Job {
+  coast        | "Coast"    | "c"       | :draw(:coast)
+  water        | "Water"    | "w"       | :draw(:water)
+  ridge        | "Ridge"    | "r"       | :draw(:ridge)
+  valley       | "Valley"   | "v"       | :draw(:valley)
+  erase        | "Erase"    | "e"       | :erase
+  name         | "Name"     | "n"       | :name
+  rain         | "Rain"     | "d"       | :rain
 }
 
 pub table hint(tool: Tool) -> Str {
@@ -38,7 +41,7 @@ pub type Device = keys | pointer(id: Int)
 var pressed_by: Device? = none
 
 // What's holding the tool down. A pen comes up whenever its stroke is dropped.
-pub live holder: Device? = if @tool.pen is not none and draft.stroke is none {
+pub live holder: Device? = if @tool.job is :draw(_) and draft.stroke is none {
   none
 } else {
   @pressed_by
@@ -68,10 +71,17 @@ pub fn press(device: Device, point: Point, reach: F64 = usual_reach) {
   if is_ignored(device) and @holder != :keys { return }
   @pressed_by = device
   @position = point
-  if @tool.pen is some(pen) { draft.begin(pen, point) }
-  if @tool == :rain { rain.fall_on(point) }
-  if @tool != :name { return }
-  naming.press(point, reach, if device == :keys { 0.0 } else { reach / 2.0 })
+  match @tool.job {
+    :draw(pen) => draft.begin(pen, point)
+    :erase => {}
+    :name => press_to_name(device, point, reach)
+    :rain => rain.fall_on(point)
+  }
+}
+
+fn press_to_name(device: Device, point: Point, reach: F64) {
+  // A pointer may slip a little without dragging, but the keys only move when they're meant to.
+  naming.press(point, reach, slack: if device == :keys { 0.0 } else { reach / 2.0 })
 
   // With nothing to drag, one press of a key opens the box.
   if device == :keys and naming.grip?.movable is none { lift(device) }
@@ -81,10 +91,11 @@ pub fn move_to(device: Device, point: Point) {
   if is_ignored(device) { return }
   @position = point
   if @holder is none { return }
-  match @tool {
-    :rain => rain.fall_on(point)
+  match @tool.job {
+    :draw(_) => draft.extend_to(point)
+    :erase => {}
     :name => naming.drag_to(point)
-    else => draft.extend_to(point)
+    :rain => rain.fall_on(point)
   }
 }
 
@@ -95,9 +106,12 @@ pub fn move_away(device: Device) {
 pub fn lift(device: Device) {
   if @holder != device { return }
   @pressed_by = none
-  if @doomed is some(index) { studio.apply(:erase(studio.sketch.strokes[index])) }
-  naming.lift()
-  if draft.stroke is some(stroke) { finish(stroke) }
+  match @tool.job {
+    :draw(_) => if draft.stroke is some(stroke) { finish(stroke) }
+    :erase => if @doomed is some(index) { studio.apply(:erase(studio.sketch.strokes[index])) }
+    :name => naming.lift()
+    :rain => {}
+  }
 }
 
 fn finish(stroke: Stroke) {
