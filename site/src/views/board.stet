@@ -1,96 +1,12 @@
-// The map, and over it a clear sheet for whatever moves.
-import browser
-import vectors { vec2 }
-import ../paint/brush
-import ../paint/chart
-import ../paint/highlight
-import ../paint/pencil
-import ../paint/raindrop
-import ../sheet { Point }
-import ../state/draft
-import ../state/easel
+// The part of the page that's drawn on, by a pointer or by the keys.
+import ../sheet
 import ../state/hand
-import ../state/letters
-import ../state/naming
-import ../state/rain
-import ../state/studio
 import ../state/survey
+import ./canvases { Canvases }
 import ./keys
-
-fn point_of(event: PointerEvent) -> Point { vec2(event.x, event.y) * (sheet.width / event.width) }
-
-// A finger is as wide on a phone, where the map is small.
-fn reach_of(event: PointerEvent) -> F64 {
-  if event.touch { 14.0 * sheet.width / event.width } else { hand.usual_reach }
-}
-
-fn press(event: PointerEvent) {
-  if event.button == 0 {
-    hand.press(:pointer(event.id), point_of(event), reach_of(event))
-  }
-}
-
-// A mouse's pointerdown waits for its mousedown, since only that can be told from the rest of a
-// double-click.
-var mouse_press: PointerEvent? = none
-
-// Whether the overlay has something that has to pass under the names.
-live has_trail = rain.has_fallen or naming.chosen is not none
+import ./pointer
 
 pub view Board() {
-  task paint_map {
-    restart on survey.atlas, easel.look, studio.title, letters.gazetteer, letters.shown_labels
-
-    await next_draw()
-    atlas = survey.atlas else return
-    map = brush.on_blank(document.element("canvas#map"))
-    chart.paint_ground(map, atlas.value, easel.look, letters.inked)
-    chart.paint_lettering(map, letters.shown_marks, letters.shown_labels, studio.title)
-  }
-
-  // This copy is never shown, since each layer on the screen slows every frame of a stroke.
-  task copy_lettering {
-    run while @has_trail
-    restart on letters.shown_marks, letters.shown_labels, studio.title
-
-    spare = brush.on_blank(document.element("canvas#lettering"))
-    chart.paint_lettering(spare, letters.shown_marks, letters.shown_labels, studio.title)
-  }
-
-  task paint_overlay {
-    restart on draft.stroke,
-      studio.sketch,
-      survey.atlas,
-      easel.look,
-      hand.tool,
-      hand.doomed,
-      rain.journey,
-      rain.progress,
-      naming.chosen,
-      naming.grip
-
-    await next_draw()
-    overlay = brush.on_blank(document.element("canvas#overlay"))
-    if rain.journey is some(journey) { raindrop.paint(overlay, journey, rain.progress) }
-    if naming.chosen is some(offer) and survey.atlas is some(atlas) {
-      highlight.paint(overlay, atlas.value, offer)
-    }
-
-    if @has_trail {
-      brush.print_over_paint(overlay, document.element("canvas#lettering"))
-    }
-
-    if hand.tool == :erase {
-      pencil.paint_all(overlay, studio.sketch.strokes, hand.doomed)
-    }
-
-    if draft.stroke is some(stroke) { pencil.paint_draft(overlay, stroke) }
-    if naming.grip is some(grip) and grip.movable is some(movable) {
-      pin = grip.to.map(to => movable.pin_after_drag(grip.from, to).point())
-      highlight.paint_ring(overlay, pin else movable.place)
-    }
-  }
-
   <div
     id="board"
     role="application"
@@ -99,21 +15,16 @@ pub view Board() {
     on.keydown={keys.press_on_map(event)}
     on.blur={hand.interrupt()}
     aria-busy={survey.is_behind}
-    on.pointerdown={
-      @mouse_press = none
-      if event.touch or event.pen { press(event) } else { @mouse_press = event }
-    }
-    on.mousedown={if @mouse_press.take() is some(down) { press(down) }}
-    on.pointermove={hand.move_to(:pointer(event.id), point_of(event))}
-    on.pointerup={hand.lift(:pointer(event.id))}
+    on.pointerdown={pointer.go_down(event)}
+    on.mousedown={pointer.confirm_mouse()}
+    on.pointermove={pointer.move(event)}
+    on.pointerup={pointer.go_up(event)}
     // A tap ends in a click, which would land on the box that the tap has just opened.
     on.touchend={if hand.tool == :name { event.prevent_default() }}
-    on.pointerleave={hand.move_away(:pointer(event.id))}
-    on.pointercancel={hand.cancel(:pointer(event.id))}
+    on.pointerleave={pointer.leave(event)}
+    on.pointercancel={pointer.cancel(event)}
   >
-    <canvas id="map" width="1920" height="1280" role="img" aria-label="The map"></canvas>
-    <canvas id="lettering" width="1920" height="1280" hidden></canvas>
-    <canvas id="overlay" width="1920" height="1280" aria-hidden="true"></canvas>
+    <Canvases/>
     <span
       class="nib"
       style.left="{100.0 * keys.pen_point.x / sheet.width}%"
