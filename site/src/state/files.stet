@@ -48,12 +48,12 @@ pub action save_picture() {
   skip if running
 
   await until not survey.is_behind
-  atlas = survey.atlas else return
+  map = survey.map else return
   canvas = document.create_element("canvas")
   canvas.width = 2880
   canvas.height = 1920
   pen = brush.on_blank(canvas)
-  chart.paint_ground(pen, atlas.value, easel.look, letters.inked)
+  chart.paint_ground(pen, map.atlas.value, easel.look, letters.inked)
   chart.paint_lettering(pen, letters.shown_marks, letters.shown_labels, studio.title)
   if await canvas.blob("image/png") is some(picture) {
     Files.download(File([picture], "{studio.title}.png", type: "image/png"))

@@ -1,6 +1,5 @@
-// What the places on the map are called, and where that's written.
+// Where the names and marks are written on the map, and which rivers are inked for their names.
 import browser
-import ../map/gazetteer { Gazetteer }
 import ../map/labels
 import ../map/labels/label { Label }
 import ../map/labels/marks { Mark }
@@ -12,9 +11,6 @@ import ./easel
 import ./studio
 import ./survey
 
-pub live gazetteer: Gazetteer? =
-  survey.atlas.map(atlas => Gazetteer.of(atlas.value, studio.sketch.names))
-
 var title_width = layout.widest_title
 
 task measure_title {
@@ -25,23 +21,22 @@ task measure_title {
 }
 
 // Every name that has room, whether or not it's shown.
-pub live placed: List<Label> = if survey.atlas is some(atlas) and @gazetteer is some(gazetteer) {
-  labels.place(atlas.value, gazetteer, @title_width)
+pub live placed: List<Label> = if survey.map is some(map) {
+  labels.place(map.atlas.value, map.gazetteer, @title_width)
 } else {
   []
 }
 
 pub live shown_labels = @placed.filter(label => easel.look.shows(label.age is not none))
 
-pub live shown_marks: List<Mark> = if survey.atlas is some(atlas)
-    and @gazetteer is some(gazetteer) {
-  marks.all(atlas.value, gazetteer).filter(mark => easel.look.shows(mark.age is not none))
+pub live shown_marks: List<Mark> = if survey.map is some(map) {
+  marks.all(map.atlas.value, map.gazetteer).filter(mark => easel.look.shows(mark.age is not none))
 } else {
   []
 }
 
-pub live inked: List<Cell> = if survey.atlas is some(atlas) and @gazetteer is some(gazetteer) {
-  gazetteer.named_streams(atlas.value)
+pub live inked: List<Cell> = if survey.map is some(map) {
+  map.gazetteer.named_streams(map.atlas.value)
 } else {
   []
 }

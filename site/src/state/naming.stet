@@ -23,8 +23,8 @@ pub data Grip { movable: Movable?, from: Point, slack: F64, to: Point? = none }
 pub var grip: Grip? = none
 
 pub fn press(point: Point, reach: F64, slack: F64) {
-  movable = if easel.look.has_names and letters.gazetteer is some(gazetteer) {
-    offers.movable_at(gazetteer, letters.placed, point, reach)
+  movable = if easel.look.has_names and survey.map is some(map) {
+    offers.movable_at(map.gazetteer, letters.placed, point, reach)
   } else {
     none
   }
@@ -58,8 +58,8 @@ action move(name: Name, pin: Dot) {
   queue if running
 
   await until not survey.is_behind and draft.stroke is none
-  atlas = survey.atlas else return
-  if name.kind == :town and not atlas.is_dry(pin.point()) {
+  map = survey.map else return
+  if name.kind == :town and not map.atlas.is_dry(pin.point()) {
     toasts.show("A town can’t go in the water, so {name.text} stays where it was.")
   } else {
     studio.apply(:name(:move(name, pin)))
@@ -71,9 +71,8 @@ action offer_at(point: Point, held: Name?) {
   restart if running
 
   await until not survey.is_behind
-  atlas = survey.atlas else return
-  gazetteer = letters.gazetteer else return
-  var found = offers.at(atlas.value, gazetteer, Dot.near(point))
+  map = survey.map else return
+  var found = offers.at(map.atlas.value, map.gazetteer, Dot.near(point))
   if held is some(name) { found.insert(0, Offer.of(name)) }
   open(found)
 }

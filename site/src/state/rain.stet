@@ -3,7 +3,6 @@ import page { Window }
 import ../map/journey { Journey }
 import ../sheet { Point }
 import ../water/terrain { Cell }
-import ./letters
 import ./survey
 
 var landing: Cell? = none
@@ -13,10 +12,8 @@ pub var progress = 0.0
 
 pub live has_fallen = @landing is not none
 
-pub live journey: Journey? = if @landing is some(cell)
-    and survey.atlas is some(atlas)
-    and letters.gazetteer is some(gazetteer) {
-  Journey.from(atlas.value, gazetteer, cell)
+pub live journey: Journey? = if @landing is some(cell) and survey.map is some(map) {
+  Journey.from(map.atlas.value, map.gazetteer, cell)
 } else {
   none
 }

@@ -1,6 +1,7 @@
 // Keeps the map up with the sketch, and with the stroke that's under the pen.
 import worker
 import ../map/atlas { Atlas }
+import ../map/gazetteer { Gazetteer }
 import ../sketch { Sketch }
 import ./draft
 import ./studio
@@ -15,9 +16,16 @@ live wanted = if draft.stroke is some(stroke) and not stroke.pen.is_loop {
   @drawn
 }
 
-// The latest map, which may be a moment behind the pen.
-pub var atlas: Frozen<Atlas>? = none
+var atlas: Frozen<Atlas>? = none
 var surveyed: Sketch? = none
+
+// The ground and the water, and what everything on them is called.
+pub data NamedMap { atlas: Frozen<Atlas>, gazetteer: Gazetteer }
+
+// The latest map, which may be a moment behind the pen. It's none until the first survey is done.
+pub live map: NamedMap? =
+  @atlas.map(atlas => NamedMap { atlas, gazetteer: Gazetteer.of(atlas.value, studio.sketch.names) })
+
 pub live is_behind = @surveyed != @wanted
 
 // A survey is never cut short, or a moving pen would keep any from finishing.

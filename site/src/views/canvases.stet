@@ -19,13 +19,13 @@ live has_trail = rain.has_fallen or naming.chosen is not none
 
 pub view Canvases() {
   task paint_map {
-    restart on survey.atlas, easel.look, studio.title, letters.gazetteer, letters.shown_labels
+    restart on survey.map, easel.look, studio.title, letters.shown_labels
 
     await next_draw()
-    atlas = survey.atlas else return
-    map = brush.on_blank(document.element("canvas#map"))
-    chart.paint_ground(map, atlas.value, easel.look, letters.inked)
-    chart.paint_lettering(map, letters.shown_marks, letters.shown_labels, studio.title)
+    map = survey.map else return
+    paper = brush.on_blank(document.element("canvas#map"))
+    chart.paint_ground(paper, map.atlas.value, easel.look, letters.inked)
+    chart.paint_lettering(paper, letters.shown_marks, letters.shown_labels, studio.title)
   }
 
   // This copy is never shown, since each layer on the screen slows every frame of a stroke.
@@ -40,7 +40,7 @@ pub view Canvases() {
   task paint_overlay {
     restart on draft.stroke,
       studio.sketch,
-      survey.atlas,
+      survey.map,
       easel.look,
       hand.tool,
       hand.doomed,
@@ -52,8 +52,8 @@ pub view Canvases() {
     await next_draw()
     overlay = brush.on_blank(document.element("canvas#overlay"))
     if rain.journey is some(journey) { raindrop.paint(overlay, journey, rain.progress) }
-    if naming.chosen is some(offer) and survey.atlas is some(atlas) {
-      highlight.paint(overlay, atlas.value, offer)
+    if naming.chosen is some(offer) and survey.map is some(map) {
+      highlight.paint(overlay, map.atlas.value, offer)
     }
 
     if @has_trail {

@@ -11,13 +11,13 @@ import ../state/survey
 
 data Row { name: Name, facts: Text, lacks_room: Bool }
 
-live rows: List<Row> = if survey.atlas is some(atlas) and letters.gazetteer is some(gazetteer) {
+live rows: List<Row> = if survey.map is some(map) {
   lettered = Set.of(letters.placed.filter_map(label => label.age))
-  List.filled_by(gazetteer.entries.size, age => {
-    entry = gazetteer.entries[age]
+  List.filled_by(map.gazetteer.entries.size, age => {
+    entry = map.gazetteer.entries[age]
     Row {
       name: entry.name,
-      facts: listing.describe(atlas.value, gazetteer, entry),
+      facts: listing.describe(map.atlas.value, map.gazetteer, entry),
       lacks_room: entry.standing is :on(_) | :at_its_pin and not lettered.has(age),
     }
   })

@@ -8,7 +8,6 @@ import ../map/tints
 import ../paint/look { Look, Names, Tint }
 import ../sheet
 import ../state/easel
-import ../state/letters
 import ../state/studio
 import ../state/survey
 import ./name_list { NameList }
@@ -19,10 +18,10 @@ pub view Panel() {
     <Settings/>
     <Trip/>
     <NameList/>
-    if survey.atlas is some(atlas) and letters.gazetteer is some(gazetteer) {
+    if survey.map is some(map) {
       <section>
-        <Figures atlas={atlas}/>
-        <Rivers rivers={atlas.auto_named.rivers} gazetteer={gazetteer}/>
+        <Figures atlas={map.atlas}/>
+        <Rivers rivers={map.atlas.auto_named.rivers} gazetteer={map.gazetteer}/>
       </section>
     }
   </aside>
