@@ -1,5 +1,6 @@
 // Lets rain work on a smooth landscape. Streams cut valleys, and valleys gather streams, which is
 // what makes rivers branch. The rules of drainage are applied afresh to whatever is left.
+// Here water follows a hollow's bed, since that's where it cuts a channel.
 import ../sheet
 import ../water/drainage { Drainage }
 import ../water/lakes

@@ -20,8 +20,9 @@ test "a lake that's drawn wide, or over a mountain, has water in its middle" {
   expect drain(island(strokes)).is_lake(cell(480.0, 320.0))
 }
 
+// This is the flood's way, and map/bearings.tests has the finished map's.
 // The shortest way over a honeycomb is at most 2 / √3 times a straight line.
-test "the current crosses a drawn lake without wandering" {
+test "while the ground is being worn, water crosses a drawn lake's bed without wandering" {
   spill = drain(island([box(:water, 220, 140, 740, 500)])).spill(cell(480.0, 320.0))
   straight = sheet.distance(vec2(480.0, 320.0), sheet.center(spill.outlet)) / sheet.spacing
   expect F64(spill.current.size) < 1.16 * straight + 3.0

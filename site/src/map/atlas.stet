@@ -56,6 +56,8 @@ pub fn Atlas.of_terrain(take terrain: Terrain, seed: u32) -> Atlas {
   claim result.water.terrain == terrain
   claim shortcuts.differ_only_on_lakes(Drainage(terrain), result.water)
 
+  // These two differ only on lakes, where `flooded` follows the bed and `water` goes straight. The
+  // finished map is `water`, and only the bends of its ink come from the other.
   flooded = Drainage(terrain)
   currents = Currents.of(flooded)
   bearings = Bearings.of(flooded, currents)
@@ -68,7 +70,6 @@ pub fn Atlas.of_terrain(take terrain: Terrain, seed: u32) -> Atlas {
   Atlas {
     auto_named: named,
     nameable,
-    // The way across a lake mustn't tug at the streams on its shores.
     bends: Bends.of(flooded),
     aims: bearings.aims,
     height_wash: wash.by_height(water),

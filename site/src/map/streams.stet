@@ -12,6 +12,8 @@ pub data Bends { xs: List<F64>, ys: List<F64> }
 
 pub fn Bends.at(self, cell: Cell) -> Point { vec2(@xs[cell], @ys[cell]) }
 
+// The atlas gives this the flood's drainage and not the finished map's, so that going straight
+// across a lake doesn't tug at the streams on its shores.
 pub fn Bends.of(water: Drainage) -> Bends {
   sources = fullest_branches(water)
   var bends = Bends {
@@ -32,6 +34,11 @@ pub fn Bends.of(water: Drainage) -> Bends {
 }
 
 // For each cell, the first of the neighbors that send it the most water. A spring has itself.
+//
+// This isn't `main_sources` in water/rivers.stet, and their answers differ on a lake and at its
+// outlet. That says which river a cell is on, so it takes a whole lake as one branch, and crosses
+// it toward the greatest stream. This only smooths the ink, which should line up with the thickest
+// stroke that comes into the cell. Using that here would move the ink, and the names beside it.
 fn fullest_branches(water: Drainage) -> List<Cell> {
   var sources = List.filled_by(water.size(), cell => Cell(cell))
   for cell in 0..water.size() {

@@ -1,5 +1,6 @@
-// Sends the water on each lake to its outlet in as few steps as the shores allow. The flood leads
-// it along the bed, which suits a stream that's wearing the ground down, but wanders on flat water.
+// Sends the water on each lake to its outlet in as few steps as the shores allow. This is the
+// finished map's way, which drops, rivers and their figures all take. The flood leads water along
+// the bed, which suits a stream that's wearing the ground down, but wanders on flat water.
 import ./drainage { Drainage }
 import ./flood { Routes, unreached }
 import ./shortcuts

@@ -20,6 +20,8 @@ pub type Drainage {
   // A cell's count is its own cell, plus the counts of everything that flows into it.
   claim every cell in 0..@terrain.size() { @counts[cell] == 1 + inflow(@routes, @counts, cell) }
 
+// Over a lake this takes the flood's way, along the bed. `Currents.steered` makes the finished
+// map's drainage from it, which goes straight across.
 pub fn Drainage.new(take terrain: Terrain) -> Drainage {
   claim result.terrain == terrain
 
@@ -109,7 +111,7 @@ pub spec fn Drainage.lands_on(self, voyage: [Cell], shore: Cell) -> Bool {
     and @terrain.touches(voyage[voyage.size - 1], shore)
 }
 
-// The current through a lake, and the cell of the rim that it spills over.
+// This drainage's way over a lake, and the cell of the rim that it spills over.
 pub data Spill { current: List<Cell>, outlet: Cell }
 
 pub fn Drainage.spill(self, start: Cell) -> Spill {

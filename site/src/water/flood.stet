@@ -1,6 +1,11 @@
 // Finds each cell's way to the sea by imagining the sea rising over the land. The water always
 // spreads from the lowest cell on its edge, so it enters each hollow over the lowest point of the
 // rim, and rain can leave by the way that the flood came in. This is known as a priority flood.
+//
+// The flood's way over a lake follows the bed, and no drop on the finished map takes it, since
+// currents.stet then sends that water straight across. The way is still what erosion cuts along to
+// drain a puddle, and what a stream's ink bends toward at a shore. It also settles which cell of a
+// lake each stream flows into. So changing it would change the maps that people have saved.
 import ./terrain { Cell, Height, Terrain, lake_bed }
 
 // `levels` has the height of each cell's surface, which is above its ground if it's under a lake.
@@ -19,15 +24,15 @@ pub const unreached = u32.max_value()
 // A cell that the flood has reached, and has yet to spread from.
 data Edge { level: Height, ground: Height, turn: u32, cell: Cell }
 
-// A drawn lake's bed is flat. Its cells go in the order that they were reached, so that the current
-// takes the shortest way across.
+// A drawn lake's bed is flat. Its cells go in the order that they were reached, so that the flood
+// spreads evenly from the outlet, and its way over the bed doesn't wander.
 fn Routes.edge(self, terrain: Terrain, cell: Cell) -> Edge {
   (level, ground) = (@levels[cell], terrain.heights[cell])
   Edge { level, ground, turn: if ground == lake_bed { @ranks[cell] } else { 0 }, cell }
 }
 
 // Among cells at one level the deepest goes first. That floods a whole lake through one outlet,
-// even if its rim has two equal gaps, and leads the current along its bed.
+// even if its rim has two equal gaps, and leads the flood's way along its bed.
 fn is_lower(a: Edge, b: Edge) -> Bool {
   a.level < b.level
     or (a.level == b.level and (a.ground < b.ground or (a.ground == b.ground and a.turn < b.turn)))

@@ -61,7 +61,8 @@ spec fn is_settled(water: Drainage, sources: [Cell], ends: [Cell], cell: Cell) -
   ends[cell] == if runs_on(water, sources, cell) { ends[water.downstream(cell)] } else { cell }
 }
 
-// For each cell, the greatest branch that flows into it. A spring has itself.
+// For each cell, the greatest branch that flows into it. A spring has itself. Ink is bent by
+// another rule, and `fullest_branches` in map/streams.stet says why.
 fn main_sources(water: Drainage, scales: Branches) -> List<Cell> {
   proved require scales.are_true_of(water)
   claim are_main_sources(water, result)
