@@ -3,11 +3,35 @@ import test_tabs { TestFile, css, open_blank_tab }
 import ./doodles { box, island, name, stroke }
 import ./mapmaker {
   begin_drawing, board, color_at, draw, give_name, has_dialog, is_asking, listed, looks_wet,
-  new_map, open_bytes, open_page, open_with, press_with_name, save_sketch, saved, settle, spelling,
+  new_map, open_bytes, open_page, open_with, press_with_name, save_picture, save_sketch, saved,
+  settle, spelling,
 }
 import ./sketch { Sketch }
 
 with test_tabs
+
+// If these steps or figures change, README.md has to change with them.
+test "README.md's example runs as shown, from a ridge to a river, a drop and a picture" {
+  set_time_limit(180s)
+  tab = open_page()
+  expect tab.texts(css("tbody tr", showing: "Isund")) == ["Isund 139 2,270"]
+
+  while not tab.is_visible(css(".nib")) { tab.press("tab") }
+  tab.press("space")
+  for _ in 0..10 { tab.press("down") }
+  tab.press("space")
+  settle(tab)
+  expect tab.texts(css("tbody tr", showing: "Isund")) == ["Isund 173 5,932"]
+
+  for key in ["d", "left", "space"] { tab.press(key) }
+  expect tab.texts(css("#story p")) == [
+    "It lands at 472 m, on a spot that drains 6 km².",
+    "It follows the Isund.",
+    "It reaches the sea after 83 km.",
+  ]
+
+  expect save_picture(tab).name == "The Isle of Uliel.png"
+}
 
 test "a first visit shows the example, and so does a save that can't be read" {
   tab = open_blank_tab()
