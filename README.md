@@ -31,11 +31,7 @@ This uses the keys, so that your figures come out the same. Start from a first v
 3. Look at the table again. The ridge has turned the middle of the island's rain west, so the Isund is now 173 km long, and drains 5,932 km².
 4. Press D, Left and Space, to drop rain on the ridge's west side. The panel tells its story.
 
-   > It lands at 472 m, on a spot that drains 6 km².
-   >
-   > It follows the Isund.
-   >
-   > It reaches the sea after 83 km.
+   > It lands at 472 m, on a spot that drains 6 km². It follows the Isund. It reaches the sea after 83 km.
 
 5. Choose Save, and then "A picture (PNG)". The browser downloads "The Isle of Uliel.png".
 
